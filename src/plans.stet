@@ -1,0 +1,85 @@
+// Trip plans and dead zones, and the deadlines that follow from them.
+import ./escalation { Wait }
+
+pub type Interval = Duration where it > 0s
+
+pub data Plan {
+  // Every plan has one, so a party still owes a contact when its listed times have run out.
+  longest_silence: Interval,
+  calls: List<Moment> = [],
+  back: Moment? = none,
+  route: Text = "",
+}
+
+// Returns whether everything that the plan promises is later than `time`.
+pub fn Plan.is_ahead_of(self, time: Moment) -> Bool {
+  @calls.all(call => call > time) and not (@back is some(back) and back <= time)
+}
+
+// Returns whether a contact at `heard` stands in for a call that's still to come. It has to be
+// nearer to that call than to any before it, or a late call would also cancel the next one.
+fn Plan.is_made_early(self, call: Moment, agreed: Moment, heard: Moment, early: Wait) -> Bool {
+  claim if result { call - heard <= early }
+
+  ahead = call - heard
+  ahead <= early
+    and ahead < heard - agreed
+    and @calls.all(other => other >= call or ahead < heard - other)
+}
+
+// Returns the next contact that's promised by someone who was last heard at `heard`. They have owed
+// this plan's contacts since `start`, which is later if they took it up without being heard.
+pub fn Plan.next_contact(
+  self,
+  agreed: Moment,
+  heard: Moment,
+  start: Moment,
+  early: Wait,
+) -> Moment {
+  // It's the longest silence, the return or a listed call, and none of those is passed over.
+  claim result == start + @longest_silence
+    or (result > start and (result == @back or @calls.has(result)))
+
+  claim result <= start + @longest_silence
+  claim if @back is some(back) and back > start { result <= back }
+  claim every call in @calls {
+    if call > start and call - heard > early { result <= call }
+  }
+
+  var next = start + @longest_silence
+  if @back is some(back) and back > start { next = min(next, back) }
+  for call in @calls {
+    if call > start and not @is_made_early(call, agreed, heard, early) { next = min(next, call) }
+  }
+
+  next
+}
+
+// A time in which a party can't be reached. It includes `from` but not `until`.
+pub data DeadZone { from: Moment, until: Moment }
+
+pub data DeclaredZone { declared: Moment, zone: DeadZone }
+
+// A zone says nothing about the time before it was declared.
+fn DeclaredZone.covers(self, time: Moment) -> Bool {
+  claim result == (@zone.from <= time < @zone.until and time >= @declared)
+
+  max(@declared, @zone.from) <= time < @zone.until
+}
+
+// Returns the first time from `promised` on at which the party can be reached.
+pub fn allow_for_dead_zones(promised: Moment, zones: [DeclaredZone]) -> Moment {
+  claim result >= promised
+  claim every zone in zones { not zone.covers(result) }
+
+  // No time at which they could have called is skipped.
+  claim every time: Moment {
+    if promised <= time < result {
+      any zone in zones { zone.covers(time) }
+    }
+  }
+
+  var due = promised
+  while zones.first_where(zone => zone.covers(due)) is some(covering) { due = covering.zone.until }
+  due
+}
