@@ -1,0 +1,96 @@
+// A party's plans and dead zones over time. Old plans are kept, because they still bind anyone who
+// hasn't been heard since, and because a relayed message is judged by the plan of its time.
+import ./escalation { Wait }
+import ./plans { DeadZone, DeclaredZone, Plan, allow_for_dead_zones }
+
+// A contact that someone owes. It's `due` later than `promised` if that falls in a dead zone.
+pub data Promise { promised: Moment, due: Moment, is_from_earlier_plan: Bool = false }
+
+// Returns the promise that falls due first, or `newer` if they tie.
+pub fn sooner(older: Promise, newer: Promise) -> Promise {
+  claim result.due == min(older.due, newer.due)
+
+  if older.due < newer.due { older } else { newer }
+}
+
+data AgreedPlan { agreed: Moment, plan: Plan }
+
+// Both lists are in the order of when things were said, which isn't always when camp learned them.
+pub type Party {
+  pub readonly formed: Moment,
+  plans: List<AgreedPlan>,
+  zones: List<DeclaredZone> = [],
+}
+  claim @plans.size > 0
+
+pub fn Party.new(take plan: Plan, formed: Moment) -> Party {
+  Party { formed, plans: [AgreedPlan { agreed: formed, plan }] }
+}
+
+// Starts a new party under the same name.
+pub fn Party.form_again(edit self, take plan: Plan, formed: Moment) {
+  @formed = formed
+  @change_plan(plan, formed)
+}
+
+pub fn Party.change_plan(edit self, take plan: Plan, agreed: Moment) {
+  at = @plans.partition_point(each => each.agreed <= agreed)
+
+  // A plan that's replaced at the time it's agreed never bound anyone.
+  if at > 0 and @plans[at - 1].agreed == agreed {
+    @plans[at - 1].plan = plan
+  } else {
+    @plans.insert(at, AgreedPlan { agreed, plan })
+  }
+}
+
+pub fn Party.declare(edit self, zone: DeadZone, declared: Moment) {
+  at = @zones.partition_point(each => each.declared <= declared)
+  @zones.insert(at, DeclaredZone { declared, zone })
+}
+
+pub fn Party.route(self) -> Str { @plans[@plans.size - 1].plan.route }
+
+fn Party.zones_declared(self, from: Moment, until: Moment?) -> [DeclaredZone] {
+  rest = @zones[@zones.partition_point(each => each.declared < from)..]
+  end = until else return rest
+  rest[..rest.partition_point(each => each.declared < end)]
+}
+
+// Returns the first contact that's owed by a member who was last heard at `heard`, under any of the
+// plans that the party has had since. `left` is none for someone who's still in it.
+pub fn Party.promise(self, joined: Moment, left: Moment?, heard: Moment, early: Wait) -> Promise {
+  start = max(joined, heard)
+  first = @plans.partition_point(each => each.agreed <= start) - 1
+  if first < 0 { panic("a party has a plan from when it's formed") }
+
+  var soonest = @promise_under(first, start, left, heard, early)
+  for index in first + 1..@plans.size {
+    agreed = @plans[index].agreed
+    if left is some(end) and agreed >= end { break }
+    soonest = sooner(soonest, @promise_under(index, agreed, left, heard, early))
+  }
+
+  soonest
+}
+
+// A dead zone belongs to the plan that it was declared under, and only excuses those who hadn't
+// left by then.
+fn Party.promise_under(
+  self,
+  index: Size,
+  start: Moment,
+  left: Moment?,
+  heard: Moment,
+  early: Wait,
+) -> Promise {
+  require index < @plans.size
+
+  current = @plans[index]
+  var ended = left
+  if @plans.get(index + 1) is some(next) { ended = min(next.agreed, left else next.agreed) }
+
+  promised = current.plan.next_contact(current.agreed, heard, start, early)
+  due = allow_for_dead_zones(promised, @zones_declared(current.agreed, ended))
+  Promise { promised, due, is_from_earlier_plan: ended is not none }
+}
