@@ -1,0 +1,53 @@
+// What the keeper of the log can enter, and why an entry may be refused.
+import ./escalation { Weather }
+import ./plans { Plan }
+
+// Names of people or of parties. A party stands for everyone who was in it at the time.
+pub type Who = List<Text>
+
+// `at` is when it was written down.
+pub data Entry { at: Moment, event: Event }
+
+pub type Event =
+  | arrive(List<Text>)  // people join the expedition, at camp
+  | depart(NewParty)    // people leave camp
+  | message(Message)    // people are heard, by camp or by someone else
+  | come_back(Who)      // people are back at camp
+  | weather(Weather)
+
+pub data NewParty { who: Who, name: Text, plan: Plan }
+
+// A check-in, or with `via` a relayed message. `who` lists just those that it accounts for.
+pub data Message { who: Who, heard: Moment, via: Text? = none }
+
+// Returns when the thing happened, which for a relayed message is before it was written down.
+pub fn Entry.happened(self) -> Moment {
+  if @event is :message(message) { message.heard } else { @at }
+}
+
+pub type Refusal =
+  | out_of_order
+  | heard_in_future
+  | nobody_named
+  | unknown(Text)
+  | name_taken(Text)
+  | empty_party(Text)
+  | not_in_field(Text)
+  | not_at_camp(Text)
+  | plan_in_past
+
+Refusal is Shown {
+  fn text(self) -> Text {
+    match self {
+      :out_of_order => "this is earlier than the entry before it"
+      :heard_in_future => "they can't be heard later than the entry was made"
+      :nobody_named => "nobody is named"
+      :unknown(name) => "no person or party is named {name}"
+      :name_taken(name) => "the name {name} is in use"
+      :empty_party(name) => "nobody was in {name} at that time"
+      :not_in_field(name) => "{name} wasn't in the field at that time"
+      :not_at_camp(name) => "{name} isn't at camp"
+      :plan_in_past => "a plan's calls and return have to be later than when it's agreed"
+    }
+  }
+}

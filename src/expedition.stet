@@ -1,0 +1,140 @@
+// The library's front door. Make an Expedition, `record` each entry in the order it was written
+// down, and ask for the `statuses` at any time from the last entry on.
+import ./entries { Entry, NewParty, Refusal, Who }
+import ./escalation { Sky, Table, Wait }
+import ./party { Party, Promise }
+import ./person { Contact, Person, Place }
+
+const earliest = Moment.from_seconds(-576_460_752_304)
+
+pub type Expedition {
+  pub readonly escalation: Table,
+  early: Wait,
+  pub readonly latest: Moment = earliest,  // when the last entry was written down
+  pub readonly sky: Sky,
+  people: List<Person> = [],
+  parties: Map<Text, Party> = Map(),
+}
+
+// A contact up to `early` before a listed call counts as that call.
+pub fn Expedition.new(take escalation: Table, early: Wait = 0s) -> Expedition {
+  Expedition { escalation, early, sky: Sky() }
+}
+
+pub fn Expedition.record(edit self, entry: Entry) {
+  @check(entry)
+  @latest = entry.at
+  match entry.event {
+    :arrive(names) => for name in names { @people.push(Person(name, entry.at)) }
+    :depart(party) => form(edit @parties, party, entry.at)
+    :weather(weather) => @sky.change(weather, entry.at)
+    :message(_) | :come_back(_) => {}
+  }
+
+  for edit person in @people { person.apply(entry, @parties, @early) }
+}
+
+fn form(edit parties: Map<Text, Party>, new: NewParty, at: Moment) {
+  if edit parties.get(new.name) is some(party) {
+    party.form_again(new.plan, at)
+  } else {
+    parties[new.name] = Party(new.plan, at)
+  }
+}
+
+fn Expedition.check(self, entry: Entry) {
+  if entry.at < @latest { fail Refusal.out_of_order }
+  time = entry.happened()
+  if time > entry.at { fail Refusal.heard_in_future }
+
+  match entry.event {
+    :arrive(names) => @check_newcomers(names)
+    :depart(party) => {
+      @check_names(party.who, time)
+      @check_new_party(party, time)
+      for person in @people {
+        if person.is_among(party.who, time) and person.place() is not :camp {
+          fail Refusal.not_at_camp(person.name)
+        }
+      }
+    }
+    :message(message) => @check_in_field(message.who, time)
+    :come_back(who) => @check_in_field(who, time)
+    :weather(_) => {}
+  }
+}
+
+fn Expedition.has_person(self, name: Str) -> Bool { @people.any(person => person.name == name) }
+
+fn Expedition.check_newcomers(self, names: [Text]) {
+  if names.is_empty() { fail Refusal.nobody_named }
+  for index, name in names {
+    if @has_person(name) or @parties.has(name) or names[..index].has(name) {
+      fail Refusal.name_taken(name)
+    }
+  }
+}
+
+fn Expedition.check_names(self, who: Who, time: Moment) {
+  if who.is_empty() { fail Refusal.nobody_named }
+  for name in who {
+    if not @has_person(name) { @check_party(name, time) }
+  }
+}
+
+fn Expedition.check_party(self, name: Str, time: Moment) {
+  if not @parties.has(name) { fail Refusal.unknown(name) }
+  if not @people.any(person => person.party_at(time) == name) { fail Refusal.empty_party(name) }
+}
+
+fn Expedition.check_in_field(self, who: Who, time: Moment) {
+  @check_names(who, time)
+  for person in @people {
+    if who.has(person.name) and person.party_at(time) is none {
+      fail Refusal.not_in_field(person.name)
+    }
+  }
+}
+
+fn Expedition.check_new_party(self, party: NewParty, time: Moment) {
+  if @has_person(party.name) or @people.any(person => person.party_at(time) == party.name) {
+    fail Refusal.name_taken(party.name)
+  }
+
+  if not party.plan.is_ahead_of(time) { fail Refusal.plan_in_past }
+}
+
+// `level` is how many of the table's stages have been reached. It's 0 until the first one is.
+pub data Alert { level: Size }
+
+// `promise` is none for someone at camp, and `alert` is none for someone who's accounted for.
+pub data Status {
+  name: Text,
+  place: Place,
+  last_contact: Contact,
+  promise: Promise?,
+  alert: Alert?,
+}
+
+// Lists everyone, in the order they arrived.
+pub fn Expedition.statuses(self, now: Moment) -> List<Status> {
+  require now >= @latest
+
+  @people.map(person => @status(person, now))
+}
+
+fn Expedition.status(self, person: Person, now: Moment) -> Status {
+  Status {
+    name: person.name,
+    place: person.place(),
+    last_contact: person.last_contact,
+    promise: person.promise,
+    alert: @alert(person, now),
+  }
+}
+
+fn Expedition.alert(self, person: Person, now: Moment) -> Alert? {
+  promise = try person.promise
+  if now <= promise.due { return none }
+  Alert { level: @escalation.level(promise.due, @sky, now) }
+}

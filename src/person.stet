@@ -1,0 +1,94 @@
+// Where one person is, when they were last heard and what they owe, and how an entry changes that.
+import ./entries { Entry, Message, Who }
+import ./escalation { Wait }
+import ./party { Party, Promise, sooner }
+
+pub type Place = camp | party(Text)
+
+// `via` is who passed it on, or none if camp saw or heard them itself.
+pub data Contact { heard: Moment, via: Text? = none }
+
+data Stay { since: Moment, place: Place }
+
+pub type Person {
+  pub readonly name: Text,
+  pub readonly last_contact: Contact,
+  pub readonly promise: Promise? = none,
+  stays: List<Stay>,  // Oldest first. Each lasts until the next, so no two overlap.
+}
+  // Everyone is somewhere, and owes a contact unless that's camp.
+  claim @stays.size > 0 and (@stays[@stays.size - 1].place is :camp) == (@promise is none)
+
+pub fn Person.new(name: Str, arrived: Moment) -> Person {
+  Person {
+    name,
+    last_contact: Contact { heard: arrived },
+    stays: [Stay { since: arrived, place: :camp }],
+  }
+}
+
+pub fn Person.place(self) -> Place { @stays[@stays.size - 1].place }
+
+// Returns none if they weren't in the field at that time.
+pub fn Person.party_at(self, time: Moment) -> Str? {
+  stay = try @stays.last_where(each => each.since <= time)
+  if stay.place is :party(name) { name } else { none }
+}
+
+pub fn Person.is_among(self, who: Who, time: Moment) -> Bool {
+  who.has(@name) or (@party_at(time) is some(party) and who.any(name => name == party))
+}
+
+// Returns whether the entry says that they were seen or heard.
+pub fn Person.is_accounted_for(self, entry: Entry) -> Bool {
+  match entry.event {
+    :depart(party) => @is_among(party.who, entry.at)
+    :message(message) => @is_among(message.who, message.heard)
+    :come_back(who) => @is_among(who, entry.at)
+    :arrive(_) | :weather(_) => false
+  }
+}
+
+// The entry has been checked, and `parties` already has any plan that's in it.
+pub fn Person.apply(edit self, entry: Entry, parties: Map<Text, Party>, early: Wait) {
+  if not @is_accounted_for(entry) { return }
+  match entry.event {
+    :depart(party) => @pass_through_camp(:party(party.name), entry.at, parties, early)
+    :come_back(_) => @pass_through_camp(:camp, entry.at, parties, early)
+    :message(message) => @hear(message, parties, early)
+    :arrive(_) | :weather(_) => {}
+  }
+}
+
+// Camp sees everyone who leaves it or comes back.
+fn Person.pass_through_camp(
+  edit self,
+  take place: Place,
+  at: Moment,
+  parties: Map<Text, Party>,
+  early: Wait,
+) {
+  @stays.push(Stay { since: at, place })
+  @last_contact = Contact { heard: at }
+  @promise = first_promise(@stays, at, parties, early)
+}
+
+fn Person.hear(edit self, message: Message, parties: Map<Text, Party>, early: Wait) {
+  if message.heard < @last_contact.heard { return }
+  if message.heard > @last_contact.heard {
+    @last_contact = Contact { heard: message.heard, via: message.via }
+  }
+
+  @promise = first_promise(@stays, message.heard, parties, early)
+}
+
+// Returns the first contact that's owed to any party they've been in since they were last heard.
+fn first_promise(stays: [Stay], heard: Moment, parties: Map<Text, Party>, early: Wait) -> Promise? {
+  require stays.size > 0
+  claim (result is none) == (stays[stays.size - 1].place is :camp)
+
+  latest = stays[stays.size - 1]
+  :party(name) = latest.place else return none
+  party = parties.get(name) else panic("a party is recorded before anyone is put in it")
+  party.promise(latest.since, none, heard, early)
+}
