@@ -1,6 +1,6 @@
 // What the keeper of the log can enter, and why an entry may be refused.
 import ./escalation { Weather }
-import ./plans { Plan }
+import ./plans { DeadZone, Plan }
 
 // Names of people or of parties. A party stands for everyone who was in it at the time.
 pub type Who = List<Text>
@@ -12,13 +12,29 @@ pub type Event =
   | arrive(List<Text>)  // people join the expedition, at camp
   | depart(NewParty)    // people leave camp
   | message(Message)    // people are heard, by camp or by someone else
+  | change(Change)      // camp notes a change, without hearing from anyone
   | come_back(Who)      // people are back at camp
   | weather(Weather)
 
 pub data NewParty { who: Who, name: Text, plan: Plan }
 
 // A check-in, or with `via` a relayed message. `who` lists just those that it accounts for.
-pub data Message { who: Who, heard: Moment, via: Text? = none }
+// A change that it reports also counts from when they were heard.
+pub data Message { who: Who, heard: Moment, via: Text? = none, change: Change? = none }
+
+pub type Change =
+  | plan(party: Text, Plan)
+  | dead_zone(party: Text, DeadZone)
+  | split(NewParty)
+  | join(Who, party: Text)
+
+pub fn Entry.change(self) -> read Change? {
+  match @event {
+    :change(change) => change
+    :message(message) => message.change
+    else => none
+  }
+}
 
 // Returns when the thing happened, which for a relayed message is before it was written down.
 pub fn Entry.happened(self) -> Moment {
@@ -35,6 +51,8 @@ pub type Refusal =
   | not_in_field(Text)
   | not_at_camp(Text)
   | plan_in_past
+  | bad_dead_zone
+  | newer_news(Text)
 
 Refusal is Shown {
   fn text(self) -> Text {
@@ -48,6 +66,9 @@ Refusal is Shown {
       :not_in_field(name) => "{name} wasn't in the field at that time"
       :not_at_camp(name) => "{name} isn't at camp"
       :plan_in_past => "a plan's calls and return have to be later than when it's agreed"
+      :bad_dead_zone => "a dead zone has to end after it starts, and after it's declared"
+      :newer_news(name) =>
+        "the log has newer news of {name}: correct that, or enter this change by itself"
     }
   }
 }

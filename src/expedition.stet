@@ -1,6 +1,6 @@
 // The library's front door. Make an Expedition, `record` each entry in the order it was written
 // down, and ask for the `statuses` at any time from the last entry on.
-import ./entries { Entry, NewParty, Refusal, Who }
+import ./entries { Change, Entry, NewParty, Refusal, Who }
 import ./escalation { Sky, Table, Wait }
 import ./party { Party, Promise }
 import ./person { Contact, Person, Place }
@@ -28,10 +28,20 @@ pub fn Expedition.record(edit self, entry: Entry) {
     :arrive(names) => for name in names { @people.push(Person(name, entry.at)) }
     :depart(party) => form(edit @parties, party, entry.at)
     :weather(weather) => @sky.change(weather, entry.at)
-    :message(_) | :come_back(_) => {}
+    :message(_) | :change(_) | :come_back(_) => {}
   }
 
+  if entry.change() is some(change) { note_change(edit @parties, change, entry.happened()) }
   for edit person in @people { person.apply(entry, @parties, @early) }
+}
+
+fn note_change(edit parties: Map<Text, Party>, change: Change, time: Moment) {
+  match change {
+    :plan(name, plan) => parties[name].change_plan(plan, time)
+    :dead_zone(name, zone) => parties[name].declare(zone, time)
+    :split(party) => form(edit parties, party, time)
+    :join(_, _) => {}
+  }
 }
 
 fn form(edit parties: Map<Text, Party>, new: NewParty, at: Moment) {
@@ -60,7 +70,42 @@ fn Expedition.check(self, entry: Entry) {
     }
     :message(message) => @check_in_field(message.who, time)
     :come_back(who) => @check_in_field(who, time)
-    :weather(_) => {}
+    :change(_) | :weather(_) => {}
+  }
+
+  if entry.change() is some(change) { @check_change(change, time) }
+}
+
+fn Expedition.check_change(self, change: Change, time: Moment) {
+  match change {
+    :plan(party, plan) => {
+      @check_party(party, time)
+      if not plan.is_ahead_of(time) { fail Refusal.plan_in_past }
+    }
+    :dead_zone(party, zone) => {
+      @check_party(party, time)
+      if zone.until <= max(zone.from, time) { fail Refusal.bad_dead_zone }
+    }
+    :split(party) => {
+      @check_movers(party.who, time)
+      @check_new_party(party, time)
+    }
+    :join(who, party) => {
+      @check_movers(who, time)
+      @check_party(party, time)
+      if @parties[party].formed > time { fail Refusal.newer_news(party) }
+    }
+  }
+}
+
+// A relayed move can't go in under later news of the same person. A check-in from their old party
+// may have counted them when they had already gone, and only the keeper can tell.
+fn Expedition.check_movers(self, who: Who, time: Moment) {
+  @check_in_field(who, time)
+  for person in @people {
+    if person.is_among(who, time) and person.has_news_after(time) {
+      fail Refusal.newer_news(person.name)
+    }
   }
 }
 
@@ -97,7 +142,7 @@ fn Expedition.check_in_field(self, who: Who, time: Moment) {
 }
 
 fn Expedition.check_new_party(self, party: NewParty, time: Moment) {
-  if @has_person(party.name) or @people.any(person => person.party_at(time) == party.name) {
+  if @has_person(party.name) or @people.any(person => person.has_been_in(party.name, time)) {
     fail Refusal.name_taken(party.name)
   }
 

@@ -1,7 +1,7 @@
 import ./entries { Event, Message }
 import ./escalation { Stage }
 import ./helpers { at }
-import ./plans { Plan }
+import ./plans { DeadZone, Plan }
 
 fn calling_at(calls: List<Moment>) -> Plan { Plan { longest_silence: 24h, calls } }
 
@@ -26,8 +26,8 @@ fn Expedition.check_in(edit self, time: Moment, who: Who) {
   @enter(time, :message(Message { who, heard: time }))
 }
 
-fn Expedition.relay(edit self, time: Moment, who: Who, heard: Moment) {
-  @enter(time, :message(Message { who, heard, via: "Refugio" }))
+fn Expedition.relay(edit self, time: Moment, who: Who, heard: Moment, change: Change? = none) {
+  @enter(time, :message(Message { who, heard, via: "Refugio", change }))
 }
 
 // Each person's level, with - for someone who's accounted for.
@@ -107,4 +107,92 @@ test "a departure needs people at camp, a free name and a plan that lies ahead" 
 
   name = each("Ana", "Summit")
   expect camp.enter(at(9), :depart(NewParty { ..lake, name })) fails :name_taken(name)
+}
+
+fn carla_splits_off(call: Moment) -> Change {
+  :split(NewParty { who: ["Carla"], name: "Valley", plan: calling_at([call]) })
+}
+
+fn dead_zone(from: Moment, until: Moment) -> Change {
+  :dead_zone("Summit", DeadZone { from, until })
+}
+
+test "after a split each party answers for itself, and after a rejoin they share a plan" {
+  var camp = summit_day()
+  camp.check_in(at(12), ["Summit"])
+  camp.enter(at(12), :change(carla_splits_off(at(14))))
+  camp.check_in(at(15), ["Summit"])
+  expect camp.levels(at(15)) == "--1-"
+
+  camp.enter(at(16), :change(:join(["Valley"], "Summit")))
+  expect camp.levels(at(16)) == "--1-"
+  camp.check_in(at(17), ["Summit"])
+  expect camp.statuses(at(17))[2].promise == Promise { promised: at(18), due: at(18) }
+  expect camp.check_in(at(17), ["Valley"]) fails :empty_party("Valley")
+}
+
+test "a relay covers those who were in the party then, and not those who are now" {
+  var camp = summit_day()
+  camp.enter(at(8), :depart(NewParty { who: ["Dev"], name: "Lake", plan: calling_at([at(12)]) }))
+  camp.enter(at(13), :change(carla_splits_off(at(20))))
+  camp.enter(at(13), :change(:join(["Dev"], "Summit")))
+  camp.relay(at(14), ["Summit"], at(12))
+  expect camp.levels(at(14)) == "---1"
+}
+
+test "no change of plan or party excuses someone who hasn't been heard" {
+  var camp = summit_day()
+  camp.enter(
+    each(at(11), at(13)),
+    :change(each(Change.plan("Summit", calling_at([at(20)])), carla_splits_off(at(20)))),
+  )
+
+  expect camp.levels(at(13)) == "111-"
+}
+
+test "a dead zone that's declared in time puts the contact off, and a late one doesn't" {
+  var camp = summit_day()
+  camp.enter(at(8), :change(dead_zone(at(11), at(14))))
+  expect camp.levels(at(14)) == "----"
+  camp.enter(at(15), :change(dead_zone(at(11), at(20))))
+  expect camp.levels(at(15)) == "111-"
+}
+
+test "a dead zone that's relayed late clears only those who were heard declaring it" {
+  var camp = summit_day()
+  camp.relay(at(13), ["Ana"], at(10), dead_zone(at(11), at(14)))
+  expect camp.levels(at(13)) == "-11-"
+}
+
+test "a relayed split counts from when it was heard" {
+  var camp = summit_day()
+  camp.relay(at(15), ["Summit"], at(12), carla_splits_off(at(14)))
+  expect camp.levels(at(15)) == "--1-"
+  expect camp.statuses(at(15))[2].last_contact.heard == at(12)
+}
+
+test "a relayed split is refused if its people have been counted since" {
+  var camp = summit_day()
+  camp.check_in(at(13), ["Summit"])
+  expect camp.relay(at(15), ["Ana"], at(12), carla_splits_off(at(14))) fails :newer_news("Carla")
+}
+
+test "a relayed move can't mix up two parties that had the same name" {
+  var camp = summit_day()
+  valley = NewParty { who: ["Dev"], name: "Valley", plan: calling_at([]) }
+  camp.enter(at(9), :depart(valley))
+  camp.enter(at(10), :come_back(["Dev"]))
+  expect camp.relay(at(11), ["Ana"], at(8), carla_splits_off(at(14))) fails :name_taken("Valley")
+
+  camp.enter(at(11), :depart(valley))
+  expect camp.relay(at(12), ["Ana"], at(9), :join(["Ana"], "Valley")) fails :newer_news("Valley")
+}
+
+test "a change that makes no sense is refused" {
+  var camp = summit_day()
+  expect camp.enter(at(9), :change(dead_zone(at(11), at(11)))) fails :bad_dead_zone
+  expect camp.enter(at(9), :change(dead_zone(at(8), at(9)))) fails :bad_dead_zone
+  expect camp.enter(at(9), :change(:plan("Summit", calling_at([at(9)])))) fails :plan_in_past
+  expect camp.enter(at(9), :change(:join(["Dev"], "Summit"))) fails :not_in_field("Dev")
+  expect camp.enter(at(9), :change(:join(["Ana"], "Lake"))) fails :unknown("Lake")
 }

@@ -1,5 +1,5 @@
 // Where one person is, when they were last heard and what they owe, and how an entry changes that.
-import ./entries { Entry, Message, Who }
+import ./entries { Change, Entry, Message, Who }
 import ./escalation { Wait }
 import ./party { Party, Promise, sooner }
 
@@ -35,6 +35,20 @@ pub fn Person.party_at(self, time: Moment) -> Str? {
   if stay.place is :party(name) { name } else { none }
 }
 
+// Returns whether they've been in the party at any point from `time` on.
+pub fn Person.has_been_in(self, party: Str, time: Moment) -> Bool {
+  for stay in reverse @stays {
+    if stay.place is :party(name) and name == party { return true }
+    if stay.since <= time { break }
+  }
+
+  false
+}
+
+pub fn Person.has_news_after(self, time: Moment) -> Bool {
+  @last_contact.heard > time or @stays[@stays.size - 1].since > time
+}
+
 pub fn Person.is_among(self, who: Who, time: Moment) -> Bool {
   who.has(@name) or (@party_at(time) is some(party) and who.any(name => name == party))
 }
@@ -45,19 +59,46 @@ pub fn Person.is_accounted_for(self, entry: Entry) -> Bool {
     :depart(party) => @is_among(party.who, entry.at)
     :message(message) => @is_among(message.who, message.heard)
     :come_back(who) => @is_among(who, entry.at)
-    :arrive(_) | :weather(_) => false
+    :arrive(_) | :change(_) | :weather(_) => false
   }
 }
 
 // The entry has been checked, and `parties` already has any plan that's in it.
 pub fn Person.apply(edit self, entry: Entry, parties: Map<Text, Party>, early: Wait) {
-  if not @is_accounted_for(entry) { return }
+  // This comes before any move, so that a party's own report of a split accounts for both halves.
+  is_accounted_for = @is_accounted_for(entry)
+  if entry.change() is some(change) {
+    @follow(change, entry.happened())
+    @review(entry.at, parties, early)
+  }
+
+  if not is_accounted_for { return }
   match entry.event {
     :depart(party) => @pass_through_camp(:party(party.name), entry.at, parties, early)
     :come_back(_) => @pass_through_camp(:camp, entry.at, parties, early)
     :message(message) => @hear(message, parties, early)
-    :arrive(_) | :weather(_) => {}
+    :arrive(_) | :change(_) | :weather(_) => {}
   }
+}
+
+fn Person.follow(edit self, change: Change, time: Moment) {
+  match change {
+    :split(party) => if @is_among(party.who, time) { @move(party.name, time) }
+    :join(who, party) => if @is_among(who, time) { @move(party, time) }
+    :plan(_, _) | :dead_zone(_, _) => {}
+  }
+}
+
+fn Person.move(edit self, party: Str, time: Moment) {
+  :party(current) = @place() else panic("only people in the field change party")
+  if current != party { @stays.push(Stay { since: time, place: :party(party) }) }
+}
+
+// Takes in a change without hearing from them. Once a deadline is missed, that can't put it off.
+fn Person.review(edit self, now: Moment, parties: Map<Text, Party>, early: Wait) {
+  before = @promise else return
+  after = first_promise(@stays, @last_contact.heard, parties, early) else return
+  @promise = if now > before.due { sooner(before, after) } else { after }
 }
 
 // Camp sees everyone who leaves it or comes back.
@@ -89,6 +130,19 @@ fn first_promise(stays: [Stay], heard: Moment, parties: Map<Text, Party>, early:
 
   latest = stays[stays.size - 1]
   :party(name) = latest.place else return none
-  party = parties.get(name) else panic("a party is recorded before anyone is put in it")
-  party.promise(latest.since, none, heard, early)
+  var soonest = find(parties, name).promise(latest.since, none, heard, early)
+  for index in reverse 1..stays.size {
+    stay = stays[index - 1]
+    left = stays[index].since
+    if left <= heard { break }
+    if stay.place is :party(earlier) and stay.since < left {
+      soonest = sooner(find(parties, earlier).promise(stay.since, left, heard, early), soonest)
+    }
+  }
+
+  soonest
+}
+
+fn find(parties: Map<Text, Party>, name: Str) -> read Party {
+  parties.get(name) else panic("a party is recorded before anyone is put in it")
 }
