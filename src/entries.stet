@@ -15,6 +15,7 @@ pub type Event =
   | change(Change)      // camp notes a change, without hearing from anyone
   | come_back(Who)      // people are back at camp
   | weather(Weather)
+  | done(stage: Text, Who)  // camp has taken a stage's action for these people
 
 pub data NewParty { who: Who, name: Text, plan: Plan }
 
@@ -46,6 +47,7 @@ pub type Refusal =
   | heard_in_future
   | nobody_named
   | unknown(Text)
+  | unknown_stage(Text)
   | name_taken(Text)
   | empty_party(Text)
   | not_in_field(Text)
@@ -61,6 +63,7 @@ Refusal is Shown {
       :heard_in_future => "they can't be heard later than the entry was made"
       :nobody_named => "nobody is named"
       :unknown(name) => "no person or party is named {name}"
+      :unknown_stage(name) => "no stage is named {name}"
       :name_taken(name) => "the name {name} is in use"
       :empty_party(name) => "nobody was in {name} at that time"
       :not_in_field(name) => "{name} wasn't in the field at that time"

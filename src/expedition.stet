@@ -1,7 +1,7 @@
 // The library's front door. Make an Expedition, `record` each entry in the order it was written
 // down, and ask for the `statuses` at any time from the last entry on.
 import ./entries { Change, Entry, NewParty, Refusal, Who }
-import ./escalation { Sky, Table, Wait }
+import ./escalation { Sky, Stage, Table, Wait }
 import ./party { Party, Promise }
 import ./person { Contact, Person, Place }
 
@@ -28,7 +28,7 @@ pub fn Expedition.record(edit self, entry: Entry) {
     :arrive(names) => for name in names { @people.push(Person(name, entry.at)) }
     :depart(party) => form(edit @parties, party, entry.at)
     :weather(weather) => @sky.change(weather, entry.at)
-    :message(_) | :change(_) | :come_back(_) => {}
+    :message(_) | :change(_) | :come_back(_) | :done(_, _) => {}
   }
 
   if entry.change() is some(change) { note_change(edit @parties, change, entry.happened()) }
@@ -70,6 +70,13 @@ fn Expedition.check(self, entry: Entry) {
     }
     :message(message) => @check_in_field(message.who, time)
     :come_back(who) => @check_in_field(who, time)
+    :done(stage, who) => {
+      if not @escalation.stages.any(each => each.name == stage) {
+        fail Refusal.unknown_stage(stage)
+      }
+
+      @check_names(who, time)
+    }
     :change(_) | :weather(_) => {}
   }
 
@@ -149,8 +156,14 @@ fn Expedition.check_new_party(self, party: NewParty, time: Moment) {
   if not party.plan.is_ahead_of(time) { fail Refusal.plan_in_past }
 }
 
-// `level` is how many of the table's stages have been reached. It's 0 until the first one is.
-pub data Alert { level: Size }
+pub data Alert {
+  level: Size,          // how many of the table's stages have been reached, which may be none yet
+  to_do: List<Stage>,   // those of them whose action hasn't been taken, mildest first
+  upcoming: Upcoming?,  // the next stage with an action to take, if the table has one left
+}
+
+// `at` supposes that the weather stays as it is.
+pub data Upcoming { stage: Stage, at: Moment }
 
 // `promise` is none for someone at camp, and `alert` is none for someone who's accounted for.
 pub data Status {
@@ -180,6 +193,14 @@ fn Expedition.status(self, person: Person, now: Moment) -> Status {
 
 fn Expedition.alert(self, person: Person, now: Moment) -> Alert? {
   promise = try person.promise
-  if now <= promise.due { return none }
-  Alert { level: @escalation.level(promise.due, @sky, now) }
+  due = promise.due
+  if now <= due { return none }
+
+  open = @escalation.stages.filter(stage => not person.is_done(stage.name, due))
+  next = open.first_where(stage => not stage.is_reached(due, @sky, now))
+  Alert {
+    level: @escalation.level(due, @sky, now),
+    to_do: open.filter(stage => stage.is_reached(due, @sky, now)),
+    upcoming: next.map(stage => Upcoming { stage, at: due + stage.wait(@sky.current) }),
+  }
 }

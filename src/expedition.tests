@@ -1,5 +1,4 @@
 import ./entries { Event, Message }
-import ./escalation { Stage }
 import ./helpers { at }
 import ./plans { DeadZone, Plan }
 
@@ -195,4 +194,38 @@ test "a change that makes no sense is refused" {
   expect camp.enter(at(9), :change(:plan("Summit", calling_at([at(9)])))) fails :plan_in_past
   expect camp.enter(at(9), :change(:join(["Dev"], "Summit"))) fails :not_in_field("Dev")
   expect camp.enter(at(9), :change(:join(["Ana"], "Lake"))) fails :unknown("Lake")
+}
+
+fn Expedition.actions(self, index: Size, now: Moment) -> (List<Text>, Moment?) {
+  statuses = @statuses(now)
+  alert = statuses[index].alert else panic("they aren't overdue")
+  (alert.to_do.map(stage => stage.name), alert.upcoming?.at)
+}
+
+test "an action stays on the list until it's taken, and taking it lowers nothing" {
+  var camp = summit_day()
+  expect camp.actions(0, at(12, 10)) == ([], at(12, 30))
+  expect camp.actions(0, at(13)) == (["call"], at(16))
+  camp.enter(at(13), :weather(:poor))
+  expect camp.actions(0, at(13)) == (["call"], at(14))
+
+  camp.enter(at(15), :done("call", ["Ana"]))
+  expect camp.actions(0, at(15)) == (["search"], none)
+  expect camp.actions(1, at(15)) == (["call", "search"], none)
+  expect camp.levels(at(15)) == "222-"
+  expect camp.enter(at(15), :done("pray", ["Ana"])) fails :unknown_stage("pray")
+}
+
+test "an action for one missed contact doesn't count for the next" {
+  var camp = summit_day()
+  camp.enter(at(13), :done("call", ["Summit"]))
+  camp.check_in(at(14), ["Summit"])
+  expect camp.actions(0, at(19)) == (["call"], at(22))
+}
+
+test "an action that's taken ahead of its stage isn't asked for again" {
+  var camp = summit_day()
+  camp.enter(at(13), :done("search", ["Summit"]))
+  expect camp.actions(0, at(13)) == (["call"], none)
+  expect camp.actions(0, at(17)) == (["call"], none)
 }

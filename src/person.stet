@@ -15,6 +15,7 @@ pub type Person {
   pub readonly last_contact: Contact,
   pub readonly promise: Promise? = none,
   stays: List<Stay>,  // Oldest first. Each lasts until the next, so no two overlap.
+  actions: Map<Text, Moment> = Map(),  // when each stage's action was last taken for them
 }
   // Everyone is somewhere, and owes a contact unless that's camp.
   claim @stays.size > 0 and (@stays[@stays.size - 1].place is :camp) == (@promise is none)
@@ -53,18 +54,25 @@ pub fn Person.is_among(self, who: Who, time: Moment) -> Bool {
   who.has(@name) or (@party_at(time) is some(party) and who.any(name => name == party))
 }
 
+// An action that was taken before a contact fell due doesn't count for it.
+pub fn Person.is_done(self, stage: Str, due: Moment) -> Bool {
+  @actions.get(stage) is some(taken) and taken > due
+}
+
 // Returns whether the entry says that they were seen or heard.
 pub fn Person.is_accounted_for(self, entry: Entry) -> Bool {
   match entry.event {
     :depart(party) => @is_among(party.who, entry.at)
     :message(message) => @is_among(message.who, message.heard)
     :come_back(who) => @is_among(who, entry.at)
-    :arrive(_) | :change(_) | :weather(_) => false
+    :arrive(_) | :change(_) | :weather(_) | :done(_, _) => false
   }
 }
 
 // The entry has been checked, and `parties` already has any plan that's in it.
 pub fn Person.apply(edit self, entry: Entry, parties: Map<Text, Party>, early: Wait) {
+  if entry.event is :done(stage, who) and @is_among(who, entry.at) { @actions[stage] = entry.at }
+
   // This comes before any move, so that a party's own report of a split accounts for both halves.
   is_accounted_for = @is_accounted_for(entry)
   if entry.change() is some(change) {
@@ -77,7 +85,7 @@ pub fn Person.apply(edit self, entry: Entry, parties: Map<Text, Party>, early: W
     :depart(party) => @pass_through_camp(:party(party.name), entry.at, parties, early)
     :come_back(_) => @pass_through_camp(:camp, entry.at, parties, early)
     :message(message) => @hear(message, parties, early)
-    :arrive(_) | :change(_) | :weather(_) => {}
+    :arrive(_) | :change(_) | :weather(_) | :done(_, _) => {}
   }
 }
 
