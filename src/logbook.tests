@@ -1,0 +1,68 @@
+import ./helpers { at }
+
+fn parse(text: Str) -> Line { parse_line(text, time.date(at(0))) }
+
+fn event(text: Str) -> Event {
+  :entry(entry) = parse("12:00 {text}") else panic("it isn't an entry")
+  entry.event
+}
+
+fn complaint(text: Str) -> Text {
+  _ = parse(text) catch e { return e.message }
+  "none"
+}
+
+test "a stage's wait carries over to worse weather unless it's given" {
+  expect parse(`stage call after 1h30m poor 1h "Call; use #2" # all channels`)
+    == :stage(Stage { name: "call", action: "Call; use #2", fair: 90m, poor: 1h, storm: 1h })
+
+  expect parse(`stage call after 2h storm 0m "Call"`)
+    == :stage(Stage { name: "call", action: "Call", fair: 2h, poor: 2h, storm: 0s })
+}
+
+test "settings, dates and comments" {
+  expect parse("early 15m") == :early(15m)
+  expect parse("1970-01-02") == :day(time.date(at(24)))
+  expect parse(each("", " \t", `# 6" of snow`)) == :blank
+}
+
+test "a trip plan" {
+  plan = Plan { longest_silence: 6h, calls: [at(18), at(31)], back: at(44), route: "the col" }
+  expect event(
+    `depart Ana Iñaki as Summit every 6h calls 18:00 1970-01-02T07:00 back 1970-01-02T20:00 "the col"`
+  ) == :depart(NewParty { who: ["Ana", "Iñaki"], name: "Summit", plan })
+}
+
+test "each other kind of entry" {
+  plan = Plan { longest_silence: 2h }
+  expect event("arrive Ana Ben") == :arrive(["Ana", "Ben"])
+  expect event("return Summit Ben") == :come_back(["Summit", "Ben"])
+  expect event("weather storm") == :weather(:storm)
+  expect event("done call Ana") == :done("call", ["Ana"])
+  expect event("checkin Ana") == :message(Message { who: ["Ana"], heard: at(12) })
+  expect event("plan Summit every 2h") == :change(:plan("Summit", plan))
+  expect event("join Ana Lake to Summit") == :change(:join(["Ana", "Lake"], "Summit"))
+  expect event("split Ana as Lake every 2h")
+    == :change(:split(NewParty { who: ["Ana"], name: "Lake", plan }))
+}
+
+test "a message can report a change" {
+  change = Change.dead_zone("Summit", DeadZone { from: at(11), until: at(14) })
+  expect event("relay Ana heard 10:30 via Refugio; deadzone Summit 11:00 to 14:00")
+    == :message(Message { who: ["Ana"], heard: at(10, 30), via: "Refugio", change })
+}
+
+test "a mistake is named" {
+  expect complaint("12:00 relay Ana via Ben") == `expected "heard", but found "via"`
+  expect complaint("12:00 checkin") == "expected a name, but found the end of the line"
+  expect complaint("12:00 checkin Ana every 2h")
+    == `expected the end of the line, but found "every"`
+  expect complaint("12:00 checkin Ana; sing")
+    == `expected plan, deadzone, split or join, but found "sing"`
+  expect complaint("12:00 plan Summit every 0m") == "the time between contacts can't be zero"
+  expect complaint(`12:00 plan Summit every 1h "the col`) == "a quote isn't closed"
+  expect complaint("early {each("-1m", "30s", "15")}").starts_with("expected a length of time")
+  expect complaint("{each("24:00", "12:00:30", "2027-02-30")} checkin Ana")
+    .starts_with("expected a time")
+  expect parse_line("12:00 checkin Ana", none) fails BadSyntax { .. }
+}
