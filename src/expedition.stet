@@ -181,6 +181,9 @@ pub fn Expedition.statuses(self, now: Moment) -> List<Status> {
   @people.map(person => @status(person, now))
 }
 
+// Returns the route in a party's latest plan, or none if no party has had that name.
+pub fn Expedition.route(self, party: Str) -> Str? { (try @parties.get(party)).route() }
+
 fn Expedition.status(self, person: Person, now: Moment) -> Status {
   Status {
     name: person.name,

@@ -1,0 +1,122 @@
+// Lays out the board that the keeper reads: who is where, what to do now and what comes next.
+import time
+import unicode
+import ./escalation { Table }
+import ./expedition { Expedition, Status }
+
+type Row = List<Text>
+
+pub fn render(expedition: Expedition, now: Moment) -> Text {
+  statuses = expedition.statuses(now)
+  overdue = statuses.count(status => status.alert is not none)
+  weather = expedition.sky.current.name
+
+  var board = "{time.date(now)} {clock(now)}, weather {weather}: "
+  board.add("{overdue} overdue, {statuses.size - overdue} accounted for\n\n")
+  board.add(unicode.format_table(people(statuses, expedition.escalation, now), []))
+  board.add(section("Do now", to_do(statuses, expedition.escalation)))
+  board.add(section("Next", upcoming(statuses, now)))
+  board.add(section("Routes", routes(expedition, statuses)))
+  board
+}
+
+fn section(title: Str, rows: [Row]) -> Text {
+  if rows.is_empty() { "" } else { "\n{title}\n{unicode.format_table(rows, [])}" }
+}
+
+// Those who are overdue come first, the longest overdue at the top.
+fn people(statuses: [Status], escalation: Table, now: Moment) -> List<Row> {
+  var rows: List<Row> = [["Person", "Where", "Last contact", "Promised", "Status"]]
+  for status in statuses.sorted_by(each => min(each.promise?.due else now, now)) {
+    contact = status.last_contact
+    var heard = when(contact.heard, now)
+    if contact.via is some(via) { heard.add(" via {via}") }
+    place: Text = match status.place {
+      :camp => "camp"
+      :party(name) => name
+    }
+
+    rows.push([status.name, place, heard, promised(status, now), standing(status, escalation, now)])
+  }
+
+  rows
+}
+
+fn promised(status: Status, now: Moment) -> Text {
+  promise = status.promise else return "-"
+  var text = when(promise.promised, now)
+  if promise.due > promise.promised { text.add(", dead zone to {when(promise.due, now)}") }
+  if promise.is_from_earlier_plan { text.add(" (earlier plan)") }
+  text
+}
+
+fn standing(status: Status, escalation: Table, now: Moment) -> Text {
+  (some(promise), some(alert)) = (status.promise, status.alert) else return "accounted for"
+  overdue = "OVERDUE {length(now - promise.due)}"
+  if alert.level == 0 { return overdue }
+  "{overdue}, stage {alert.level} ({escalation.stages[alert.level - 1].name})"
+}
+
+fn to_do(statuses: [Status], escalation: Table) -> List<Row> {
+  var rows = List<Row>()
+  for stage in escalation.stages {
+    waiting = statuses.filter(status => status.alert is some(alert) and alert.to_do.has(stage))
+    if not waiting.is_empty() {
+      rows.push([stage.name, waiting.map(status => status.name).join(", "), stage.action])
+    }
+  }
+
+  rows
+}
+
+// What happens next for one person if nothing is heard.
+data Step { at: Moment, name: Text, action: Text }
+
+fn next_step(status: Status) -> Step? {
+  promise = try status.promise
+  alert = status.alert
+    else return Step { at: promise.due, name: "listen", action: "Contact is due" }
+  next = try alert.upcoming
+  Step { at: next.at, name: next.stage.name, action: next.stage.action }
+}
+
+fn upcoming(statuses: [Status], now: Moment) -> List<Row> {
+  var names_by_step = Map<Step, List<Text>>()
+  for status in statuses {
+    if next_step(status) is some(step) { names_by_step.get_or_insert(step, []).push(status.name) }
+  }
+
+  var rows = List<Row>()
+  for step in names_by_step.keys().sorted_by(each => each.at) {
+    rows.push([when(step.at, now), step.name, names_by_step[step].join(", "), step.action])
+  }
+
+  rows
+}
+
+fn routes(expedition: Expedition, statuses: [Status]) -> List<Row> {
+  var rows = List<Row>()
+  for status in statuses {
+    if status.place is :party(name) and expedition.route(name) is some(route) and route != "" {
+      rows.push_unique([name, route])
+    }
+  }
+
+  rows
+}
+
+fn clock(moment: Moment) -> Text {
+  of_day = time.time_of_day(moment)
+  "{of_day.hour.zero_pad(2)}:{of_day.minute.zero_pad(2)}"
+}
+
+// The date is left out if it's today's.
+fn when(moment: Moment, now: Moment) -> Text {
+  date = time.date(moment)
+  if date == time.date(now) { clock(moment) } else { "{date} {clock(moment)}" }
+}
+
+fn length(duration: Duration) -> Text {
+  minutes = duration / 1m
+  if minutes < 60 { "{minutes}m" } else { "{minutes / 60}h{(minutes % 60).zero_pad(2)}m" }
+}
