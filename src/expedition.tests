@@ -157,6 +157,14 @@ test "a dead zone that's declared in time puts the contact off, and a late one d
   expect camp.levels(at(15)) == "111-"
 }
 
+test "someone who's split off and put back at once shares the party's later dead zone" {
+  var camp = summit_day()
+  camp.enter(at(8), :change(carla_splits_off(at(9))))
+  camp.enter(at(8), :change(:join(["Carla"], "Summit")))
+  camp.enter(at(9), :change(dead_zone(at(11), at(14))))
+  expect camp.levels(at(14)) == "----"
+}
+
 test "a dead zone that's relayed late clears only those who were heard declaring it" {
   var camp = summit_day()
   camp.relay(at(13), ["Ana"], at(10), dead_zone(at(11), at(14)))

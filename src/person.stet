@@ -98,8 +98,12 @@ fn Person.follow(edit self, change: Change, time: Moment) {
 }
 
 fn Person.move(edit self, party: Str, time: Moment) {
-  :party(current) = @place() else panic("only people in the field change party")
-  if current != party { @stays.push(Stay { since: time, place: :party(party) }) }
+  if @promise is none { panic("only people in the field change party") }
+
+  // A move that's corrected at once never happened.
+  if @stays[@stays.size - 1].since == time { _ = @stays.pop() }
+  place = Place.party(party)
+  if @stays.last()?.place != place { @stays.push(Stay { since: time, place }) }
 }
 
 // Takes in a change without hearing from them. Once a deadline is missed, that can't put it off.
