@@ -34,6 +34,13 @@ pub fn Sky.last_had(self, weather: Weather, now: Moment) -> Moment? {
   }
 }
 
+// Returns whether all the changes of weather were made by this time.
+pub spec fn Sky.is_known_by(self, time: Moment) -> Bool {
+  (@fair_ended else time) <= time
+    and (@poor_ended else time) <= time
+    and (@storm_ended else time) <= time
+}
+
 pub fn Sky.change(edit self, weather: Weather, at: Moment) {
   claim @current == weather
 
@@ -103,9 +110,7 @@ pub fn Table.level(self, due: Moment, sky: Sky, now: Moment) -> Size {
 
 // A stage is never late, whatever the weather was before, and never comes before its shortest wait.
 pub proof fn stages_are_on_time(stage: Stage, due: Moment, sky: Sky, now: Moment) {
-  require every weather: Weather {
-    if sky.last_had(weather, now) is some(last) { last <= now }
-  }
+  require sky.is_known_by(now)
 
   claim if now > due and now >= due + stage.wait(sky.current) { stage.is_reached(due, sky, now) }
   claim if stage.is_reached(due, sky, now) {

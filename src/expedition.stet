@@ -15,6 +15,12 @@ pub type Expedition {
   people: List<Person> = [],
   parties: Map<Text, Party> = Map(),
 }
+  // Nobody is listed twice.
+  claim every i in 0..@people.size {
+    every j in 0..i { @people[i].name != @people[j].name }
+  }
+
+  claim @sky.is_known_by(@latest)
 
 // A contact up to `early` before a listed call counts as that call.
 pub fn Expedition.new(take escalation: Table, early: Wait = 0s) -> Expedition {
@@ -22,6 +28,26 @@ pub fn Expedition.new(take escalation: Table, early: Wait = 0s) -> Expedition {
 }
 
 pub fn Expedition.record(edit self, entry: Entry) {
+  claim if fails { identical(self, old self) }
+  claim if succeeds { @latest == entry.at and entry.at >= old @latest }
+
+  // Nobody drops off the list.
+  claim @people.size >= old @people.size
+  claim every i, before in old @people { @people[i].name == before.name }
+
+  // A message counts from when it was heard, and only for those that it accounts for.
+  claim if succeeds {
+    every i, before in old @people { @people[i].follows_contact_rules(before, entry) }
+  }
+
+  // Without word of someone, their alert isn't lowered.
+  claim if succeeds {
+    every i, before in old @people {
+      before.has_word_in(entry)
+        or @gravity(@people[i], entry.at) >= (old self).gravity(before, entry.at)
+    }
+  }
+
   @check(entry)
   @latest = entry.at
   match entry.event {
@@ -174,9 +200,42 @@ pub data Status {
   alert: Alert?,
 }
 
+// Ranks alerts: 0 for someone who's accounted for, 1 if they're overdue, and 1 more for each stage.
+spec fn Expedition.gravity(self, person: Person, now: Moment) -> Int {
+  if person.promise is some(promise) and now > promise.due {
+    1 + @escalation.level(promise.due, @sky, now)
+  } else {
+    0
+  }
+}
+
+// Between entries, time never lowers an alert.
+pub proof fn time_lowers_nothing(
+  expedition: Expedition,
+  person: Person,
+  now: Moment,
+  later: Moment,
+) {
+  require now <= later
+
+  claim expedition.gravity(person, later) >= expedition.gravity(person, now)
+}
+
+spec fn Expedition.is_shown_by(self, person: Person, status: Status, now: Moment) -> Bool {
+  status.name == person.name
+    and status.place == person.place()
+    and status.last_contact == person.last_contact
+    and status.promise == person.promise
+    and (status.place is :camp) == (status.promise is none)
+    and @gravity(person, now) == if status.alert is some(alert) { 1 + alert.level } else { 0 }
+}
+
 // Lists everyone, in the order they arrived.
 pub fn Expedition.statuses(self, now: Moment) -> List<Status> {
   require now >= @latest
+
+  claim result.size == @people.size
+  claim every i, status in result { @is_shown_by(@people[i], status, now) }
 
   @people.map(person => @status(person, now))
 }

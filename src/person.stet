@@ -69,8 +69,41 @@ pub fn Person.is_accounted_for(self, entry: Entry) -> Bool {
   }
 }
 
+// The claims' own version of `is_among`, kept apart so that one slip can't change both.
+spec fn Person.is_named(self, who: Who, time: Moment) -> Bool {
+  any name in who { name == @name or @party_at(time) == name }
+}
+
+// Returns whether the entry says that they were seen or heard, no earlier than their last contact.
+pub spec fn Person.has_word_in(self, entry: Entry) -> Bool {
+  match entry.event {
+    :message(message) =>
+      @is_named(message.who, message.heard) and message.heard >= @last_contact.heard
+    :depart(party) => @is_named(party.who, entry.at)
+    :come_back(who) => @is_named(who, entry.at)
+    else => false
+  }
+}
+
+// Says how `self` may differ from `before`, once the entry has been applied.
+pub spec fn Person.follows_contact_rules(self, before: Person, entry: Entry) -> Bool {
+  if before.has_word_in(entry) {
+    @last_contact.heard == if entry.event is :message(message) { message.heard } else { entry.at }
+  } else {
+    @last_contact == before.last_contact
+      and (@promise is none) == (before.promise is none)
+      and (if entry.change() is none { @promise == before.promise })
+      and (if before.promise is some(missed) and entry.at > missed.due {
+        @promise is some(promise) and promise.due <= missed.due
+      })
+  }
+}
+
 // The entry has been checked, and `parties` already has any plan that's in it.
 pub fn Person.apply(edit self, entry: Entry, parties: Map<Text, Party>, early: Wait) {
+  claim @name == old @name
+  claim @follows_contact_rules(old self, entry)
+
   if entry.event is :done(stage, who) and @is_among(who, entry.at) { @actions[stage] = entry.at }
 
   // This comes before any move, so that a party's own report of a split accounts for both halves.
