@@ -23,3 +23,26 @@ SPEC.md is a short brief, so these were decided here. Each errs toward a false a
    of party or an action taken.
 6. A dead zone puts a contact off until the zone ends, and no longer.
 7. An entry that's refused changes nothing.
+
+## Other rules
+- A contact is missed once its time has passed, and not at that time itself.
+- An early contact stands in for one listed call at most, and only if it's nearer to that call than
+  to the call before, or to when the plan was agreed. It never stands in for the return.
+- Any contact at or after the `back` time keeps that promise, even by radio.
+- A message that's older than someone's last contact is accepted, and doesn't count as word of them.
+  Any change that it reports still goes into the party's history.
+- A dead zone includes its start but not its end, and zones that touch run together. It doesn't
+  excuse someone who had left the party before it was declared, or a contact that's owed under an
+  earlier plan. Those who join the party later share it.
+- A plan or a move that's replaced in the same minute never took effect.
+- A relayed split or join is refused if the log has later news of anyone that it moves, since a
+  check-in from their old party may have counted them wrongly. It's also refused if it could mix up
+  two parties that had the same name.
+- A party ends when it's empty, and its name can then be used for another party, but not a person.
+- Someone at camp joins a party in the field by departing as a party of their own, and then joining.
+- `done` counts only for a contact that was already missed when it was entered. It may be entered
+  before its stage is reached, and that action then isn't asked for.
+- The weather is fair until the log says otherwise. The table is fixed for the whole log.
+- Names are matched exactly, including their case. `as`, `to`, `heard`, `via`, `calls`, `every` and
+  `back` can't be names.
+- Times have no zone, so a change to or from daylight saving time isn't allowed for.
