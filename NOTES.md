@@ -34,6 +34,7 @@ SPEC.md is a short brief, so these were decided here. Each errs toward a false a
 - A dead zone includes its start but not its end, and zones that touch run together. It doesn't
   excuse someone who had left the party before it was declared, or a contact that's owed under an
   earlier plan. Those who join the party later share it.
+- A new plan that gives no route keeps the party's last one on the board.
 - A plan or a move that's replaced in the same minute never took effect.
 - A relayed split or join is refused if the log has later news of anyone that it moves, since a
   check-in from their old party may have counted them wrongly. It's also refused if it could mix up

@@ -97,7 +97,7 @@ fn upcoming(statuses: [Status], now: Moment) -> List<Row> {
 fn routes(expedition: Expedition, statuses: [Status]) -> List<Row> {
   var rows = List<Row>()
   for status in statuses {
-    if status.place is :party(name) and expedition.route(name) is some(route) and route != "" {
+    if status.place is :party(name) and expedition.route(name) is some(route) {
       rows.push_unique([name, route])
     }
   }

@@ -240,7 +240,7 @@ pub fn Expedition.statuses(self, now: Moment) -> List<Status> {
   @people.map(person => @status(person, now))
 }
 
-// Returns the route in a party's latest plan, or none if no party has had that name.
+// Returns the last route that a party gave, or none if there's no such party or it gave none.
 pub fn Expedition.route(self, party: Str) -> Str? { (try @parties.get(party)).route() }
 
 fn Expedition.status(self, person: Person, now: Moment) -> Status {

@@ -49,7 +49,11 @@ pub fn Party.declare(edit self, zone: DeadZone, declared: Moment) {
   @zones.insert(at, DeclaredZone { declared, zone })
 }
 
-pub fn Party.route(self) -> Str { @plans[@plans.size - 1].plan.route }
+// Returns the last route that the party gave, so that a change of times doesn't hide where to look.
+pub fn Party.route(self) -> Str? {
+  latest = try @plans.last_where(each => each.agreed >= @formed and each.plan.route != "")
+  latest.plan.route
+}
 
 fn Party.zones_declared(self, from: Moment, until: Moment?) -> [DeclaredZone] {
   rest = @zones[@zones.partition_point(each => each.declared < from)..]

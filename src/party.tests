@@ -46,3 +46,13 @@ test "a dead zone excuses neither those who had left nor a later plan" {
   party.change_plan(calling_at(at(13)), at(10))
   expect owed(party, at(10)).due == at(13)
 }
+
+test "a route lasts until another is given, but isn't passed on with the party's name" {
+  var party = Party(Plan { longest_silence: 6h, route: "the col" }, at(7))
+  party.change_plan(calling_at(at(18)), at(10))
+  expect party.route() == "the col"
+  party.change_plan(Plan { longest_silence: 6h, route: "the lake" }, at(11))
+  expect party.route() == "the lake"
+  party.form_again(calling_at(at(18)), at(12))
+  expect party.route() is none
+}
