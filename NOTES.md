@@ -20,7 +20,7 @@ SPEC.md is a short brief, so these were decided here. Each errs toward a false a
 3. A relayed message counts from when the party was actually heard.
 4. A check-in clears only the people it accounts for.
 5. Silence never lowers an alert: not time, better weather, a new plan, a late dead zone, a change
-   of party or an action taken.
+   of party, an action taken or a repeat of old news.
 6. A dead zone puts a contact off until the zone ends, and no longer.
 7. An entry that's refused changes nothing.
 
@@ -29,8 +29,8 @@ SPEC.md is a short brief, so these were decided here. Each errs toward a false a
 - An early contact stands in for one listed call at most, and only if it's nearer to that call than
   to the call before, or to when the plan was agreed. It never stands in for the return.
 - Any contact at or after the `back` time keeps that promise, even by radio.
-- A message that's older than someone's last contact is accepted, and doesn't count as word of them.
-  Any change that it reports still goes into the party's history.
+- A message that's no newer than someone's last contact is accepted, and doesn't count as word of
+  them. Any change that it reports still goes into the party's history.
 - A dead zone includes its start but not its end, and zones that touch run together. It doesn't
   excuse someone who had left the party before it was declared, or a contact that's owed under an
   earlier plan. Those who join the party later share it.

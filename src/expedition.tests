@@ -171,6 +171,25 @@ test "a dead zone that's relayed late clears only those who were heard declaring
   expect camp.levels(at(13)) == "-11-"
 }
 
+test "a repeat of someone's last contact isn't word of them" {
+  var camp = summit_day()
+  camp.check_in(at(8), ["Summit"])
+  camp.relay(at(17), ["Ana", "Ben"], at(9), dead_zone(at(10), at(20)))
+  expect camp.levels(at(17)) == "--2-"
+
+  change = each<Change?>(none, dead_zone(at(10), at(20)), :plan("Summit", calling_at([])))
+  camp.relay(at(17, 10), ["Summit"], at(8), change)
+  expect camp.levels(at(17, 10)) == "--2-"
+  expect camp.statuses(at(17, 10))[2].last_contact == Contact { heard: at(8) }
+}
+
+test "a second check-in in the same minute can still report a new plan" {
+  var camp = summit_day()
+  camp.check_in(at(8), ["Summit"])
+  camp.relay(at(8), ["Summit"], at(8), :plan("Summit", calling_at([at(20)])))
+  expect camp.levels(at(20)) == "----"
+}
+
 test "a relayed split counts from when it was heard" {
   var camp = summit_day()
   camp.relay(at(15), ["Summit"], at(12), carla_splits_off(at(14)))

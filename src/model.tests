@@ -135,7 +135,8 @@ fn Model.record(edit self, event: Event, now: Int) {
   }
 
   for index in 0..3 {
-    is_news = accounted.has(index) and heard >= @walkers[index].heard
+    is_seen = event is :depart(_) | :come_back(_)
+    is_news = accounted.has(index) and (is_seen or heard > @walkers[index].heard)
     if is_news { @walkers[index].heard = heard }
     var due = @first_deadline(@walkers[index], now)
     if not is_news and @walkers[index].due is some(missed) and missed < now {

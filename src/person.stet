@@ -74,11 +74,11 @@ spec fn Person.is_named(self, who: Who, time: Moment) -> Bool {
   any name in who { name == @name or @party_at(time) == name }
 }
 
-// Returns whether the entry says that they were seen or heard, no earlier than their last contact.
+// Returns whether the entry says that camp saw them, or they were heard after their last contact.
 pub spec fn Person.has_word_in(self, entry: Entry) -> Bool {
   match entry.event {
     :message(message) =>
-      @is_named(message.who, message.heard) and message.heard >= @last_contact.heard
+      @is_named(message.who, message.heard) and message.heard > @last_contact.heard
     :depart(party) => @is_named(party.who, entry.at)
     :come_back(who) => @is_named(who, entry.at)
     else => false
@@ -160,11 +160,8 @@ fn Person.pass_through_camp(
 }
 
 fn Person.hear(edit self, message: Message, parties: Map<Text, Party>, early: Wait) {
-  if message.heard < @last_contact.heard { return }
-  if message.heard > @last_contact.heard {
-    @last_contact = Contact { heard: message.heard, via: message.via }
-  }
-
+  if message.heard <= @last_contact.heard { return }
+  @last_contact = Contact { heard: message.heard, via: message.via }
   @promise = first_promise(@stays, message.heard, parties, early)
 }
 
