@@ -32,8 +32,9 @@ SPEC.md is a short brief, so these were decided here. Each errs toward a false a
 - A message that's no newer than someone's last contact is accepted, and doesn't count as word of
   them. Any change that it reports still goes into the party's history.
 - A dead zone includes its start but not its end, and zones that touch run together. It doesn't
-  excuse someone who had left the party before it was declared, or a contact that's owed under an
-  earlier plan. Those who join the party later share it.
+  excuse someone who had left the party by the minute it was declared. Those who join later share it.
+- A dead zone only excuses contacts that are owed under the plan it was declared under. If a zone
+  and a plan date from the same minute, the order of their lines says which came first.
 - A new plan that gives no route keeps the party's last one on the board.
 - A plan or a move that's replaced in the same minute never took effect.
 - A relayed split or join is refused if the log has later news of anyone that it moves, since a

@@ -157,6 +157,28 @@ test "a dead zone that's declared in time puts the contact off, and a late one d
   expect camp.levels(at(15)) == "111-"
 }
 
+test "a new plan has no dead zones, even ones that were declared in the same minute" {
+  var camp = summit_day()
+  now = each(at(7), at(8))
+  camp.check_in(now, ["Summit"])
+  camp.enter(now, :change(dead_zone(at(10), at(15))))
+  camp.enter(now, :change(:plan("Summit", calling_at([at(11)]))))
+  expect camp.levels(at(12)) == "111-"
+
+  camp = summit_day()
+  camp.enter(at(7), :change(:plan("Summit", calling_at([at(11)]))))
+  camp.enter(at(7), :change(dead_zone(at(10), at(15))))
+  expect camp.levels(at(15)) == "----"
+}
+
+test "a party doesn't inherit a dead zone with its name" {
+  var camp = summit_day()
+  camp.enter(at(9), :change(dead_zone(at(10), at(15))))
+  camp.enter(at(9), :come_back(["Summit"]))
+  camp.enter(at(9), :depart(NewParty { who: ["Dev"], name: "Summit", plan: calling_at([at(11)]) }))
+  expect camp.levels(at(12)) == "---1"
+}
+
 test "someone who's split off and put back at once shares the party's later dead zone" {
   var camp = summit_day()
   camp.enter(at(8), :change(carla_splits_off(at(9))))

@@ -24,13 +24,18 @@ data Walker {
   actions: List<(Text, Int)> = [],
 }
 
-data Agreement { agreed: Int, plan: Plan }
-data Zone { party: Text, declared: Int, from: Int, until: Int }
+// Things are ordered by their tick, and within one tick by the line of the log that they're on.
+type Order = (Int, Int)
+
+data Agreement { agreed: Int, line: Int, plan: Plan }
+data Zone { party: Text, declared: Int, line: Int, from: Int, until: Int }
 
 data Model {
   walkers: List<Walker> = List.filled(3, Walker { places: List.filled(ticks, Text("")) }),
   plans: Map<(Text, Int), Agreement> = Map(),  // for each party and tick
+  agreements: Map<Text, List<Order>> = Map(),  // for each party
   zones: List<Zone> = [],
+  lines: Int = 0,
   weather: List<(Weather, Int)> = [],  // each kind that each tick had, even for a moment
 }
 
@@ -45,10 +50,18 @@ fn Model.move(edit self, who: [Text], place: Str, from: Int) {
 }
 
 fn Model.agree(edit self, party: Str, plan: Plan, agreed: Int) {
+  @agreements.get_or_insert(party, []).push((agreed, @lines))
   for at in agreed..ticks {
     if @plans.get((party, at)) is some(newer) and newer.agreed > agreed { return }
-    @plans[(party, at)] = Agreement { agreed, plan }
+    @plans[(party, at)] = Agreement { agreed, line: @lines, plan }
   }
+}
+
+// Returns whether this was the last plan that the party had agreed when it declared the zone.
+fn Model.is_under(self, zone: Zone, agreement: Agreement) -> Bool {
+  declared: Order = (zone.declared, zone.line)
+  latest = @agreements[zone.party].filter(order => order < declared).max()
+  latest == (agreement.agreed, agreement.line)
 }
 
 // Counts forward from `start` to the first contact that's owed under the plan they had then.
@@ -74,8 +87,10 @@ fn Model.deadline(self, walker: Walker, start: Int, now: Int) -> Int {
   }
 
   var last = start
-  while last < now and @is_same_footing(walker, last, last + 1) { last += 1 }
-  zones = @zones.filter(zone => zone.party == party and agreement.agreed <= zone.declared <= last)
+  while last < now and walker.places[last + 1] == party { last += 1 }
+  zones = @zones.filter(
+    zone => zone.party == party and zone.declared <= last and @is_under(zone, agreement)
+  )
   while zones.any(zone => zone.declared <= due and zone.from <= due < zone.until) { due += 1 }
   due
 }
@@ -100,8 +115,10 @@ fn Model.first_deadline(self, walker: Walker, now: Int) -> Int? {
 fn Model.change(edit self, change: Change, at: Int) {
   match change {
     :plan(party, plan) => @agree(party, plan, at)
-    :dead_zone(party, zone) =>
-      @zones.push(Zone { party, declared: at, from: tick(zone.from), until: tick(zone.until) })
+    :dead_zone(party, zone) => {
+      (from, until) = (tick(zone.from), tick(zone.until))
+      @zones.push(Zone { party, declared: at, line: @lines, from, until })
+    }
     :split(party) => {
       @agree(party.name, party.plan, at)
       @move(party.who, party.name, at)
@@ -111,6 +128,7 @@ fn Model.change(edit self, change: Change, at: Int) {
 }
 
 fn Model.record(edit self, event: Event, now: Int) {
+  @lines += 1
   var heard = now, accounted = List<Int>()
   match event {
     :depart(party) => {

@@ -13,14 +13,11 @@ pub fn sooner(older: Promise, newer: Promise) -> Promise {
   if older.due < newer.due { older } else { newer }
 }
 
-data AgreedPlan { agreed: Moment, plan: Plan }
+// A plan, and the dead zones that were declared under it.
+data AgreedPlan { agreed: Moment, plan: Plan, zones: List<DeclaredZone> = [] }
 
-// Both lists are in the order of when things were said, which isn't always when camp learned them.
-pub type Party {
-  pub readonly formed: Moment,
-  plans: List<AgreedPlan>,
-  zones: List<DeclaredZone> = [],
-}
+// The plans are in the order they were agreed, which isn't always when camp learned of them.
+pub type Party { pub readonly formed: Moment, plans: List<AgreedPlan> }
   claim @plans.size > 0
 
 pub fn Party.new(take plan: Plan, formed: Moment) -> Party {
@@ -33,20 +30,33 @@ pub fn Party.form_again(edit self, take plan: Plan, formed: Moment) {
   @change_plan(plan, formed)
 }
 
+// Returns the position of the plan that the party had at this time.
+fn Party.index_at(self, time: Moment) -> Size {
+  Size.of(@plans.partition_point(each => each.agreed <= time) - 1)
+    else panic("a party has a plan from when it's formed")
+}
+
 pub fn Party.change_plan(edit self, take plan: Plan, agreed: Moment) {
   at = @plans.partition_point(each => each.agreed <= agreed)
+  var new = AgreedPlan { agreed, plan }
+
+  // If this was relayed, camp may already have dead zones that were declared after it.
+  if at > 0 {
+    new.zones = @plans[at - 1].zones.filter(zone => zone.declared > agreed)
+    @plans[at - 1].zones.retain(zone => zone.declared <= agreed)
+  }
 
   // A plan that's replaced at the time it's agreed never bound anyone.
   if at > 0 and @plans[at - 1].agreed == agreed {
-    @plans[at - 1].plan = plan
+    @plans[at - 1] = new
   } else {
-    @plans.insert(at, AgreedPlan { agreed, plan })
+    @plans.insert(at, new)
   }
 }
 
 pub fn Party.declare(edit self, zone: DeadZone, declared: Moment) {
-  at = @zones.partition_point(each => each.declared <= declared)
-  @zones.insert(at, DeclaredZone { declared, zone })
+  index = @index_at(declared)
+  @plans[index].zones.push(DeclaredZone { declared, zone })
 }
 
 // Returns the last route that the party gave, so that a change of times doesn't hide where to look.
@@ -55,19 +65,11 @@ pub fn Party.route(self) -> Str? {
   latest.plan.route
 }
 
-fn Party.zones_declared(self, from: Moment, until: Moment?) -> [DeclaredZone] {
-  rest = @zones[@zones.partition_point(each => each.declared < from)..]
-  end = until else return rest
-  rest[..rest.partition_point(each => each.declared < end)]
-}
-
 // Returns the first contact that's owed by a member who was last heard at `heard`, under any of the
 // plans that the party has had since. `left` is none for someone who's still in it.
 pub fn Party.promise(self, joined: Moment, left: Moment?, heard: Moment, early: Wait) -> Promise {
   start = max(joined, heard)
-  first = @plans.partition_point(each => each.agreed <= start) - 1
-  if first < 0 { panic("a party has a plan from when it's formed") }
-
+  first = @index_at(start)
   var soonest = @promise_under(first, start, left, heard, early)
   for index in first + 1..@plans.size {
     agreed = @plans[index].agreed
@@ -78,8 +80,7 @@ pub fn Party.promise(self, joined: Moment, left: Moment?, heard: Moment, early: 
   soonest
 }
 
-// A dead zone belongs to the plan that it was declared under, and only excuses those who hadn't
-// left by then.
+// A dead zone only excuses those who hadn't left by the time it was declared.
 fn Party.promise_under(
   self,
   index: Size,
@@ -91,10 +92,11 @@ fn Party.promise_under(
   require index < @plans.size
 
   current = @plans[index]
-  var ended = left
-  if @plans.get(index + 1) is some(next) { ended = min(next.agreed, left else next.agreed) }
-
   promised = current.plan.next_contact(current.agreed, heard, start, early)
-  due = allow_for_dead_zones(promised, @zones_declared(current.agreed, ended))
-  Promise { promised, due, is_from_earlier_plan: ended is not none }
+  due = match left {
+    none => allow_for_dead_zones(promised, current.zones)
+    some(end) => allow_for_dead_zones(promised, current.zones.filter(zone => zone.declared < end))
+  }
+
+  Promise { promised, due, is_from_earlier_plan: left is not none or index + 1 < @plans.size }
 }

@@ -47,6 +47,22 @@ test "a dead zone excuses neither those who had left nor a later plan" {
   expect owed(party, at(10)).due == at(13)
 }
 
+test "a plan that arrives late takes over the dead zones that were declared after it" {
+  var party = Party(calling_at(at(12)), at(7))
+  party.declare(DeadZone { from: at(11), until: at(14) }, at(9))
+  party.declare(DeadZone { from: at(13), until: at(16) }, at(10))
+  party.change_plan(Plan { longest_silence: 3h, calls: [at(13)] }, at(9))
+  expect owed(party, at(9)).due == at(12)
+  expect owed(party, at(10)).due == at(16)
+}
+
+test "a dead zone that's declared just before a new plan stays with the old one" {
+  var party = Party(calling_at(at(12)), at(7))
+  party.declare(DeadZone { from: at(11), until: at(14) }, at(9))
+  party.change_plan(calling_at(at(18)), at(9))
+  expect owed(party, at(7)) == Promise { promised: at(12), due: at(14), is_from_earlier_plan: true }
+}
+
 test "a route lasts until another is given, but isn't passed on with the party's name" {
   var party = Party(Plan { longest_silence: 6h, route: "the col" }, at(7))
   party.change_plan(calling_at(at(18)), at(10))
