@@ -236,6 +236,18 @@ test "a relayed move can't mix up two parties that had the same name" {
   expect camp.relay(at(12), ["Ana"], at(9), :join(["Ana"], "Valley")) fails :newer_news("Valley")
 }
 
+test "a relayed party takes nothing over from a later one that had its name but no members" {
+  var camp = summit_day()
+  plan = Plan { longest_silence: 24h, route: "the lake" }
+  camp.enter(at(10), :change(:split(NewParty { who: ["Ben"], name: "Valley", plan })))
+  camp.enter(at(10), :change(:join(["Ben"], "Summit")))
+
+  camp.relay(at(11), ["Carla"], at(9), carla_splits_off(at(14)))
+  camp.check_in(at(12), ["Valley"])
+  expect camp.statuses(at(12))[2].promise == Promise { promised: at(14), due: at(14) }
+  expect camp.route("Valley") is none
+}
+
 test "a change that makes no sense is refused" {
   var camp = summit_day()
   expect camp.enter(at(9), :change(dead_zone(at(11), at(11)))) fails :bad_dead_zone

@@ -24,10 +24,12 @@ pub fn Party.new(take plan: Plan, formed: Moment) -> Party {
   Party { formed, plans: [AgreedPlan { agreed: formed, plan }] }
 }
 
-// Starts a new party under the same name.
+// Starts a new party under the same name. Nobody has been in the old one since `formed`, so any
+// plans that it has from then on bound nobody, and mustn't pass to the new one.
 pub fn Party.form_again(edit self, take plan: Plan, formed: Moment) {
   @formed = formed
-  @change_plan(plan, formed)
+  @plans.retain(each => each.agreed < formed)
+  @plans.push(AgreedPlan { agreed: formed, plan })
 }
 
 // Returns the position of the plan that the party had at this time.
@@ -37,20 +39,17 @@ fn Party.index_at(self, time: Moment) -> Size {
 }
 
 pub fn Party.change_plan(edit self, take plan: Plan, agreed: Moment) {
-  at = @plans.partition_point(each => each.agreed <= agreed)
-  var new = AgreedPlan { agreed, plan }
+  index = @index_at(agreed)
 
   // If this was relayed, camp may already have dead zones that were declared after it.
-  if at > 0 {
-    new.zones = @plans[at - 1].zones.filter(zone => zone.declared > agreed)
-    @plans[at - 1].zones.retain(zone => zone.declared <= agreed)
-  }
+  zones = @plans[index].zones.filter(zone => zone.declared > agreed)
+  @plans[index].zones.retain(zone => zone.declared <= agreed)
 
   // A plan that's replaced at the time it's agreed never bound anyone.
-  if at > 0 and @plans[at - 1].agreed == agreed {
-    @plans[at - 1] = new
+  if @plans[index].agreed == agreed {
+    @plans[index] = AgreedPlan { agreed, plan, zones }
   } else {
-    @plans.insert(at, new)
+    @plans.insert(index + 1, AgreedPlan { agreed, plan, zones })
   }
 }
 
