@@ -13,15 +13,16 @@ pub fn sooner(older: Promise, newer: Promise) -> Promise {
   if older.due < newer.due { older } else { newer }
 }
 
-// A plan, and the dead zones that were declared under it.
-data AgreedPlan { agreed: Moment, plan: Plan, zones: List<DeclaredZone> = [] }
+// A plan, and the dead zones that were declared under it. `route` is the last that was given at
+// that time, which may have come with a plan that this one corrected.
+data AgreedPlan { agreed: Moment, plan: Plan, route: Text, zones: List<DeclaredZone> = [] }
 
 // The plans are in the order they were agreed, which isn't always when camp learned of them.
 pub type Party { pub readonly formed: Moment, plans: List<AgreedPlan> }
   claim @plans.size > 0
 
 pub fn Party.new(take plan: Plan, formed: Moment) -> Party {
-  Party { formed, plans: [AgreedPlan { agreed: formed, plan }] }
+  Party { formed, plans: [AgreedPlan { agreed: formed, route: plan.route, plan }] }
 }
 
 // Starts a new party under the same name. Nobody has been in the old one since `formed`, so any
@@ -29,7 +30,7 @@ pub fn Party.new(take plan: Plan, formed: Moment) -> Party {
 pub fn Party.form_again(edit self, take plan: Plan, formed: Moment) {
   @formed = formed
   @plans.retain(each => each.agreed < formed)
-  @plans.push(AgreedPlan { agreed: formed, plan })
+  @plans.push(AgreedPlan { agreed: formed, route: plan.route, plan })
 }
 
 // Returns the position of the plan that the party had at this time.
@@ -47,9 +48,10 @@ pub fn Party.change_plan(edit self, take plan: Plan, agreed: Moment) {
 
   // A plan that's replaced at the time it's agreed never bound anyone.
   if @plans[index].agreed == agreed {
-    @plans[index] = AgreedPlan { agreed, plan, zones }
+    route = if plan.route == "" { @plans[index].route } else { plan.route }
+    @plans[index] = AgreedPlan { agreed, plan, route, zones }
   } else {
-    @plans.insert(index + 1, AgreedPlan { agreed, plan, zones })
+    @plans.insert(index + 1, AgreedPlan { agreed, route: plan.route, plan, zones })
   }
 }
 
@@ -60,8 +62,8 @@ pub fn Party.declare(edit self, zone: DeadZone, declared: Moment) {
 
 // Returns the last route that the party gave, so that a change of times doesn't hide where to look.
 pub fn Party.route(self) -> Str? {
-  latest = try @plans.last_where(each => each.agreed >= @formed and each.plan.route != "")
-  latest.plan.route
+  latest = try @plans.last_where(each => each.agreed >= @formed and each.route != "")
+  latest.route
 }
 
 // Returns the first contact that's owed by a member who was last heard at `heard`, under any of the

@@ -72,3 +72,11 @@ test "a route lasts until another is given, but isn't passed on with the party's
   party.form_again(calling_at(at(18)), at(12))
   expect party.route() is none
 }
+
+test "a route outlasts a correction in the same minute that gives none" {
+  var party = Party(Plan { longest_silence: 6h, route: "the col" }, at(7))
+  party.change_plan(calling_at(at(18)), at(7))
+  expect party.route() == "the col"
+  party.form_again(calling_at(at(18)), at(7))
+  expect party.route() is none
+}
