@@ -1,126 +1,148 @@
-// Compares the library with a slow model of README.md's rules, which keeps a row for every tick of
-// the clock and finds each deadline by counting forward. A tick is a minute.
+// Compares the library with a slow model of the rules in README.md and NOTES.md, which keeps a row
+// for every tick of the clock and finds each deadline by counting forward. A tick is a minute.
+// The model decides for itself which entries to refuse, and works out all that a Status holds.
 import random
-import ./entries { Change, Entry, Event, Message, NewParty }
+import ./entries { Change, Entry, Event, Message, NewParty, Refusal, Who }
 import ./escalation { Stage, Table, Weather }
-import ./expedition { Expedition }
+import ./expedition { Alert, Expedition, Status, Upcoming }
+import ./party { Promise }
+import ./person { Contact }
 import ./plans { DeadZone, Plan }
 
-const people: List<Text> = ["Ana", "Ben", "Carla"]
+const people: List<Text> = ["Ana", "Ben", "Carla"]  // These arrive at the start.
 const parties: List<Text> = ["Summit", "Lake", "Col"]
-const early = 2
 const ticks = 60
 
-// Each stage's name, and its wait in fair, poor and stormy weather.
-const waits: [(Str, [Int; 3]); 3] = [("call", [0, 0, 0]), ("ask", [5, 3, 1]), ("search", [9, 9, 4])]
+const stages: List<Stage> = [
+  Stage { name: "call", action: "Call", fair: 0s, poor: 0s, storm: 0s },
+  Stage { name: "ask", action: "Ask", fair: 5m, poor: 3m, storm: 1m },
+  Stage { name: "search", action: "Search", fair: 9m, poor: 9m, storm: 4m },
+]
 
 fn moment(tick: Int) -> Moment { Moment.from_seconds(tick * 60) }
 fn tick(time: Moment) -> Int { time.seconds() / 60 }
 
 data Walker {
-  places: List<Text>,  // for each tick, their party or else ""
-  heard: Int = 0,
-  due: Int? = none,
+  name: Text,
+  heard: Int,
+  via: Text? = none,
+  places: List<Text> = List.filled(ticks, Text("")),  // for each tick, their party or else ""
+  returns: List<(Text, Int)> = [],  // each party that they came back from, and when
+  promise: Promise? = none,
   actions: List<(Text, Int)> = [],
 }
 
 // Things are ordered by their tick, and within one tick by the line of the log that they're on.
 type Order = (Int, Int)
 
-data Agreement { agreed: Int, line: Int, plan: Plan }
-data Zone { party: Text, declared: Int, line: Int, from: Int, until: Int }
+data Agreement { agreed: Order, plan: Plan }
+data Zone { declared: Order, from: Int, until: Int }
+
+// One party. Another that has the same name shares nothing with it.
+data Group { name: Text, formed: Int, agreements: List<Agreement>, zones: List<Zone> = [] }
+
+fn Group.agreement_by(self, order: Order) -> read Agreement {
+  @agreements.last_where(each => each.agreed <= order) else panic("it wasn't formed yet")
+}
+
+fn Group.agreement_at(self, at: Int) -> read Agreement { @agreement_by((at, Int.max_value())) }
 
 data Model {
-  walkers: List<Walker> = List.filled(3, Walker { places: List.filled(ticks, Text("")) }),
-  plans: Map<(Text, Int), Agreement> = Map(),  // for each party and tick
-  agreements: Map<Text, List<Order>> = Map(),  // for each party
-  zones: List<Zone> = [],
+  early: Int,
+  latest: Int = 0,
   lines: Int = 0,
+  walkers: List<Walker> = [],
+  groups: List<Group> = [],
   weather: List<(Weather, Int)> = [],  // each kind that each tick had, even for a moment
 }
 
-fn Model.named(self, who: [Text], at: Int) -> List<Int> {
-  [0, 1, 2].filter(index => who.has(people[index]) or who.has(@walkers[index].places[at]))
+fn Model.group(self, name: Str, at: Int) -> edit Group {
+  @groups.last_where(each => each.name == name and each.formed <= at) else panic("there's none")
 }
 
-fn Model.move(edit self, who: [Text], place: Str, from: Int) {
-  for index in @named(who, from) {
-    for at in from..ticks { @walkers[index].places[at] = place }
+fn Walker.is_in(self, who: Who, at: Int) -> Bool { who.has(@name) or who.has(@places[at]) }
+
+fn Model.named(self, who: Who, at: Int) -> List<Text> {
+  @walkers.filter(walker => walker.is_in(who, at)).map(walker => walker.name)
+}
+
+fn Model.move(edit self, who: Who, place: Str, from: Int) {
+  for edit walker in @walkers {
+    if not walker.is_in(who, from) { continue }
+    if place == "" { walker.returns.push((walker.places[from], from)) }
+    for at in from..ticks { walker.places[at] = place }
   }
-}
-
-fn Model.agree(edit self, party: Str, plan: Plan, agreed: Int) {
-  @agreements.get_or_insert(party, []).push((agreed, @lines))
-  for at in agreed..ticks {
-    if @plans.get((party, at)) is some(newer) and newer.agreed > agreed { return }
-    @plans[(party, at)] = Agreement { agreed, line: @lines, plan }
-  }
-}
-
-// Returns whether this was the last plan that the party had agreed when it declared the zone.
-fn Model.is_under(self, zone: Zone, agreement: Agreement) -> Bool {
-  declared: Order = (zone.declared, zone.line)
-  latest = @agreements[zone.party].filter(order => order < declared).max()
-  latest == (agreement.agreed, agreement.line)
 }
 
 // Counts forward from `start` to the first contact that's owed under the plan they had then.
-fn Model.deadline(self, walker: Walker, start: Int, now: Int) -> Int {
+fn Model.promise_from(self, walker: Walker, start: Int, now: Int) -> Promise {
   party = walker.places[start]
-  agreement = @plans[(party, start)]
+  group = @group(party, start)
+  agreement = group.agreement_at(start)
   calls = agreement.plan.calls.map(tick)
 
   // The one call that their last contact may have made early.
   var made_early: Int? = none
-  previous = max(agreement.agreed, calls.filter(call => call <= walker.heard).max() else 0)
+  previous = max(agreement.agreed.0, calls.filter(call => call <= walker.heard).max() else 0)
   if calls.filter(call => call > walker.heard).min() is some(next)
-      and next - walker.heard <= early
+      and next - walker.heard <= @early
       and next - walker.heard < walker.heard - previous {
     made_early = next
   }
 
-  var due = start + 1
-  while due < start + agreement.plan.longest_silence / 1m
-      and agreement.plan.back != moment(due)
-      and not (calls.has(due) and made_early != due) {
-    due += 1
+  var promised = start + 1
+  while promised < start + agreement.plan.longest_silence / 1m
+      and agreement.plan.back != moment(promised)
+      and not (calls.has(promised) and made_early != promised) {
+    promised += 1
   }
 
-  var last = start
+  var last = start, due = promised
   while last < now and walker.places[last + 1] == party { last += 1 }
-  zones = @zones.filter(
-    zone => zone.party == party and zone.declared <= last and @is_under(zone, agreement)
+  zones = group.zones.filter(
+    zone => zone.declared.0 <= last and group.agreement_by(zone.declared) == agreement
   )
-  while zones.any(zone => zone.declared <= due and zone.from <= due < zone.until) { due += 1 }
-  due
+  while zones.any(zone => zone.declared.0 <= due and zone.from <= due < zone.until) { due += 1 }
+
+  is_from_earlier_plan = last < now or @footing(walker, start) != @footing(walker, now)
+  Promise { promised: moment(promised), due: moment(due), is_from_earlier_plan }
 }
 
-fn Model.is_same_footing(self, walker: Walker, a: Int, b: Int) -> Bool {
-  party = walker.places[a]
-  party == walker.places[b] and @plans[(party, a)].agreed == @plans[(party, b)].agreed
+// Says which plan someone was on. No two plans are on the same line.
+fn Model.footing(self, walker: Walker, at: Int) -> Order {
+  @group(walker.places[at], at).agreement_at(at).agreed
 }
 
-fn Model.first_deadline(self, walker: Walker, now: Int) -> Int? {
+// Of two that fall due together, the newer is shown.
+fn Model.first_promise(self, walker: Walker, now: Int) -> Promise? {
   if walker.places[now] == "" { return none }
-  var deadlines = List<Int>()
-  for start in walker.heard..=now {
-    if start == walker.heard or not @is_same_footing(walker, start - 1, start) {
-      deadlines.push(@deadline(walker, start, now))
+  var promises = List<Promise>()
+  for start in reverse walker.heard..=now {
+    if start == walker.heard
+        or walker.places[start - 1] != walker.places[start]
+        or @footing(walker, start - 1) != @footing(walker, start) {
+      promises.push(@promise_from(walker, start, now))
     }
   }
 
-  deadlines.min()
+  promises.min_by(promise => promise.due)
 }
 
 fn Model.change(edit self, change: Change, at: Int) {
+  order: Order = (at, @lines)
   match change {
-    :plan(party, plan) => @agree(party, plan, at)
+    :plan(party, plan) => {
+      edit group = @group(party, at)
+      group.agreements.push(Agreement { agreed: order, plan })
+      group.agreements.sort_by(each => each.agreed)
+    }
     :dead_zone(party, zone) => {
-      (from, until) = (tick(zone.from), tick(zone.until))
-      @zones.push(Zone { party, declared: at, line: @lines, from, until })
+      edit group = @group(party, at)
+      group.zones.push(Zone { declared: order, from: tick(zone.from), until: tick(zone.until) })
     }
     :split(party) => {
-      @agree(party.name, party.plan, at)
+      first = Agreement { agreed: order, plan: party.plan }
+      @groups.push(Group { name: party.name, formed: at, agreements: [first] })
       @move(party.who, party.name, at)
     }
     :join(who, party) => @move(who, party, at)
@@ -128,9 +150,11 @@ fn Model.change(edit self, change: Change, at: Int) {
 }
 
 fn Model.record(edit self, event: Event, now: Int) {
+  @latest = now
   @lines += 1
-  var heard = now, accounted = List<Int>()
+  var heard = now, via: Text? = none, accounted = List<Text>()
   match event {
+    :arrive(names) => for name in names { @walkers.push(Walker { name, heard: now }) }
     :depart(party) => {
       accounted = @named(party.who, now)
       @change(:split(party), now)
@@ -140,77 +164,206 @@ fn Model.record(edit self, event: Event, now: Int) {
       @move(who, "", now)
     }
     :message(message) => {
-      heard = tick(message.heard)
+      (heard, via) = (tick(message.heard), message.via)
       accounted = @named(message.who, heard)
       if message.change is some(change) { @change(change, heard) }
     }
     :change(change) => @change(change, now)
     :weather(kind) => @weather.push((kind, now))
-    :done(stage, who) => for index in @named(who, now) {
-      @walkers[index].actions.push((stage, now))
+    :done(stage, who) => for edit walker in @walkers {
+      if walker.is_in(who, now) { walker.actions.push((stage, now)) }
     }
-    :arrive(_) => panic("everyone arrives at the start")
   }
 
-  for index in 0..3 {
-    is_seen = event is :depart(_) | :come_back(_)
-    is_news = accounted.has(index) and (is_seen or heard > @walkers[index].heard)
-    if is_news { @walkers[index].heard = heard }
-    var due = @first_deadline(@walkers[index], now)
-    if not is_news and @walkers[index].due is some(missed) and missed < now {
-      due = min(missed, due else missed)
-    }
+  is_seen = event is :depart(_) | :come_back(_)
+  for index in 0..@walkers.size {
+    is_news = accounted.has(@walkers[index].name) and (is_seen or heard > @walkers[index].heard)
+    if is_news { (@walkers[index].heard, @walkers[index].via) = (heard, via) }
 
-    @walkers[index].due = due
+    promise = @first_promise(@walkers[index], now)
+    stays_missed = not is_news
+      and @walkers[index].promise is some(before)
+      and before.due < moment(now)
+      and promise is some(after)
+      and before.due < after.due
+    if not stays_missed { @walkers[index].promise = promise }
   }
+}
+
+fn Model.is_person(self, name: Str) -> Bool { @walkers.any(walker => walker.name == name) }
+fn Model.is_party(self, name: Str) -> Bool { @groups.any(group => group.name == name) }
+
+// Each of these lists every reason for a refusal, since the library may give any one of them.
+fn Model.party_faults(self, name: Str, at: Int) -> List<Refusal> {
+  if not @is_party(name) { return [:unknown(name)] }
+  if @walkers.all(walker => walker.places[at] != name) { [:empty_party(name)] } else { [] }
+}
+
+fn Model.name_faults(self, who: Who, at: Int) -> List<Refusal> {
+  if who.is_empty() { return [:nobody_named] }
+  who.filter(name => not @is_person(name)).flat_map(name => @party_faults(name, at))
+}
+
+fn Model.field_faults(self, who: Who, at: Int) -> List<Refusal> {
+  at_camp = @walkers.filter(walker => walker.is_in(who, at) and walker.places[at] == "")
+  @name_faults(who, at) + at_camp.map(walker => Refusal.not_in_field(walker.name))
+}
+
+fn Model.mover_faults(self, who: Who, at: Int) -> List<Refusal> {
+  var faults = @field_faults(who, at)
+  for walker in @walkers {
+    has_moved = walker.places[at..].any(place => place != walker.places[at])
+    if walker.is_in(who, at) and (walker.heard > at or has_moved) {
+      faults.push(:newer_news(walker.name))
+    }
+  }
+
+  faults
+}
+
+fn plan_faults(plan: Plan, at: Int) -> List<Refusal> {
+  var times = copy plan.calls
+  if plan.back is some(back) { times.push(back) }
+  times.filter(time => tick(time) <= at).map(_ => Refusal.plan_in_past)
+}
+
+fn Model.new_party_faults(self, party: NewParty, at: Int) -> List<Refusal> {
+  var faults = plan_faults(party.plan, at)
+  for walker in @walkers {
+    if walker.name == party.name
+        or walker.places[at..].has(party.name)
+        or walker.returns.any(((name, when)) => name == party.name and when > at) {
+      faults.push(:name_taken(party.name))
+    }
+  }
+
+  faults
+}
+
+fn Model.change_faults(self, change: Change, at: Int) -> List<Refusal> {
+  match change {
+    :plan(party, plan) => @party_faults(party, at) + plan_faults(plan, at)
+    :dead_zone(party, zone) => {
+      var faults = @party_faults(party, at)
+      if zone.until <= zone.from or tick(zone.until) <= at { faults.push(:bad_dead_zone) }
+      faults
+    }
+    :split(party) => @mover_faults(party.who, at) + @new_party_faults(party, at)
+    :join(who, party) => {
+      var faults = @mover_faults(who, at) + @party_faults(party, at)
+      if @groups.last_where(group => group.name == party) is some(last) and last.formed > at {
+        faults.push(:newer_news(party))
+      }
+
+      faults
+    }
+  }
+}
+
+fn Model.faults(self, event: Event, now: Int) -> List<Refusal> {
+  if now < @latest { return [:out_of_order] }
+  match event {
+    :arrive(names) => {
+      if names.is_empty() { return [:nobody_named] }
+      names
+        .filter(
+          name => @is_person(name) or @is_party(name) or names.count(each => each == name) > 1
+        )
+        .map(name => Refusal.name_taken(name))
+    }
+    :depart(party) => {
+      away = @walkers.filter(walker => walker.is_in(party.who, now) and walker.places[now] != "")
+      @name_faults(party.who, now)
+        + @new_party_faults(party, now)
+        + away.map(walker => Refusal.not_at_camp(walker.name))
+    }
+    :message(message) => {
+      heard = tick(message.heard)
+      if heard > now { return [:heard_in_future] }
+      var faults = @field_faults(message.who, heard)
+      if message.change is some(change) { faults.append(@change_faults(change, heard)) }
+      faults
+    }
+    :change(change) => @change_faults(change, now)
+    :come_back(who) => @field_faults(who, now)
+    :weather(_) => []
+    :done(stage, who) => {
+      var faults = @name_faults(who, now)
+      if stages.all(each => each.name != stage) { faults.push(:unknown_stage(stage)) }
+      faults
+    }
+  }
+}
+
+fn Model.alert(self, walker: Walker, now: Int) -> Alert? {
+  due = tick((try walker.promise).due)
+  if now <= due { return none }
+
+  var alert = Alert { level: 0, to_do: [], upcoming: none }
+  for row, stage in stages {
+    waits = [stage.fair, stage.poor, stage.storm]
+    is_reached = @weather.any(((kind, at)) => 1m * (at - due) >= waits[Int(kind)])
+    if is_reached { alert.level = row + 1 }
+    if walker.actions.any(((name, at)) => name == stage.name and at > due) { continue }
+    if is_reached {
+      alert.to_do.push(stage)
+    } else if alert.upcoming is none {
+      wait = waits[Int(@weather[@weather.size - 1].0)]
+      alert.upcoming = Upcoming { stage, at: moment(due) + wait }
+    }
+  }
+
+  alert
+}
+
+fn Model.route(self, party: Str) -> Str? {
+  group = try @groups.last_where(each => each.name == party)
+  (try group.agreements.last_where(each => each.plan.route != "")).plan.route
 }
 
 fn Model.compare(self, camp: Expedition, now: Int) {
-  statuses = camp.statuses(moment(now))
-  expect statuses.map(status => status.name) == people
-  for index, status in statuses {
-    walker = @walkers[index]
-    place = walker.places[now]
-    expect status.place == if place == "" { :camp } else { :party(place) }
-    expect status.last_contact.heard == moment(walker.heard)
-    expect status.promise?.due == walker.due.map(moment)
+  expected = @walkers.map(walker => Status {
+    name: walker.name,
+    place: if walker.places[now] == "" { :camp } else { :party(walker.places[now]) },
+    last_contact: Contact { heard: moment(walker.heard), via: walker.via },
+    promise: walker.promise,
+    alert: @alert(walker, now),
+  })
 
-    due = walker.due else now
-    expect (status.alert is not none) == (now > due)
-    alert = status.alert else continue
+  expect camp.statuses(moment(now)) == expected
+  for party in parties { expect camp.route(party) == @route(party) }
+}
 
-    var level = 0, to_do = List<Text>(), upcoming: (Text, Moment)? = none
-    for row, (name, wait) in waits {
-      is_reached = @weather.any(((kind, at)) => at - due >= wait[Int(kind)])
-      if is_reached { level = row + 1 }
-      if walker.actions.any(((stage, at)) => stage == name and at > due) { continue }
-      if is_reached {
-        to_do.push(name)
-      } else if upcoming is none {
-        upcoming = (name, moment(due + wait[Int(@weather[@weather.size - 1].0)]))
-      }
-    }
+// Now and then, what's drawn below is a mistake of each kind that a keeper could make.
+fn is_slip(edit rng: random.Rng) -> Bool { rng.below(40) == 0 }
 
-    expect alert.level == level
-    expect alert.to_do.map(stage => stage.name) == to_do
-    expect alert.upcoming.map(next => (next.stage.name, next.at)) == upcoming
+fn any_person(edit rng: random.Rng) -> Text {
+  if rng.below(10) == 0 { "Dev" } else { people[rng.below(3)] }
+}
+
+fn any_party(edit rng: random.Rng) -> Text {
+  if is_slip(edit rng) { any_person(edit rng) } else { parties[rng.below(3)] }
+}
+
+fn any_who(edit rng: random.Rng) -> Who {
+  if is_slip(edit rng) { return [] }
+  match rng.below(7) {
+    0 | 1 => [any_party(edit rng)]
+    2 | 3 => [any_person(edit rng)]
+    4 | 5 => [any_person(edit rng), any_person(edit rng)]
+    else => [any_party(edit rng), any_person(edit rng)]
   }
 }
 
-fn any_party(edit rng: random.Rng) -> Text { parties[rng.below(3)] }
-
-fn any_who(edit rng: random.Rng) -> List<Text> {
-  match rng.below(3) {
-    0 => [any_party(edit rng)]
-    1 => [people[rng.below(3)]]
-    else => [people[rng.below(3)], people[rng.below(3)]]
-  }
+fn any_time_after(edit rng: random.Rng, at: Int, most: Int) -> Moment {
+  moment(if is_slip(edit rng) { at - rng.below(2) } else { at + 1 + rng.below(most) })
 }
 
 fn any_plan(edit rng: random.Rng, at: Int) -> Plan {
   var plan = Plan { longest_silence: 1m * (1 + rng.below(15)) }
-  for _ in 0..rng.below(4) { plan.calls.push(moment(at + 1 + rng.below(12))) }
-  if rng.below(2) == 0 { plan.back = moment(at + 1 + rng.below(15)) }
+  for _ in 0..rng.below(4) { plan.calls.push(any_time_after(edit rng, at, 12)) }
+  if rng.below(2) == 0 { plan.back = any_time_after(edit rng, at, 15) }
+  if rng.below(2) == 0 { plan.route = "route {rng.below(100)}" }
   plan
 }
 
@@ -231,42 +384,49 @@ fn any_change(edit rng: random.Rng, at: Int) -> Change {
 
 fn any_event(edit rng: random.Rng, now: Int) -> Event {
   who = any_who(edit rng)
-  heard = max(now - rng.below(2) * rng.below(10), 0)
+  if is_slip(edit rng) { return :arrive(who) }
+
+  heard = if is_slip(edit rng) { now + 1 } else { max(now - rng.below(2) * rng.below(10), 0) }
+  var message = Message { who, heard: moment(heard) }
+  if heard != now or rng.below(4) == 0 { message.via = "Hut{rng.below(100)}" }
   match rng.below(12) {
     0 | 1 => :depart(any_new_party(edit rng, now))
     2 => :come_back(who)
     3 => :weather(Weather.all[rng.below(3)])
-    4 => :done(waits[rng.below(3)].0, who)
-    5 | 6 => :message(Message { who, heard: moment(heard) })
-    7 | 8 => :message(Message { who, heard: moment(heard), change: any_change(edit rng, heard) })
+    4 => :done(if is_slip(edit rng) { "pray" } else { stages[rng.below(3)].name }, who)
+    5 | 6 => :message(message)
+    7 | 8 => :message(Message { ..message, change: any_change(edit rng, heard) })
     else => :change(any_change(edit rng, now))
   }
 }
 
-// Refused entries are left out of the model, so this also tests that they leave no trace.
-fn play(seed: u64, entries_per_tick: Int) {
-  stages = waits.map(((name, wait)) => Stage {
-    name,
-    action: "",
-    fair: 1m * wait[0],
-    poor: 1m * wait[1],
-    storm: 1m * wait[2],
-  })
+// Gives an entry to both. They have to agree on whether it's refused, and on why.
+fn enter(edit camp: Expedition, edit model: Model, event: Event, at: Int) {
+  faults = model.faults(event, at)
+  camp.record(Entry { at: moment(at), event }) catch refusal {
+    expect faults.has(refusal)
+    return
+  }
 
-  var camp = Expedition(Table(stages), 1m * early), model = Model {}, rng = random.new(seed)
-  camp.record(Entry { at: moment(0), event: :arrive(people) })
+  expect faults == []
+  model.record(event, at)
+}
+
+fn play(seed: u64, entries_per_tick: Int) {
+  var rng = random.new(seed), model = Model { early: [0, 2, 2, 6][rng.below(4)] }
+  var camp = Expedition(Table(stages), 1m * model.early)
+  enter(edit camp, edit model, :arrive(people), 0)
   for now in 0..ticks {
     model.weather.push((model.weather.last()?.0 else :fair, now))
     model.compare(camp, now)
     for _ in 0..rng.below(entries_per_tick + 1) {
-      event = any_event(edit rng, now)
-      camp.record(Entry { at: moment(now), event }) catch _ { continue }
-      model.record(event, now)
+      at = if is_slip(edit rng) { model.latest - 1 } else { now }
+      enter(edit camp, edit model, any_event(edit rng, now), at)
       model.compare(camp, now)
     }
   }
 }
 
 test "quiet days and busy ones match the model" (seed: u64) {
-  for entries_per_tick in [1, 3, 8] { play(seed, entries_per_tick) }
+  for entries_per_tick in [1, 3, 8, 24] { play(seed, entries_per_tick) }
 }
