@@ -21,6 +21,7 @@ pub type Expedition {
   }
 
   claim @sky.is_known_by(@latest)
+  claim every person in @people { person.is_known_by(@latest) }
 
 // A contact up to `early` before a listed call counts as that call.
 pub fn Expedition.new(take escalation: Table, early: Wait = 0s) -> Expedition {
@@ -34,6 +35,25 @@ pub fn Expedition.record(edit self, entry: Entry) {
   // Nobody drops off the list.
   claim @people.size >= old @people.size
   claim every i, before in old @people { @people[i].name == before.name }
+
+  // Just those who arrive are added to it.
+  claim if succeeds {
+    if entry.event is :arrive(names) {
+      @people.size == old @people.size + names.size
+        and every i, name in names { @people[old @people.size + i].name == name }
+    } else {
+      @people.size == old @people.size
+    }
+  }
+
+  // Everyone is where the entries put them, now and at every time in the past.
+  claim if succeeds {
+    every i, before in old @people { @people[i].follows_place_rules(before, entry) }
+  }
+
+  claim every i in old @people.size..@people.size {
+    every time: Moment { @people[i].place_at(time) is :camp }
+  }
 
   // A message counts from when it was heard, and only for those that it accounts for.
   claim if succeeds {
@@ -79,6 +99,11 @@ fn form(edit parties: Map<Text, Party>, new: NewParty, at: Moment) {
 }
 
 fn Expedition.check(self, entry: Entry) {
+  claim if succeeds { entry.at >= @latest and entry.happened() <= entry.at }
+  claim if succeeds {
+    every person in @people { person.can_take(entry) }
+  }
+
   if entry.at < @latest { fail Refusal.out_of_order }
   time = entry.happened()
   if time > entry.at { fail Refusal.heard_in_future }
@@ -134,6 +159,12 @@ fn Expedition.check_change(self, change: Change, time: Moment) {
 // A relayed move can't go in under later news of the same person. A check-in from their old party
 // may have counted them when they had already gone, and only the keeper can tell.
 fn Expedition.check_movers(self, who: Who, time: Moment) {
+  claim if succeeds {
+    every person in @people {
+      if person.is_named(who, time) { person.is_known_by(time) }
+    }
+  }
+
   @check_in_field(who, time)
   for person in @people {
     if person.is_among(who, time) and person.has_news_after(time) {
@@ -223,7 +254,7 @@ pub proof fn time_lowers_nothing(
 
 spec fn Expedition.is_shown_by(self, person: Person, status: Status, now: Moment) -> Bool {
   status.name == person.name
-    and status.place == person.place()
+    and status.place == person.place_at(now)
     and status.last_contact == person.last_contact
     and status.promise == person.promise
     and (status.place is :camp) == (status.promise is none)

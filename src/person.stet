@@ -19,6 +19,27 @@ pub type Person {
 }
   // Everyone is somewhere, and owes a contact unless that's camp.
   claim @stays.size > 0 and (@stays[@stays.size - 1].place is :camp) == (@promise is none)
+  claim is_in_order(@stays)
+
+spec fn is_in_order(stays: [Stay]) -> Bool {
+  every j in 0..stays.size {
+    every i in 0..j { stays[i].since <= stays[j].since }
+  }
+}
+
+spec fn place_in(stays: [Stay], time: Moment) -> Place {
+  last = stays.last() else return :camp
+  if last.since <= time { last.place } else { place_in(stays[..stays.size - 1], time) }
+}
+
+// Where they were at any time. Only claims use this, and `follows_place_rules` ties it to the log.
+pub spec fn Person.place_at(self, time: Moment) -> Place { place_in(@stays, time) }
+
+pub spec fn Person.last_moved(self) -> Moment { @stays[@stays.size - 1].since }
+
+pub spec fn Person.is_known_by(self, time: Moment) -> Bool {
+  @last_contact.heard <= time and @last_moved() <= time
+}
 
 pub fn Person.new(name: Str, arrived: Moment) -> Person {
   Person {
@@ -32,6 +53,11 @@ pub fn Person.place(self) -> Place { @stays[@stays.size - 1].place }
 
 // Returns none if they weren't in the field at that time.
 pub fn Person.party_at(self, time: Moment) -> Str? {
+  claim match @place_at(time) {
+    :camp => result is none
+    :party(name) => result == name
+  }
+
   stay = try @stays.last_where(each => each.since <= time)
   if stay.place is :party(name) { name } else { none }
 }
@@ -51,6 +77,8 @@ pub fn Person.has_news_after(self, time: Moment) -> Bool {
 }
 
 pub fn Person.is_among(self, who: Who, time: Moment) -> Bool {
+  claim result == @is_named(who, time)
+
   who.has(@name) or (@party_at(time) is some(party) and who.any(name => name == party))
 }
 
@@ -70,8 +98,32 @@ pub fn Person.is_accounted_for(self, entry: Entry) -> Bool {
 }
 
 // The claims' own version of `is_among`, kept apart so that one slip can't change both.
-spec fn Person.is_named(self, who: Who, time: Moment) -> Bool {
-  any name in who { name == @name or @party_at(time) == name }
+pub spec fn Person.is_named(self, who: Who, time: Moment) -> Bool {
+  any name in who { name == @name or @place_at(time) == :party(name) }
+}
+
+// Returns where the entry says that they went, or none if it doesn't move them.
+pub spec fn Person.destination(self, entry: Entry) -> Place? {
+  time = entry.happened()
+  match (entry.event, entry.change()) {
+    (:depart(party), _) if @is_named(party.who, time) => Place.party(party.name)
+    (_, some(:split(party))) if @is_named(party.who, time) => Place.party(party.name)
+    (_, some(:join(who, party))) if @is_named(who, time) => Place.party(party)
+    (:come_back(who), _) if @is_named(who, time) => Place.camp
+    else => none
+  }
+}
+
+// An entry moves just those that it names, from when it happened. The rest of the past stands.
+pub spec fn Person.follows_place_rules(self, before: Person, entry: Entry) -> Bool {
+  every time: Moment {
+    @place_at(time)
+      == if time >= entry.happened() and before.destination(entry) is some(place) {
+        place
+      } else {
+        before.place_at(time)
+      }
+  }
 }
 
 // Returns whether the entry says that camp saw them, or they were heard after their last contact.
@@ -99,9 +151,18 @@ pub spec fn Person.follows_contact_rules(self, before: Person, entry: Entry) -> 
   }
 }
 
+// What `apply` relies on the entry's checks for.
+pub spec fn Person.can_take(self, entry: Entry) -> Bool {
+  entry.happened() <= entry.at
+    and @is_known_by(entry.at)
+    and (@destination(entry) is none or @is_known_by(entry.happened()))
+}
+
 // The entry has been checked, and `parties` already has any plan that's in it.
 pub fn Person.apply(edit self, entry: Entry, parties: Map<Text, Party>, early: Wait) {
-  claim @name == old @name
+  proved require @can_take(entry)
+  claim @name == old @name and @is_known_by(entry.at)
+  claim @follows_place_rules(old self, entry)
   claim @follows_contact_rules(old self, entry)
 
   if entry.event is :done(stage, who) and @is_among(who, entry.at) { @actions[stage] = entry.at }
@@ -122,7 +183,7 @@ pub fn Person.apply(edit self, entry: Entry, parties: Map<Text, Party>, early: W
   }
 }
 
-fn Person.follow(edit self, change: Change, time: Moment) {
+inline fn Person.follow(edit self, change: Change, time: Moment) {
   match change {
     :split(party) => if @is_among(party.who, time) { @move(party.name, time) }
     :join(who, party) => if @is_among(who, time) { @move(party, time) }
@@ -131,6 +192,12 @@ fn Person.follow(edit self, change: Change, time: Moment) {
 }
 
 fn Person.move(edit self, party: Str, time: Moment) {
+  proved require @last_moved() <= time
+  claim @last_moved() <= time
+  claim every other: Moment {
+    @place_at(other) == if other >= time { :party(party) } else { (old self).place_at(other) }
+  }
+
   if @promise is none { panic("only people in the field change party") }
 
   // A move that's corrected at once never happened.
@@ -154,6 +221,8 @@ fn Person.pass_through_camp(
   parties: Map<Text, Party>,
   early: Wait,
 ) {
+  proved require @last_moved() <= at
+
   @stays.push(Stay { since: at, place })
   @last_contact = Contact { heard: at }
   @promise = first_promise(@stays, at, parties, early)
