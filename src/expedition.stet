@@ -2,7 +2,7 @@
 // down, and ask for the `statuses` at any time from the last entry on.
 import ./entries { Change, Entry, NewParty, Refusal, Who }
 import ./escalation { Sky, Stage, Table, Wait }
-import ./party { Party, Promise }
+import ./party { Party, Promise, terms_after, terms_of }
 import ./person { Contact, Person, Place }
 
 const earliest = Moment.from_seconds(-576_460_752_304)
@@ -22,6 +22,7 @@ pub type Expedition {
 
   claim @sky.is_known_by(@latest)
   claim every person in @people { person.is_known_by(@latest) }
+  claim every _, party in @parties { party.is_known_by(@latest) }
 
 // A contact up to `early` before a listed call counts as that call.
 pub fn Expedition.new(take escalation: Table, early: Wait = 0s) -> Expedition {
@@ -55,6 +56,15 @@ pub fn Expedition.record(edit self, entry: Entry) {
     every time: Moment { @people[i].place_at(time) is :camp }
   }
 
+  // Every party has the plans and dead zones that the entries gave it, and no others.
+  claim if succeeds {
+    every name: Text {
+      every time: Moment {
+        terms_of(@parties, name, time) == terms_after(old @parties, entry, name, time)
+      }
+    }
+  }
+
   // A message counts from when it was heard, and only for those that it accounts for.
   claim if succeeds {
     every i, before in old @people { @people[i].follows_contact_rules(before, entry) }
@@ -72,20 +82,31 @@ pub fn Expedition.record(edit self, entry: Entry) {
   @latest = entry.at
   match entry.event {
     :arrive(names) => for name in names { @people.push(Person(name, entry.at)) }
-    :depart(party) => form(edit @parties, party, entry.at)
     :weather(weather) => @sky.change(weather, entry.at)
-    :message(_) | :change(_) | :come_back(_) | :done(_, _) => {}
+    :depart(_) | :message(_) | :change(_) | :come_back(_) | :done(_, _) => {}
   }
 
-  if entry.change() is some(change) { note_change(edit @parties, change, entry.happened()) }
+  note_plans(edit @parties, entry)
   for edit person in @people { person.apply(entry, @parties, @early) }
 }
 
-fn note_change(edit parties: Map<Text, Party>, change: Change, time: Moment) {
+fn note_plans(edit parties: Map<Text, Party>, entry: Entry) {
+  proved require entry.happened() <= entry.at
+  proved require every _, party in parties { party.is_known_by(entry.at) }
+  claim every _, party in parties { party.is_known_by(entry.at) }
+  claim every name: Text {
+    every time: Moment {
+      terms_of(parties, name, time) == terms_after(old parties, entry, name, time)
+    }
+  }
+
+  at = entry.happened()
+  if entry.event is :depart(party) { form(edit parties, party, at) }
+  change = entry.change() else return
   match change {
-    :plan(name, plan) => parties[name].change_plan(plan, time)
-    :dead_zone(name, zone) => parties[name].declare(zone, time)
-    :split(party) => form(edit parties, party, time)
+    :plan(name, plan) => parties[name].change_plan(plan, at)
+    :dead_zone(name, zone) => parties[name].declare(zone, at)
+    :split(party) => form(edit parties, party, at)
     :join(_, _) => {}
   }
 }

@@ -1,6 +1,7 @@
 // A party's plans and dead zones over time. Old plans are kept, because they still bind anyone who
 // hasn't been heard since, and because a relayed message is judged by the plan of its time.
 import ./escalation { Wait }
+import ./entries { Entry }
 import ./plans { DeadZone, DeclaredZone, Plan, allow_for_dead_zones }
 
 // A contact that someone owes. It's `due` later than `promised` if that falls in a dead zone.
@@ -20,14 +21,64 @@ data AgreedPlan { agreed: Moment, plan: Plan, route: Text, zones: List<DeclaredZ
 // The plans are in the order they were agreed, which isn't always when camp learned of them.
 pub type Party { pub readonly formed: Moment, plans: List<AgreedPlan> }
   claim @plans.size > 0
+  claim every j in 0..@plans.size {
+    every i in 0..j { @plans[i].agreed < @plans[j].agreed }
+  }
+
+// What a party is held to at some time. Only claims use this.
+pub spec data Terms { agreed: Moment, plan: Plan, zones: List<DeclaredZone> = [] }
+
+spec fn AgreedPlan.terms(self) -> Terms { Terms { agreed: @agreed, plan: @plan, zones: @zones } }
+
+pub spec fn Party.terms_at(self, time: Moment) -> Terms? {
+  (try @plans.last_where(each => each.agreed <= time)).terms()
+}
+
+// A new plan runs from when it was agreed to the next one, with just the zones declared after it.
+pub spec fn Party.terms_with_plan(self, plan: Plan, agreed: Moment, time: Moment) -> Terms? {
+  terms = try @terms_at(time)
+  if terms.agreed != @terms_at(agreed)?.agreed { return terms }
+  if time >= agreed {
+    Terms { agreed, plan, zones: terms.zones.filter(zone => zone.declared > agreed) }
+  } else {
+    Terms { ..terms, zones: terms.zones.filter(zone => zone.declared <= agreed) }
+  }
+}
+
+// A dead zone is added to the plan that it was declared under, and to no other.
+pub spec fn Party.terms_with_zone(self, zone: DeadZone, declared: Moment, time: Moment) -> Terms? {
+  terms = try @terms_at(time)
+  if terms.agreed != @terms_at(declared)?.agreed { return terms }
+  Terms { ..terms, zones: terms.zones + [DeclaredZone { declared, zone }] }
+}
+
+pub spec fn Party.is_known_by(self, time: Moment) -> Bool {
+  every each in @plans { each.agreed <= time }
+}
 
 pub fn Party.new(take plan: Plan, formed: Moment) -> Party {
+  claim result.is_known_by(formed)
+  claim every time: Moment {
+    result.terms_at(time)
+      == if time >= formed { some(Terms { agreed: formed, plan }) } else { none }
+  }
+
   Party { formed, plans: [AgreedPlan { agreed: formed, route: plan.route, plan }] }
 }
 
 // Starts a new party under the same name. Nobody has been in the old one since `formed`, so any
 // plans that it has from then on bound nobody, and mustn't pass to the new one.
 pub fn Party.form_again(edit self, take plan: Plan, formed: Moment) {
+  claim @is_known_by(formed)
+  claim every time: Moment {
+    @terms_at(time)
+      == if time >= formed {
+        some(Terms { agreed: formed, plan })
+      } else {
+        (old self).terms_at(time)
+      }
+  }
+
   @formed = formed
   @plans.retain(each => each.agreed < formed)
   @plans.push(AgreedPlan { agreed: formed, route: plan.route, plan })
@@ -35,11 +86,22 @@ pub fn Party.form_again(edit self, take plan: Plan, formed: Moment) {
 
 // Returns the position of the plan that the party had at this time.
 fn Party.index_at(self, time: Moment) -> Size {
+  claim result < @plans.size and @terms_at(time) == @plans[result].terms()
+  claim every i, each in @plans { (each.agreed <= time) == (i <= result) }
+
   Size.of(@plans.partition_point(each => each.agreed <= time) - 1)
     else panic("a party has a plan from when it's formed")
 }
 
 pub fn Party.change_plan(edit self, take plan: Plan, agreed: Moment) {
+  claim every time: Moment {
+    @terms_at(time) == (old self).terms_with_plan(plan, agreed, time)
+  }
+
+  claim every time: Moment {
+    if time >= agreed and (old self).is_known_by(time) { @is_known_by(time) }
+  }
+
   index = @index_at(agreed)
 
   // If this was relayed, camp may already have dead zones that were declared after it.
@@ -56,6 +118,14 @@ pub fn Party.change_plan(edit self, take plan: Plan, agreed: Moment) {
 }
 
 pub fn Party.declare(edit self, zone: DeadZone, declared: Moment) {
+  claim every time: Moment {
+    @terms_at(time) == (old self).terms_with_zone(zone, declared, time)
+  }
+
+  claim every time: Moment {
+    if (old self).is_known_by(time) { @is_known_by(time) }
+  }
+
   index = @index_at(declared)
   @plans[index].zones.push(DeclaredZone { declared, zone })
 }
@@ -100,4 +170,30 @@ fn Party.promise_under(
   }
 
   Promise { promised, due, is_from_earlier_plan: left is not none or index + 1 < @plans.size }
+}
+
+pub spec fn terms_of(parties: Map<Text, Party>, name: Text, time: Moment) -> Terms? {
+  (try parties.get(name)).terms_at(time)
+}
+
+// Says what a party is held to at `time`, once the entry is in the log.
+pub spec fn terms_after(
+  parties: Map<Text, Party>,
+  entry: Entry,
+  name: Text,
+  time: Moment,
+) -> Terms? {
+  at = entry.happened()
+  match (entry.event, entry.change()) {
+    (:depart(new), _) if new.name == name and time >= at => Terms { agreed: at, plan: new.plan }
+    (_, some(:split(new))) if new.name == name and time >= at => Terms {
+      agreed: at,
+      plan: new.plan,
+    }
+    (_, some(:plan(party, plan))) if party == name =>
+      (try parties.get(name)).terms_with_plan(plan, at, time)
+    (_, some(:dead_zone(party, zone))) if party == name =>
+      (try parties.get(name)).terms_with_zone(zone, at, time)
+    else => terms_of(parties, name, time)
+  }
 }
