@@ -136,13 +136,85 @@ pub fn Party.route(self) -> Str? {
   latest.route
 }
 
+// Returns whether a member who was on these terms at `start` should have been heard by `time`: the
+// plan asks for a contact by then, and no dead zone that they were there for excuses it.
+pub spec fn Terms.is_due_by(
+  self,
+  start: Moment,
+  left: Moment?,
+  heard: Moment,
+  early: Wait,
+  time: Moment,
+) -> Bool {
+  @plan.asks_by(@agreed, heard, start, early, time)
+    and not any zone in @zones { zone.excuses(time) and is_before(zone.declared, left) }
+}
+
+pub spec fn is_before(time: Moment, end: Moment?) -> Bool {
+  if end is some(at) { time < at } else { true }
+}
+
+pub spec fn Party.is_due_by(
+  self,
+  start: Moment,
+  left: Moment?,
+  heard: Moment,
+  early: Wait,
+  time: Moment,
+) -> Bool {
+  @terms_at(start) is some(terms) and terms.is_due_by(start, left, heard, early, time)
+}
+
+pub spec fn Party.has_plan_from(self, time: Moment) -> Bool {
+  any each in @plans { each.agreed == time }
+}
+
+// A member owes a contact by `due` under the plan that they started on, or one agreed before they
+// left.
+pub spec fn Party.has_cause(
+  self,
+  joined: Moment,
+  left: Moment?,
+  heard: Moment,
+  early: Wait,
+  due: Moment,
+) -> Bool {
+  start = max(joined, heard)
+  any since: Moment {
+    (since == start or (since > start and is_before(since, left) and @has_plan_from(since)))
+      and @is_due_by(since, left, heard, early, due)
+  }
+}
+
 // Returns the first contact that's owed by a member who was last heard at `heard`, under any of the
 // plans that the party has had since. `left` is none for someone who's still in it.
 pub fn Party.promise(self, joined: Moment, left: Moment?, heard: Moment, early: Wait) -> Promise {
+  claim every since: Moment {
+    every time: Moment {
+      if since >= max(joined, heard)
+          and is_before(since, left)
+          and @is_due_by(since, left, heard, early, time) {
+        result.due <= time
+      }
+    }
+  }
+
+  claim @has_cause(joined, left, heard, early, result.due)
+
   start = max(joined, heard)
   first = @index_at(start)
   var soonest = @promise_under(first, start, left, heard, early)
   for index in first + 1..@plans.size {
+    invariant every since: Moment {
+      every time: Moment {
+        if since >= start
+            and is_before(since, @plans.get(index)?.agreed)
+            and @is_due_by(since, left, heard, early, time) {
+          soonest.due <= time
+        }
+      }
+    }
+
     agreed = @plans[index].agreed
     if left is some(end) and agreed >= end { break }
     soonest = sooner(soonest, @promise_under(index, agreed, left, heard, early))
@@ -161,6 +233,14 @@ fn Party.promise_under(
   early: Wait,
 ) -> Promise {
   require index < @plans.size
+  claim @plans[index].terms().is_due_by(start, left, heard, early, result.due)
+  claim every since: Moment {
+    every time: Moment {
+      if since >= start and @plans[index].terms().is_due_by(since, left, heard, early, time) {
+        result.due <= time
+      }
+    }
+  }
 
   current = @plans[index]
   promised = current.plan.next_contact(current.agreed, heard, start, early)

@@ -1,7 +1,9 @@
 // Where one person is, when they were last heard and what they owe, and how an entry changes that.
 import ./entries { Change, Entry, Message, Who }
 import ./escalation { Wait }
-import ./party { Party, Promise, sooner }
+import ./party { Party, Promise, is_before, sooner, terms_of }
+
+part proofs/person
 
 pub type Place = camp | party(Text)
 
@@ -237,17 +239,38 @@ fn Person.hear(edit self, message: Message, parties: Map<Text, Party>, early: Wa
 // Returns the first contact that's owed to any party they've been in since they were last heard.
 fn first_promise(stays: [Stay], heard: Moment, parties: Map<Text, Party>, early: Wait) -> Promise? {
   require stays.size > 0
+  proved require is_in_order(stays)
   claim (result is none) == (stays[stays.size - 1].place is :camp)
+  claim if result is some(promise) { has_cause(stays, heard, parties, early, promise.due) }
+  claim every since: Moment {
+    every time: Moment {
+      if result is some(promise) and owes(stays, heard, parties, early, since, time) {
+        promise.due <= time
+      }
+    }
+  }
 
   latest = stays[stays.size - 1]
   :party(name) = latest.place else return none
   var soonest = find(parties, name).promise(latest.since, none, heard, early)
+  proof stay_gives_cause(stays, stays.size - 1, heard, parties, early, soonest.due)
   for index in reverse 1..stays.size {
+    invariant has_cause(stays, heard, parties, early, soonest.due)
+    invariant every since: Moment {
+      every time: Moment {
+        if since >= stays[index - 1].since and owes(stays, heard, parties, early, since, time) {
+          soonest.due <= time
+        }
+      }
+    }
+
     stay = stays[index - 1]
     left = stays[index].since
     if left <= heard { break }
     if stay.place is :party(earlier) and stay.since < left {
-      soonest = sooner(find(parties, earlier).promise(stay.since, left, heard, early), soonest)
+      promise = find(parties, earlier).promise(stay.since, left, heard, early)
+      proof stay_gives_cause(stays, index - 1, heard, parties, early, promise.due)
+      soonest = sooner(promise, soonest)
     }
   }
 

@@ -20,11 +20,36 @@ pub fn Plan.is_ahead_of(self, time: Moment) -> Bool {
 // nearer to that call than to any before it, or a late call would also cancel the next one.
 fn Plan.is_made_early(self, call: Moment, agreed: Moment, heard: Moment, early: Wait) -> Bool {
   claim if result { call - heard <= early }
+  claim result == @is_covered(call, agreed, heard, early)
 
   ahead = call - heard
   ahead <= early
     and ahead < heard - agreed
     and @calls.all(other => other >= call or ahead < heard - other)
+}
+
+// The claims' own version of `is_made_early`: the call is within `early`, and is nearer to the
+// contact than the plan's start and every earlier call are.
+spec fn Plan.is_covered(self, call: Moment, agreed: Moment, heard: Moment, early: Wait) -> Bool {
+  call - heard <= early
+    and call - heard < heard - agreed
+    and not any other in @calls { other < call and heard - other <= call - heard }
+}
+
+// Returns whether the plan asks for a contact after `start`, and no later than `time`.
+pub spec fn Plan.asks_by(
+  self,
+  agreed: Moment,
+  heard: Moment,
+  start: Moment,
+  early: Wait,
+  time: Moment,
+) -> Bool {
+  start + @longest_silence <= time
+    or (@back is some(back) and start < back <= time)
+    or any call in @calls {
+      start < call <= time and not @is_covered(call, agreed, heard, early)
+    }
 }
 
 // Returns the next contact that's promised by someone who was last heard at `heard`. They have owed
@@ -46,6 +71,10 @@ pub fn Plan.next_contact(
     if call > start and call - heard > early { result <= call }
   }
 
+  claim every time: Moment {
+    (result <= time) == @asks_by(agreed, heard, start, early, time)
+  }
+
   var next = start + @longest_silence
   if @back is some(back) and back > start { next = min(next, back) }
   for call in @calls {
@@ -61,8 +90,12 @@ pub data DeadZone { from: Moment, until: Moment }
 pub data DeclaredZone { declared: Moment, zone: DeadZone }
 
 // A zone says nothing about the time before it was declared.
+pub spec fn DeclaredZone.excuses(self, time: Moment) -> Bool {
+  @zone.from <= time < @zone.until and time >= @declared
+}
+
 fn DeclaredZone.covers(self, time: Moment) -> Bool {
-  claim result == (@zone.from <= time < @zone.until and time >= @declared)
+  claim result == @excuses(time)
 
   max(@declared, @zone.from) <= time < @zone.until
 }
@@ -70,12 +103,12 @@ fn DeclaredZone.covers(self, time: Moment) -> Bool {
 // Returns the first time from `promised` on at which the party can be reached.
 pub fn allow_for_dead_zones(promised: Moment, zones: [DeclaredZone]) -> Moment {
   claim result >= promised
-  claim every zone in zones { not zone.covers(result) }
+  claim every zone in zones { not zone.excuses(result) }
 
   // No time at which they could have called is skipped.
   claim every time: Moment {
     if promised <= time < result {
-      any zone in zones { zone.covers(time) }
+      any zone in zones { zone.excuses(time) }
     }
   }
 
