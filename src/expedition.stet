@@ -1,8 +1,12 @@
 // The library's front door. Make an Expedition, `record` each entry in the order it was written
 // down, and ask for the `statuses` at any time from the last entry on.
+import ./deadlines {
+  bystander_owes_the_same, follows_plan_rules, has_missed, is_clear_of, is_never_early,
+  is_never_late,
+}
 import ./entries { Change, Entry, NewParty, Refusal, Who }
 import ./escalation { Sky, Stage, Table, Wait }
-import ./party { Party, Promise, terms_after, terms_of }
+import ./party { Party, Promise }
 import ./person { Contact, Person, Place }
 
 const earliest = Moment.from_seconds(-576_460_752_304)
@@ -23,6 +27,13 @@ pub type Expedition {
   claim @sky.is_known_by(@latest)
   claim every person in @people { person.is_known_by(@latest) }
   claim every _, party in @parties { party.is_known_by(@latest) }
+
+  // Everyone's deadline is just what their plans and dead zones make it, or else is an earlier one
+  // that they've already missed.
+  claim every person in @people { is_never_late(person, @parties, @early) }
+  claim every person in @people {
+    is_never_early(person, @parties, @early, @latest) or has_missed(person, @latest)
+  }
 
 // A contact up to `early` before a listed call counts as that call.
 pub fn Expedition.new(take escalation: Table, early: Wait = 0s) -> Expedition {
@@ -57,17 +68,19 @@ pub fn Expedition.record(edit self, entry: Entry) {
   }
 
   // Every party has the plans and dead zones that the entries gave it, and no others.
-  claim if succeeds {
-    every name: Text {
-      every time: Moment {
-        terms_of(@parties, name, time) == terms_after(old @parties, entry, name, time)
-      }
-    }
-  }
+  claim if succeeds { follows_plan_rules(@parties, old @parties, entry) }
 
   // A message counts from when it was heard, and only for those that it accounts for.
   claim if succeeds {
     every i, before in old @people { @people[i].follows_contact_rules(before, entry) }
+  }
+
+  // Word of someone releases them from every earlier deadline, and no entry makes up a missed one.
+  claim if succeeds {
+    every i, before in old @people {
+      is_never_early(@people[i], @parties, @early, entry.at)
+        or (not before.has_word_in(entry) and @people[i].promise == before.promise)
+    }
   }
 
   // Without word of someone, their alert isn't lowered.
@@ -86,19 +99,48 @@ pub fn Expedition.record(edit self, entry: Entry) {
     :depart(_) | :message(_) | :change(_) | :come_back(_) | :done(_, _) => {}
   }
 
+  spec old_parties = @parties
   note_plans(edit @parties, entry)
-  for edit person in @people { person.apply(entry, @parties, @early) }
+  for edit person in @people {
+    update(edit person, entry, @parties, @early, proof_only(old_parties))
+  }
+}
+
+// Applies an entry to one person. `old_parties` is how the parties stood before it.
+fn update(
+  edit person: Person,
+  entry: Entry,
+  parties: Map<Text, Party>,
+  early: Wait,
+  old_parties: ProofOnly<Map<Text, Party>>,
+) {
+  proved require person.can_take(entry) and is_clear_of(person, entry)
+  proved require follows_plan_rules(parties, old_parties, entry)
+  proved require every _, party in parties { party.is_known_by(entry.at) }
+  proved require is_never_late(person, old_parties, early)
+  proved require is_never_early(person, old_parties, early, entry.at)
+    or has_missed(person, entry.at)
+  claim person.name == old person.name and person.is_known_by(entry.at)
+  claim person.follows_place_rules(old person, entry)
+    and person.follows_contact_rules(old person, entry)
+  claim is_never_late(person, parties, early)
+  claim is_never_early(person, parties, early, entry.at)
+    or (not (old person).has_word_in(entry)
+      and person.promise == old person.promise
+      and has_missed(person, entry.at))
+
+  spec before = person
+  person.apply(entry, parties, early)
+  proof if not before.has_word_in(entry) and entry.change() is none {
+    bystander_owes_the_same(before, person, old_parties, parties, early, entry)
+  }
 }
 
 fn note_plans(edit parties: Map<Text, Party>, entry: Entry) {
   proved require entry.happened() <= entry.at
   proved require every _, party in parties { party.is_known_by(entry.at) }
   claim every _, party in parties { party.is_known_by(entry.at) }
-  claim every name: Text {
-    every time: Moment {
-      terms_of(parties, name, time) == terms_after(old parties, entry, name, time)
-    }
-  }
+  claim follows_plan_rules(parties, old parties, entry)
 
   at = entry.happened()
   if entry.event is :depart(party) { form(edit parties, party, at) }
@@ -121,8 +163,9 @@ fn form(edit parties: Map<Text, Party>, new: NewParty, at: Moment) {
 
 fn Expedition.check(self, entry: Entry) {
   claim if succeeds { entry.at >= @latest and entry.happened() <= entry.at }
+  claim if succeeds and entry.event is :arrive(names) { @are_new(names) }
   claim if succeeds {
-    every person in @people { person.can_take(entry) }
+    every person in @people { person.can_take(entry) and is_clear_of(person, entry) }
   }
 
   if entry.at < @latest { fail Refusal.out_of_order }
@@ -196,7 +239,15 @@ fn Expedition.check_movers(self, who: Who, time: Moment) {
 
 fn Expedition.has_person(self, name: Str) -> Bool { @people.any(person => person.name == name) }
 
+spec fn Expedition.are_new(self, names: [Text]) -> Bool {
+  every i, name in names {
+    (every person in @people { person.name != name }) and every j in 0..i { names[j] != name }
+  }
+}
+
 fn Expedition.check_newcomers(self, names: [Text]) {
+  claim if succeeds { @are_new(names) }
+
   if names.is_empty() { fail Refusal.nobody_named }
   for index, name in names {
     if @has_person(name) or @parties.has(name) or names[..index].has(name) {
@@ -227,6 +278,10 @@ fn Expedition.check_in_field(self, who: Who, time: Moment) {
 }
 
 fn Expedition.check_new_party(self, party: NewParty, time: Moment) {
+  claim if succeeds {
+    every person in @people { not person.has_been_in(party.name, time) }
+  }
+
   if @has_person(party.name) or @people.any(person => person.has_been_in(party.name, time)) {
     fail Refusal.name_taken(party.name)
   }

@@ -1,4 +1,5 @@
 // Where one person is, when they were last heard and what they owe, and how an entry changes that.
+import ./deadlines { has_missed, is_due_by, is_never_early, is_never_late, stays_put }
 import ./entries { Change, Entry, Message, Who }
 import ./escalation { Wait }
 import ./party { Party, Promise, is_before, sooner, terms_of }
@@ -22,6 +23,7 @@ pub type Person {
   // Everyone is somewhere, and owes a contact unless that's camp.
   claim @stays.size > 0 and (@stays[@stays.size - 1].place is :camp) == (@promise is none)
   claim is_in_order(@stays)
+  claim are_real_moves(@stays, @last_contact.heard)
 
 spec fn is_in_order(stays: [Stay]) -> Bool {
   every j in 0..stays.size {
@@ -66,6 +68,10 @@ pub fn Person.party_at(self, time: Moment) -> Str? {
 
 // Returns whether they've been in the party at any point from `time` on.
 pub fn Person.has_been_in(self, party: Str, time: Moment) -> Bool {
+  claim every later: Moment {
+    if later >= time and @place_at(later) == :party(party) { result }
+  }
+
   for stay in reverse @stays {
     if stay.place is :party(name) and name == party { return true }
     if stay.since <= time { break }
@@ -163,9 +169,20 @@ pub spec fn Person.can_take(self, entry: Entry) -> Bool {
 // The entry has been checked, and `parties` already has any plan that's in it.
 pub fn Person.apply(edit self, entry: Entry, parties: Map<Text, Party>, early: Wait) {
   proved require @can_take(entry)
+  proved require every _, party in parties { party.is_known_by(entry.at) }
   claim @name == old @name and @is_known_by(entry.at)
   claim @follows_place_rules(old self, entry)
   claim @follows_contact_rules(old self, entry)
+  claim if (old self).has_word_in(entry) or entry.change() is not none {
+    is_never_late(self, parties, early)
+  }
+
+  claim if (old self).has_word_in(entry) {
+    is_never_early(self, parties, early, entry.at)
+  } else if entry.change() is not none {
+    is_never_early(self, parties, early, entry.at)
+      or (has_missed(self, entry.at) and @promise == old @promise)
+  }
 
   if entry.event is :done(stage, who) and @is_among(who, entry.at) { @actions[stage] = entry.at }
 
@@ -183,6 +200,8 @@ pub fn Person.apply(edit self, entry: Entry, parties: Map<Text, Party>, early: W
     :message(message) => @hear(message, parties, early)
     :arrive(_) | :change(_) | :weather(_) | :done(_, _) => {}
   }
+
+  proof stays_give_deadline(self, parties, early, entry.at)
 }
 
 inline fn Person.follow(edit self, change: Change, time: Moment) {
@@ -210,9 +229,15 @@ fn Person.move(edit self, party: Str, time: Moment) {
 
 // Takes in a change without hearing from them. Once a deadline is missed, that can't put it off.
 fn Person.review(edit self, now: Moment, parties: Map<Text, Party>, early: Wait) {
+  proved require @is_known_by(now) and every _, party in parties { party.is_known_by(now) }
+  claim is_never_late(self, parties, early)
+  claim is_never_early(self, parties, early, now)
+    or (has_missed(self, now) and @promise == old @promise)
+
   before = @promise else return
   after = first_promise(@stays, @last_contact.heard, parties, early) else return
   @promise = if now > before.due { sooner(before, after) } else { after }
+  proof stays_give_deadline(self, parties, early, now)
 }
 
 // Camp sees everyone who leaves it or comes back.
@@ -223,11 +248,13 @@ fn Person.pass_through_camp(
   parties: Map<Text, Party>,
   early: Wait,
 ) {
-  proved require @last_moved() <= at
+  proved require @is_known_by(at) and every _, party in parties { party.is_known_by(at) }
+  claim is_never_late(self, parties, early) and is_never_early(self, parties, early, at)
 
   @stays.push(Stay { since: at, place })
   @last_contact = Contact { heard: at }
   @promise = first_promise(@stays, at, parties, early)
+  proof stays_give_deadline(self, parties, early, at)
 }
 
 fn Person.hear(edit self, message: Message, parties: Map<Text, Party>, early: Wait) {
@@ -241,13 +268,9 @@ fn first_promise(stays: [Stay], heard: Moment, parties: Map<Text, Party>, early:
   require stays.size > 0
   proved require is_in_order(stays)
   claim (result is none) == (stays[stays.size - 1].place is :camp)
-  claim if result is some(promise) { has_cause(stays, heard, parties, early, promise.due) }
-  claim every since: Moment {
-    every time: Moment {
-      if result is some(promise) and owes(stays, heard, parties, early, since, time) {
-        promise.due <= time
-      }
-    }
+  claim if result is some(promise) {
+    has_cause(stays, heard, parties, early, promise.due)
+      and is_owed_no_sooner(stays, heard, parties, early, promise.due)
   }
 
   latest = stays[stays.size - 1]

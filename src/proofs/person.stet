@@ -59,3 +59,77 @@ proof fn stay_gives_cause(
     }
   }
 }
+
+// Since their last contact, each stay has lasted some time, and the next has been somewhere else.
+spec fn are_real_moves(stays: [Stay], heard: Moment) -> Bool {
+  every i in 1..stays.size {
+    if stays[i].since > heard {
+      stays[i - 1].since < stays[i].since and stays[i - 1].place != stays[i].place
+    }
+  }
+}
+
+proof fn stays_put_until_next_move(person: Person, since: Moment, until: Moment) {
+  require since >= person.last_contact.heard and person.place_at(since) is :party(_)
+  claim stays_put(person, since, until) == is_before(until, next_move(person.stays, since))
+
+  if next_move(person.stays, since) is some(moved) {
+    prove person.place_at(moved) != person.place_at(since)
+  }
+}
+
+proof fn owes_when_due(
+  person: Person,
+  parties: Map<Text, Party>,
+  early: Wait,
+  since: Moment,
+  time: Moment,
+) {
+  claim is_due_by(person, parties, early, since, time)
+    == owes(person.stays, person.last_contact.heard, parties, early, since, time)
+
+  if since >= person.last_contact.heard and person.place_at(since) is :party(_) {
+    prove every until: Moment {
+      stays_put(person, since, until) == is_before(until, next_move(person.stays, since))
+    } by {
+      stays_put_until_next_move(person, since, until)
+    }
+  }
+}
+
+// Turns what `first_promise` claims into the terms of deadlines.stet.
+proof fn stays_give_deadline(person: Person, parties: Map<Text, Party>, early: Wait, now: Moment) {
+  require person.is_known_by(now) and every _, party in parties { party.is_known_by(now) }
+  claim if person.promise is some(promise)
+      and is_owed_no_sooner(person.stays, person.last_contact.heard, parties, early, promise.due) {
+    is_never_late(person, parties, early)
+  }
+
+  claim if person.promise is some(promise)
+      and has_cause(person.stays, person.last_contact.heard, parties, early, promise.due) {
+    is_never_early(person, parties, early, now)
+  }
+
+  prove every since: Moment {
+    every time: Moment {
+      is_due_by(person, parties, early, since, time)
+        == owes(person.stays, person.last_contact.heard, parties, early, since, time)
+    }
+  } by {
+    owes_when_due(person, parties, early, since, time)
+  }
+}
+
+spec fn is_owed_no_sooner(
+  stays: [Stay],
+  heard: Moment,
+  parties: Map<Text, Party>,
+  early: Wait,
+  due: Moment,
+) -> Bool {
+  every since: Moment {
+    every time: Moment {
+      if owes(stays, heard, parties, early, since, time) { due <= time }
+    }
+  }
+}

@@ -1,0 +1,101 @@
+// What a person's deadline has to be. Only claims use this. It goes by where they were, what their
+// party was held to and when they were last heard, each of which `record` ties to the entries.
+import ./entries { Entry }
+import ./escalation { Wait }
+import ./party { Party, terms_after, terms_of }
+import ./person { Person }
+
+pub spec fn stays_put(person: Person, from: Moment, until: Moment) -> Bool {
+  every time: Moment {
+    if from <= time <= until { person.place_at(time) == person.place_at(from) }
+  }
+}
+
+// Returns whether they should have been heard by `time`, going by the party that they were in at
+// `since` and the plan that it had then. That binds them until they're heard after `since`.
+pub spec fn is_due_by(
+  person: Person,
+  parties: Map<Text, Party>,
+  early: Wait,
+  since: Moment,
+  time: Moment,
+) -> Bool {
+  heard = person.last_contact.heard
+  since >= heard
+    and person.place_at(since) is :party(name)
+    and terms_of(parties, name, since) is some(terms)
+    and terms.plan.asks_by(terms.agreed, heard, since, early, time)
+    and not any zone in terms.zones {
+      zone.excuses(time) and stays_put(person, since, zone.declared)
+    }
+}
+
+// Their deadline is no later than any plan that they've been on since their last contact allows.
+pub spec fn is_never_late(person: Person, parties: Map<Text, Party>, early: Wait) -> Bool {
+  every since: Moment {
+    every time: Moment {
+      if person.promise is some(promise) and is_due_by(person, parties, early, since, time) {
+        promise.due <= time
+      }
+    }
+  }
+}
+
+// One of those plans, which they were on by `now`, does have them due by their deadline.
+pub spec fn is_never_early(
+  person: Person,
+  parties: Map<Text, Party>,
+  early: Wait,
+  now: Moment,
+) -> Bool {
+  if person.promise is some(promise) {
+    any since: Moment {
+      since <= now and is_due_by(person, parties, early, since, promise.due)
+    }
+  }
+}
+
+pub spec fn has_missed(person: Person, now: Moment) -> Bool {
+  person.promise is some(promise) and now > promise.due
+}
+
+// Every party has the plans and dead zones that it had before, changed just as the entry says.
+pub spec fn follows_plan_rules(
+  parties: Map<Text, Party>,
+  before: Map<Text, Party>,
+  entry: Entry,
+) -> Bool {
+  every name: Text {
+    every time: Moment {
+      terms_of(parties, name, time) == terms_after(before, entry, name, time)
+    }
+  }
+}
+
+// A departing party's name isn't one that this person is still out under.
+pub spec fn is_clear_of(person: Person, entry: Entry) -> Bool {
+  every time: Moment {
+    if entry.event is :depart(party) and time >= entry.at {
+      person.place_at(time) != :party(party.name)
+    }
+  }
+}
+
+pub proof fn bystander_owes_the_same(
+  before: Person,
+  after: Person,
+  old_parties: Map<Text, Party>,
+  parties: Map<Text, Party>,
+  early: Wait,
+  entry: Entry,
+) {
+  require after.follows_place_rules(before, entry) and after.follows_contact_rules(before, entry)
+  require follows_plan_rules(parties, old_parties, entry) and is_clear_of(before, entry)
+  require not before.has_word_in(entry) and entry.change() is none
+  claim every since: Moment {
+    every time: Moment {
+      is_due_by(after, parties, early, since, time)
+        == is_due_by(before, old_parties, early, since, time)
+    }
+  }
+}
