@@ -37,6 +37,8 @@ SPEC.md is a short brief, so these were decided here. Each errs toward a false a
   and a plan date from the same minute, the order of their lines says which came first.
 - A new plan that gives no route keeps the party's last one on the board.
 - A plan or a move that's replaced in the same minute never took effect.
+- A relayed split or join releases those it moves from any plan that their old party agreed after
+  they had left, unless they've already missed its contact.
 - A relayed split or join is refused if the log has later news of anyone that it moves, since a
   check-in from their old party may have counted them wrongly. It's also refused if it could mix up
   two parties that had the same name.

@@ -99,3 +99,67 @@ pub proof fn bystander_owes_the_same(
     }
   }
 }
+
+// Returns whether the entry puts them back in the party that they left at that very time.
+spec fn is_move_undone(person: Person, entry: Entry) -> Bool {
+  at = entry.happened()
+  person.destination(entry) == person.place_at(at - 1us)
+    and person.place_at(at) != person.place_at(at - 1us)
+}
+
+// Returns whether nothing in the entry could rightly excuse them: it has no word of them, declares
+// no dead zone, and doesn't undo a move that kept them out of one.
+pub spec fn has_no_excuse(person: Person, entry: Entry) -> Bool {
+  not person.has_word_in(entry)
+    and entry.change() is not some(:dead_zone(_, _))
+    and not is_move_undone(person, entry)
+}
+
+// They still owe every contact that they owed under a plan from before the entry happened.
+pub spec fn still_owes(
+  after: Person,
+  before: Person,
+  old_parties: Map<Text, Party>,
+  early: Wait,
+  entry: Entry,
+) -> Bool {
+  every since: Moment {
+    every time: Moment {
+      if since < entry.happened()
+          and is_due_by(before, old_parties, early, since, time)
+          and after.promise is some(promise) {
+        promise.due <= time
+      }
+    }
+  }
+}
+
+pub proof fn change_excuses_nothing(
+  before: Person,
+  after: Person,
+  old_parties: Map<Text, Party>,
+  parties: Map<Text, Party>,
+  early: Wait,
+  entry: Entry,
+) {
+  require after.follows_place_rules(before, entry) and after.follows_contact_rules(before, entry)
+  require follows_plan_rules(parties, old_parties, entry) and before.can_take(entry)
+  require has_no_excuse(before, entry) and is_never_late(after, parties, early)
+  claim still_owes(after, before, old_parties, early, entry)
+
+  prove every since: Moment {
+    every until: Moment {
+      if since < entry.happened() and stays_put(after, since, until) {
+        stays_put(before, since, until)
+      }
+    }
+  }
+
+  prove every since: Moment {
+    every time: Moment {
+      if since < entry.happened() and is_due_by(before, old_parties, early, since, time) {
+        is_due_by(after, parties, early, since, time)
+      }
+    }
+  }
+}

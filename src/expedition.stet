@@ -1,8 +1,8 @@
 // The library's front door. Make an Expedition, `record` each entry in the order it was written
 // down, and ask for the `statuses` at any time from the last entry on.
 import ./deadlines {
-  bystander_owes_the_same, follows_plan_rules, has_missed, is_clear_of, is_never_early,
-  is_never_late,
+  bystander_owes_the_same, change_excuses_nothing, has_no_excuse, still_owes, follows_plan_rules,
+  has_missed, is_clear_of, is_never_early, is_never_late,
 }
 import ./entries { Change, Entry, NewParty, Refusal, Who }
 import ./escalation { Sky, Stage, Table, Wait }
@@ -83,6 +83,27 @@ pub fn Expedition.record(edit self, entry: Entry) {
     }
   }
 
+  // A plan, split or join doesn't put off what someone owes under an earlier plan, if they weren't
+  // heard.
+  claim if succeeds {
+    every i, before in old @people {
+      if has_no_excuse(before, entry) {
+        still_owes(@people[i], before, old @parties, @early, entry)
+      }
+    }
+  }
+
+  // So if it's the newest thing in the log, it doesn't put their deadline off at all.
+  claim if succeeds
+      and entry.happened() > old @latest
+      and entry.change() is not some(:dead_zone(_, _)) {
+    every i, before in old @people {
+      if not before.has_word_in(entry) and before.promise is some(owed) {
+        @people[i].promise is some(promise) and promise.due <= owed.due
+      }
+    }
+  }
+
   // Without word of someone, their alert isn't lowered.
   claim if succeeds {
     every i, before in old @people {
@@ -123,6 +144,10 @@ fn update(
   claim person.name == old person.name and person.is_known_by(entry.at)
   claim person.follows_place_rules(old person, entry)
     and person.follows_contact_rules(old person, entry)
+  claim if has_no_excuse(old person, entry) {
+    still_owes(person, old person, old_parties, early, entry)
+  }
+
   claim is_never_late(person, parties, early)
   claim is_never_early(person, parties, early, entry.at)
     or (not (old person).has_word_in(entry)
@@ -133,6 +158,10 @@ fn update(
   person.apply(entry, parties, early)
   proof if not before.has_word_in(entry) and entry.change() is none {
     bystander_owes_the_same(before, person, old_parties, parties, early, entry)
+  }
+
+  proof if has_no_excuse(before, entry) {
+    change_excuses_nothing(before, person, old_parties, parties, early, entry)
   }
 }
 

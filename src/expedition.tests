@@ -219,6 +219,13 @@ test "a relayed split counts from when it was heard" {
   expect camp.statuses(at(15))[2].last_contact.heard == at(12)
 }
 
+test "a relayed split keeps what they owed then, but not a plan that came after they had left" {
+  var camp = summit_day()
+  camp.enter(at(10), :change(:plan("Summit", calling_at([at(11)]))))
+  camp.relay(at(10, 30), ["Ana"], at(9), carla_splits_off(at(20)))
+  expect camp.statuses(at(11)).map(each => each.promise?.due) == [at(11), at(11), at(12), none]
+}
+
 test "a relayed split is refused if its people have been counted since" {
   var camp = summit_day()
   camp.check_in(at(13), ["Summit"])
