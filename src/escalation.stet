@@ -71,6 +71,17 @@ pub fn Stage.is_reached(self, due: Moment, sky: Sky, now: Moment) -> Bool {
 }
 
 pub type Table { pub readonly stages: List<Stage> }
+  claim is_mildest_first(@stages)
+
+spec fn is_mildest_first(stages: [Stage]) -> Bool {
+  every j in 0..stages.size {
+    every i in 0..j {
+      stages[i].fair <= stages[j].fair
+        and stages[i].poor <= stages[j].poor
+        and stages[i].storm <= stages[j].storm
+    }
+  }
+}
 
 pub type BadTable = no_stages | repeated(Text) | slower_in_worse_weather(Text) | out_of_order(Text)
 
@@ -89,6 +100,8 @@ BadTable is Shown {
 pub fn Table.new(take stages: List<Stage>) -> Table {
   if stages.is_empty() { fail BadTable.no_stages }
   for index, stage in stages {
+    invariant is_mildest_first(stages[..index])
+
     if stages[..index].any(above => above.name == stage.name) { fail BadTable.repeated(stage.name) }
 
     if not stage.storm <= stage.poor <= stage.fair {
@@ -105,6 +118,9 @@ pub fn Table.new(take stages: List<Stage>) -> Table {
 
 // Returns how many stages a contact that was due at `due` has reached, which is 0 for none.
 pub fn Table.level(self, due: Moment, sky: Sky, now: Moment) -> Size {
+  claim result <= @stages.size
+  claim every i, stage in @stages { (i < result) == stage.is_reached(due, sky, now) }
+
   @stages.count(stage => stage.is_reached(due, sky, now))
 }
 

@@ -75,6 +75,11 @@ pub fn Expedition.record(edit self, entry: Entry) {
     every i, before in old @people { @people[i].follows_contact_rules(before, entry) }
   }
 
+  // Only a `done` that names someone marks an action as taken for them.
+  claim if succeeds {
+    every i, before in old @people { @people[i].follows_action_rules(before, entry) }
+  }
+
   // Word of someone releases them from every earlier deadline, and no entry makes up a missed one.
   claim if succeeds {
     every i, before in old @people {
@@ -148,6 +153,7 @@ fn update(
     still_owes(person, old person, old_parties, early, entry)
   }
 
+  claim person.follows_action_rules(old person, entry)
   claim is_never_late(person, parties, early)
   claim is_never_early(person, parties, early, entry.at)
     or (not (old person).has_word_in(entry)
@@ -364,6 +370,18 @@ spec fn Expedition.is_shown_by(self, person: Person, status: Status, now: Moment
     and status.promise == person.promise
     and (status.place is :camp) == (status.promise is none)
     and @gravity(person, now) == if status.alert is some(alert) { 1 + alert.level } else { 0 }
+    and if status.alert is some(alert) and person.promise is some(promise) {
+      @lists_actions(alert, person, promise.due)
+    }
+}
+
+// Every stage that has been reached is on the list until its action is taken, and no other is.
+spec fn Expedition.lists_actions(self, alert: Alert, person: Person, due: Moment) -> Bool {
+  alert.level <= @escalation.stages.size
+    and (every stage in alert.to_do { @escalation.stages.has(stage) })
+    and every i, stage in @escalation.stages {
+      alert.to_do.has(stage) == (i < alert.level and not person.is_done(stage.name, due))
+    }
 }
 
 // Lists everyone, in the order they arrived.

@@ -148,7 +148,10 @@ pub spec fn Person.has_word_in(self, entry: Entry) -> Bool {
 // Says how `self` may differ from `before`, once the entry has been applied.
 pub spec fn Person.follows_contact_rules(self, before: Person, entry: Entry) -> Bool {
   if before.has_word_in(entry) {
-    @last_contact.heard == if entry.event is :message(message) { message.heard } else { entry.at }
+    @last_contact == match entry.event {
+      :message(message) => Contact { heard: message.heard, via: message.via }
+      else => Contact { heard: entry.at }
+    }
   } else {
     @last_contact == before.last_contact
       and (@promise is none) == (before.promise is none)
@@ -156,6 +159,22 @@ pub spec fn Person.follows_contact_rules(self, before: Person, entry: Entry) -> 
       and (if before.promise is some(missed) and entry.at > missed.due {
         @promise is some(promise) and promise.due <= missed.due
       })
+  }
+}
+
+// An action counts as taken for them once an entry says so, for contacts that were missed by then.
+pub spec fn Person.follows_action_rules(self, before: Person, entry: Entry) -> Bool {
+  every stage: Text {
+    every due: Moment {
+      @is_done(stage, due)
+        == if entry.event is :done(named, who)
+            and named == stage
+            and before.is_named(who, entry.at) {
+              entry.at > due
+            } else {
+              before.is_done(stage, due)
+            }
+    }
   }
 }
 
@@ -173,6 +192,7 @@ pub fn Person.apply(edit self, entry: Entry, parties: Map<Text, Party>, early: W
   claim @name == old @name and @is_known_by(entry.at)
   claim @follows_place_rules(old self, entry)
   claim @follows_contact_rules(old self, entry)
+  claim @follows_action_rules(old self, entry)
   claim if (old self).has_word_in(entry) or entry.change() is not none {
     is_never_late(self, parties, early)
   }
