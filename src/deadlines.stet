@@ -5,6 +5,21 @@ import ./escalation { Wait }
 import ./party { Party, terms_after, terms_of }
 import ./person { Person }
 
+// Whenever they were in a party, it had a plan.
+pub spec fn always_has_plan(person: Person, parties: Map<Text, Party>) -> Bool {
+  every time: Moment {
+    if person.place_at(time) is :party(name) { terms_of(parties, name, time) is not none }
+  }
+}
+
+pub spec fn joins_real_party(entry: Entry, parties: Map<Text, Party>) -> Bool {
+  every time: Moment {
+    if entry.change() is some(:join(_, name)) and time >= entry.happened() {
+      terms_of(parties, name, time) is not none
+    }
+  }
+}
+
 pub spec fn stays_put(person: Person, from: Moment, until: Moment) -> Bool {
   every time: Moment {
     if from <= time <= until { person.place_at(time) == person.place_at(from) }

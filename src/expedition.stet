@@ -1,8 +1,8 @@
 // The library's front door. Make an Expedition, `record` each entry in the order it was written
 // down, and ask for the `statuses` at any time from the last entry on.
 import ./deadlines {
-  bystander_owes_the_same, change_excuses_nothing, has_no_excuse, still_owes, follows_plan_rules,
-  has_missed, is_clear_of, is_never_early, is_never_late,
+  always_has_plan, bystander_owes_the_same, change_excuses_nothing, has_no_excuse, joins_real_party,
+  still_owes, follows_plan_rules, has_missed, is_clear_of, is_never_early, is_never_late,
 }
 import ./entries { Change, Entry, NewParty, Refusal, Who }
 import ./escalation { Sky, Stage, Table, Wait }
@@ -27,6 +27,7 @@ pub type Expedition {
   claim @sky.is_known_by(@latest)
   claim every person in @people { person.is_known_by(@latest) }
   claim every _, party in @parties { party.is_known_by(@latest) }
+  claim every person in @people { always_has_plan(person, @parties) }
 
   // Everyone's deadline is just what their plans and dead zones make it, or else is an earlier one
   // that they've already missed.
@@ -43,6 +44,10 @@ pub fn Expedition.new(take escalation: Table, early: Wait = 0s) -> Expedition {
 pub fn Expedition.record(edit self, entry: Entry) {
   claim if fails { identical(self, old self) }
   claim if succeeds { @latest == entry.at and entry.at >= old @latest }
+
+  // A check-in or relay from people who were in the field is never refused, unless it reports a
+  // change.
+  claim if (old self).is_sound_message(entry) { succeeds }
 
   // Nobody drops off the list.
   claim @people.size >= old @people.size
@@ -132,6 +137,25 @@ pub fn Expedition.record(edit self, entry: Entry) {
   }
 }
 
+spec fn Expedition.is_sound_message(self, entry: Entry) -> Bool {
+  entry.at >= @latest
+    and entry.event is :message(message)
+    and message.heard <= entry.at
+    and message.change is none
+    and @were_in_field(message.who, message.heard)
+}
+
+// Returns whether there are names, and each is of a person in the field or of a party with members.
+spec fn Expedition.were_in_field(self, who: Who, time: Moment) -> Bool {
+  who.size > 0 and every name in who {
+    if any person in @people { person.name == name } {
+      any person in @people { person.name == name and person.place_at(time) is :party(_) }
+    } else {
+      any person in @people { person.place_at(time) == :party(name) }
+    }
+  }
+}
+
 // Applies an entry to one person. `old_parties` is how the parties stood before it.
 fn update(
   edit person: Person,
@@ -143,6 +167,7 @@ fn update(
   proved require person.can_take(entry) and is_clear_of(person, entry)
   proved require follows_plan_rules(parties, old_parties, entry)
   proved require every _, party in parties { party.is_known_by(entry.at) }
+  proved require always_has_plan(person, old_parties) and joins_real_party(entry, old_parties)
   proved require is_never_late(person, old_parties, early)
   proved require is_never_early(person, old_parties, early, entry.at)
     or has_missed(person, entry.at)
@@ -154,6 +179,7 @@ fn update(
   }
 
   claim person.follows_action_rules(old person, entry)
+  claim always_has_plan(person, parties)
   claim is_never_late(person, parties, early)
   claim is_never_early(person, parties, early, entry.at)
     or (not (old person).has_word_in(entry)
@@ -199,6 +225,8 @@ fn form(edit parties: Map<Text, Party>, new: NewParty, at: Moment) {
 fn Expedition.check(self, entry: Entry) {
   claim if succeeds { entry.at >= @latest and entry.happened() <= entry.at }
   claim if succeeds and entry.event is :arrive(names) { @are_new(names) }
+  claim if succeeds { joins_real_party(entry, @parties) }
+  claim if @is_sound_message(entry) { succeeds }
   claim if succeeds {
     every person in @people { person.can_take(entry) and is_clear_of(person, entry) }
   }
@@ -299,11 +327,15 @@ fn Expedition.check_names(self, who: Who, time: Moment) {
 }
 
 fn Expedition.check_party(self, name: Str, time: Moment) {
+  claim succeeds == any person in @people { person.place_at(time) == :party(name) }
+
   if not @parties.has(name) { fail Refusal.unknown(name) }
   if not @people.any(person => person.party_at(time) == name) { fail Refusal.empty_party(name) }
 }
 
 fn Expedition.check_in_field(self, who: Who, time: Moment) {
+  claim if @were_in_field(who, time) { succeeds }
+
   @check_names(who, time)
   for person in @people {
     if who.has(person.name) and person.party_at(time) is none {
