@@ -13,13 +13,13 @@ const people: List<Text> = ["Ana", "Ben", "Carla"]  // These arrive at the start
 const parties: List<Text> = ["Summit", "Lake", "Col"]
 const ticks = 60
 
-const stages: List<Stage> = [
+pub const stages: List<Stage> = [
   Stage { name: "call", action: "Call", fair: 0s, poor: 0s, storm: 0s },
   Stage { name: "ask", action: "Ask", fair: 5m, poor: 3m, storm: 1m },
   Stage { name: "search", action: "Search", fair: 9m, poor: 9m, storm: 4m },
 ]
 
-fn moment(tick: Int) -> Moment { Moment.from_seconds(tick * 60) }
+pub fn moment(tick: Int) -> Moment { Moment.from_seconds(tick * 60) }
 fn tick(time: Moment) -> Int { time.seconds() / 60 }
 
 data Walker {
@@ -51,6 +51,7 @@ data Model {
   early: Int,
   latest: Int = 0,
   lines: Int = 0,
+  accepted: List<Entry> = [],
   walkers: List<Walker> = [],
   groups: List<Group> = [],
   weather: List<(Weather, Int)> = [],  // each kind that each tick had, even for a moment
@@ -321,16 +322,18 @@ fn Model.route(self, party: Str) -> Str? {
   (try group.agreements.last_where(each => each.plan.route != "")).plan.route
 }
 
-fn Model.compare(self, camp: Expedition, now: Int) {
-  expected = @walkers.map(walker => Status {
+fn Model.statuses(self, now: Int) -> List<Status> {
+  @walkers.map(walker => Status {
     name: walker.name,
     place: if walker.places[now] == "" { :camp } else { :party(walker.places[now]) },
     last_contact: Contact { heard: moment(walker.heard), via: walker.via },
     promise: walker.promise,
     alert: @alert(walker, now),
   })
+}
 
-  expect camp.statuses(moment(now)) == expected
+fn Model.compare(self, camp: Expedition, now: Int) {
+  expect camp.statuses(moment(now)) == @statuses(now)
   for party in parties { expect camp.route(party) == @route(party) }
 }
 
@@ -402,19 +405,24 @@ fn any_event(edit rng: random.Rng, now: Int) -> Event {
 
 // Gives an entry to both. They have to agree on whether it's refused, and on why.
 fn enter(edit camp: Expedition, edit model: Model, event: Event, at: Int) {
+  entry = Entry { at: moment(at), event }
   faults = model.faults(event, at)
-  camp.record(Entry { at: moment(at), event }) catch refusal {
+  camp.record(entry) catch refusal {
     expect faults.has(refusal)
     return
   }
 
   expect faults == []
   model.record(event, at)
+  model.accepted.push(entry)
 }
 
-fn play(seed: u64, entries_per_tick: Int) {
+// The entries that were accepted, and the model's statuses at the end of each tick.
+pub data Day { early: Int, entries: List<Entry>, statuses: List<List<Status>> }
+
+pub fn play(seed: u64, entries_per_tick: Int) -> Day {
   var rng = random.new(seed), model = Model { early: [0, 2, 2, 6][rng.below(4)] }
-  var camp = Expedition(Table(stages), 1m * model.early)
+  var camp = Expedition(Table(stages), 1m * model.early), statuses = List<List<Status>>()
   enter(edit camp, edit model, :arrive(people), 0)
   for now in 0..ticks {
     model.weather.push((model.weather.last()?.0 else :fair, now))
@@ -424,9 +432,13 @@ fn play(seed: u64, entries_per_tick: Int) {
       enter(edit camp, edit model, any_event(edit rng, now), at)
       model.compare(camp, now)
     }
+
+    statuses.push(model.statuses(now))
   }
+
+  Day { early: model.early, entries: model.accepted, statuses }
 }
 
 test "quiet days and busy ones match the model" (seed: u64) {
-  for entries_per_tick in [1, 3, 8, 24] { play(seed, entries_per_tick) }
+  for entries_per_tick in [1, 3, 8, 24] { _ = play(seed, entries_per_tick) }
 }

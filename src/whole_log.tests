@@ -1,0 +1,148 @@
+// Writes the model's days out as a keeper would, and checks the replay and the board against the
+// model. This covers the way from the text to the library, and from the library to the reader.
+import time
+import ./board { render }
+import ./entries { Change, Entry, NewParty }
+import ./expedition { Status }
+import ./model { Day, moment, play, stages }
+import ./plans { Plan }
+import ./replay { replay }
+
+// The model's day starts at the epoch, and a dead zone may start just before it.
+fn written(at: Moment) -> Text {
+  of_day = time.time_of_day(at)
+  clock = "{of_day.hour.zero_pad(2)}:{of_day.minute.zero_pad(2)}"
+  if at >= moment(0) { clock } else { "{time.date(at)}T{clock}" }
+}
+
+fn plan_text(plan: Plan) -> Text {
+  var text = "every {plan.longest_silence / 1m}m"
+  if not plan.calls.is_empty() { text.add(" calls {plan.calls.map(written).join(" ")}") }
+  if plan.back is some(back) { text.add(" back {written(back)}") }
+  if plan.route != "" { text.add(" \"{plan.route}\"") }
+  text
+}
+
+fn party_text(party: NewParty) -> Text {
+  "{party.who.join(" ")} as {party.name} {plan_text(party.plan)}"
+}
+
+fn change_text(change: Change) -> Text {
+  match change {
+    :plan(party, plan) => "plan {party} {plan_text(plan)}"
+    :dead_zone(party, zone) => "deadzone {party} {written(zone.from)} to {written(zone.until)}"
+    :split(party) => "split {party_text(party)}"
+    :join(who, party) => "join {who.join(" ")} to {party}"
+  }
+}
+
+fn event_text(entry: Entry) -> Text {
+  match entry.event {
+    :arrive(names) => "arrive {names.join(" ")}"
+    :depart(party) => "depart {party_text(party)}"
+    :message(message) => {
+      who = message.who.join(" ")
+      text = match message.via {
+        some(via) => "relay {who} heard {written(message.heard)} via {via}"
+        none => "checkin {who}"
+      }
+
+      if message.change is some(change) { "{text}; {change_text(change)}" } else { text }
+    }
+    :change(change) => change_text(change)
+    :come_back(who) => "return {who.join(" ")}"
+    :weather(kind) => "weather {kind.name}"
+    :done(stage, who) => "done {stage} {who.join(" ")}"
+  }
+}
+
+fn log_of(day: Day) -> Text {
+  var log = "early {day.early}m\n"
+  for stage in stages {
+    waits = "after {stage.fair / 1m}m poor {stage.poor / 1m}m storm {stage.storm / 1m}m"
+    log.add("stage {stage.name} {waits} \"{stage.action}\"\n")
+  }
+
+  log.add("1970-01-01\n")
+  for entry in day.entries { log.add("{written(entry.at)} {event_text(entry)}\n") }
+  log
+}
+
+// Returns the rows under the first line that starts with `title`, with single spaces in each.
+fn rows_under(board: Str, title: Str) -> List<Text> {
+  for section in board.split_text("\n\n") {
+    if section.starts_with(title) {
+      return section.lines()[1..].map(line => line.words().list().join(" "))
+    }
+  }
+
+  []
+}
+
+fn person_row(status: Status, now: Moment) -> Text {
+  place: Text = if status.place is :party(name) { name } else { "camp" }
+  var row = "{status.name} {place} {written(status.last_contact.heard)}"
+  if status.last_contact.via is some(via) { row.add(" via {via}") }
+
+  promise = status.promise else return "{row} - accounted for"
+  row.add(" {written(promise.promised)}")
+  if promise.due != promise.promised { row.add(", dead zone to {written(promise.due)}") }
+  if promise.is_from_earlier_plan { row.add(" (earlier plan)") }
+
+  alert = status.alert else return "{row} accounted for"
+  row.add(" OVERDUE {(now - promise.due) / 1m}m")
+  if alert.level > 0 {
+    row.add(", stage {alert.level} ({stages[alert.level - 1].name})")
+  }
+
+  row
+}
+
+// Returns the start and the end of the row under Next that has to name them.
+fn next_row(status: Status) -> (Text, Text)? {
+  promise = try status.promise
+  alert = status.alert else return ("{written(promise.due)} listen ", " Contact is due")
+  next = try alert.upcoming
+  ("{written(next.at)} {next.stage.name} ", " {next.stage.action}")
+}
+
+fn check_board(board: Str, statuses: [Status], now: Moment) {
+  overdue = statuses.filter(status => status.alert is not none)
+  fine = statuses.filter(status => status.alert is none)
+  expect board.lines()[0].ends_with(": {overdue.size} overdue, {fine.size} accounted for")
+
+  in_order = overdue.sorted_by(status => status.promise?.due else now) + fine
+  expect rows_under(board, "Person") == in_order.map(status => person_row(status, now))
+
+  var to_do = List<Text>()
+  for stage in stages {
+    waiting = overdue.filter(status => status.alert is some(alert) and alert.to_do.has(stage))
+    names = waiting.map(status => status.name).join(", ")
+    if names != "" { to_do.push("{stage.name} {names} {stage.action}") }
+  }
+
+  expect rows_under(board, "Do now") == to_do
+
+  next = rows_under(board, "Next")
+  expect next.map(row => row.first_bytes("HH:MM".size)).is_sorted()
+  for status in statuses {
+    rows = next.filter(row => row.contains(status.name))
+    if next_row(status) is some((start, end)) {
+      expect rows.size == 1 and rows[0].starts_with(start) and rows[0].ends_with(end)
+    } else {
+      expect rows == []
+    }
+  }
+}
+
+test "a written log gives the model's answers, and the board shows them" (seed: u64) {
+  day = play(seed, 3)
+  log = log_of(day)
+  for tick in 0..day.statuses.size by 7 {
+    now = moment(tick)
+    replayed = replay(log, now)
+    expect replayed.later_entries == day.entries.count(entry => entry.at > now)
+    expect replayed.expedition.statuses(now) == day.statuses[tick]
+    check_board(render(replayed.expedition, now), day.statuses[tick], now)
+  }
+}
