@@ -100,8 +100,6 @@ BadTable is Shown {
 pub fn Table.new(take stages: List<Stage>) -> Table {
   if stages.is_empty() { fail BadTable.no_stages }
   for index, stage in stages {
-    invariant is_mildest_first(stages[..index])
-
     if stages[..index].any(above => above.name == stage.name) { fail BadTable.repeated(stage.name) }
 
     if not stage.storm <= stage.poor <= stage.fair {

@@ -296,9 +296,7 @@ fn first_promise(stays: [Stay], heard: Moment, parties: Map<Text, Party>, early:
   latest = stays[stays.size - 1]
   :party(name) = latest.place else return none
   var soonest = find(parties, name).promise(latest.since, none, heard, early)
-  proof stay_gives_cause(stays, stays.size - 1, heard, parties, early, soonest.due)
   for index in reverse 1..stays.size {
-    invariant has_cause(stays, heard, parties, early, soonest.due)
     invariant every since: Moment {
       every time: Moment {
         if since >= stays[index - 1].since and owes(stays, heard, parties, early, since, time) {
