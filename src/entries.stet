@@ -30,6 +30,10 @@ pub type Change =
   | join(Who, party: Text)
 
 pub fn Entry.change(self) -> read Change? {
+  claim if @event is :change(change) { result == change }
+  claim if @event is :message(message) { result == message.change }
+  claim if @event is not :change(_) | :message(_) { result is none }
+
   match @event {
     :change(change) => change
     :message(message) => message.change
@@ -39,6 +43,8 @@ pub fn Entry.change(self) -> read Change? {
 
 // Returns when the thing happened, which for a relayed message is before it was written down.
 pub fn Entry.happened(self) -> Moment {
+  claim if @event is :message(message) { result == message.heard } else { result == @at }
+
   if @event is :message(message) { message.heard } else { @at }
 }
 

@@ -7,6 +7,8 @@ pub type Wait = Duration where it >= 0s
 pub data Stage { name: Text, action: Text, fair: Wait, poor: Wait, storm: Wait }
 
 pub fn Stage.wait(self, weather: Weather) -> Wait {
+  claim result == [@fair, @poor, @storm][Int(weather)]
+
   match weather {
     :fair => @fair
     :poor => @poor

@@ -1,8 +1,8 @@
 // The library's front door. Make an Expedition, `record` each entry in the order it was written
 // down, and ask for the `statuses` at any time from the last entry on.
 import ./deadlines {
-  always_has_plan, bystander_owes_the_same, change_excuses_nothing, has_no_excuse, joins_real_party,
-  still_owes, follows_plan_rules, has_missed, is_clear_of, is_never_early, is_never_late,
+  always_has_plan, bystander_owes_the_same, change_excuses_nothing, follows_plan_rules, has_missed,
+  has_no_excuse, is_clear_of, is_never_early, is_never_late, joins_real_party, still_owes,
 }
 import ./entries { Change, Entry, NewParty, Refusal, Who }
 import ./escalation { Sky, Stage, Table, Wait }
@@ -45,6 +45,12 @@ pub fn Expedition.record(edit self, entry: Entry) {
   claim if fails { identical(self, old self) }
   claim if succeeds { @latest == entry.at and entry.at >= old @latest }
 
+  // The settings are fixed, and only a weather entry changes the weather.
+  claim @early == old @early and @escalation == old @escalation
+  claim if succeeds {
+    if entry.event is :weather(weather) { @sky.current == weather } else { @sky == old @sky }
+  }
+
   // A check-in or relay from people who were in the field is never refused, unless it reports a
   // change.
   claim if (old self).is_sound_message(entry) { succeeds }
@@ -68,8 +74,11 @@ pub fn Expedition.record(edit self, entry: Entry) {
     every i, before in old @people { @people[i].follows_place_rules(before, entry) }
   }
 
-  claim every i in old @people.size..@people.size {
-    every time: Moment { @people[i].place_at(time) is :camp }
+  // A newcomer has only been at camp, was last seen on arriving, and has had no action taken.
+  claim every person in @people[old @people.size..] {
+    person.last_contact == Contact { heard: entry.at } and every time: Moment {
+      person.place_at(time) is :camp and every stage: Text { not person.is_done(stage, time) }
+    }
   }
 
   // Every party has the plans and dead zones that the entries gave it, and no others.
