@@ -13,6 +13,8 @@ SPEC.md is a short brief, so these were decided here. Each errs toward a false a
   already missed.
 - **Who does a party's name account for?** Everyone who was in that party when it was heard. If
   camp isn't sure of them all, it has to name the people.
+- **Does a second report of the same contact count?** No. If a relay was heard in the very minute of
+  someone's last contact, a change that it reports can't clear their alert. Only a later contact can.
 
 ## Rules that must always hold
 1. Everyone is in exactly one party or at camp.
@@ -23,6 +25,7 @@ SPEC.md is a short brief, so these were decided here. Each errs toward a false a
    of party, an action taken or a repeat of old news.
 6. A dead zone puts a contact off until the zone ends, and no longer.
 7. An entry that's refused changes nothing.
+8. Nobody's deadline is later than any plan that they've been on since their last contact allows.
 
 ## Other rules
 - A contact is missed once its time has passed, and not at that time itself.
@@ -36,7 +39,11 @@ SPEC.md is a short brief, so these were decided here. Each errs toward a false a
 - A dead zone only excuses contacts that are owed under the plan it was declared under. If a zone
   and a plan date from the same minute, the order of their lines says which came first.
 - A new plan that gives no route keeps the party's last one on the board.
-- A plan or a move that's replaced in the same minute never took effect.
+- A plan or a move that's replaced in the same minute never took effect. Such a plan's dead zones go
+  with it, but its route stays unless another is given.
+- Someone who's heard in the same minute as a change of plan or party is held to just the new plan.
+- A missed contact that a late dead zone or a relayed change would have excused stays on the board
+  as it was, and doesn't gain the "earlier plan" mark.
 - A relayed split or join releases those it moves from any plan that their old party agreed after
   they had left, unless they've already missed its contact.
 - A relayed split or join is refused if the log has later news of anyone that it moves, since a

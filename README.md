@@ -108,25 +108,42 @@ fn main() {
 `replay.replay` makes an Expedition from a log's text, and `board.render` lays out the board.
 
 ## What's proved, and what's tested
-Proved, for every entry that the library is given:
-- Everyone is listed once, in one party or at camp, and nobody drops off the list. Everyone in the
-  field has a next promised contact.
-- A message sets the last contact of those it accounts for to when they were heard, unless they've
-  been heard since. Nobody else's last contact changes, nor does their deadline unless the message
-  reports a change.
+Proved, for every entry that the library is given. *Word* of someone is camp seeing them leave or
+return, or a message that accounts for them and was heard after their last contact.
+- Everyone who has arrived is listed once, in one party or at camp. An entry moves just those that
+  it names, from when it happened, and where anyone was before then doesn't change.
+- Each party has, at each time, just the plan and dead zones that the entries gave it. A new plan or
+  a new party takes over no dead zone that was declared before it.
+- Word of someone sets their last contact to when they were heard, and says who relayed it. A
+  party's name accounts for just those who were in it then. Nobody else's last contact changes, nor
+  does their deadline unless the entry has a plan, dead zone, split or join.
+- Everyone in the field has a deadline. It's the first time by which any plan that they've been on
+  since their last contact asks for another, and which none of that plan's dead zones excuses. It's
+  never later than that. It's earlier only if they had already missed it, and there has been no word
+  of them since.
+- A plan, split or join that's later than every other entry puts off nobody's deadline without word
+  of them. One that shares its minute with an entry, or is relayed from before one, still holds them
+  to what they owed under every plan from before its own time. The exception is a move that's undone
+  in the same minute, which lets them share that party's dead zones again.
 - Time never lowers anyone's alert, and nor does an entry that brings no word of them.
-- A refused entry changes nothing.
+- Someone is shown as overdue just when their deadline has passed, at the gravest stage that has
+  been reached. A stage is reached once the contact is late by the wait for the present weather, and
+  never before its shortest wait. Each stage that's reached is on their list of actions until a
+  `done` names them.
+- A refused entry changes nothing. A check-in or relay that's in order, names only people or parties
+  that were in the field, and reports no change is never refused.
 
-Proved of the parts that those are built from:
-- A plan's next contact passes over neither its longest silence, nor its return, nor a call that's
-  further off than `early`.
-- Given a contact and the dead zones that apply, it's due at the first time that none of them covers.
-- A stage is reached once the contact is late by the wait for the present weather, and never before
-  its shortest wait.
+The proofs stop at `Expedition.record` and `Expedition.statuses`, and are about calls that return.
+That no entry makes the library panic or hang is only tested. `statuses` checks at run time that it
+isn't asked about a time before the last entry.
 
-Only tested, against a slow model that counts minute by minute: who was in a party at a given time,
-which plans and dead zones apply to each person, that a contact moves their deadline on, and the
-stage and actions that they're shown with. Which entries are refused, reading the log, the board and
-the command are tested by examples.
+Only tested, against a slow model that counts minute by minute:
+- Which other entries are accepted, which are refused, and the reason that's given.
+- The promised time that's shown beside a deadline, the "earlier plan" mark and the route.
+- Just which stages past weather has brought on, and which action is upcoming, and when.
+- Reading a log and replaying it up to a time, and the board's people, "Do now" and "Next".
+
+Mistakes in the log's syntax or its table, the rest of the board, and the command's options and exit
+codes are tested by examples.
 
 A log of 100 people and 100,000 entries replays in about two seconds.
