@@ -205,6 +205,20 @@ test "a repeat of someone's last contact isn't word of them" {
   expect camp.statuses(at(17, 10))[2].last_contact == Contact { heard: at(8) }
 }
 
+test "a repeat of a party's contact doesn't clear someone who was put in it afterwards" {
+  var camp = summit_day()
+  camp.enter(at(8), :change(carla_splits_off(at(10))))
+  rejoin = Change.join(["Carla"], "Summit")
+  camp.relay(at(15), ["Summit"], at(14), rejoin)
+  expect camp.levels(at(15)) == "--2-"
+
+  camp.relay(at(15, 30), ["Summit"], at(14), each<Change?>(none, rejoin))
+  expect camp.levels(at(15, 30)) == "--2-"
+
+  camp.relay(at(16), ["Summit", "Carla"], at(14))
+  expect camp.levels(at(16)) == "----"
+}
+
 test "a second check-in in the same minute can still report a new plan" {
   var camp = summit_day()
   camp.check_in(at(8), ["Summit"])
