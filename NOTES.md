@@ -34,6 +34,8 @@ SPEC.md is a short brief, so these were decided here. Each errs toward a false a
 - Any contact at or after the `back` time keeps that promise, even by radio.
 - A message that's no newer than someone's last contact is accepted, and doesn't count as word of
   them. Any change that it reports still goes into the party's history.
+- A party's name counts once for each minute that it was heard in. Anyone who's put in the party
+  after that message was entered, or by the change that it reports, has to be named or heard later.
 - A dead zone includes its start but not its end, and zones that touch run together. It doesn't
   excuse someone who had left the party by the minute it was declared. Those who join later share it.
 - A dead zone only excuses contacts that are owed under the plan it was declared under. If a zone

@@ -115,8 +115,9 @@ return, or a message that accounts for them and was heard after their last conta
 - Each party has, at each time, just the plan and dead zones that the entries gave it. A new plan or
   a new party takes over no dead zone that was declared before it.
 - Word of someone sets their last contact to when they were heard, and says who relayed it. A
-  party's name accounts for just those who were in it then. Nobody else's last contact changes, nor
-  does their deadline unless the entry has a plan, dead zone, split or join.
+  party's name accounts for just those who were in it then, or for nobody if an earlier message gave
+  that name for the same time. Nobody else's last contact changes, nor does their deadline unless
+  the entry has a plan, dead zone, split or join.
 - Everyone in the field has a deadline. It's the first time by which any plan that they've been on
   since their last contact asks for another, and which none of that plan's dead zones excuses. It's
   never later than that. It's earlier only if they had already missed it, and there has been no word

@@ -4,12 +4,15 @@ import ./deadlines {
   always_has_plan, bystander_owes_the_same, change_excuses_nothing, follows_plan_rules, has_missed,
   has_no_excuse, is_clear_of, is_never_early, is_never_late, joins_real_party, still_owes,
 }
-import ./entries { Change, Entry, NewParty, Refusal, Who }
+import ./entries { Change, Entry, Message, NewParty, Refusal, Who }
 import ./escalation { Sky, Stage, Table, Wait }
 import ./party { Party, Promise }
 import ./person { Contact, Person, Place }
 
 const earliest = Moment.from_seconds(-576_460_752_304)
+
+// Each name that a message has given, and when it was heard.
+type Reports = Set<(Text, Moment)>
 
 pub type Expedition {
   pub readonly escalation: Table,
@@ -18,6 +21,7 @@ pub type Expedition {
   pub readonly sky: Sky,
   people: List<Person> = [],
   parties: Map<Text, Party> = Map(),
+  reports: Reports = Set(),
 }
   // Nobody is listed twice.
   claim every i in 0..@people.size {
@@ -42,6 +46,8 @@ pub fn Expedition.new(take escalation: Table, early: Wait = 0s) -> Expedition {
 }
 
 pub fn Expedition.record(edit self, entry: Entry) {
+  spec news = (old self).without_repeats(entry)
+
   claim if fails { identical(self, old self) }
   claim if succeeds { @latest == entry.at and entry.at >= old @latest }
 
@@ -86,7 +92,16 @@ pub fn Expedition.record(edit self, entry: Entry) {
 
   // A message counts from when it was heard, and only for those that it accounts for.
   claim if succeeds {
-    every i, before in old @people { @people[i].follows_contact_rules(before, entry) }
+    every i, before in old @people { @people[i].follows_contact_rules(before, news) }
+  }
+
+  // A name is a repeat just if an earlier message gave it for the same time.
+  claim if succeeds { follows_report_rules(@reports, old @reports, entry) }
+
+  // So a message that gives only repeats changes nobody's last contact.
+  claim if entry.event is :message(message)
+      and message.who.all(name => (old @reports).has((name, message.heard))) {
+    every i, before in old @people { @people[i].last_contact == before.last_contact }
   }
 
   // Only a `done` that names someone marks an action as taken for them.
@@ -98,7 +113,7 @@ pub fn Expedition.record(edit self, entry: Entry) {
   claim if succeeds {
     every i, before in old @people {
       is_never_early(@people[i], @parties, @early, entry.at)
-        or (not before.has_word_in(entry) and @people[i].promise == before.promise)
+        or (not before.has_word_in(news) and @people[i].promise == before.promise)
     }
   }
 
@@ -106,9 +121,7 @@ pub fn Expedition.record(edit self, entry: Entry) {
   // heard.
   claim if succeeds {
     every i, before in old @people {
-      if has_no_excuse(before, entry) {
-        still_owes(@people[i], before, old @parties, @early, entry)
-      }
+      if has_no_excuse(before, news) { still_owes(@people[i], before, old @parties, @early, entry) }
     }
   }
 
@@ -117,7 +130,7 @@ pub fn Expedition.record(edit self, entry: Entry) {
       and entry.happened() > old @latest
       and entry.change() is not some(:dead_zone(_, _)) {
     every i, before in old @people {
-      if not before.has_word_in(entry) and before.promise is some(owed) {
+      if not before.has_word_in(news) and before.promise is some(owed) {
         @people[i].promise is some(promise) and promise.due <= owed.due
       }
     }
@@ -126,12 +139,13 @@ pub fn Expedition.record(edit self, entry: Entry) {
   // Without word of someone, their alert isn't lowered.
   claim if succeeds {
     every i, before in old @people {
-      before.has_word_in(entry)
+      before.has_word_in(news)
         or @gravity(@people[i], entry.at) >= (old self).gravity(before, entry.at)
     }
   }
 
   @check(entry)
+  fresh = @without_repeats(entry)
   @latest = entry.at
   match entry.event {
     :arrive(names) => for name in names { @people.push(Person(name, entry.at)) }
@@ -139,11 +153,48 @@ pub fn Expedition.record(edit self, entry: Entry) {
     :depart(_) | :message(_) | :change(_) | :come_back(_) | :done(_, _) => {}
   }
 
+  note_reports(edit @reports, entry)
   spec old_parties = @parties
   note_plans(edit @parties, entry)
   for edit person in @people {
-    update(edit person, entry, @parties, @early, proof_only(old_parties))
+    update(edit person, fresh, @parties, @early, proof_only(old_parties))
   }
+}
+
+// Leaves out of a message each name that has already been reported for that time. Otherwise a
+// party's name would account, the second time, for anyone who has been put in it since the first.
+fn Expedition.without_repeats(self, entry: Entry) -> Entry {
+  claim result.at == entry.at
+  claim if entry.event is :message(message) {
+    result.event is :message(news)
+      and news == Message { ..message, who: news.who }
+      and every name: Text {
+        news.who.has(name) == (message.who.has(name) and not @reports.has((name, message.heard)))
+      }
+  } else {
+    result == entry
+  }
+
+  :message(message) = entry.event else return entry
+  who = message.who.filter(name => not @reports.has((name, message.heard)))
+  Entry { at: entry.at, event: :message(Message { ..message, who }) }
+}
+
+spec fn follows_report_rules(reports: Reports, before: Reports, entry: Entry) -> Bool {
+  every name: Text {
+    every time: Moment {
+      reports.has((name, time))
+        == (before.has((name, time))
+          or (entry.event is :message(message) and message.heard == time and message.who.has(name)))
+    }
+  }
+}
+
+fn note_reports(edit reports: Reports, entry: Entry) {
+  claim follows_report_rules(reports, old reports, entry)
+
+  :message(message) = entry.event else return
+  reports.extend(message.who.map(name => (name, message.heard)))
 }
 
 spec fn Expedition.is_sound_message(self, entry: Entry) -> Bool {

@@ -67,6 +67,14 @@ fn Model.named(self, who: Who, at: Int) -> List<Text> {
   @walkers.filter(walker => walker.is_in(who, at)).map(walker => walker.name)
 }
 
+fn Model.was_reported(self, name: Text, heard: Int) -> Bool {
+  @accepted.any(
+    entry => entry.event is :message(message)
+      and tick(message.heard) == heard
+      and message.who.has(name)
+  )
+}
+
 fn Model.move(edit self, who: Who, place: Str, from: Int) {
   for edit walker in @walkers {
     if not walker.is_in(who, from) { continue }
@@ -166,7 +174,7 @@ fn Model.record(edit self, event: Event, now: Int) {
     }
     :message(message) => {
       (heard, via) = (tick(message.heard), message.via)
-      accounted = @named(message.who, heard)
+      accounted = @named(message.who.filter(name => not @was_reported(name, heard)), heard)
       if message.change is some(change) { @change(change, heard) }
     }
     :change(change) => @change(change, now)
