@@ -246,6 +246,30 @@ test "a relayed split is refused if its people have been counted since" {
   expect camp.relay(at(15), ["Ana"], at(12), carla_splits_off(at(14))) fails :newer_news("Carla")
 }
 
+test "a relayed split is refused if its people have been put back in the party since" {
+  var camp = summit_day()
+  name = each("Carla", "Summit")
+  camp.relay(at(11), ["Ana"], at(11), :join([name], "Summit"))
+  expect camp.relay(at(11, 30), ["Carla"], at(8), carla_splits_off(at(20))) fails :newer_news(name)
+}
+
+test "a relayed join is refused if the whole party has moved on since" {
+  var camp = summit_day()
+  camp.enter(at(8), :change(carla_splits_off(at(20))))
+  col = NewParty { who: ["Summit"], name: "Col", plan: calling_at([at(12)]) }
+  camp.enter(at(11), :change(:split(col)))
+  rejoin = Change.join(["Carla"], "Summit")
+  expect camp.relay(at(11, 30), ["Carla"], at(10), rejoin) fails :newer_news("Summit")
+}
+
+test "someone who joined a party, and wasn't seen to return with it, is still in the field" {
+  var camp = summit_day()
+  camp.enter(at(8), :change(carla_splits_off(at(20))))
+  camp.enter(at(11), :come_back(["Summit"]))
+  camp.relay(at(11, 30), ["Carla"], at(10), :join(["Carla"], "Summit"))
+  expect camp.levels(at(13)) == "--1-"
+}
+
 test "a relayed move can't mix up two parties that had the same name" {
   var camp = summit_day()
   valley = NewParty { who: ["Dev"], name: "Valley", plan: calling_at([]) }
