@@ -1,9 +1,12 @@
 // News reaches camp late, and often more than once. These tests say what that mustn't do to the
 // people in the field, without going by the library's rules or the model's.
-import ./entries { Entry, Message }
+import random
+import ./entries { Change, Entry, Event, Message, NewParty, Who }
 import ./escalation { Table }
 import ./expedition { Expedition }
-import ./model { play, stages }
+import ./model { moment, play, stages }
+import ./person { Place }
+import ./plans { Plan }
 
 test "hearing any message again changes nobody's status" (seed: u64) {
   day = play(seed, 24)
@@ -23,5 +26,80 @@ test "hearing any message again changes nobody's status" (seed: u64) {
 
       expect again.statuses(entry.at) == camp.statuses(entry.at)
     }
+  }
+}
+
+// What camp would have, if every message had reached it at once.
+data Hindsight { places: Map<Text, Place> = Map() }
+
+fn is_named(who: Who, person: Text, place: Place) -> Bool {
+  who.has(person) or (place is :party(name) and who.has(name))
+}
+
+fn Hindsight.move(edit self, who: Who, to: Place) {
+  for person in @places.keys() {
+    if is_named(who, person, @places[person]) { @places[person] = to }
+  }
+}
+
+fn Hindsight.new(entries: [Entry]) -> Hindsight {
+  var known = Hindsight {}
+  for entry in entries.sorted_by(each => each.happened()) {
+    match (entry.event, entry.change()) {
+      (:arrive(names), _) => for name in names { known.places[name] = :camp }
+      (:depart(party), _) => known.move(party.who, :party(party.name))
+      (_, some(:split(party))) => known.move(party.who, :party(party.name))
+      (_, some(:join(who, party))) => known.move(who, :party(party))
+      (:come_back(who), _) => known.move(who, :camp)
+      else => {}
+    }
+  }
+
+  known
+}
+
+// A return is of the people that camp saw, whoever else turns out to have been in their party.
+fn as_seen(entry: Entry, camp: Expedition) -> Entry {
+  :come_back(who) = entry.event else return entry
+  seen = camp.statuses(entry.at).filter(status => is_named(who, status.name, status.place))
+  Entry { at: entry.at, event: :come_back(seen.map(status => status.name)) }
+}
+
+const people: List<Text> = ["Ana", "Ben", "Carla", "Dev"]
+const parties: List<Text> = ["Summit", "Lake", "Col"]
+const plan = Plan { longest_silence: 1m }
+
+// The model's days have too few late moves. In these, little else happens.
+fn any_event(edit rng: random.Rng, now: Int) -> Event {
+  names = people + parties
+  who: Who = [names[rng.below(names.size)]]
+  party = NewParty { who, name: parties[rng.below(parties.size)], plan }
+  change: Change = if rng.below(2) == 0 { :split(party) } else { :join(who, party.name) }
+  heard = moment(now - rng.below(6))
+  match rng.below(16) {
+    0 => :come_back(who)
+    1..=3 => :depart(party)
+    4..=7 => :change(change)
+    else => :message(Message { who: [people[rng.below(people.size)]], heard, via: "Hut", change })
+  }
+}
+
+test "people end up where they would be if no message had been late" (seed: u64) {
+  var rng = random.new(seed), camp = Expedition(Table(stages))
+  var entries: List<Entry> = [
+    Entry { at: moment(0), event: :arrive(people) },
+    Entry { at: moment(0), event: :depart(NewParty { who: people, name: "Summit", plan }) },
+  ]
+
+  for entry in entries { camp.record(entry) }
+  for step in 0..200 {
+    now = step / 2
+    entry = Entry { at: moment(now), event: any_event(edit rng, now) }
+    seen = as_seen(entry, camp)
+    camp.record(entry) catch _ { continue }
+    entries.push(seen)
+
+    known = Hindsight(entries)
+    for status in camp.statuses(entry.at) { expect status.place == known.places[status.name] }
   }
 }
