@@ -49,8 +49,11 @@ SPEC.md is a short brief, so these were decided here. Each errs toward a false a
 - A relayed split or join releases those it moves from any plan that their old party agreed after
   they had left, unless they've already missed its contact.
 - A relayed split or join is refused if the log has later news of anyone that it moves, since a
-  check-in from their old party may have counted them wrongly. It's also refused if it could mix up
-  two parties that had the same name.
+  check-in from their old party may have counted them wrongly. A later split or join is such news if
+  it moves them, their old party or their new one by name, even to where camp had them already. It's
+  also refused if it could mix up two parties that had the same name.
+- A party's later check-in, return or `done` doesn't count for someone who is then found, by a relay,
+  to have joined it before that.
 - A party ends when it's empty, and its name can then be used for another party, but not a person.
 - Someone at camp joins a party in the field by departing as a party of their own, and then joining.
 - `done` counts only for a contact that was already missed when it was entered. It may be entered

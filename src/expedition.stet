@@ -22,6 +22,7 @@ pub type Expedition {
   people: List<Person> = [],
   parties: Map<Text, Party> = Map(),
   reports: Reports = Set(),
+  last_moves: Map<Text, Moment> = Map(),  // when a split or join last moved each name that it gave
 }
   // Nobody is listed twice.
   claim every i in 0..@people.size {
@@ -154,6 +155,7 @@ pub fn Expedition.record(edit self, entry: Entry) {
   }
 
   note_reports(edit @reports, entry)
+  note_moves(edit @last_moves, entry)
   spec old_parties = @parties
   note_plans(edit @parties, entry)
   for edit person in @people {
@@ -195,6 +197,17 @@ fn note_reports(edit reports: Reports, entry: Entry) {
 
   :message(message) = entry.event else return
   reports.extend(message.who.map(name => (name, message.heard)))
+}
+
+fn note_moves(edit last_moves: Map<Text, Moment>, entry: Entry) {
+  who = match entry.change() {
+    some(:split(party)) => party.who
+    some(:join(who, _)) => who
+    else => return
+  }
+
+  // A move is refused if one of its names has a later one, so none of these times goes back.
+  for name in who { last_moves[name] = entry.happened() }
 }
 
 spec fn Expedition.is_sound_message(self, entry: Entry) -> Bool {
@@ -334,11 +347,13 @@ fn Expedition.check_change(self, change: Change, time: Moment) {
     :split(party) => {
       @check_movers(party.who, time)
       @check_new_party(party, time)
+      @check_not_moved_after(party.name, time)
     }
     :join(who, party) => {
       @check_movers(who, time)
       @check_party(party, time)
       if @parties[party].formed > time { fail Refusal.newer_news(party) }
+      @check_not_moved_after(party, time)
     }
   }
 }
@@ -354,10 +369,18 @@ fn Expedition.check_movers(self, who: Who, time: Moment) {
 
   @check_in_field(who, time)
   for person in @people {
-    if person.is_among(who, time) and person.has_news_after(time) {
-      fail Refusal.newer_news(person.name)
-    }
+    if not person.is_among(who, time) { continue }
+    if person.has_news_after(time) { fail Refusal.newer_news(person.name) }
+
+    // A later join says where they are, even if camp had them in that party already.
+    @check_not_moved_after(person.name, time)
+    if person.party_at(time) is some(party) { @check_not_moved_after(party, time) }
   }
+}
+
+// A later move that gave this name would have meant other people, or taken them somewhere else.
+fn Expedition.check_not_moved_after(self, name: Str, time: Moment) {
+  if @last_moves.get(name) is some(moved) and moved > time { fail Refusal.newer_news(name) }
 }
 
 fn Expedition.has_person(self, name: Str) -> Bool { @people.any(person => person.name == name) }

@@ -218,13 +218,25 @@ fn Model.field_faults(self, who: Who, at: Int) -> List<Refusal> {
   @name_faults(who, at) + at_camp.map(walker => Refusal.not_in_field(walker.name))
 }
 
+fn Model.later_move_faults(self, name: Text, at: Int) -> List<Refusal> {
+  is_moved = @accepted.any(
+    entry => tick(entry.happened()) > at and match entry.change() {
+      some(:split(party)) => party.who.has(name)
+      some(:join(who, _)) => who.has(name)
+      else => false
+    }
+  )
+
+  if is_moved { [:newer_news(name)] } else { [] }
+}
+
 fn Model.mover_faults(self, who: Who, at: Int) -> List<Refusal> {
   var faults = @field_faults(who, at)
   for walker in @walkers {
+    if not walker.is_in(who, at) { continue }
     has_moved = walker.places[at..].any(place => place != walker.places[at])
-    if walker.is_in(who, at) and (walker.heard > at or has_moved) {
-      faults.push(:newer_news(walker.name))
-    }
+    if walker.heard > at or has_moved { faults.push(:newer_news(walker.name)) }
+    faults.append(@later_move_faults(walker.name, at) + @later_move_faults(walker.places[at], at))
   }
 
   faults
@@ -257,9 +269,11 @@ fn Model.change_faults(self, change: Change, at: Int) -> List<Refusal> {
       if zone.until <= zone.from or tick(zone.until) <= at { faults.push(:bad_dead_zone) }
       faults
     }
-    :split(party) => @mover_faults(party.who, at) + @new_party_faults(party, at)
+    :split(party) => @mover_faults(party.who, at)
+      + @new_party_faults(party, at)
+      + @later_move_faults(party.name, at)
     :join(who, party) => {
-      var faults = @mover_faults(who, at) + @party_faults(party, at)
+      var faults = @mover_faults(who, at) + @party_faults(party, at) + @later_move_faults(party, at)
       if @groups.last_where(group => group.name == party) is some(last) and last.formed > at {
         faults.push(:newer_news(party))
       }
