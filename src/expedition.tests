@@ -335,3 +335,20 @@ test "an action that's taken ahead of its stage isn't asked for again" {
   expect camp.actions(0, at(13)) == (["call"], none)
   expect camp.actions(0, at(17)) == (["call"], none)
 }
+
+test "an action for a party doesn't count for someone who turns out to have left it" {
+  var camp = summit_day()
+  camp.enter(at(13), :done("call", ["Carla"]))
+  camp.enter(at(16), :done("call", ["Summit"]))
+  camp.enter(at(16), :done("search", ["Summit"]))
+  camp.relay(at(17), ["Summit"], at(9), carla_splits_off(at(12)))
+  expect camp.actions(0, at(17)) == ([], none)
+  expect camp.actions(2, at(17)) == (["search"], none)
+}
+
+test "an action stays with someone who leaves the party after it was taken" {
+  var camp = summit_day()
+  camp.enter(at(13), :done("call", ["Summit"]))
+  camp.enter(each(at(13), at(14)), :change(carla_splits_off(at(20))))
+  expect camp.actions(2, at(14)) == ([], at(16))
+}
