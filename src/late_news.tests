@@ -3,7 +3,7 @@
 import random
 import ./entries { Change, Entry, Event, Message, NewParty, Who }
 import ./escalation { Table }
-import ./expedition { Expedition }
+import ./expedition { Expedition, Status }
 import ./model { moment, play, stages }
 import ./person { Place }
 import ./plans { Plan }
@@ -30,7 +30,10 @@ test "hearing any message again changes nobody's status" (seed: u64) {
 }
 
 // What camp would have, if every message had reached it at once.
-data Hindsight { places: Map<Text, Place> = Map() }
+data Hindsight {
+  places: Map<Text, Place> = Map(),
+  actions: Map<(Text, Text), Moment> = Map(),  // when each stage was last done for each person
+}
 
 fn is_named(who: Who, person: Text, place: Place) -> Bool {
   who.has(person) or (place is :party(name) and who.has(name))
@@ -51,6 +54,9 @@ fn Hindsight.new(entries: [Entry]) -> Hindsight {
       (_, some(:split(party))) => known.move(party.who, :party(party.name))
       (_, some(:join(who, party))) => known.move(who, :party(party))
       (:come_back(who), _) => known.move(who, :camp)
+      (:done(stage, who), _) => for person, place in known.places {
+        if is_named(who, person, place) { known.actions[(stage, person)] = entry.at }
+      }
       else => {}
     }
   }
@@ -79,12 +85,23 @@ fn any_event(edit rng: random.Rng, now: Int) -> Event {
   match rng.below(16) {
     0 => :come_back(who)
     1..=3 => :depart(party)
-    4..=7 => :change(change)
+    4..=6 => :change(change)
+    7..=9 => :done(stages[rng.below(stages.size)].name, who)
     else => :message(Message { who: [people[rng.below(people.size)]], heard, via: "Hut", change })
   }
 }
 
-test "people end up where they would be if no message had been late" (seed: u64) {
+// Each stage that someone has reached is asked for, unless it has really been done for them.
+fn Hindsight.check(self, status: Status) {
+  expect status.place == @places[status.name]
+  (some(promise), some(alert)) = (status.promise, status.alert) else return
+  for stage in stages[..alert.level] {
+    is_done = @actions.get((stage.name, status.name)) is some(taken) and taken > promise.due
+    expect is_done or alert.to_do.has(stage)
+  }
+}
+
+test "a late message misplaces nobody, and hides no action" (seed: u64) {
   var rng = random.new(seed), camp = Expedition(Table(stages))
   var entries: List<Entry> = [
     Entry { at: moment(0), event: :arrive(people) },
@@ -100,6 +117,6 @@ test "people end up where they would be if no message had been late" (seed: u64)
     entries.push(seen)
 
     known = Hindsight(entries)
-    for status in camp.statuses(entry.at) { expect status.place == known.places[status.name] }
+    for status in camp.statuses(entry.at) { known.check(status) }
   }
 }
