@@ -130,7 +130,8 @@ return, or a message that accounts for them and was heard after their last conta
 - Someone is shown as overdue just when their deadline has passed, at the gravest stage that has
   been reached. A stage is reached once the contact is late by the wait for the present weather, and
   never before its shortest wait. Each stage that's reached is on their list of actions until a
-  `done` names them.
+  `done` names them or their party. It's back on the list if a relay then shows that they had left
+  that party.
 - A refused entry changes nothing. A check-in or relay that's in order, names only people or parties
   that were in the field, and reports no change is never refused.
 

@@ -105,9 +105,9 @@ pub fn Expedition.record(edit self, entry: Entry) {
     every i, before in old @people { @people[i].last_contact == before.last_contact }
   }
 
-  // Only a `done` that names someone marks an action as taken for them.
+  // Only a `done` that names someone, or the party they were in, marks an action as taken for them.
   claim if succeeds {
-    every i, before in old @people { @people[i].follows_action_rules(before, entry) }
+    every i, before in old @people { @people[i].follows_action_rules(before, news) }
   }
 
   // Word of someone releases them from every earlier deadline, and no entry makes up a missed one.

@@ -29,7 +29,7 @@ data Walker {
   places: List<Text> = List.filled(ticks, Text("")),  // for each tick, their party or else ""
   returns: List<(Text, Int)> = [],  // each party that they came back from, and when
   promise: Promise? = none,
-  actions: List<(Text, Int)> = [],
+  actions: List<(Text, Int, Who)> = [],
 }
 
 // Things are ordered by their tick, and within one tick by the line of the log that they're on.
@@ -80,6 +80,8 @@ fn Model.move(edit self, who: Who, place: Str, from: Int) {
     if not walker.is_in(who, from) { continue }
     if place == "" { walker.returns.push((walker.places[from], from)) }
     for at in from..ticks { walker.places[at] = place }
+    walker.actions =
+      walker.actions.filter(((_, at, named)) => at <= from or walker.is_in(named, at))
   }
 }
 
@@ -180,7 +182,7 @@ fn Model.record(edit self, event: Event, now: Int) {
     :change(change) => @change(change, now)
     :weather(kind) => @weather.push((kind, now))
     :done(stage, who) => for edit walker in @walkers {
-      if walker.is_in(who, now) { walker.actions.push((stage, now)) }
+      if walker.is_in(who, now) { walker.actions.push((stage, now, who)) }
     }
   }
 
@@ -327,7 +329,7 @@ fn Model.alert(self, walker: Walker, now: Int) -> Alert? {
     waits = [stage.fair, stage.poor, stage.storm]
     is_reached = @weather.any(((kind, at)) => 1m * (at - due) >= waits[Int(kind)])
     if is_reached { alert.level = row + 1 }
-    if walker.actions.any(((name, at)) => name == stage.name and at > due) { continue }
+    if walker.actions.any(((name, at, _)) => name == stage.name and at > due) { continue }
     if is_reached {
       alert.to_do.push(stage)
     } else if alert.upcoming is none {

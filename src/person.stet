@@ -13,12 +13,15 @@ pub data Contact { heard: Moment, via: Text? = none }
 
 data Stay { since: Moment, place: Place }
 
+// A stage's action that camp took. `who` is as the entry gave it, so it may name only their party.
+data Action { stage: Text, taken: Moment, who: Who }
+
 pub type Person {
   pub readonly name: Text,
   pub readonly last_contact: Contact,
   pub readonly promise: Promise? = none,
   stays: List<Stay>,  // Oldest first. Each lasts until the next, so no two overlap.
-  actions: Map<Text, Moment> = Map(),  // when each stage's action was last taken for them
+  actions: List<Action> = [],
 }
   // Everyone is somewhere, and owes a contact unless that's camp.
   claim @stays.size > 0 and (@stays[@stays.size - 1].place is :camp) == (@promise is none)
@@ -92,7 +95,9 @@ pub fn Person.is_among(self, who: Who, time: Moment) -> Bool {
 
 // An action that was taken before a contact fell due doesn't count for it.
 pub fn Person.is_done(self, stage: Str, due: Moment) -> Bool {
-  @actions.get(stage) is some(taken) and taken > due
+  claim result == any action in @actions { action.stage == stage and action.taken > due }
+
+  @actions.any(action => action.stage == stage and action.taken > due)
 }
 
 // Returns whether the entry says that they were seen or heard.
@@ -162,19 +167,16 @@ pub spec fn Person.follows_contact_rules(self, before: Person, entry: Entry) -> 
   }
 }
 
-// An action counts as taken for them once an entry says so, for contacts that were missed by then.
+// An action counts as taken for them once an entry says so. If they turn out to have moved before
+// it was taken, it still counts just if it named them, or the party that they had moved to.
 pub spec fn Person.follows_action_rules(self, before: Person, entry: Entry) -> Bool {
-  every stage: Text {
-    every due: Moment {
-      @is_done(stage, due)
-        == if entry.event is :done(named, who)
-            and named == stage
-            and before.is_named(who, entry.at) {
-              entry.at > due
-            } else {
-              before.is_done(stage, due)
-            }
-    }
+  @actions == match (entry.event, entry.change(), before.destination(entry)) {
+    (:done(stage, who), _, _) if before.is_named(who, entry.at) =>
+      before.actions + [Action { stage, taken: entry.at, who }]
+    (_, some(_), some(:party(party))) => before.actions.filter(
+      action => action.taken <= entry.happened() or action.who.has(@name) or action.who.has(party)
+    )
+    else => before.actions
   }
 }
 
@@ -204,7 +206,9 @@ pub fn Person.apply(edit self, entry: Entry, parties: Map<Text, Party>, early: W
       or (has_missed(self, entry.at) and @promise == old @promise)
   }
 
-  if entry.event is :done(stage, who) and @is_among(who, entry.at) { @actions[stage] = entry.at }
+  if entry.event is :done(stage, who) and @is_among(who, entry.at) {
+    @actions.push(Action { stage, taken: entry.at, who })
+  }
 
   // This comes before any move, so that a party's own report of a split accounts for both halves.
   is_accounted_for = @is_accounted_for(entry)
@@ -240,6 +244,9 @@ fn Person.move(edit self, party: Str, time: Moment) {
   }
 
   if @promise is none { panic("only people in the field change party") }
+
+  // If this was relayed, what camp has since done for their old party wasn't done for them.
+  @actions.retain(action => action.taken <= time or action.who.has(@name) or action.who.has(party))
 
   // A move that's corrected at once never happened.
   if @stays[@stays.size - 1].since == time { _ = @stays.pop() }
