@@ -62,3 +62,8 @@ test "the board says when someone is held to an earlier plan" {
 test "text from the log can't control the terminal" {
   expect board_of(replanned, "2027-01-08T09:00").contains("Call \u{FFFD}[2J")
 }
+
+test "a party called camp isn't shown as base camp" {
+  log = replanned.replace("Summit", "camp")
+  expect board_of(log, "2027-01-08T07:00").contains("\nAna     party camp  06:00")
+}
