@@ -9,8 +9,8 @@ import ./party { Promise }
 import ./person { Contact }
 import ./plans { DeadZone, Plan }
 
-const people: List<Text> = ["Ana", "Ben", "Carla"]  // These arrive at the start.
-const parties: List<Text> = ["Summit", "Lake", "Col"]
+const people: List<Text> = ["Ana", "Ben", "Carla"]      // These arrive at the start.
+const parties: List<Text> = ["Summit", "Lake", "Camp"]  // One sounds like base camp.
 const ticks = 60
 
 pub const stages: List<Stage> = [

@@ -114,6 +114,11 @@ fn check_board(board: Str, statuses: [Status], now: Moment) {
   in_order = overdue.sorted_by(status => status.promise?.due else now) + fine
   expect rows_under(board, "Person") == in_order.map(status => person_row(status, now))
 
+  // Only those who are at base camp can be taken to be there.
+  for index, row in rows_under(board, "Person") {
+    expect (row.lower_ascii().words().get(1) == "camp") == (in_order[index].place is :camp)
+  }
+
   var to_do = List<Text>()
   for stage in stages {
     waiting = overdue.filter(status => status.alert is some(alert) and alert.to_do.has(stage))
