@@ -55,6 +55,7 @@ SPEC.md is a short brief, so these were decided here. Each errs toward a false a
 - A party's later check-in, return or `done` doesn't count for someone who is then found, by a relay,
   to have joined it before that.
 - A party ends when it's empty, and its name can then be used for another party, but not a person.
+- A party that's named `camp`, in any case, is shown as `party camp`.
 - Someone at camp joins a party in the field by departing as a party of their own, and then joining.
 - `done` counts only for a contact that was already missed when it was entered. It may be entered
   before its stage is reached, and that action then isn't asked for.

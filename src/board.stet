@@ -31,15 +31,19 @@ fn people(statuses: [Status], escalation: Table, now: Moment) -> List<Row> {
     contact = status.last_contact
     var heard = when(contact.heard, now)
     if contact.via is some(via) { heard.add(" via {via}") }
-    place: Text = match status.place {
-      :camp => "camp"
-      :party(name) => name
-    }
-
+    place = whereabouts(status)
     rows.push([status.name, place, heard, promised(status, now), standing(status, escalation, now)])
   }
 
   rows
+}
+
+fn whereabouts(status: Status) -> Text {
+  match status.place {
+    :camp => "camp"
+    :party(name) if unicode.equals_no_case(name, "camp") => "party {name}"
+    :party(name) => name
+  }
 }
 
 fn promised(status: Status, now: Moment) -> Text {

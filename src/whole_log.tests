@@ -80,7 +80,12 @@ fn rows_under(board: Str, title: Str) -> List<Text> {
 }
 
 fn person_row(status: Status, now: Moment) -> Text {
-  place: Text = if status.place is :party(name) { name } else { "camp" }
+  place: Text = if status.place is :party(name) {
+    name.replace("Camp", "party Camp")
+  } else {
+    "camp"
+  }
+
   var row = "{status.name} {place} {written(status.last_contact.heard)}"
   if status.last_contact.via is some(via) { row.add(" via {via}") }
 
