@@ -1,0 +1,21 @@
+// Uses the library as another project would, through just what the package exports.
+import overdue { Entry, Expedition, NewParty, Plan, Stage, Table }
+import ./helpers { at }
+
+test "another program can record entries and read who is overdue" {
+  call = Stage { name: "call", action: "Call on every channel", fair: 30m, poor: 30m, storm: 0s }
+  var camp = Expedition(Table([call]))
+
+  party = NewParty { who: ["Ana"], name: "Summit", plan: Plan { longest_silence: 6h } }
+  camp.record(Entry { at: at(6), event: :arrive(["Ana"]) })
+  camp.record(Entry { at: at(6), event: :depart(party) })
+  expect camp.record(Entry { at: at(7), event: :come_back(["Ben"]) }) fails :unknown("Ben")
+  expect camp.statuses(at(13))[0].alert?.to_do == [call]
+}
+
+test "another program can replay a log and lay out its board" {
+  log = "stage call after 30m \"Call\"\n1970-01-01\n06:00 arrive Ana\n"
+  board = overdue.render(overdue.replay(log, at(7)).expedition, at(7))
+  expect board.starts_with("1970-01-01 07:00, weather fair: 0 overdue, 1 accounted for\n")
+  expect overdue.replay("", at(7)) fails overdue.BadLog { line_number: 1, .. }
+}
