@@ -79,15 +79,13 @@ after the message, and it counts from when they were heard:
     15:00 relay Summit heard 13:40 via Refugio; plan Summit every 12h
 
 ## The library
-[src/expedition.stet](src/expedition.stet) is the way in, and [src/entries.stet](src/entries.stet)
-lists the entries and the reasons for refusing one. The library reads no clock and no file. From a
-file in src/:
+[overdue.stet](overdue.stet) lists what the library exports. [src/expedition.stet](src/expedition.stet)
+is the place to start, and [src/entries.stet](src/entries.stet) has the entries and the reasons for
+refusing one. The library reads no clock and no file. In a project that has run
+`stet add FOLDER camp/overdue`:
 
 ```stet
-import ./entries { Entry, NewParty }
-import ./escalation { Stage, Table }
-import ./expedition { Expedition }
-import ./plans { Plan }
+import camp/overdue { Entry, Expedition, NewParty, Plan, Stage, Table }
 
 fn main() {
   call = Stage { name: "call", action: "Call on every channel", fair: 30m, poor: 30m, storm: 0s }
@@ -105,7 +103,7 @@ fn main() {
 }
 ```
 
-`replay.replay` makes an Expedition from a log's text, and `board.render` lays out the board.
+`overdue.replay` makes an Expedition from a log's text, and `overdue.render` lays out the board.
 
 ## What's proved, and what's tested
 Proved, for every entry that the library is given. *Word* of someone is camp seeing them leave or

@@ -99,7 +99,7 @@ BadTable is Shown {
 }
 
 // Takes the stages from the mildest to the gravest.
-pub fn Table.new(take stages: List<Stage>) -> Table {
+pub fn Table.new(take stages: List<Stage>) -> Table fails BadTable {
   if stages.is_empty() { fail BadTable.no_stages }
   for index, stage in stages {
     if stages[..index].any(above => above.name == stage.name) { fail BadTable.repeated(stage.name) }

@@ -46,7 +46,7 @@ pub fn Expedition.new(take escalation: Table, early: Wait = 0s) -> Expedition {
   Expedition { escalation, early, sky: Sky() }
 }
 
-pub fn Expedition.record(edit self, entry: Entry) {
+pub fn Expedition.record(edit self, entry: Entry) fails Refusal {
   spec news = (old self).without_repeats(entry)
 
   claim if fails { identical(self, old self) }
