@@ -100,6 +100,8 @@ BadTable is Shown {
 
 // Takes the stages from the mildest to the gravest.
 pub fn Table.new(take stages: List<Stage>) -> Table fails BadTable {
+  claim if succeeds { result.stages == old stages and result.stages.size > 0 }
+
   if stages.is_empty() { fail BadTable.no_stages }
   for index, stage in stages {
     if stages[..index].any(above => above.name == stage.name) { fail BadTable.repeated(stage.name) }

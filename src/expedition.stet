@@ -43,6 +43,9 @@ pub type Expedition {
 
 // A contact up to `early` before a listed call counts as that call.
 pub fn Expedition.new(take escalation: Table, early: Wait = 0s) -> Expedition {
+  claim result.escalation == old escalation and result.early == early
+  claim result.people.is_empty() and result.reports.is_empty() and result.sky.current is :fair
+
   Expedition { escalation, early, sky: Sky() }
 }
 
