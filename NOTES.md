@@ -1,6 +1,35 @@
 # Notes
 
 ## Open questions
+### For the owner to decide
+As built, each of these can make an alarm late, or hide something from the keeper.
+
+- **Should a relay be able to undo a correction?** Of two plans from the same minute, the one entered
+  last stands. Say Summit reports `every 12h` at 09:00, and camp corrects that to `every 2h` at once.
+  A later relay of the 09:00 call, with the plan as first given, puts the deadline back to 21:00.
+  The alternative is to refuse a relayed plan for a minute that already has one.
+- **Should a relayed plan release people that it doesn't name?** It does if they were heard after
+  its time. If Ben checked in at 08:00 on `every 4h`, a relay that Ana changed their plan to
+  `every 12h` at 07:00 puts him off from 12:00 to 20:00. He could be held to both until he's heard.
+- **Should being overheard release people from a plan that camp changed?** It does, though they may
+  not know of the new one. The alternative is to need a direct check-in.
+- **Should a radio call keep the promise to be back?** It does, so a party that calls five minutes
+  after its `back` time isn't overdue again until its next call or `every`, however long it stays
+  out. The alternative is an alert until it returns or gives a new plan.
+- **Should the board show the earlier route of someone who's held to an earlier plan?** It shows only
+  their present party's latest one, which they may never have heard of.
+- **Should `#` inside a word begin a comment?** It does, so `via Hut#2; plan Summit every 1h` loses
+  its plan with no warning. Such a line could be refused.
+
+These only cause a false alarm or an odd board.
+
+- **Should a message be able to report two changes?** It can't, and a second line for the same call
+  isn't word of anyone. So if a relayed plan has already run out, a dead zone from the same call
+  can't clear the alert. For now, date the first line a minute earlier.
+- **Should there be a longest `every`?** There's none, so a deadline can be past the year 9999, and is
+  then shown as 9999-12-31.
+
+### Decided here
 SPEC.md is a short brief, so these were decided here. Each errs toward a false alarm.
 
 - **Can camp change a plan for people it hasn't heard?** It can add to what they owe, but not excuse
@@ -26,6 +55,7 @@ SPEC.md is a short brief, so these were decided here. Each errs toward a false a
 6. A dead zone puts a contact off until the zone ends, and no longer.
 7. An entry that's refused changes nothing.
 8. Nobody's deadline is later than any plan that they've been on since their last contact allows.
+9. An action counts only for those that it named, and those who were then in a party that it named.
 
 ## Other rules
 - A contact is missed once its time has passed, and not at that time itself.
@@ -59,6 +89,7 @@ SPEC.md is a short brief, so these were decided here. Each errs toward a false a
 - Someone at camp joins a party in the field by departing as a party of their own, and then joining.
 - `done` counts only for a contact that was already missed when it was entered. It may be entered
   before its stage is reached, and that action then isn't asked for.
+- A time without a date is on the day of the last date line, even in an entry that's dated in full.
 - The weather is fair until the log says otherwise. The table is fixed for the whole log.
 - Names are matched exactly, including their case. `as`, `to`, `heard`, `via`, `calls`, `every` and
   `back` can't be names.

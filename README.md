@@ -78,11 +78,15 @@ after the message, and it counts from when they were heard:
 
     15:00 relay Summit heard 13:40 via Refugio; plan Summit every 12h
 
+A message doesn't account for those that it reports as joining, unless it names them too:
+
+    18:00 checkin Summit Lake; join Lake to Summit
+
 ## The library
-[overdue.stet](overdue.stet) lists what the library exports. [src/expedition.stet](src/expedition.stet)
-is the place to start, and [src/entries.stet](src/entries.stet) has the entries and the reasons for
-refusing one. The library reads no clock and no file. In a project that has run
-`stet add FOLDER camp/overdue`:
+[overdue.stet](overdue.stet) lists what the library exports. Start with
+[src/expedition.stet](src/expedition.stet), and see [src/entries.stet](src/entries.stet) for the
+entries and the reasons for refusing one. The library reads no clock and no file. In a project that
+has run `stet add FOLDER camp/overdue`:
 
 ```stet
 import camp/overdue { Entry, Expedition, NewParty, Plan, Stage, Table }
@@ -128,8 +132,8 @@ return, or a message that accounts for them and was heard after their last conta
 - Someone is shown as overdue just when their deadline has passed, at the gravest stage that has
   been reached. A stage is reached once the contact is late by the wait for the present weather, and
   never before its shortest wait. Each stage that's reached is on their list of actions until a
-  `done` names them or their party. It's back on the list if a relay then shows that they had left
-  that party.
+  `done` names them or their party. It's back on the list if a relay then shows that they weren't in
+  any party that it named.
 - A refused entry changes nothing. A check-in or relay that's in order, names only people or parties
   that were in the field, and reports no change is never refused.
 
@@ -142,6 +146,9 @@ Only tested, against a slow model that counts minute by minute:
 - The promised time that's shown beside a deadline, the "earlier plan" mark and the route.
 - Just which stages past weather has brought on, and which action is upcoming, and when.
 - Reading a log and replaying it up to a time, and the board's people, "Do now" and "Next".
+
+It's also only tested that late relays leave everyone where they'd be if the news had come at once.
+The exception is someone who turns out to have joined a party that has returned, who stays out.
 
 Mistakes in the log's syntax or its table, the rest of the board, and the command's options and exit
 codes are tested by examples.
