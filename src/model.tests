@@ -346,6 +346,30 @@ fn Model.route(self, party: Str) -> Str? {
   (try group.agreements.last_where(each => each.plan.route != "")).plan.route
 }
 
+fn Model.route_when_heard(self, walker: Walker) -> Text? {
+  party = walker.places[walker.heard]
+  if party == "" { return none }
+  agreements = @group(party, walker.heard).agreements
+  given = agreements.last_where(each => each.agreed.0 <= walker.heard and each.plan.route != "")
+  (try given).plan.route
+}
+
+// By name, each party's last route, and the one that each person was on when last heard.
+pub type Routes = Map<Text, Text>
+
+fn Model.routes(self) -> Routes {
+  var routes = Routes()
+  for group in @groups {
+    if @route(group.name) is some(route) { routes[group.name] = route }
+  }
+
+  for walker in @walkers {
+    if @route_when_heard(walker) is some(route) { routes[walker.name] = route }
+  }
+
+  routes
+}
+
 fn Model.statuses(self, now: Int) -> List<Status> {
   @walkers.map(walker => Status {
     name: walker.name,
@@ -441,12 +465,13 @@ fn enter(edit camp: Expedition, edit model: Model, event: Event, at: Int) {
   model.accepted.push(entry)
 }
 
-// The entries that were accepted, and the model's statuses at the end of each tick.
-pub data Day { early: Int, entries: List<Entry>, statuses: List<List<Status>> }
+// The entries that were accepted, and the model's statuses and routes at the end of each tick.
+pub data Day { early: Int, entries: List<Entry>, statuses: List<List<Status>>, routes: List<Routes> }
 
 pub fn play(seed: u64, entries_per_tick: Int) -> Day {
   var rng = random.new(seed), model = Model { early: [0, 2, 2, 6][rng.below(4)] }
   var camp = Expedition(Table(stages), 1m * model.early), statuses = List<List<Status>>()
+  var routes = List<Routes>()
   enter(edit camp, edit model, :arrive(people), 0)
   for now in 0..ticks {
     model.weather.push((model.weather.last()?.0 else :fair, now))
@@ -458,9 +483,10 @@ pub fn play(seed: u64, entries_per_tick: Int) -> Day {
     }
 
     statuses.push(model.statuses(now))
+    routes.push(model.routes())
   }
 
-  Day { early: model.early, entries: model.accepted, statuses }
+  Day { early: model.early, entries: model.accepted, statuses, routes }
 }
 
 test "quiet days and busy ones match the model" (seed: u64) {

@@ -4,7 +4,7 @@ import time
 import ./board { render }
 import ./entries { Change, Entry, NewParty }
 import ./expedition { Status }
-import ./model { Day, moment, play, stages }
+import ./model { Day, Routes, moment, play, stages }
 import ./plans { Plan }
 import ./replay { replay }
 
@@ -111,13 +111,32 @@ fn next_row(status: Status) -> (Text, Text)? {
   ("{written(next.at)} {next.stage.name} ", " {next.stage.action}")
 }
 
-fn check_board(board: Str, statuses: [Status], now: Moment) {
+// The parties' rows come first. `in_order` is the people as the board's table has them.
+fn route_rows(statuses: [Status], in_order: [Status], routes: Routes) -> List<Text> {
+  var rows = List<Text>()
+  for status in statuses {
+    if status.place is :party(party) and routes.get(party) is some(route) {
+      rows.push_unique("{party} {route}")
+    }
+  }
+
+  for status in in_order {
+    (some(_), :party(party)) = (status.alert, status.place) else continue
+    route = routes.get(status.name) else continue
+    if not rows.has("{party} {route}") { rows.push("{status.name} {route} (when last heard)") }
+  }
+
+  rows
+}
+
+fn check_board(board: Str, statuses: [Status], routes: Routes, now: Moment) {
   overdue = statuses.filter(status => status.alert is not none)
   fine = statuses.filter(status => status.alert is none)
   expect board.lines()[0].ends_with(": {overdue.size} overdue, {fine.size} accounted for")
 
   in_order = overdue.sorted_by(status => status.promise?.due else now) + fine
   expect rows_under(board, "Person") == in_order.map(status => person_row(status, now))
+  expect rows_under(board, "Routes") == route_rows(statuses, in_order, routes)
 
   // Only those who are at base camp can be taken to be there.
   for index, row in rows_under(board, "Person") {
@@ -153,6 +172,6 @@ test "a written log gives the model's answers, and the board shows them" (seed: 
     replayed = replay(log, now)
     expect replayed.later_entries == day.entries.count(entry => entry.at > now)
     expect replayed.expedition.statuses(now) == day.statuses[tick]
-    check_board(render(replayed.expedition, now), day.statuses[tick], now)
+    check_board(render(replayed.expedition, now), day.statuses[tick], day.routes[tick], now)
   }
 }
