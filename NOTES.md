@@ -16,8 +16,6 @@ As built, each of these can make an alarm late, or hide something from the keepe
 - **Should a radio call keep the promise to be back?** It does, so a party that calls five minutes
   after its `back` time isn't overdue again until its next call or `every`, however long it stays
   out. The alternative is an alert until it returns or gives a new plan.
-- **Should the board show the earlier route of someone who's held to an earlier plan?** It shows only
-  their present party's latest one, which they may never have heard of.
 - **Should `#` inside a word begin a comment?** It does, so `via Hut#2; plan Summit every 1h` loses
   its plan with no warning. Such a line could be refused.
 
@@ -56,6 +54,7 @@ SPEC.md is a short brief, so these were decided here. Each errs toward a false a
 7. An entry that's refused changes nothing.
 8. Nobody's deadline is later than any plan that they've been on since their last contact allows.
 9. An action counts only for those that it named, and those who were then in a party that it named.
+10. The board always gives the route, if there was one, that an overdue person was on when last heard.
 
 ## Other rules
 - A contact is missed once its time has passed, and not at that time itself.

@@ -33,6 +33,11 @@ Lake    Down to the lake by the moraine
 Not counted: 3 later entries
 ```
 
+Routes gives each party's latest route. If someone who's overdue was on another when last heard, they
+get a row too, such as `Carla  East ridge (when last heard)`. That's the route that their party of
+that time had in the minute of their last contact, counting any change dated in that minute. It's
+never that of another party that has had the same name.
+
 Without `--at`, the board is for the machine's local time, so set its clock to camp's. Without a
 file, the log is read from standard input. The exit code is 0 if everyone is accounted for, 1 if
 anyone is overdue, 2 for a bad log or option, and 3 if the board couldn't be written.
@@ -108,6 +113,8 @@ fn main() {
 ```
 
 `overdue.replay` makes an Expedition from a log's text, and `overdue.render` lays out the board.
+`camp.route(party)` gives a party's latest route, and `camp.route_when_heard(person)` the one that
+someone was on when last heard.
 
 ## What's proved, and what's tested
 Proved, for every entry that the library is given. *Word* of someone is camp seeing them leave or
@@ -143,9 +150,10 @@ isn't asked about a time before the last entry.
 
 Only tested, against a slow model that counts minute by minute:
 - Which other entries are accepted, which are refused, and the reason that's given.
-- The promised time that's shown beside a deadline, the "earlier plan" mark and the route.
+- The promised time that's shown beside a deadline, and the "earlier plan" mark.
+- Each party's route, and the one that each person was on when last heard.
 - Just which stages past weather has brought on, and which action is upcoming, and when.
-- Reading a log and replaying it up to a time, and the board's people, "Do now" and "Next".
+- Reading a log and replaying it up to a time, and the board's people, "Do now", "Next" and "Routes".
 
 It's also only tested that late relays leave everyone where they'd be if the news had come at once.
 The exception is someone who turns out to have joined a party that has returned, who stays out.

@@ -16,7 +16,7 @@ pub fn render(expedition: Expedition, now: Moment) -> Text {
   board.add(unicode.format_table(people(statuses, expedition.escalation, now), []))
   board.add(section("Do now", to_do(statuses, expedition.escalation)))
   board.add(section("Next", upcoming(statuses, now)))
-  board.add(section("Routes", routes(expedition, statuses)))
+  board.add(section("Routes", routes(expedition, statuses, now)))
   board
 }
 
@@ -25,9 +25,13 @@ fn section(title: Str, rows: [Row]) -> Text {
 }
 
 // Those who are overdue come first, the longest overdue at the top.
+fn by_urgency(statuses: [Status], now: Moment) -> List<Status> {
+  statuses.sorted_by(each => min(each.promise?.due else now, now))
+}
+
 fn people(statuses: [Status], escalation: Table, now: Moment) -> List<Row> {
   var rows: List<Row> = [["Person", "Where", "Last contact", "Promised", "Status"]]
-  for status in statuses.sorted_by(each => min(each.promise?.due else now, now)) {
+  for status in by_urgency(statuses, now) {
     contact = status.last_contact
     var heard = when(contact.heard, now)
     if contact.via is some(via) { heard.add(" via {via}") }
@@ -98,11 +102,21 @@ fn upcoming(statuses: [Status], now: Moment) -> List<Row> {
   rows
 }
 
-fn routes(expedition: Expedition, statuses: [Status]) -> List<Row> {
+fn routes(expedition: Expedition, statuses: [Status], now: Moment) -> List<Row> {
   var rows = List<Row>()
   for status in statuses {
     if status.place is :party(name) and expedition.route(name) is some(route) {
       rows.push_unique([name, route])
+    }
+  }
+
+  // Someone who's overdue may never have heard of their party's present route.
+  for status in by_urgency(statuses, now) {
+    if status.alert is not none
+        and status.place is :party(party)
+        and expedition.route_when_heard(status.name) is some(route)
+        and expedition.route(party) != route {
+      rows.push([status.name, "{route} (when last heard)"])
     }
   }
 

@@ -355,7 +355,7 @@ fn Expedition.check_change(self, change: Change, time: Moment) {
     :join(who, party) => {
       @check_movers(who, time)
       @check_party(party, time)
-      if @parties[party].formed > time { fail Refusal.newer_news(party) }
+      if @parties[party].formed() > time { fail Refusal.newer_news(party) }
       @check_not_moved_after(party, time)
     }
   }
@@ -514,6 +514,14 @@ pub fn Expedition.statuses(self, now: Moment) -> List<Status> {
 
 // Returns the last route that a party gave, or none if there's no such party or it gave none.
 pub fn Expedition.route(self, party: Str) -> Str? { (try @parties.get(party)).route() }
+
+// Returns the route that someone's party had at their last contact, counting any change from that
+// very time. It's none if there's no such person, they're at camp or that party had given none.
+pub fn Expedition.route_when_heard(self, name: Str) -> Str? {
+  person = try @people.first_where(each => each.name == name)
+  heard = person.last_contact.heard
+  @parties[try person.party_at(heard)].route_at(heard)
+}
 
 fn Expedition.status(self, person: Person, now: Moment) -> Status {
   Status {

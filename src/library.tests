@@ -19,3 +19,17 @@ test "another program can replay a log and lay out its board" {
   expect board.starts_with("1970-01-01 07:00, weather fair: 0 overdue, 1 accounted for\n")
   expect overdue.replay("", at(7)) fails overdue.BadLog { line_number: 1, .. }
 }
+
+test "another program can read the route that someone was on when last heard" {
+  log = """
+    stage call after 30m "Call"
+    1970-01-01
+    05:00 arrive Ana Ben
+    06:00 depart Ana as Summit every 4h "East ridge"
+    09:00 plan Summit every 8h "Valley home"
+    """
+
+  camp = overdue.replay(log, at(12)).expedition
+  expect camp.route("Summit") == "Valley home" and camp.route_when_heard("Ana") == "East ridge"
+  expect camp.route_when_heard(each("Ben", "Summit", "Eve")) is none
+}

@@ -383,6 +383,9 @@ fn Model.statuses(self, now: Int) -> List<Status> {
 fn Model.compare(self, camp: Expedition, now: Int) {
   expect camp.statuses(moment(now)) == @statuses(now)
   for party in parties { expect camp.route(party) == @route(party) }
+  for walker in @walkers {
+    expect camp.route_when_heard(walker.name) == @route_when_heard(walker)
+  }
 }
 
 // Now and then, what's drawn below is a mistake of each kind that a keeper could make.
@@ -466,7 +469,12 @@ fn enter(edit camp: Expedition, edit model: Model, event: Event, at: Int) {
 }
 
 // The entries that were accepted, and the model's statuses and routes at the end of each tick.
-pub data Day { early: Int, entries: List<Entry>, statuses: List<List<Status>>, routes: List<Routes> }
+pub data Day {
+  early: Int,
+  entries: List<Entry>,
+  statuses: List<List<Status>>,
+  routes: List<Routes>,
+}
 
 pub fn play(seed: u64, entries_per_tick: Int) -> Day {
   var rng = random.new(seed), model = Model { early: [0, 2, 2, 6][rng.below(4)] }
