@@ -67,3 +67,141 @@ test "a damaged log is shown or refused, and never panics" (position: u16, new_b
   replayed = replay(input.utf8_lossy(), now) catch _ { return }
   expect board.render(replayed.expedition, now).starts_with("2027-01-08 16:00")
 }
+
+// The next entry is on line 6.
+const summit_day = """
+  stage call after 30m "Call"
+  stage search after 6h "Search"
+  2027-01-08
+  05:00 arrive Ana Ben Carla
+  06:00 depart Ana Ben Carla as Summit every 4h "East ridge"
+
+  """
+
+fn at_noon(entries: Str) -> CommandResult {
+  run_command("--at 2027-01-08T12:00", input: summit_day + entries)
+}
+
+fn other_plan_on(line_number: Int, party: Str = "Summit") -> CommandResult {
+  refusal(
+    "line {line_number}: the log has a different plan for {party} in that minute: "
+      + "correct whichever is wrong"
+  )
+}
+
+test "a relay can't undo a correction" with scenarios {
+  with_tool(() => {
+    expect at_noon("""
+      09:00 checkin Summit; plan Summit every 12h
+      09:00 plan Summit every 2h
+      10:00 relay Summit heard 09:00 via Hut; plan Summit every 12h
+      """)
+      == other_plan_on(8)
+  })
+}
+
+test "a relay that repeats a plan leaves its dead zone" with scenarios {
+  with_tool(() => {
+    shown = at_noon("""
+      09:00 checkin Summit; plan Summit every 2h
+      09:00 deadzone Summit 10:00 to 14:00
+      09:30 relay Summit heard 09:00 via Hut; plan Summit every 2h
+      """)
+
+    expect shown.exit_code == 0
+    expect shown.stdout == """
+      2027-01-08 12:00, weather fair: 0 overdue, 3 accounted for
+
+      Person  Where   Last contact  Promised                   Status
+      Ana     Summit  09:00         11:00, dead zone to 14:00  accounted for
+      Ben     Summit  09:00         11:00, dead zone to 14:00  accounted for
+      Carla   Summit  09:00         11:00, dead zone to 14:00  accounted for
+
+      Next
+      14:00  listen  Ana, Ben, Carla  Contact is due
+
+      Routes
+      Summit  East ridge
+
+      """
+  })
+}
+
+test "a relay that repeats a plan in other words still accounts for people" with scenarios {
+  with_tool(() => {
+    shown = at_noon("""
+      09:00 checkin Ana; plan Summit every 2h calls 15:00 18:00
+      09:00 deadzone Summit 10:00 to 14:00
+      10:30 relay Ben heard 09:00 via Hut; plan Summit every 120m calls 18:00 15:00
+      """)
+
+    expect shown.exit_code == 1
+    expect shown.stdout == """
+      2027-01-08 12:00, weather fair: 1 overdue, 2 accounted for
+
+      Person  Where   Last contact   Promised                   Status
+      Carla   Summit  06:00          10:00 (earlier plan)       OVERDUE 2h00m, stage 1 (call)
+      Ana     Summit  09:00          11:00, dead zone to 14:00  accounted for
+      Ben     Summit  09:00 via Hut  11:00, dead zone to 14:00  accounted for
+
+      Do now
+      call  Carla  Call
+
+      Next
+      14:00  listen  Ana, Ben  Contact is due
+      16:00  search  Carla     Search
+
+      Routes
+      Summit  East ridge
+
+      """
+  })
+}
+
+test "a relayed plan is refused if any part differs, however the first was given" with scenarios {
+  given = each(
+    "split Ana as Lake",
+    "return Ana\n09:00 depart Ana as Lake",
+    "split Ana as Lake every 1h\n09:00 plan Lake",
+  )
+
+  plan = `every 2h calls 15:00 back 20:00 "Moraine"`
+  relay = "09:00 {given} {plan}\n09:00 relay Ana heard 09:00 via Hut; plan Lake"
+  with_tool(() => {
+    expect at_noon("{relay} {plan.replace("15:00", "15:00 15:00")}").stderr == ""
+    for (from, to) in [
+      ("2h", "3h"),
+      ("15:00", "15:00 16:00"),
+      ("calls 15:00", ""),
+      ("20:00", "21:00"),
+      ("back 20:00", ""),
+      ("Moraine", "Col"),
+      (`"Moraine"`, ""),
+    ] {
+      expect at_noon("{relay} {plan.replace(from, to)}")
+        == other_plan_on(5 + relay.lines().size, "Lake")
+    }
+  })
+}
+
+test "a route that a plan only kept isn't part of it" with scenarios {
+  corrected = each("", "09:00 plan Summit every 1h \"East ridge\"")
+  relay =
+    "{corrected}\n09:00 plan Summit every 2h\n10:00 relay Ana heard 09:00 via Hut; plan Summit"
+  with_tool(() => {
+    expect at_noon("{relay} every 2h").stderr == ""
+    expect at_noon("{relay} every 2h \"East ridge\"") == other_plan_on(8)
+  })
+}
+
+test "a plan by itself or after a check-in still corrects one from that minute" with scenarios {
+  correction = each("plan", "checkin Summit; plan")
+  with_tool(() => {
+    shown = at_noon("""
+      09:00 relay Summit heard 09:00 via Hut; plan Summit every 12h
+      09:00 {correction} Summit every 2h
+      """)
+
+    expect shown.stdout.count("11:00     OVERDUE 1h00m") == 3
+  })
+}
