@@ -87,6 +87,21 @@ pub spec fn follows_plan_rules(
   }
 }
 
+// If the party had a plan that was agreed at this very time, it still has it, and its dead zones.
+pub spec fn keeps_plan_from(
+  parties: Map<Text, Party>,
+  before: Map<Text, Party>,
+  name: Text,
+  time: Moment,
+) -> Bool {
+  if terms_of(before, name, time) is some(had) and had.agreed == time {
+    terms_of(parties, name, time) is some(has)
+      and has.agreed == time
+      and has.plan == had.plan
+      and every zone in had.zones { has.zones.has(zone) }
+  }
+}
+
 // A departing party's name isn't one that this person is still out under.
 pub spec fn is_clear_of(person: Person, entry: Entry) -> Bool {
   every time: Moment {

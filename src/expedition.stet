@@ -2,7 +2,8 @@
 // down, and ask for the `statuses` at any time from the last entry on.
 import ./deadlines {
   always_has_plan, bystander_owes_the_same, change_excuses_nothing, follows_plan_rules, has_missed,
-  has_no_excuse, is_clear_of, is_never_early, is_never_late, joins_real_party, still_owes,
+  has_no_excuse, is_clear_of, is_never_early, is_never_late, joins_real_party, keeps_plan_from,
+  still_owes,
 }
 import ./entries { Change, Entry, Message, NewParty, Refusal, Who }
 import ./escalation { Sky, Stage, Table, Wait }
@@ -93,6 +94,16 @@ pub fn Expedition.record(edit self, entry: Entry) fails Refusal {
 
   // Every party has the plans and dead zones that the entries gave it, and no others.
   claim if succeeds { follows_plan_rules(@parties, old @parties, entry) }
+
+  // A relay never replaces a plan that anyone's party already has from the time it was heard, nor
+  // takes away that plan's dead zones.
+  claim if entry.event is :message(message) and message.via is not none {
+    every person in old @people {
+      if person.place_at(message.heard) is :party(name) {
+        keeps_plan_from(@parties, old @parties, name, message.heard)
+      }
+    }
+  }
 
   // A message counts from when it was heard, and only for those that it accounts for.
   claim if succeeds {
