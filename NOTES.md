@@ -4,10 +4,6 @@
 ### For the owner to decide
 As built, each of these can make an alarm late, or hide something from the keeper.
 
-- **Should a relay be able to undo a correction?** Of two plans from the same minute, the one entered
-  last stands. Say Summit reports `every 12h` at 09:00, and camp corrects that to `every 2h` at once.
-  A later relay of the 09:00 call, with the plan as first given, puts the deadline back to 21:00.
-  The alternative is to refuse a relayed plan for a minute that already has one.
 - **Should a relayed plan release people that it doesn't name?** It does if they were heard after
   its time. If Ben checked in at 08:00 on `every 4h`, a relay that Ana changed their plan to
   `every 12h` at 07:00 puts him off from 12:00 to 20:00. He could be held to both until he's heard.
@@ -55,6 +51,7 @@ SPEC.md is a short brief, so these were decided here. Each errs toward a false a
 8. Nobody's deadline is later than any plan that they've been on since their last contact allows.
 9. An action counts only for those that it named, and those who were then in a party that it named.
 10. The board always gives the route, if there was one, that an overdue person was on when last heard.
+11. A relay never replaces a plan that the log already has for that minute.
 
 ## Other rules
 - A contact is missed once its time has passed, and not at that time itself.
@@ -62,7 +59,9 @@ SPEC.md is a short brief, so these were decided here. Each errs toward a false a
   to the call before, or to when the plan was agreed. It never stands in for the return.
 - Any contact at or after the `back` time keeps that promise, even by radio.
 - A message that's no newer than someone's last contact is accepted, and doesn't count as word of
-  them. Any change that it reports still goes into the party's history.
+  them. Any change that it reports still goes into the party's history, as far as rule 11 allows.
+- A relayed plan is compared with the one for its minute as that was written, without any route that
+  it only kept from another. A call that's listed twice counts once, and `""` is no route.
 - A party's name counts once for each minute that it was heard in. Anyone who's put in the party
   after that message was entered, or by the change that it reports, has to be named or heard later.
 - A dead zone includes its start but not its end, and zones that touch run together. It doesn't

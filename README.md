@@ -83,6 +83,12 @@ after the message, and it counts from when they were heard:
 
     15:00 relay Summit heard 13:40 via Refugio; plan Summit every 12h
 
+A `plan` by itself, or after a `checkin`, corrects one from the same minute. A `relay` can't. If the
+party already got a plan in the minute that it was heard, by `depart`, `split` or `plan`, the relay's
+has to have the same `every`, calls (in any order), `back` and route as the one that stands. The relay
+then counts as if it had reported no change. Otherwise it's refused, as only the keeper can tell
+which is right. A route left out differs from a route given.
+
 A message doesn't account for those that it reports as joining, unless it names them too:
 
     18:00 checkin Summit Lake; join Lake to Summit
@@ -123,6 +129,9 @@ return, or a message that accounts for them and was heard after their last conta
   it names, from when it happened, and where anyone was before then doesn't change.
 - Each party has, at each time, just the plan and dead zones that the entries gave it. A new plan or
   a new party takes over no dead zone that was declared before it.
+- A relay never replaces a plan that anyone's party already has from the time it was heard, nor takes
+  away that plan's dead zones. If it reports the same plan, that counts as no change in all of these
+  rules, and if it reports another, it's refused.
 - Word of someone sets their last contact to when they were heard, and says who relayed it. A
   party's name accounts for just those who were in it then, or for nobody if an earlier message gave
   that name for the same time. Nobody else's last contact changes, nor does their deadline unless

@@ -20,7 +20,8 @@ pub type Event =
 pub data NewParty { who: Who, name: Text, plan: Plan }
 
 // A check-in, or with `via` a relayed message. `who` lists just those that it accounts for.
-// A change that it reports also counts from when they were heard.
+// A change that it reports also counts from when they were heard. A relay can repeat a plan from
+// that time, but can't correct it.
 pub data Message { who: Who, heard: Moment, via: Text? = none, change: Change? = none }
 
 pub type Change =
@@ -59,6 +60,7 @@ pub type Refusal =
   | not_in_field(Text)
   | not_at_camp(Text)
   | plan_in_past
+  | different_plan(party: Text)
   | bad_dead_zone
   | newer_news(Text)
 
@@ -75,6 +77,8 @@ Refusal is Shown {
       :not_in_field(name) => "{name} wasn't in the field at that time"
       :not_at_camp(name) => "{name} isn't at camp"
       :plan_in_past => "a plan's calls and return have to be later than when it's agreed"
+      :different_plan(party) =>
+        "the log has a different plan for {party} in that minute: correct whichever is wrong"
       :bad_dead_zone => "a dead zone has to end after it starts, and after it's declared"
       :newer_news(name) =>
         "the log has newer news of {name}: correct that, or enter this change by itself"

@@ -7,7 +7,7 @@ import ./deadlines {
 }
 import ./entries { Change, Entry, Message, NewParty, Refusal, Who }
 import ./escalation { Sky, Stage, Table, Wait }
-import ./party { Party, Promise }
+import ./party { Party, Promise, terms_of }
 import ./person { Contact, Person, Place }
 
 const earliest = Moment.from_seconds(-576_460_752_304)
@@ -63,8 +63,11 @@ pub fn Expedition.record(edit self, entry: Entry) fails Refusal {
   }
 
   // A check-in or relay from people who were in the field is never refused, unless it reports a
-  // change.
+  // change. A relay that only repeats the plan from its time reports none.
   claim if (old self).is_sound_message(entry) { succeeds }
+
+  // If it gives another plan for that time, it's refused.
+  claim if (old self).compare_relayed_plan(entry) is :different(_) { fails }
 
   // Nobody drops off the list.
   claim @people.size >= old @people.size
@@ -93,7 +96,7 @@ pub fn Expedition.record(edit self, entry: Entry) fails Refusal {
   }
 
   // Every party has the plans and dead zones that the entries gave it, and no others.
-  claim if succeeds { follows_plan_rules(@parties, old @parties, entry) }
+  claim if succeeds { follows_plan_rules(@parties, old @parties, news) }
 
   // A relay never replaces a plan that anyone's party already has from the time it was heard, nor
   // takes away that plan's dead zones.
@@ -171,7 +174,8 @@ pub fn Expedition.record(edit self, entry: Entry) fails Refusal {
   note_reports(edit @reports, entry)
   note_moves(edit @last_moves, entry)
   spec old_parties = @parties
-  note_plans(edit @parties, entry)
+  note_plans(edit @parties, fresh)
+  proof relay_keeps_plans(old self, @parties, entry)
   for edit person in @people {
     update(edit person, fresh, @parties, @early, proof_only(old_parties))
   }
@@ -179,11 +183,13 @@ pub fn Expedition.record(edit self, entry: Entry) fails Refusal {
 
 // Leaves out of a message each name that has already been reported for that time. Otherwise a
 // party's name would account, the second time, for anyone who has been put in it since the first.
+// It leaves out a relay's repeat of a plan too, which would drop that plan's dead zones.
 fn Expedition.without_repeats(self, entry: Entry) -> Entry {
-  claim result.at == entry.at
+  claim result.at == entry.at and result.happened() == entry.happened()
   claim if entry.event is :message(message) {
     result.event is :message(news)
-      and news == Message { ..message, who: news.who }
+      and news == Message { ..message, who: news.who, change: news.change }
+      and news.change == (if @compare_relayed_plan(entry) is :same { none } else { message.change })
       and every name: Text {
         news.who.has(name) == (message.who.has(name) and not @reports.has((name, message.heard)))
       }
@@ -193,7 +199,44 @@ fn Expedition.without_repeats(self, entry: Entry) -> Entry {
 
   :message(message) = entry.event else return entry
   who = message.who.filter(name => not @reports.has((name, message.heard)))
-  Entry { at: entry.at, event: :message(Message { ..message, who }) }
+  change = if @compare_relayed_plan(entry) is :same { none } else { message.change }
+  Entry { at: entry.at, event: :message(Message { ..message, who, change }) }
+}
+
+type PlanMatch = nothing_to_compare | same | different(party: Text)
+
+// Compares a plan that a relay reports with the one that the party already got at that time.
+fn Expedition.compare_relayed_plan(self, entry: Entry) -> PlanMatch {
+  claim if entry.event is :message(message)
+      and message.via is not none
+      and message.change is some(:plan(name, plan))
+      and terms_of(@parties, name, message.heard) is some(terms)
+      and terms.agreed == message.heard {
+    result == if plan.is_same_as(terms.plan) { PlanMatch.same } else { :different(name) }
+  } else {
+    result is :nothing_to_compare
+  }
+
+  if entry.event is :message(message)
+      and message.via is not none
+      and message.change is some(:plan(name, plan))
+      and @parties.get(name) is some(party)
+      and party.plan_from(message.heard) is some(standing) {
+    if plan.is_same_as(standing) { :same } else { :different(name) }
+  } else {
+    :nothing_to_compare
+  }
+}
+
+proof fn relay_keeps_plans(before: Expedition, parties: Map<Text, Party>, entry: Entry) {
+  require follows_plan_rules(parties, before.parties, before.without_repeats(entry))
+  require before.compare_relayed_plan(entry) is not :different(_)
+  claim if entry.event is :message(message) and message.via is not none {
+    every name: Text {
+      keeps_plan_from(parties, before.parties, name, message.heard)
+        or (message.change is some(:split(party)) and party.name == name)
+    }
+  }
 }
 
 spec fn follows_report_rules(reports: Reports, before: Reports, entry: Entry) -> Bool {
@@ -228,7 +271,7 @@ spec fn Expedition.is_sound_message(self, entry: Entry) -> Bool {
   entry.at >= @latest
     and entry.event is :message(message)
     and message.heard <= entry.at
-    and message.change is none
+    and (message.change is none or @compare_relayed_plan(entry) is :same)
     and @were_in_field(message.who, message.heard)
 }
 
@@ -314,6 +357,11 @@ fn Expedition.check(self, entry: Entry) {
   claim if succeeds and entry.event is :arrive(names) { @are_new(names) }
   claim if succeeds { joins_real_party(entry, @parties) }
   claim if @is_sound_message(entry) { succeeds }
+  claim if @compare_relayed_plan(entry) is :different(_) { fails }
+  claim if succeeds and entry.change() is some(:split(party)) {
+    every person in @people { person.place_at(entry.happened()) != :party(party.name) }
+  }
+
   claim if succeeds {
     every person in @people { person.can_take(entry) and is_clear_of(person, entry) }
   }
@@ -345,7 +393,11 @@ fn Expedition.check(self, entry: Entry) {
     :change(_) | :weather(_) => {}
   }
 
-  if entry.change() is some(change) { @check_change(change, time) }
+  match @compare_relayed_plan(entry) {
+    :nothing_to_compare => if entry.change() is some(change) { @check_change(change, time) }
+    :same => {}
+    :different(party) => fail Refusal.different_plan(party)
+  }
 }
 
 fn Expedition.check_change(self, change: Change, time: Moment) {

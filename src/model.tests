@@ -75,6 +75,28 @@ fn Model.was_reported(self, name: Text, heard: Int) -> Bool {
   )
 }
 
+// For a relay that reports a plan, returns the one that stands for that minute, if there is one.
+fn Model.standing_plan(self, message: Message) -> Plan? {
+  (some(_), some(:plan(party, _))) = (message.via, message.change) else return none
+  heard = tick(message.heard)
+  group = try @groups.last_where(each => each.name == party and each.formed <= heard)
+  (try group.agreements.last_where(each => each.agreed.0 == heard)).plan
+}
+
+fn tidied(plan: Plan) -> Plan {
+  var calls = plan.calls.sorted()
+  calls.dedup()
+  Plan { ..plan, calls }
+}
+
+// Returns the change that a message counts as reporting.
+fn Model.change_in(self, message: Message) -> Change? {
+  is_repeat = message.change is some(:plan(_, plan))
+    and @standing_plan(message) is some(standing)
+    and tidied(plan) == tidied(standing)
+  if is_repeat { none } else { message.change }
+}
+
 fn Model.move(edit self, who: Who, place: Str, from: Int) {
   for edit walker in @walkers {
     if not walker.is_in(who, from) { continue }
@@ -177,7 +199,7 @@ fn Model.record(edit self, event: Event, now: Int) {
     :message(message) => {
       (heard, via) = (tick(message.heard), message.via)
       accounted = @named(message.who.filter(name => not @was_reported(name, heard)), heard)
-      if message.change is some(change) { @change(change, heard) }
+      if @change_in(message) is some(change) { @change(change, heard) }
     }
     :change(change) => @change(change, now)
     :weather(kind) => @weather.push((kind, now))
@@ -306,7 +328,12 @@ fn Model.faults(self, event: Event, now: Int) -> List<Refusal> {
       heard = tick(message.heard)
       if heard > now { return [:heard_in_future] }
       var faults = @field_faults(message.who, heard)
-      if message.change is some(change) { faults.append(@change_faults(change, heard)) }
+      change = @change_in(message) else return faults
+      faults.append(@change_faults(change, heard))
+      if change is :plan(party, _) and @standing_plan(message) is not none {
+        faults.push(:different_plan(party))
+      }
+
       faults
     }
     :change(change) => @change_faults(change, now)
@@ -454,6 +481,26 @@ fn any_event(edit rng: random.Rng, now: Int) -> Event {
   }
 }
 
+// Another report of a plan that was given lately, as it was or with one part changed.
+fn any_second_report(edit rng: random.Rng, model: Model, now: Int) -> Event? {
+  group = try rng.choice(model.groups.last_items(3))
+  agreement = try rng.choice(group.agreements.last_items(2))
+  heard = agreement.agreed.0
+  other = any_plan(edit rng, heard)
+  var plan = agreement.plan
+  match rng.below(8) {
+    0 => plan.longest_silence = other.longest_silence
+    1 => plan.calls.extend(other.calls)
+    2 => plan.back = other.back
+    3 => plan.route = other.route
+    else => rng.shuffle(edit plan.calls)
+  }
+
+  via: Text? = if heard == now and rng.below(2) == 0 { none } else { "Hut" }
+  change = Change.plan(group.name, plan)
+  :message(Message { who: any_who(edit rng), heard: moment(heard), via, change })
+}
+
 // Gives an entry to both. They have to agree on whether it's refused, and on why.
 fn enter(edit camp: Expedition, edit model: Model, event: Event, at: Int) {
   entry = Entry { at: moment(at), event }
@@ -488,6 +535,10 @@ pub fn play(seed: u64, entries_per_tick: Int) -> Day {
       at = if is_slip(edit rng) { model.latest - 1 } else { now }
       enter(edit camp, edit model, any_event(edit rng, now), at)
       model.compare(camp, now)
+      if rng.below(8) == 0 and any_second_report(edit rng, model, now) is some(event) {
+        enter(edit camp, edit model, event, now)
+        model.compare(camp, now)
+      }
     }
 
     statuses.push(model.statuses(now))

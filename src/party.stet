@@ -102,6 +102,19 @@ fn Party.index_at(self, time: Moment) -> Size {
     else panic("a party has a plan from when it's formed")
 }
 
+// Returns the plan that was agreed at this very time, as it was given.
+pub fn Party.plan_from(self, time: Moment) -> read Plan? {
+  claim if @terms_at(time) is some(terms) and terms.agreed == time {
+    result == terms.plan
+  } else {
+    result is none
+  }
+
+  if time < @plans[0].agreed { return none }
+  index = @index_at(time)
+  if @plans[index].agreed == time { @plans[index].plan } else { none }
+}
+
 pub fn Party.change_plan(edit self, take plan: Plan, agreed: Moment) {
   claim every time: Moment {
     @terms_at(time) == (old self).terms_with_plan(plan, agreed, time)

@@ -16,6 +16,18 @@ pub fn Plan.is_ahead_of(self, time: Moment) -> Bool {
   @calls.all(call => call > time) and not (@back is some(back) and back <= time)
 }
 
+// Returns whether two plans say the same, with their calls in any order.
+pub fn Plan.is_same_as(self, other: Plan) -> Bool {
+  claim result
+    == (@longest_silence == other.longest_silence
+      and @back == other.back
+      and @route == other.route
+      and every call: Moment { @calls.has(call) == other.calls.has(call) })
+
+  Plan { ..self, calls: [] } == Plan { ..other, calls: [] }
+    and Set.of(@calls) == Set.of(other.calls)
+}
+
 // Returns whether a contact at `heard` stands in for a call that's still to come. It has to be
 // nearer to that call than to any before it, or a late call would also cancel the next one.
 fn Plan.is_made_early(self, call: Moment, agreed: Moment, heard: Moment, early: Wait) -> Bool {
