@@ -1,9 +1,11 @@
 // Writes the model's days out as a keeper would, and checks the replay and the board against the
 // model. This covers the way from the text to the library, and from the library to the reader.
+import random
 import time
 import ./board { render }
 import ./entries { Change, Entry, NewParty }
 import ./expedition { Status }
+import ./logbook { parse_line }
 import ./model { Day, Routes, moment, play, stages }
 import ./plans { Plan }
 import ./replay { replay }
@@ -173,5 +175,34 @@ test "a written log gives the model's answers, and the board shows them" (seed: 
     expect replayed.later_entries == day.entries.count(entry => entry.at > now)
     expect replayed.expedition.statuses(now) == day.statuses[tick]
     check_board(render(replayed.expedition, now), day.statuses[tick], day.routes[tick], now)
+  }
+}
+
+fn reading_of(text: Str) -> Text {
+  line = parse_line(text, time.date(moment(0))) catch e { return "refused: {e}" }
+  "{line}"
+}
+
+const blanks: List<Text> = ["", "", " ", "\t"]
+const tails: List<Text> = ["", "", "0", "9", "x", "é", " 2", "#2", "\""]
+
+test "a # anywhere in a line drops nothing, unless it's plainly a comment" (seed: u64) {
+  var rng = random.new(seed)
+  for line in log_of(play(seed, 3)).lines() {
+    cut = rng.below(line.size + 1)
+    before = "{line[..cut]}{blanks[rng.below(blanks.size)]}"
+    after = "{tails[rng.below(tails.size)]}{line[cut..]}"
+    reading = reading_of("{before}#{after}")
+
+    is_set_apart =
+      (before.ends_with(" ") or before.ends_with("\t")) and after.first_bytes(1).to_int() is none
+    if before.count("\"") % 2 == 1 {
+      // In quotes it's like any other letter.
+      expect reading == reading_of("{before}@{after}").replace("@", "#")
+    } else if before.is_blank() or is_set_apart {
+      expect reading == reading_of(before)
+    } else {
+      expect reading.starts_with("refused: ") and reading.contains("#")
+    }
   }
 }
