@@ -12,8 +12,6 @@ As built, each of these can make an alarm late, or hide something from the keepe
 - **Should a radio call keep the promise to be back?** It does, so a party that calls five minutes
   after its `back` time isn't overdue again until its next call or `every`, however long it stays
   out. The alternative is an alert until it returns or gives a new plan.
-- **Should `#` inside a word begin a comment?** It does, so `via Hut#2; plan Summit every 1h` loses
-  its plan with no warning. Such a line could be refused.
 
 These only cause a false alarm or an odd board.
 

@@ -44,7 +44,12 @@ anyone is overdue, 2 for a bad log or option, and 3 if the board couldn't be wri
 
 ## The log
 The log is a text file that the keeper adds to, and [examples/storm-day.txt](examples/storm-day.txt)
-is a whole one. To mend a mistake, edit its line. `#` begins a comment.
+is a whole one. To mend a mistake, edit its line.
+
+A line that starts with `#`, after any spaces or tabs, is a comment. In any other line, the first `#`
+outside quotes begins a comment only if a space or tab comes just before it, and no digit (0 to 9)
+comes just after it. If not, the line is refused, so a name can't be `Hut#2` or `Hut #2`. This can't
+catch every slip: in `via Hut #B; plan Summit every 1h`, the plan is part of a comment.
 
 It starts with the escalation table, mildest stage first. A stage is reached when a contact is late
 by its wait, which may be shorter in poor weather or a storm. `early` is optional, and lets a contact

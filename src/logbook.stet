@@ -36,9 +36,12 @@ fn parse_clock(text: Str) -> time.TimeOfDay? {
 
 type Word = plain(Text) | quoted(Text)
 
+const blanks = ascii_set(" \t")
+
 // A semicolon is a word by itself, and # begins a comment, unless they're in quotes.
 fn split_words(text: Str) -> Deque<Word> {
   var words = Deque<Word>(), is_quoted = false
+  if text.trim_start_chars(blanks).starts_with("#") { return words }
   for piece in text.split('"') {
     if is_quoted {
       words.push_back(:quoted(piece))
@@ -46,7 +49,10 @@ fn split_words(text: Str) -> Deque<Word> {
       (before, comment) = piece.cut('#')
       spaced = before.replace(";", " ; ")
       for word in spaced.words() { words.push_back(:plain(word)) }
-      if comment is not none { return words }
+      if comment is some(after) {
+        check_comment(before, after)
+        return words
+      }
     }
 
     is_quoted = not is_quoted
@@ -54,6 +60,17 @@ fn split_words(text: Str) -> Deque<Word> {
 
   if not is_quoted { fail BadSyntax { message: "a quote isn't closed" } }
   words
+}
+
+// The # in Hut#2 or Hut #2 is meant as part of a name, and a comment would hide what follows it.
+fn check_comment(before: Str, after: Str) {
+  is_set_apart = before.bytes.last() is some(last) and blanks.has(last)
+  is_number = after.get(0) is some(first) and first.is_digit()
+  if not is_set_apart or is_number {
+    fail BadSyntax {
+      message: "a name can't have a #, and a comment's # needs a space before it and no digit after",
+    }
+  }
 }
 
 // The part of a line that hasn't been read yet.

@@ -26,6 +26,13 @@ test "settings, dates and comments" {
   expect parse(each("", " \t", `# 6" of snow`)) == :blank
 }
 
+test "a # that starts a line can have a digit after it, but no other can" {
+  expect parse(each("#2", " \t#2")) == :blank
+  expect parse(each("early 15m #", "early 15m\t#x", "early 15m # 2")) == :early(15m)
+  expect complaint(each("early 15m#", "1970-01-02 #2", `stage call after 1h "Call"# loudly`))
+    .starts_with("a name can't have a #")
+}
+
 test "a trip plan" {
   plan = Plan { longest_silence: 6h, calls: [at(18), at(31)], back: at(44), route: "the col" }
   expect event(
