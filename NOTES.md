@@ -14,7 +14,8 @@ None.
 7. An entry that's refused changes nothing.
 8. Nobody's deadline is later than any plan that they've been on since their last contact allows.
 9. An action counts only for those that it named, and those who were then in a party that it named.
-10. The board always gives the route, if there was one, that an overdue person was on when last heard.
+10. The board always gives the route, if there was one, that an overdue person was on when last
+    heard.
 11. A relay never replaces a plan that the log already has for that minute.
 
 ## Other rules
@@ -24,8 +25,8 @@ None.
 - Any contact at or after the `back` time keeps that promise, even by radio. The party then isn't
   overdue until its next call or `every`, however long it stays out.
 - There's no longest `every`. A deadline past the year 9999 is shown as 9999-12-31.
-- Camp can add to what people owe without hearing them, but can't excuse them. After a change of plan
-  or party, they're held to the old plan as well as the new one until they're heard.
+- Camp can add to what people owe without hearing them, but can't excuse them. After a change of
+  plan or party, they're held to the old plan as well as the new one until they're heard.
 - Being overheard releases people from a plan that camp changed, as a direct check-in does.
 - A relayed plan releases those who were heard after its time, even if it doesn't name them. If Ben
   checked in at 08:00 on `every 4h`, a relay of `every 12h` from 07:00 puts him off to 20:00.
@@ -43,7 +44,8 @@ None.
 - A dead zone is a time, declared for one party, and not a place. It counts only from when it's
   declared, so it can't explain away a contact that was already missed.
 - A dead zone includes its start but not its end, and zones that touch run together. It doesn't
-  excuse someone who had left the party by the minute it was declared. Those who join later share it.
+  excuse someone who had left the party by the minute it was declared. Those who join later share
+  it.
 - A dead zone only excuses contacts that are owed under the plan it was declared under. If a zone
   and a plan date from the same minute, the order of their lines says which came first.
 - A new plan that gives no route keeps the party's last one on the board.
@@ -60,16 +62,16 @@ None.
   check-in from their old party may have counted them wrongly. A later split or join is such news if
   it moves them, their old party or their new one by name, even to where camp had them already. It's
   also refused if it could mix up two parties that had the same name.
-- A party's later check-in, return or `done` doesn't count for someone who is then found, by a relay,
-  to have joined it before that.
+- A party's later check-in, return or `done` doesn't count for someone who is then found, by a
+  relay, to have joined it before that.
 - A party ends when it's empty, and its name can then be used for another party, but not a person.
 - A party that's named `camp`, in any case, is shown as `party camp`.
 - Someone at camp joins a party in the field by departing as a party of their own, and then joining.
 - `done` counts only for a contact that was already missed when it was entered. It may be entered
   before its stage is reached, and that action then isn't asked for.
 - A time without a date is on the day of the last date line, even in an entry that's dated in full.
-- The weather is one setting for the whole area. It can shorten a stage's wait, as the table says, and
-  never excuses a missed contact.
+- The weather is one setting for the whole area. It can shorten a stage's wait, as the table says,
+  and never excuses a missed contact.
 - The weather is fair until the log says otherwise. The table is fixed for the whole log.
 - Names are matched exactly, including their case. `as`, `to`, `heard`, `via`, `calls`, `every` and
   `back` can't be names.

@@ -33,9 +33,9 @@ Lake    Down to the lake by the moraine
 Not counted: 3 later entries
 ```
 
-Routes gives each party's latest route. If someone who's overdue was on another when last heard, they
-get a row too, such as `Carla  East ridge (when last heard)`. That's the route that their party of
-that time had in the minute of their last contact, counting any change dated in that minute. It's
+Routes gives each party's latest route. If someone who's overdue was on another when last heard,
+they get a row too, such as `Carla  East ridge (when last heard)`. That's the route that their party
+of that time had in the minute of their last contact, counting any change dated in that minute. It's
 never that of another party that has had the same name.
 
 Without `--at`, the board is for the machine's local time, so set its clock to camp's. Without a
@@ -46,10 +46,10 @@ anyone is overdue, 2 for a bad log or option, and 3 if the board couldn't be wri
 The log is a text file that the keeper adds to, and [examples/storm-day.txt](examples/storm-day.txt)
 is a whole one. To mend a mistake, edit its line.
 
-A line that starts with `#`, after any spaces or tabs, is a comment. In any other line, the first `#`
-outside quotes begins a comment only if a space or tab comes just before it, and no digit (0 to 9)
-comes just after it. If not, the line is refused, so a name can't be `Hut#2` or `Hut #2`. This can't
-catch every slip: in `via Hut #B; plan Summit every 1h`, the plan is part of a comment.
+A line that starts with `#`, after any spaces or tabs, is a comment. In any other line, the first
+`#` outside quotes begins a comment only if a space or tab comes just before it, and no digit (0 to
+9) comes just after it. If not, the line is refused, so a name can't be `Hut#2` or `Hut #2`. This
+can't catch every slip: in `via Hut #B; plan Summit every 1h`, the plan is part of a comment.
 
 It starts with the escalation table, mildest stage first. A stage is reached when a contact is late
 by its wait, which may be shorter in poor weather or a storm. `early` is optional, and lets a contact
@@ -89,10 +89,10 @@ after the message, and it counts from when they were heard:
     15:00 relay Summit heard 13:40 via Refugio; plan Summit every 12h
 
 A `plan` by itself, or after a `checkin`, corrects one from the same minute. A `relay` can't. If the
-party already got a plan in the minute that it was heard, by `depart`, `split` or `plan`, the relay's
-has to have the same `every`, calls (in any order), `back` and route as the one that stands. The relay
-then counts as if it had reported no change. Otherwise it's refused, as only the keeper can tell
-which is right. A route left out differs from a route given.
+party already got a plan in the minute that it was heard, by `depart`, `split` or `plan`, the
+relay's has to have the same `every`, calls (in any order), `back` and route as the one that stands.
+The relay then counts as if it had reported no change. Otherwise it's refused, as only the keeper
+can tell which is right. A route left out differs from a route given.
 
 A message doesn't account for those that it reports as joining, unless it names them too:
 
@@ -134,9 +134,9 @@ return, or a message that accounts for them and was heard after their last conta
   it names, from when it happened, and where anyone was before then doesn't change.
 - Each party has, at each time, just the plan and dead zones that the entries gave it. A new plan or
   a new party takes over no dead zone that was declared before it.
-- A relay never replaces a plan that anyone's party already has from the time it was heard, nor takes
-  away that plan's dead zones. If it reports the same plan, that counts as no change in all of these
-  rules, and if it reports another, it's refused.
+- A relay never replaces a plan that anyone's party already has from the time it was heard, nor
+  takes away that plan's dead zones. If it reports the same plan, that counts as no change in all of
+  these rules, and if it reports another, it's refused.
 - Word of someone sets their last contact to when they were heard, and says who relayed it. A
   party's name accounts for just those who were in it then, or for nobody if an earlier message gave
   that name for the same time. Nobody else's last contact changes, nor does their deadline unless
@@ -167,12 +167,13 @@ Only tested, against a slow model that counts minute by minute:
 - The promised time that's shown beside a deadline, and the "earlier plan" mark.
 - Each party's route, and the one that each person was on when last heard.
 - Just which stages past weather has brought on, and which action is upcoming, and when.
-- Reading a log and replaying it up to a time, and the board's people, "Do now", "Next" and "Routes".
+- Reading a log and replaying it up to a time, and the board's people, "Do now", "Next" and
+  "Routes".
 
 It's also only tested that late relays leave everyone where they'd be if the news had come at once.
 The exception is someone who turns out to have joined a party that has returned, who stays out.
 
-Mistakes in the log's syntax or its table, the rest of the board, and the command's options and exit
-codes are tested by examples.
+What a `#` does is tested at drawn points in drawn lines. Other mistakes in the log's syntax or its
+table, the rest of the board, and the command's options and exit codes are tested by examples.
 
 A log of 100 people and 100,000 entries replays in about two seconds.

@@ -68,7 +68,7 @@ fn check_comment(before: Str, after: Str) {
   is_number = after.get(0) is some(first) and first.is_digit()
   if not is_set_apart or is_number {
     fail BadSyntax {
-      message: "a name can't have a #, and a comment's # needs a space before it and no digit after",
+      message: "a name can't have a #, and a comment's needs a space before it and no digit after",
     }
   }
 }
