@@ -15,19 +15,13 @@ pub fn sooner(older: Promise, newer: Promise) -> Promise {
 }
 
 // A plan, and the dead zones that were declared under it. `route` is the last that was given at
-// that time, which may have come with a plan that this one corrected. `formed` is when its party
-// was formed, which tells apart the parties that have had one name.
-data AgreedPlan {
-  agreed: Moment,
-  formed: Moment,
-  plan: Plan,
-  route: Text,
-  zones: List<DeclaredZone> = [],
-}
+// that time, which may have come with a plan that this one corrected.
+data AgreedPlan { agreed: Moment, plan: Plan, route: Text, zones: List<DeclaredZone> = [] }
 
 // The plans are in the order they were agreed, which isn't always when camp learned of them.
-pub type Party { plans: List<AgreedPlan> }
-  claim @plans.size > 0
+// `starts` has when each party with this name was formed, oldest first.
+pub type Party { starts: List<Moment>, plans: List<AgreedPlan> }
+  claim @starts.size > 0 and @plans.size > 0
   claim every j in 0..@plans.size {
     every i in 0..j { @plans[i].agreed < @plans[j].agreed }
   }
@@ -70,7 +64,7 @@ pub fn Party.new(take plan: Plan, formed: Moment) -> Party {
       == if time >= formed { some(Terms { agreed: formed, plan }) } else { none }
   }
 
-  Party { plans: [AgreedPlan { agreed: formed, formed, route: plan.route, plan }] }
+  Party { starts: [formed], plans: [AgreedPlan { agreed: formed, route: plan.route, plan }] }
 }
 
 // Starts a new party under the same name. Nobody has been in the old one since `formed`, so any
@@ -86,12 +80,14 @@ pub fn Party.form_again(edit self, take plan: Plan, formed: Moment) {
       }
   }
 
+  @starts.retain(start => start < formed)
+  @starts.push(formed)
   @plans.retain(each => each.agreed < formed)
-  @plans.push(AgreedPlan { agreed: formed, formed, route: plan.route, plan })
+  @plans.push(AgreedPlan { agreed: formed, route: plan.route, plan })
 }
 
 // Returns when the latest party with this name was formed.
-pub fn Party.formed(self) -> Moment { @plans[@plans.size - 1].formed }
+pub fn Party.formed(self) -> Moment { @starts[@starts.size - 1] }
 
 // Returns the position of the plan that the party had at this time.
 fn Party.index_at(self, time: Moment) -> Size {
@@ -125,7 +121,6 @@ pub fn Party.change_plan(edit self, take plan: Plan, agreed: Moment) {
   }
 
   index = @index_at(agreed)
-  formed = @plans[index].formed
 
   // If this was relayed, camp may already have dead zones that were declared after it.
   zones = @plans[index].zones.filter(zone => zone.declared > agreed)
@@ -134,9 +129,9 @@ pub fn Party.change_plan(edit self, take plan: Plan, agreed: Moment) {
   // A plan that's replaced at the time it's agreed never bound anyone.
   if @plans[index].agreed == agreed {
     route = if plan.route == "" { @plans[index].route } else { plan.route }
-    @plans[index] = AgreedPlan { agreed, formed, plan, route, zones }
+    @plans[index] = AgreedPlan { agreed, plan, route, zones }
   } else {
-    @plans.insert(index + 1, AgreedPlan { agreed, formed, route: plan.route, plan, zones })
+    @plans.insert(index + 1, AgreedPlan { agreed, route: plan.route, plan, zones })
   }
 }
 
@@ -156,9 +151,8 @@ pub fn Party.declare(edit self, zone: DeadZone, declared: Moment) {
 // Returns the last route that the party had given by this time, so that a change of times doesn't
 // hide where to look. It's never that of an earlier party with the same name.
 pub fn Party.route_at(self, time: Moment) -> Str? {
-  index = @index_at(time)
-  formed = @plans[index].formed
-  latest = try @plans[..index + 1].last_where(each => each.formed == formed and each.route != "")
+  formed = try @starts.last_where(start => start <= time)
+  latest = try @plans.last_where(each => formed <= each.agreed <= time and each.route != "")
   latest.route
 }
 
