@@ -17,6 +17,11 @@ None.
 10. The board always gives the route, if there was one, that an overdue person was on when last
     heard.
 11. A relay never replaces a plan that the log already has for that minute.
+12. Only an entry that gives a person's own name ends a `missing` or `hurt` report of them, and
+    until then they're never shown as accounted for.
+13. A report never lowers an alert.
+14. A log without `missing`, `hurt` or `standdown` gives the same answer as it did before those were
+    added. So those three words can still be names.
 
 ## Other rules
 - A contact is missed once its time has passed, and not at that time itself.
@@ -37,8 +42,8 @@ None.
   history, as far as rule 11 allows, but can't clear their alert.
 - A relayed plan is compared with the one for its minute as that was written, without any route that
   it only kept from another. A call that's listed twice counts once, and `""` is no route.
-- A party's name accounts for everyone who was in it when it was heard. If camp isn't sure of them
-  all, it has to name the people.
+- A party's name accounts for everyone who was in it when it was heard, except anyone who had been
+  reported missing by then. If camp isn't sure of them all, it has to name the people.
 - A party's name counts once for each minute that it was heard in. Anyone who's put in the party
   after that message was entered, or by the change that it reports, has to be named or heard later.
 - A dead zone is a time, declared for one party, and not a place. It counts only from when it's
@@ -67,8 +72,23 @@ None.
 - A party ends when it's empty, and its name can then be used for another party, but not a person.
 - A party that's named `camp`, in any case, is shown as `party camp`.
 - Someone at camp joins a party in the field by departing as a party of their own, and then joining.
-- `done` counts only for a contact that was already missed when it was entered. It may be entered
-  before its stage is reached, and that action then isn't asked for.
+- `done` counts only for a contact that was already missed when it was entered, or for a report on
+  an earlier line. It may be entered before its stage is reached, and that action then isn't asked
+  for, unless a later `hurt` report asks for it.
+- A second `missing` report doesn't ask again for an action that was taken since the first, as long
+  as the first stands.
+- A report doesn't take back a contact from an earlier line. After `09:00 checkin Summit`, a
+  `missing` report from 09:00 is accepted, even by relay, and the last contact stays at 09:00.
+- Each `missing` report ends by itself. Being heard between two of them ends just the earlier.
+- A stage that's graver than a `missing` report's, and has no wait, is reached once the report's
+  time has passed, as for a contact.
+- Every report is a new one, even if it repeats another or is relayed from before a `standdown`. A
+  name that's given twice in one report counts once. A note that's empty or blank is no note.
+- A relayed report of someone who has returned since is refused even if they've gone out again.
+- A report isn't later news that makes a relayed split or join be refused.
+- Someone who's hurt gets a "(when last heard)" route only if they're also overdue or missing.
+- Someone whom a party's `return` left out stays in that party after their reports end, until they
+  return too.
 - A time without a date is on the day of the last date line, even in an entry that's dated in full.
 - The weather is one setting for the whole area. It can shorten a stage's wait, as the table says,
   and never excuses a missed contact.
