@@ -13,7 +13,7 @@ import ./person { Contact, Person, Place }
 const earliest = Moment.from_seconds(-576_460_752_304)
 
 // Each name that a message has given, and when it was heard.
-type Reports = Set<(Text, Moment)>
+type Mentions = Set<(Text, Moment)>
 
 pub type Expedition {
   pub readonly escalation: Table,
@@ -22,7 +22,7 @@ pub type Expedition {
   pub readonly sky: Sky,
   people: List<Person> = [],
   parties: Map<Text, Party> = Map(),
-  reports: Reports = Set(),
+  mentions: Mentions = Set(),
   last_moves: Map<Text, Moment> = Map(),  // when a split or join last moved each name that it gave
 }
   // Nobody is listed twice.
@@ -45,7 +45,7 @@ pub type Expedition {
 // A contact up to `early` before a listed call counts as that call.
 pub fn Expedition.new(take escalation: Table, early: Wait = 0s) -> Expedition {
   claim result.escalation == old escalation and result.early == early
-  claim result.people.is_empty() and result.reports.is_empty() and result.sky.current is :fair
+  claim result.people.is_empty() and result.mentions.is_empty() and result.sky.current is :fair
 
   Expedition { escalation, early, sky: Sky() }
 }
@@ -114,11 +114,11 @@ pub fn Expedition.record(edit self, entry: Entry) fails Refusal {
   }
 
   // A name is a repeat just if an earlier message gave it for the same time.
-  claim if succeeds { follows_report_rules(@reports, old @reports, entry) }
+  claim if succeeds { follows_mention_rules(@mentions, old @mentions, entry) }
 
   // So a message that gives only repeats changes nobody's last contact.
   claim if entry.event is :message(message)
-      and message.who.all(name => (old @reports).has((name, message.heard))) {
+      and message.who.all(name => (old @mentions).has((name, message.heard))) {
     every i, before in old @people { @people[i].last_contact == before.last_contact }
   }
 
@@ -171,7 +171,7 @@ pub fn Expedition.record(edit self, entry: Entry) fails Refusal {
     :depart(_) | :message(_) | :change(_) | :come_back(_) | :done(_, _) => {}
   }
 
-  note_reports(edit @reports, entry)
+  note_mentions(edit @mentions, entry)
   note_moves(edit @last_moves, entry)
   spec old_parties = @parties
   note_plans(edit @parties, fresh)
@@ -181,7 +181,7 @@ pub fn Expedition.record(edit self, entry: Entry) fails Refusal {
   }
 }
 
-// Leaves out of a message each name that has already been reported for that time. Otherwise a
+// Leaves out of a message each name that has already been given for that time. Otherwise a
 // party's name would account, the second time, for anyone who has been put in it since the first.
 // It leaves out a relay's repeat of a plan too, which would drop that plan's dead zones.
 fn Expedition.without_repeats(self, entry: Entry) -> Entry {
@@ -191,14 +191,14 @@ fn Expedition.without_repeats(self, entry: Entry) -> Entry {
       and news == Message { ..message, who: news.who, change: news.change }
       and news.change == (if @compare_relayed_plan(entry) is :same { none } else { message.change })
       and every name: Text {
-        news.who.has(name) == (message.who.has(name) and not @reports.has((name, message.heard)))
+        news.who.has(name) == (message.who.has(name) and not @mentions.has((name, message.heard)))
       }
   } else {
     result == entry
   }
 
   :message(message) = entry.event else return entry
-  who = message.who.filter(name => not @reports.has((name, message.heard)))
+  who = message.who.filter(name => not @mentions.has((name, message.heard)))
   change = if @compare_relayed_plan(entry) is :same { none } else { message.change }
   Entry { at: entry.at, event: :message(Message { ..message, who, change }) }
 }
@@ -239,21 +239,21 @@ proof fn relay_keeps_plans(before: Expedition, parties: Map<Text, Party>, entry:
   }
 }
 
-spec fn follows_report_rules(reports: Reports, before: Reports, entry: Entry) -> Bool {
+spec fn follows_mention_rules(mentions: Mentions, before: Mentions, entry: Entry) -> Bool {
   every name: Text {
     every time: Moment {
-      reports.has((name, time))
+      mentions.has((name, time))
         == (before.has((name, time))
           or (entry.event is :message(message) and message.heard == time and message.who.has(name)))
     }
   }
 }
 
-fn note_reports(edit reports: Reports, entry: Entry) {
-  claim follows_report_rules(reports, old reports, entry)
+fn note_mentions(edit mentions: Mentions, entry: Entry) {
+  claim follows_mention_rules(mentions, old mentions, entry)
 
   :message(message) = entry.event else return
-  reports.extend(message.who.map(name => (name, message.heard)))
+  mentions.extend(message.who.map(name => (name, message.heard)))
 }
 
 fn note_moves(edit last_moves: Map<Text, Moment>, entry: Entry) {

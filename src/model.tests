@@ -67,7 +67,7 @@ fn Model.named(self, who: Who, at: Int) -> List<Text> {
   @walkers.filter(walker => walker.is_in(who, at)).map(walker => walker.name)
 }
 
-fn Model.was_reported(self, name: Text, heard: Int) -> Bool {
+fn Model.was_mentioned(self, name: Text, heard: Int) -> Bool {
   @accepted.any(
     entry => entry.event is :message(message)
       and tick(message.heard) == heard
@@ -198,7 +198,7 @@ fn Model.record(edit self, event: Event, now: Int) {
     }
     :message(message) => {
       (heard, via) = (tick(message.heard), message.via)
-      accounted = @named(message.who.filter(name => not @was_reported(name, heard)), heard)
+      accounted = @named(message.who.filter(name => not @was_mentioned(name, heard)), heard)
       if @change_in(message) is some(change) { @change(change, heard) }
     }
     :change(change) => @change(change, now)
