@@ -9,6 +9,7 @@ import ./src/party
 import ./src/person
 import ./src/plans
 import ./src/replay as logs
+import ./src/reports
 
 pub type Expedition = expedition.Expedition
 
@@ -25,6 +26,7 @@ pub type Who = entries.Who
 pub type NewParty = entries.NewParty
 pub type Message = entries.Message
 pub type Change = entries.Change
+pub type Report = entries.Report
 pub type Plan = plans.Plan
 pub type Interval = plans.Interval
 pub type DeadZone = plans.DeadZone
@@ -38,6 +40,7 @@ pub type Contact = person.Contact
 pub type Promise = party.Promise
 pub type Alert = expedition.Alert
 pub type Upcoming = expedition.Upcoming
+pub type StandingReport = reports.StandingReport
 pub type Sky = escalation.Sky
 
 // A written log, and its board.

@@ -29,6 +29,10 @@ pub type Change =
   | dead_zone(party: Text, DeadZone)
   | split(NewParty)
   | join(Who, party: Text)
+  | report(Report)
+
+// Says that people are hurt. `who` can't name a party.
+pub data Report { stage: Text, who: List<Text>, note: Text }
 
 pub fn Entry.change(self) -> read Change? {
   claim if @event is :change(change) { result == change }
@@ -63,6 +67,9 @@ pub type Refusal =
   | different_plan(party: Text)
   | bad_dead_zone
   | newer_news(Text)
+  | not_a_person(Text)
+  | no_note
+  | returned_since(Text)
 
 Refusal is Shown {
   fn text(self) -> Text {
@@ -82,6 +89,9 @@ Refusal is Shown {
       :bad_dead_zone => "a dead zone has to end after it starts, and after it's declared"
       :newer_news(name) =>
         "the log has newer news of {name}: correct that, or enter this change by itself"
+      :not_a_person(name) => "no person is named {name}"
+      :no_note => "a report needs a note"
+      :returned_since(name) => "{name} has returned to camp since that time"
     }
   }
 }

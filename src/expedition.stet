@@ -5,10 +5,11 @@ import ./deadlines {
   has_no_excuse, is_clear_of, is_never_early, is_never_late, joins_real_party, keeps_plan_from,
   still_owes,
 }
-import ./entries { Change, Entry, Message, NewParty, Refusal, Who }
+import ./entries { Change, Entry, Message, NewParty, Refusal, Report, Who }
 import ./escalation { Sky, Stage, Table, Wait }
 import ./party { Party, Promise, terms_of }
 import ./person { Contact, Person, Place }
+import ./reports { StandingReport }
 
 const earliest = Moment.from_seconds(-576_460_752_304)
 
@@ -340,7 +341,7 @@ fn note_plans(edit parties: Map<Text, Party>, entry: Entry) {
     :plan(name, plan) => parties[name].change_plan(plan, at)
     :dead_zone(name, zone) => parties[name].declare(zone, at)
     :split(party) => form(edit parties, party, at)
-    :join(_, _) => {}
+    :join(_, _) | :report(_) => {}
   }
 }
 
@@ -384,10 +385,7 @@ fn Expedition.check(self, entry: Entry) {
     :message(message) => @check_in_field(message.who, time)
     :come_back(who) => @check_in_field(who, time)
     :done(stage, who) => {
-      if not @escalation.stages.any(each => each.name == stage) {
-        fail Refusal.unknown_stage(stage)
-      }
-
+      @check_stage(stage)
       @check_names(who, time)
     }
     :change(_) | :weather(_) => {}
@@ -421,6 +419,29 @@ fn Expedition.check_change(self, change: Change, time: Moment) {
       if @parties[party].formed() > time { fail Refusal.newer_news(party) }
       @check_not_moved_after(party, time)
     }
+    :report(report) => @check_report(report, time)
+  }
+}
+
+fn Expedition.check_stage(self, name: Str) {
+  if not @escalation.stages.any(stage => stage.name == name) { fail Refusal.unknown_stage(name) }
+}
+
+fn Expedition.check_report(self, report: Report, time: Moment) {
+  @check_stage(report.stage)
+  if report.note.is_blank() { fail Refusal.no_note }
+  @check_people(report.who)
+  @check_in_field(report.who, time)
+  for person in @people {
+    if not report.who.has(person.name) { continue }
+    if person.has_returned_after(time) { fail Refusal.returned_since(person.name) }
+  }
+}
+
+fn Expedition.check_people(self, names: [Text]) {
+  if names.is_empty() { fail Refusal.nobody_named }
+  for name in names {
+    if not @has_person(name) { fail Refusal.not_a_person(name) }
   }
 }
 
@@ -506,9 +527,11 @@ fn Expedition.check_new_party(self, party: NewParty, time: Moment) {
 }
 
 pub data Alert {
-  level: Size,          // how many of the table's stages have been reached, which may be none yet
-  to_do: List<Stage>,   // those of them whose action hasn't been taken, mildest first
-  upcoming: Upcoming?,  // the next stage with an action to take, if the table has one left
+  level: Size,  // the gravest stage that's reached or reported, from 1, or 0 if there's none yet
+  to_do: List<Stage>,  // the stages whose action is asked for and hasn't been taken, mildest first
+  // the next stage with an action that silence will bring, if there's one left
+  upcoming: Upcoming?,
+  overdue_since: Moment? = none,  // This is none for someone who's only hurt.
 }
 
 // `at` supposes that the weather stays as it is.
@@ -521,6 +544,7 @@ pub data Status {
   last_contact: Contact,
   promise: Promise?,
   alert: Alert?,
+  reports: List<StandingReport> = [],  // in the order they were entered
 }
 
 // Ranks alerts: 0 for someone who's accounted for, 1 if they're overdue, and 1 more for each stage.
@@ -593,10 +617,26 @@ fn Expedition.status(self, person: Person, now: Moment) -> Status {
     last_contact: person.last_contact,
     promise: person.promise,
     alert: @alert(person, now),
+    reports: person.reports.standing,
   }
 }
 
+// An injury adds its own stage's action to what silence asks for, and doesn't bring on any other.
 fn Expedition.alert(self, person: Person, now: Moment) -> Alert? {
+  silence = @silence_alert(person, now)
+  if person.reports.standing.is_empty() { return silence }
+
+  alert = silence else Alert { level: 0, to_do: [], upcoming: none }
+  Alert {
+    ..alert,
+    level: max(alert.level, person.reports.level(@escalation)),
+    to_do: @escalation.stages.filter(
+      stage => alert.to_do.has(stage) or person.needs_for_injury(stage.name)
+    ),
+  }
+}
+
+fn Expedition.silence_alert(self, person: Person, now: Moment) -> Alert? {
   promise = try person.promise
   due = promise.due
   if now <= due { return none }
@@ -607,5 +647,6 @@ fn Expedition.alert(self, person: Person, now: Moment) -> Alert? {
     level: @escalation.level(due, @sky, now),
     to_do: open.filter(stage => stage.is_reached(due, @sky, now)),
     upcoming: next.map(stage => Upcoming { stage, at: due + stage.wait(@sky.current) }),
+    overdue_since: due,
   }
 }

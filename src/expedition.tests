@@ -352,3 +352,45 @@ test "an action stays with someone who leaves the party after it was taken" {
   camp.enter(each(at(13), at(14)), :change(carla_splits_off(at(20))))
   expect camp.actions(2, at(14)) == ([], at(16))
 }
+
+fn hurt(stage: Text, who: Who) -> Change { :report(Report { stage, who, note: "Rockfall" }) }
+
+test "an injury asks for its own stage alone, until that's done on a later line" {
+  var camp = summit_day()
+  camp.enter(at(8), :done("search", ["Ben"]))
+  camp.enter(at(8), :change(hurt("search", ["Ben"])))
+  camp.check_in(at(9), ["Ben"])
+  expect camp.levels(at(9)) == "-2--" and camp.actions(1, at(9)) == (["search"], none)
+
+  camp.enter(at(9), :done("search", ["Summit"]))
+  expect camp.levels(at(9)) == "-2--" and camp.actions(1, at(9)) == ([], none)
+  expect camp.actions(1, at(13)) == (["call"], at(16))
+}
+
+test "a party's return leaves out someone who's hurt, until they're named" {
+  var camp = summit_day()
+  camp.enter(at(8), :change(hurt("call", ["Ben"])))
+  camp.enter(at(9), :come_back(["Summit"]))
+  expect camp.levels(at(9)) == "-1--" and camp.statuses(at(9))[1].place == :party("Summit")
+  camp.enter(at(10), :come_back(["Ben"]))
+  expect camp.levels(at(40)) == "----"
+}
+
+test "a report has to be of people who were out, and haven't come back" {
+  var camp = summit_day()
+  expect camp.enter(at(8), :change(hurt("pray", ["Ben"]))) fails :unknown_stage("pray")
+  expect camp.enter(at(8), :change(hurt("call", ["Summit"]))) fails :not_a_person("Summit")
+  expect camp.enter(at(8), :change(hurt("call", ["Dev"]))) fails :not_in_field("Dev")
+
+  camp.enter(at(9), :come_back(["Ben"]))
+  camp.enter(at(9), :depart(NewParty { who: ["Ben"], name: "Lake", plan: calling_at([]) }))
+  expect camp.relay(at(10), ["Ana"], at(8), hurt("call", ["Ben"])) fails :returned_since("Ben")
+}
+
+test "an action for a party doesn't answer the report of someone who turns out to have left it" {
+  var camp = summit_day()
+  camp.enter(at(9), :change(hurt("search", ["Carla"])))
+  camp.enter(at(10), :done("search", ["Summit"]))
+  camp.relay(at(11), ["Ana"], at(8), carla_splits_off(at(20)))
+  expect camp.actions(2, at(11)) == (["search"], none)
+}

@@ -2,12 +2,13 @@
 // for every tick of the clock and finds each deadline by counting forward. A tick is a minute.
 // The model decides for itself which entries to refuse, and works out all that a Status holds.
 import random
-import ./entries { Change, Entry, Event, Message, NewParty, Refusal, Who }
+import ./entries { Change, Entry, Event, Message, NewParty, Refusal, Report, Who }
 import ./escalation { Stage, Table, Weather }
 import ./expedition { Alert, Expedition, Status, Upcoming }
 import ./party { Promise }
 import ./person { Contact }
 import ./plans { DeadZone, Plan }
+import ./reports { StandingReport }
 
 const people: List<Text> = ["Ana", "Ben", "Carla"]      // These arrive at the start.
 const parties: List<Text> = ["Summit", "Lake", "Camp"]  // One sounds like base camp.
@@ -29,7 +30,17 @@ data Walker {
   places: List<Text> = List.filled(ticks, Text("")),  // for each tick, their party or else ""
   returns: List<(Text, Int)> = [],  // each party that they came back from, and when
   promise: Promise? = none,
-  actions: List<(Text, Int, Who)> = [],
+  actions: List<Deed> = [],
+  concerns: List<Concern> = [],  // every report that there has been of them
+}
+
+data Deed { stage: Text, at: Int, line: Int, who: Who }
+data Concern { report: Report, at: Int, line: Int, stands: Bool = true }
+
+fn Walker.standing(self) -> List<Concern> { @concerns.filter(each => each.stands) }
+
+fn Walker.is_done_after(self, stage: Stage, concern: Concern) -> Bool {
+  @actions.any(deed => deed.stage == stage.name and deed.line > concern.line)
 }
 
 // Things are ordered by their tick, and within one tick by the line of the log that they're on.
@@ -103,7 +114,7 @@ fn Model.move(edit self, who: Who, place: Str, from: Int) {
     if place == "" { walker.returns.push((walker.places[from], from)) }
     for at in from..ticks { walker.places[at] = place }
     walker.actions =
-      walker.actions.filter(((_, at, named)) => at <= from or walker.is_in(named, at))
+      walker.actions.filter(deed => deed.at <= from or walker.is_in(deed.who, deed.at))
   }
 }
 
@@ -179,6 +190,9 @@ fn Model.change(edit self, change: Change, at: Int) {
       @move(party.who, party.name, at)
     }
     :join(who, party) => @move(who, party, at)
+    :report(report) => for edit walker in @walkers {
+      if report.who.has(walker.name) { walker.concerns.push(Concern { report, at, line: @lines }) }
+    }
   }
 }
 
@@ -193,8 +207,15 @@ fn Model.record(edit self, event: Event, now: Int) {
       @change(:split(party), now)
     }
     :come_back(who) => {
-      accounted = @named(who, now)
-      @move(who, "", now)
+      for edit walker in @walkers {
+        if who.has(walker.name) {
+          for edit concern in walker.concerns { concern.stands = false }
+        }
+
+        if walker.is_in(who, now) and walker.standing().is_empty() { accounted.push(walker.name) }
+      }
+
+      @move(accounted, "", now)
     }
     :message(message) => {
       (heard, via) = (tick(message.heard), message.via)
@@ -204,7 +225,9 @@ fn Model.record(edit self, event: Event, now: Int) {
     :change(change) => @change(change, now)
     :weather(kind) => @weather.push((kind, now))
     :done(stage, who) => for edit walker in @walkers {
-      if walker.is_in(who, now) { walker.actions.push((stage, now, who)) }
+      if walker.is_in(who, now) {
+        walker.actions.push(Deed { stage, at: now, line: @lines, who })
+      }
     }
   }
 
@@ -285,6 +308,27 @@ fn Model.new_party_faults(self, party: NewParty, at: Int) -> List<Refusal> {
   faults
 }
 
+fn stage_faults(name: Text) -> List<Refusal> {
+  if stages.all(each => each.name != name) { [:unknown_stage(name)] } else { [] }
+}
+
+fn Model.person_faults(self, names: [Text]) -> List<Refusal> {
+  if names.is_empty() { return [:nobody_named] }
+  names.filter(name => not @is_person(name)).map(name => Refusal.not_a_person(name))
+}
+
+fn Model.report_faults(self, report: Report, at: Int) -> List<Refusal> {
+  var faults = stage_faults(report.stage) + @person_faults(report.who)
+  if report.note.trim() == "" { faults.push(:no_note) }
+  for walker in @walkers {
+    if not report.who.has(walker.name) { continue }
+    if walker.places[at] == "" { faults.push(:not_in_field(walker.name)) }
+    if walker.returns.any(((_, when)) => when > at) { faults.push(:returned_since(walker.name)) }
+  }
+
+  faults
+}
+
 fn Model.change_faults(self, change: Change, at: Int) -> List<Refusal> {
   match change {
     :plan(party, plan) => @party_faults(party, at) + plan_faults(plan, at)
@@ -304,6 +348,7 @@ fn Model.change_faults(self, change: Change, at: Int) -> List<Refusal> {
 
       faults
     }
+    :report(report) => @report_faults(report, at)
   }
 }
 
@@ -339,26 +384,32 @@ fn Model.faults(self, event: Event, now: Int) -> List<Refusal> {
     :change(change) => @change_faults(change, now)
     :come_back(who) => @field_faults(who, now)
     :weather(_) => []
-    :done(stage, who) => {
-      var faults = @name_faults(who, now)
-      if stages.all(each => each.name != stage) { faults.push(:unknown_stage(stage)) }
-      faults
-    }
+    :done(stage, who) => @name_faults(who, now) + stage_faults(stage)
   }
 }
 
 fn Model.alert(self, walker: Walker, now: Int) -> Alert? {
   due = tick((try walker.promise).due)
-  if now <= due { return none }
+  hurt = walker.standing()
+  is_overdue = now > due
+  if not is_overdue and hurt.is_empty() { return none }
 
   var alert = Alert { level: 0, to_do: [], upcoming: none }
+  if is_overdue { alert.overdue_since = moment(due) }
   for row, stage in stages {
+    for concern in hurt {
+      if concern.report.stage != stage.name { continue }
+      alert.level = row + 1
+      if not walker.is_done_after(stage, concern) { alert.to_do.push_unique(stage) }
+    }
+
+    if not is_overdue { continue }
     waits = [stage.fair, stage.poor, stage.storm]
     is_reached = @weather.any(((kind, at)) => 1m * (at - due) >= waits[Int(kind)])
     if is_reached { alert.level = row + 1 }
-    if walker.actions.any(((name, at, _)) => name == stage.name and at > due) { continue }
+    if walker.actions.any(deed => deed.stage == stage.name and deed.at > due) { continue }
     if is_reached {
-      alert.to_do.push(stage)
+      alert.to_do.push_unique(stage)
     } else if alert.upcoming is none {
       wait = waits[Int(@weather[@weather.size - 1].0)]
       alert.upcoming = Upcoming { stage, at: moment(due) + wait }
@@ -404,6 +455,12 @@ fn Model.statuses(self, now: Int) -> List<Status> {
     last_contact: Contact { heard: moment(walker.heard), via: walker.via },
     promise: walker.promise,
     alert: @alert(walker, now),
+    reports: walker.standing().map(concern => StandingReport {
+      number: walker.concerns.count(each => each.line <= concern.line),
+      at: moment(concern.at),
+      stage: concern.report.stage,
+      note: concern.report.note,
+    }),
   })
 }
 
@@ -452,6 +509,10 @@ fn any_new_party(edit rng: random.Rng, at: Int) -> NewParty {
   NewParty { who: any_who(edit rng), name: any_party(edit rng), plan: any_plan(edit rng, at) }
 }
 
+fn any_stage(edit rng: random.Rng) -> Text {
+  if is_slip(edit rng) { "pray" } else { stages[rng.below(3)].name }
+}
+
 fn any_change(edit rng: random.Rng, at: Int) -> Change {
   from = at - 2 + rng.below(8)
   zone = DeadZone { from: moment(from), until: moment(from + rng.below(10)) }
@@ -474,7 +535,7 @@ fn any_event(edit rng: random.Rng, now: Int) -> Event {
     0 | 1 => :depart(any_new_party(edit rng, now))
     2 => :come_back(who)
     3 => :weather(Weather.all[rng.below(3)])
-    4 => :done(if is_slip(edit rng) { "pray" } else { stages[rng.below(3)].name }, who)
+    4 => :done(any_stage(edit rng), who)
     5 | 6 => :message(message)
     7 | 8 => :message(Message { ..message, change: any_change(edit rng, heard) })
     else => :change(any_change(edit rng, now))
@@ -501,6 +562,20 @@ fn any_second_report(edit rng: random.Rng, model: Model, now: Int) -> Event? {
   :message(Message { who: any_who(edit rng), heard: moment(heard), via, change })
 }
 
+// A report, by itself or in a message, or what camp does about one.
+fn any_trouble(edit rng: random.Rng, now: Int) -> Event {
+  who: Who = if rng.below(2) == 0 { any_who(edit rng) } else { [any_person(edit rng)] }
+  note: Text = if is_slip(edit rng) { " ".repeat(rng.below(2)) } else { "note {rng.below(100)}" }
+  change = Change.report(Report { stage: any_stage(edit rng), who, note })
+  heard = max(now - rng.below(2) * rng.below(10), 0)
+  via: Text? = if heard == now and rng.below(2) == 0 { none } else { "Hut" }
+  match rng.below(6) {
+    0 => :change(change)
+    1 | 2 => :message(Message { who: any_who(edit rng), heard: moment(heard), via, change })
+    else => :done(any_stage(edit rng), who)
+  }
+}
+
 // Gives an entry to both. They have to agree on whether it's refused, and on why.
 fn enter(edit camp: Expedition, edit model: Model, event: Event, at: Int) {
   entry = Entry { at: moment(at), event }
@@ -523,7 +598,7 @@ pub data Day {
   routes: List<Routes>,
 }
 
-pub fn play(seed: u64, entries_per_tick: Int) -> Day {
+pub fn play(seed: u64, entries_per_tick: Int, has_reports: Bool = false) -> Day {
   var rng = random.new(seed), model = Model { early: [0, 2, 2, 6][rng.below(4)] }
   var camp = Expedition(Table(stages), 1m * model.early), statuses = List<List<Status>>()
   var routes = List<Routes>()
@@ -539,6 +614,11 @@ pub fn play(seed: u64, entries_per_tick: Int) -> Day {
         enter(edit camp, edit model, event, now)
         model.compare(camp, now)
       }
+
+      if has_reports and rng.below(2) == 0 {
+        enter(edit camp, edit model, any_trouble(edit rng, now), now)
+        model.compare(camp, now)
+      }
     }
 
     statuses.push(model.statuses(now))
@@ -550,4 +630,8 @@ pub fn play(seed: u64, entries_per_tick: Int) -> Day {
 
 test "quiet days and busy ones match the model" (seed: u64) {
   for entries_per_tick in [1, 3, 8, 24] { _ = play(seed, entries_per_tick) }
+}
+
+test "so do days on which people are reported" (seed: u64) {
+  for entries_per_tick in [1, 3, 8] { _ = play(seed, entries_per_tick, has_reports: true) }
 }

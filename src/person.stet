@@ -3,6 +3,7 @@ import ./deadlines { has_missed, is_due_by, is_never_early, is_never_late, stays
 import ./entries { Change, Entry, Message, Who }
 import ./escalation { Wait }
 import ./party { Party, Promise, is_before, sooner, terms_of }
+import ./reports { Reports }
 
 part proofs/person
 
@@ -14,12 +15,14 @@ pub data Contact { heard: Moment, via: Text? = none }
 data Stay { since: Moment, place: Place }
 
 // A stage's action that camp took. `who` is as the entry gave it, so it may name only their party.
-data Action { stage: Text, taken: Moment, who: Who }
+// `last_report` is the number of the last report of them that was entered before it, or else 0.
+data Action { stage: Text, taken: Moment, who: Who, last_report: Int }
 
 pub type Person {
   pub readonly name: Text,
   pub readonly last_contact: Contact,
   pub readonly promise: Promise? = none,
+  pub readonly reports: Reports = Reports(),
   stays: List<Stay>,  // Oldest first. Each lasts until the next, so no two overlap.
   actions: List<Action> = [],
 }
@@ -87,6 +90,10 @@ pub fn Person.has_news_after(self, time: Moment) -> Bool {
   @last_contact.heard > time or @stays[@stays.size - 1].since > time
 }
 
+pub fn Person.has_returned_after(self, time: Moment) -> Bool {
+  @stays.any(stay => stay.since > time and stay.place is :camp)
+}
+
 pub fn Person.is_among(self, who: Who, time: Moment) -> Bool {
   claim result == @is_named(who, time)
 
@@ -100,12 +107,27 @@ pub fn Person.is_done(self, stage: Str, due: Moment) -> Bool {
   @actions.any(action => action.stage == stage and action.taken > due)
 }
 
+// Returns the number of the last report that was entered before this stage's action was last taken.
+fn Person.last_answered(self, stage: Str) -> Int {
+  @actions.filter(action => action.stage == stage).map(action => action.last_report).max() else 0
+}
+
+// Returns whether a report that they're hurt asks for this stage's action, and is still waiting.
+pub fn Person.needs_for_injury(self, stage: Str) -> Bool {
+  answered = @last_answered(stage)
+  @reports.standing.any(report => report.stage == stage and report.number > answered)
+}
+
 // Returns whether the entry says that they were seen or heard.
 pub fn Person.is_accounted_for(self, entry: Entry) -> Bool {
   match entry.event {
     :depart(party) => @is_among(party.who, entry.at)
     :message(message) => @is_among(message.who, message.heard)
-    :come_back(who) => @is_among(who, entry.at)
+    :come_back(who) => if @reports.standing.is_empty() {
+      @is_among(who, entry.at)
+    } else {
+      who.has(@name)
+    }
     :arrive(_) | :change(_) | :weather(_) | :done(_, _) => false
   }
 }
@@ -172,7 +194,7 @@ pub spec fn Person.follows_contact_rules(self, before: Person, entry: Entry) -> 
 pub spec fn Person.follows_action_rules(self, before: Person, entry: Entry) -> Bool {
   @actions == match (entry.event, entry.change(), before.destination(entry)) {
     (:done(stage, who), _, _) if before.is_named(who, entry.at) =>
-      before.actions + [Action { stage, taken: entry.at, who }]
+      before.actions + [Action { stage, taken: entry.at, who, last_report: before.reports.entered }]
     (_, some(_), some(:party(party))) => before.actions.filter(
       action => action.taken <= entry.happened() or action.who.has(@name) or action.who.has(party)
     )
@@ -206,13 +228,14 @@ pub fn Person.apply(edit self, entry: Entry, parties: Map<Text, Party>, early: W
       or (has_missed(self, entry.at) and @promise == old @promise)
   }
 
+  @reports.apply(@name, entry)
   if entry.event is :done(stage, who) and @is_among(who, entry.at) {
-    @actions.push(Action { stage, taken: entry.at, who })
+    @actions.push(Action { stage, taken: entry.at, who, last_report: @reports.entered })
   }
 
   // This comes before any move, so that a party's own report of a split accounts for both halves.
   is_accounted_for = @is_accounted_for(entry)
-  if entry.change() is some(change) {
+  if entry.change() is some(change) and change is not :report(_) {
     @follow(change, entry.happened())
     @review(entry.at, parties, early)
   }
@@ -232,7 +255,7 @@ inline fn Person.follow(edit self, change: Change, time: Moment) {
   match change {
     :split(party) => if @is_among(party.who, time) { @move(party.name, time) }
     :join(who, party) => if @is_among(who, time) { @move(party, time) }
-    :plan(_, _) | :dead_zone(_, _) => {}
+    :plan(_, _) | :dead_zone(_, _) | :report(_) => {}
   }
 }
 

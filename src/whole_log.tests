@@ -35,6 +35,7 @@ fn change_text(change: Change) -> Text {
     :dead_zone(party, zone) => "deadzone {party} {written(zone.from)} to {written(zone.until)}"
     :split(party) => "split {party_text(party)}"
     :join(who, party) => "join {who.join(" ")} to {party}"
+    :report(report) => "hurt {report.stage} {report.who.join(" ")} \"{report.note}\""
   }
 }
 
