@@ -8,12 +8,11 @@ type Row = List<Text>
 
 pub fn render(expedition: Expedition, now: Moment) -> Text {
   statuses = expedition.statuses(now)
-  overdue = statuses.count(status => status.alert is not none)
   weather = expedition.sky.current.name
 
-  var board = "{time.date(now)} {clock(now)}, weather {weather}: "
-  board.add("{overdue} overdue, {statuses.size - overdue} accounted for\n\n")
+  var board = "{time.date(now)} {clock(now)}, weather {weather}: {head_count(statuses)}\n\n"
   board.add(unicode.format_table(people(statuses, expedition.escalation, now), []))
+  board.add(section("Reports", reports(statuses, now)))
   board.add(section("Do now", to_do(statuses, expedition.escalation)))
   board.add(section("Next", upcoming(statuses, now)))
   board.add(section("Routes", routes(expedition, statuses, now)))
@@ -24,9 +23,31 @@ fn section(title: Str, rows: [Row]) -> Text {
   if rows.is_empty() { "" } else { "\n{title}\n{unicode.format_table(rows, [])}" }
 }
 
-// Those who are overdue come first, the longest overdue at the top.
+// The groups that people are counted and listed in, most urgent first.
+table Group     | title: Str      | is_shown_empty: Bool {
+  hurt          | "hurt"          | false
+  overdue       | "overdue"       | true
+  accounted_for | "accounted for" | true
+}
+
+fn group_of(status: Status) -> Group {
+  if not status.reports.is_empty() { return :hurt }
+  if status.alert is none { :accounted_for } else { :overdue }
+}
+
+fn head_count(statuses: [Status]) -> Text {
+  var counts = List<Text>()
+  for group in Group.all {
+    count = statuses.count(status => group_of(status) == group)
+    if count > 0 or group.is_shown_empty { counts.push("{count} {group.title}") }
+  }
+
+  counts.join(", ")
+}
+
+// Within each group, the longest overdue is at the top.
 fn by_urgency(statuses: [Status], now: Moment) -> List<Status> {
-  statuses.sorted_by(each => min(each.promise?.due else now, now))
+  statuses.sorted_by(each => (Int(group_of(each)), each.alert?.overdue_since else now))
 }
 
 fn people(statuses: [Status], escalation: Table, now: Moment) -> List<Row> {
@@ -59,10 +80,26 @@ fn promised(status: Status, now: Moment) -> Text {
 }
 
 fn standing(status: Status, escalation: Table, now: Moment) -> Text {
-  (some(promise), some(alert)) = (status.promise, status.alert) else return "accounted for"
-  overdue = "OVERDUE {length(now - promise.due)}"
-  if alert.level == 0 { return overdue }
-  "{overdue}, stage {alert.level} ({escalation.stages[alert.level - 1].name})"
+  alert = status.alert else return "accounted for"
+  var parts = List<Text>()
+  if not status.reports.is_empty() { parts.push("HURT") }
+  if alert.overdue_since is some(since) { parts.push("OVERDUE {length(now - since)}") }
+  if alert.level > 0 {
+    parts.push("stage {alert.level} ({escalation.stages[alert.level - 1].name})")
+  }
+
+  parts.join(", ")
+}
+
+fn reports(statuses: [Status], now: Moment) -> List<Row> {
+  var rows = List<Row>()
+  for status in by_urgency(statuses, now) {
+    for report in status.reports {
+      rows.push([when(report.at, now), "hurt", status.name, report.note])
+    }
+  }
+
+  rows
 }
 
 fn to_do(statuses: [Status], escalation: Table) -> List<Row> {
@@ -82,9 +119,11 @@ data Step { at: Moment, name: Text, action: Text }
 
 fn next_step(status: Status) -> Step? {
   promise = try status.promise
-  alert = status.alert
-    else return Step { at: promise.due, name: "listen", action: "Contact is due" }
-  next = try alert.upcoming
+  if status.alert?.overdue_since is none {
+    return Step { at: promise.due, name: "listen", action: "Contact is due" }
+  }
+
+  next = try status.alert?.upcoming
   Step { at: next.at, name: next.stage.name, action: next.stage.action }
 }
 
@@ -112,7 +151,7 @@ fn routes(expedition: Expedition, statuses: [Status], now: Moment) -> List<Row> 
 
   // Someone who's overdue may never have heard of their party's present route.
   for status in by_urgency(statuses, now) {
-    if status.alert is not none
+    if status.alert?.overdue_since is not none
         and status.place is :party(party)
         and expedition.route_when_heard(status.name) is some(route)
         and expedition.route(party) != route {

@@ -9,7 +9,7 @@ import ./board
 import ./logbook
 import ./replay { replay }
 
-// Shows who is overdue, and what to do next. Exits with 1 if anyone is overdue.
+// Shows who is overdue, and what to do next. Exits with 1 unless everyone is accounted for.
 data Options {
   log: cli.File?,  // the log, or else standard input
   at: Text?,  // show the board as it stood at this time, such as 2027-01-08T18:00, instead of now
@@ -35,7 +35,7 @@ fn local_minute() -> Moment {
   local.date.at(local.time).round_down(1m)
 }
 
-data Report { text: Text, is_anyone_overdue: Bool }
+data Report { text: Text, has_alert: Bool }
 
 fn report(options: Options) -> Report {
   now = match options.at {
@@ -52,7 +52,7 @@ fn report(options: Options) -> Report {
   }
 
   statuses = replayed.expedition.statuses(now)
-  Report { text, is_anyone_overdue: statuses.any(status => status.alert is not none) }
+  Report { text, has_alert: statuses.any(status => status.alert is not none) }
 }
 
 fn complain(exit_code: u8, message: Str) -> u8 {
@@ -63,5 +63,5 @@ fn main() -> u8 {
   options = cli.read<Options>("overdue") catch e { return cli.report(e) }
   made = report(options) catch e { return complain(2, "{e}") }
   io.write_stdout(made.text) catch e { return complain(3, "the board is incomplete: {e}") }
-  if made.is_anyone_overdue { 1 } else { 0 }
+  if made.has_alert { 1 } else { 0 }
 }

@@ -240,3 +240,79 @@ test "a # can still start a line, be in quotes or be in a comment" with scenario
       """
   })
 }
+
+// The next entry is on line 7.
+const ridge_day = """
+  stage call after 30m "Call"
+  stage search after 6h storm 2h "Search"
+  stage rescue after 12h storm 5h "Rescue"
+  2027-01-08
+  05:00 arrive Ana Ben Carla Dev
+  06:00 depart Ana Ben Carla as Summit every 4h "East ridge"
+
+  """
+
+fn ridge_day_at(clock: Str, entries: Str) -> CommandResult {
+  run_command("--at 2027-01-08T{clock}", input: ridge_day + entries)
+}
+
+test "silence escalates as usual for those who are hurt" with scenarios {
+  with_tool(() => {
+    shown = ridge_day_at(
+      "11:20",
+      """
+        07:00 checkin Summit; hurt rescue Ben "Broken leg"
+        07:45 checkin Ben
+        08:00 hurt call Ana "Snow blind"
+        08:00 done call Summit
+        """,
+    )
+
+    expect shown.exit_code == 1
+    expect shown.stdout == """
+      2027-01-08 11:20, weather fair: 2 hurt, 1 overdue, 1 accounted for
+
+      Person  Where   Last contact  Promised  Status
+      Ana     Summit  07:00         11:00     HURT, OVERDUE 20m, stage 1 (call)
+      Ben     Summit  07:45         11:45     HURT, stage 3 (rescue)
+      Carla   Summit  07:00         11:00     OVERDUE 20m
+      Dev     camp    05:00         -         accounted for
+
+      Reports
+      08:00  hurt  Ana  Snow blind
+      07:00  hurt  Ben  Broken leg
+
+      Do now
+      rescue  Ben  Rescue
+
+      Next
+      11:30  call    Ana, Carla  Call
+      11:45  listen  Ben         Contact is due
+
+      Routes
+      Summit  East ridge
+
+      """
+  })
+}
+
+test "a report stands, and the exit code is 1, after its action is taken" with scenarios {
+  with_tool(() => {
+    shown = ridge_day_at("09:00", "07:00 hurt call Ben \"Sprain\"\n07:00 done call Ben")
+    expect shown.exit_code == 1 and not shown.stdout.contains("Do now")
+  })
+}
+
+test "a report needs a stage, people and a note" with scenarios {
+  (rest, reason) = each(
+    (`pray Ben "Fell"`, "no stage is named pray"),
+    (`call Ben Summit "Fell"`, "no person is named Summit"),
+    (`call Dev "Fell"`, "Dev wasn't in the field at that time"),
+    ("call Ben", "expected a note, in quotes, but found the end of the line"),
+    (`call Ben ""`, "a report needs a note"),
+  )
+
+  with_tool(() => {
+    expect ridge_day_at("09:00", "07:00 hurt {rest}") == refusal("line 7: {reason}")
+  })
+}

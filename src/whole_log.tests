@@ -82,6 +82,9 @@ fn rows_under(board: Str, title: Str) -> List<Text> {
   []
 }
 
+fn is_hurt(status: Status) -> Bool { status.reports.size > 0 }
+fn is_overdue(status: Status) -> Bool { status.alert?.overdue_since is not none }
+
 fn person_row(status: Status, now: Moment) -> Text {
   place: Text = if status.place is :party(name) {
     name.replace("Camp", "party Camp")
@@ -98,7 +101,11 @@ fn person_row(status: Status, now: Moment) -> Text {
   if promise.is_from_earlier_plan { row.add(" (earlier plan)") }
 
   alert = status.alert else return "{row} accounted for"
-  row.add(" OVERDUE {(now - promise.due) / 1m}m")
+  if is_hurt(status) {
+    row.add(if is_overdue(status) { " HURT," } else { " HURT" })
+  }
+
+  if alert.overdue_since is some(since) { row.add(" OVERDUE {(now - since) / 1m}m") }
   if alert.level > 0 {
     row.add(", stage {alert.level} ({stages[alert.level - 1].name})")
   }
@@ -109,8 +116,8 @@ fn person_row(status: Status, now: Moment) -> Text {
 // Returns the start and the end of the row under Next that has to name them.
 fn next_row(status: Status) -> (Text, Text)? {
   promise = try status.promise
-  alert = status.alert else return ("{written(promise.due)} listen ", " Contact is due")
-  next = try alert.upcoming
+  if not is_overdue(status) { return ("{written(promise.due)} listen ", " Contact is due") }
+  next = try status.alert?.upcoming
   ("{written(next.at)} {next.stage.name} ", " {next.stage.action}")
 }
 
@@ -124,7 +131,7 @@ fn route_rows(statuses: [Status], in_order: [Status], routes: Routes) -> List<Te
   }
 
   for status in in_order {
-    (some(_), :party(party)) = (status.alert, status.place) else continue
+    (true, :party(party)) = (is_overdue(status), status.place) else continue
     route = routes.get(status.name) else continue
     if not rows.has("{party} {route}") { rows.push("{status.name} {route} (when last heard)") }
   }
@@ -132,12 +139,24 @@ fn route_rows(statuses: [Status], in_order: [Status], routes: Routes) -> List<Te
   rows
 }
 
-fn check_board(board: Str, statuses: [Status], routes: Routes, now: Moment) {
-  overdue = statuses.filter(status => status.alert is not none)
-  fine = statuses.filter(status => status.alert is none)
-  expect board.lines()[0].ends_with(": {overdue.size} overdue, {fine.size} accounted for")
+fn report_rows(status: Status) -> List<Text> {
+  status.reports.map(report => "{written(report.at)} hurt {status.name} {report.note}")
+}
 
-  in_order = overdue.sorted_by(status => status.promise?.due else now) + fine
+fn longest_overdue_first(group: [Status], now: Moment) -> List<Status> {
+  group.filter(is_overdue).sorted_by(status => status.alert?.overdue_since else now)
+    + group.filter(status => not is_overdue(status))
+}
+
+fn check_board(board: Str, statuses: [Status], routes: Routes, now: Moment) {
+  hurt = statuses.filter(is_hurt)
+  overdue = statuses.filter(status => is_overdue(status) and status.reports.is_empty())
+  fine = statuses.filter(status => status.alert is none)
+  counts = ": {hurt.size} hurt, {overdue.size} overdue, {fine.size} accounted for"
+  expect board.lines()[0].ends_with(counts.replace(" 0 hurt,", ""))
+
+  in_order = [hurt, overdue, fine].flat_map(group => longest_overdue_first(group, now))
+  expect rows_under(board, "Reports") == in_order.flat_map(report_rows)
   expect rows_under(board, "Person") == in_order.map(status => person_row(status, now))
   expect rows_under(board, "Routes") == route_rows(statuses, in_order, routes)
 
@@ -148,7 +167,7 @@ fn check_board(board: Str, statuses: [Status], routes: Routes, now: Moment) {
 
   var to_do = List<Text>()
   for stage in stages {
-    waiting = overdue.filter(status => status.alert is some(alert) and alert.to_do.has(stage))
+    waiting = statuses.filter(status => status.alert is some(alert) and alert.to_do.has(stage))
     names = waiting.map(status => status.name).join(", ")
     if names != "" { to_do.push("{stage.name} {names} {stage.action}") }
   }
@@ -168,7 +187,7 @@ fn check_board(board: Str, statuses: [Status], routes: Routes, now: Moment) {
 }
 
 test "a written log gives the model's answers, and the board shows them" (seed: u64) {
-  day = play(seed, 3)
+  day = play(seed, 3, has_reports: each(false, true))
   log = log_of(day)
   for tick in 0..day.statuses.size by 7 {
     now = moment(tick)
