@@ -16,6 +16,7 @@ pub type Event =
   | come_back(Who)      // people are back at camp
   | weather(Weather)
   | done(stage: Text, Who)  // camp has taken a stage's action for these people
+  | stand_down(List<Text>)  // camp ends every report that these people are hurt
 
 pub data NewParty { who: Who, name: Text, plan: Plan }
 
@@ -70,6 +71,7 @@ pub type Refusal =
   | not_a_person(Text)
   | no_note
   | returned_since(Text)
+  | not_hurt(Text)
 
 Refusal is Shown {
   fn text(self) -> Text {
@@ -92,6 +94,7 @@ Refusal is Shown {
       :not_a_person(name) => "no person is named {name}"
       :no_note => "a report needs a note"
       :returned_since(name) => "{name} has returned to camp since that time"
+      :not_hurt(name) => "{name} has no hurt report standing"
     }
   }
 }

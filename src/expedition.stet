@@ -169,7 +169,7 @@ pub fn Expedition.record(edit self, entry: Entry) fails Refusal {
   match entry.event {
     :arrive(names) => for name in names { @people.push(Person(name, entry.at)) }
     :weather(weather) => @sky.change(weather, entry.at)
-    :depart(_) | :message(_) | :change(_) | :come_back(_) | :done(_, _) => {}
+    :depart(_) | :message(_) | :change(_) | :come_back(_) | :done(_, _) | :stand_down(_) => {}
   }
 
   note_mentions(edit @mentions, entry)
@@ -388,6 +388,7 @@ fn Expedition.check(self, entry: Entry) {
       @check_stage(stage)
       @check_names(who, time)
     }
+    :stand_down(names) => @check_hurt(names)
     :change(_) | :weather(_) => {}
   }
 
@@ -435,6 +436,15 @@ fn Expedition.check_report(self, report: Report, time: Moment) {
   for person in @people {
     if not report.who.has(person.name) { continue }
     if person.has_returned_after(time) { fail Refusal.returned_since(person.name) }
+  }
+}
+
+fn Expedition.check_hurt(self, names: [Text]) {
+  @check_people(names)
+  for person in @people {
+    if names.has(person.name) and person.reports.standing.is_empty() {
+      fail Refusal.not_hurt(person.name)
+    }
   }
 }
 

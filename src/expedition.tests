@@ -394,3 +394,13 @@ test "an action for a party doesn't answer the report of someone who turns out t
   camp.relay(at(11), ["Ana"], at(8), carla_splits_off(at(20)))
   expect camp.actions(2, at(11)) == (["search"], none)
 }
+
+test "a standdown ends every report of an injury, and isn't contact" {
+  var camp = summit_day()
+  camp.enter(at(8), :change(hurt("search", ["Ana", "Ben"])))
+  camp.enter(at(9), :change(hurt("call", ["Ben"])))
+  camp.enter(at(10), :stand_down(["Ben"]))
+  expect camp.levels(at(12)) == "2---" and camp.levels(at(13)) == "211-"
+  expect camp.enter(at(13), :stand_down(["Ana", "Ben"])) fails :not_hurt("Ben")
+  expect camp.enter(at(13), :stand_down(["Summit"])) fails :not_a_person("Summit")
+}

@@ -167,6 +167,7 @@ fn Words.event(edit self, at: Moment) -> Event {
   if @skip("depart") { return :depart(@new_party()) }
   if @skip("return") { return :come_back(@names()) }
   if @skip("done") { return :done(@name(), @names()) }
+  if @skip("standdown") { return :stand_down(@names()) }
   if @skip("weather") {
     return :weather(@accept(Weather.from_name) else fail @expected("fair, poor or storm"))
   }

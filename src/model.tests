@@ -223,6 +223,10 @@ fn Model.record(edit self, event: Event, now: Int) {
       if @change_in(message) is some(change) { @change(change, heard) }
     }
     :change(change) => @change(change, now)
+    :stand_down(names) => for edit walker in @walkers {
+      if not names.has(walker.name) { continue }
+      for edit concern in walker.concerns { concern.stands = false }
+    }
     :weather(kind) => @weather.push((kind, now))
     :done(stage, who) => for edit walker in @walkers {
       if walker.is_in(who, now) {
@@ -383,6 +387,10 @@ fn Model.faults(self, event: Event, now: Int) -> List<Refusal> {
     }
     :change(change) => @change_faults(change, now)
     :come_back(who) => @field_faults(who, now)
+    :stand_down(names) => {
+      well = @walkers.filter(walker => names.has(walker.name) and walker.standing().is_empty())
+      @person_faults(names) + well.map(walker => Refusal.not_hurt(walker.name))
+    }
     :weather(_) => []
     :done(stage, who) => @name_faults(who, now) + stage_faults(stage)
   }
@@ -572,6 +580,7 @@ fn any_trouble(edit rng: random.Rng, now: Int) -> Event {
   match rng.below(6) {
     0 => :change(change)
     1 | 2 => :message(Message { who: any_who(edit rng), heard: moment(heard), via, change })
+    3 => :stand_down(who)
     else => :done(any_stage(edit rng), who)
   }
 }

@@ -128,7 +128,7 @@ pub fn Person.is_accounted_for(self, entry: Entry) -> Bool {
     } else {
       who.has(@name)
     }
-    :arrive(_) | :change(_) | :weather(_) | :done(_, _) => false
+    :arrive(_) | :change(_) | :weather(_) | :done(_, _) | :stand_down(_) => false
   }
 }
 
@@ -245,7 +245,7 @@ pub fn Person.apply(edit self, entry: Entry, parties: Map<Text, Party>, early: W
     :depart(party) => @pass_through_camp(:party(party.name), entry.at, parties, early)
     :come_back(_) => @pass_through_camp(:camp, entry.at, parties, early)
     :message(message) => @hear(message, parties, early)
-    :arrive(_) | :change(_) | :weather(_) | :done(_, _) => {}
+    :arrive(_) | :change(_) | :weather(_) | :done(_, _) | :stand_down(_) => {}
   }
 
   proof stays_give_deadline(self, parties, early, entry.at)

@@ -14,7 +14,10 @@ pub fn Reports.new() -> Reports { Reports {} }
 
 // Applies an entry to the reports of the person with this name. Their party's name does nothing.
 pub fn Reports.apply(edit self, name: Text, entry: Entry) {
-  if entry.event is :come_back(who) and who.has(name) { @standing.clear() }
+  match entry.event {
+    :come_back(who) | :stand_down(who) => if who.has(name) { @standing.clear() }
+    :arrive(_) | :depart(_) | :message(_) | :change(_) | :weather(_) | :done(_, _) => {}
+  }
 
   if entry.change() is some(:report(report)) and report.who.has(name) {
     @entered += 1

@@ -54,6 +54,7 @@ fn event_text(entry: Entry) -> Text {
     }
     :change(change) => change_text(change)
     :come_back(who) => "return {who.join(" ")}"
+    :stand_down(names) => "standdown {names.join(" ")}"
     :weather(kind) => "weather {kind.name}"
     :done(stage, who) => "done {stage} {who.join(" ")}"
   }
