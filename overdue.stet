@@ -27,6 +27,7 @@ pub type NewParty = entries.NewParty
 pub type Message = entries.Message
 pub type Change = entries.Change
 pub type Report = entries.Report
+pub type ReportKind = entries.ReportKind
 pub type Plan = plans.Plan
 pub type Interval = plans.Interval
 pub type DeadZone = plans.DeadZone

@@ -1,6 +1,7 @@
 // Lays out the board that the keeper reads: who is where, what to do now and what comes next.
 import time
 import unicode
+import ./entries { ReportKind }
 import ./escalation { Table }
 import ./expedition { Expedition, Status }
 
@@ -25,13 +26,19 @@ fn section(title: Str, rows: [Row]) -> Text {
 
 // The groups that people are counted and listed in, most urgent first.
 table Group     | title: Str      | is_shown_empty: Bool {
+  missing       | "missing"       | false
   hurt          | "hurt"          | false
   overdue       | "overdue"       | true
   accounted_for | "accounted for" | true
 }
 
+fn is_reported(status: Status, kind: ReportKind) -> Bool {
+  status.reports.any(report => report.kind == kind)
+}
+
 fn group_of(status: Status) -> Group {
-  if not status.reports.is_empty() { return :hurt }
+  if is_reported(status, :missing) { return :missing }
+  if is_reported(status, :hurt) { return :hurt }
   if status.alert is none { :accounted_for } else { :overdue }
 }
 
@@ -82,8 +89,12 @@ fn promised(status: Status, now: Moment) -> Text {
 fn standing(status: Status, escalation: Table, now: Moment) -> Text {
   alert = status.alert else return "accounted for"
   var parts = List<Text>()
-  if not status.reports.is_empty() { parts.push("HURT") }
-  if alert.overdue_since is some(since) { parts.push("OVERDUE {length(now - since)}") }
+  if is_reported(status, :hurt) { parts.push("HURT") }
+  if alert.overdue_since is some(since) {
+    word = if is_reported(status, :missing) { "MISSING" } else { "OVERDUE" }
+    parts.push("{word} {length(now - since)}")
+  }
+
   if alert.level > 0 {
     parts.push("stage {alert.level} ({escalation.stages[alert.level - 1].name})")
   }
@@ -95,7 +106,7 @@ fn reports(statuses: [Status], now: Moment) -> List<Row> {
   var rows = List<Row>()
   for status in by_urgency(statuses, now) {
     for report in status.reports {
-      rows.push([when(report.at, now), "hurt", status.name, report.note])
+      rows.push([when(report.at, now), report.kind.name, status.name, report.note])
     }
   }
 

@@ -32,8 +32,10 @@ pub type Change =
   | join(Who, party: Text)
   | report(Report)
 
-// Says that people are hurt. `who` can't name a party.
-pub data Report { stage: Text, who: List<Text>, note: Text }
+pub type ReportKind = missing | hurt
+
+// Says that people are missing or hurt. `who` can't name a party.
+pub data Report { kind: ReportKind, stage: Text, who: List<Text>, note: Text }
 
 pub fn Entry.change(self) -> read Change? {
   claim if @event is :change(change) { result == change }
@@ -71,6 +73,7 @@ pub type Refusal =
   | not_a_person(Text)
   | no_note
   | returned_since(Text)
+  | heard_since(Text)
   | not_hurt(Text)
 
 Refusal is Shown {
@@ -94,6 +97,8 @@ Refusal is Shown {
       :not_a_person(name) => "no person is named {name}"
       :no_note => "a report needs a note"
       :returned_since(name) => "{name} has returned to camp since that time"
+      :heard_since(name) =>
+        "the log has {name} heard since then: correct that, or enter this report by itself"
       :not_hurt(name) => "{name} has no hurt report standing"
     }
   }

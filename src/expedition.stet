@@ -436,13 +436,18 @@ fn Expedition.check_report(self, report: Report, time: Moment) {
   for person in @people {
     if not report.who.has(person.name) { continue }
     if person.has_returned_after(time) { fail Refusal.returned_since(person.name) }
+
+    // A party's check-in may have counted them wrongly, and only the keeper can tell.
+    if report.kind is :missing and person.last_contact.heard > time {
+      fail Refusal.heard_since(person.name)
+    }
   }
 }
 
 fn Expedition.check_hurt(self, names: [Text]) {
   @check_people(names)
   for person in @people {
-    if names.has(person.name) and person.reports.standing.is_empty() {
+    if names.has(person.name) and not person.reports.has(:hurt) {
       fail Refusal.not_hurt(person.name)
     }
   }
@@ -631,32 +636,30 @@ fn Expedition.status(self, person: Person, now: Moment) -> Status {
   }
 }
 
-// An injury adds its own stage's action to what silence asks for, and doesn't bring on any other.
+// An injury adds its own stage's action to any that are asked for, and brings on no other.
 fn Expedition.alert(self, person: Person, now: Moment) -> Alert? {
-  silence = @silence_alert(person, now)
-  if person.reports.standing.is_empty() { return silence }
+  overdue = @overdue_alert(person, now)
+  if not person.reports.has(:hurt) { return overdue }
 
-  alert = silence else Alert { level: 0, to_do: [], upcoming: none }
+  alert = overdue else Alert { level: 0, to_do: [], upcoming: none }
   Alert {
     ..alert,
-    level: max(alert.level, person.reports.level(@escalation)),
+    level: max(alert.level, person.reports.level(:hurt, @escalation)),
     to_do: @escalation.stages.filter(
       stage => alert.to_do.has(stage) or person.needs_for_injury(stage.name)
     ),
   }
 }
 
-fn Expedition.silence_alert(self, person: Person, now: Moment) -> Alert? {
-  promise = try person.promise
-  due = promise.due
-  if now <= due { return none }
-
-  open = @escalation.stages.filter(stage => not person.is_done(stage.name, due))
-  next = open.first_where(stage => not stage.is_reached(due, @sky, now))
+fn Expedition.overdue_alert(self, person: Person, now: Moment) -> Alert? {
+  due = (try person.promise).due
+  since = try person.overdue_since(now)
+  level = max(@escalation.level(since, @sky, now), person.reports.level(:missing, @escalation))
+  next = @escalation.stages[level..].first_where(stage => not person.is_done(stage.name, due))
   Alert {
-    level: @escalation.level(due, @sky, now),
-    to_do: open.filter(stage => stage.is_reached(due, @sky, now)),
-    upcoming: next.map(stage => Upcoming { stage, at: due + stage.wait(@sky.current) }),
-    overdue_since: due,
+    level,
+    to_do: @escalation.stages[..level].filter(stage => not person.is_done(stage.name, due)),
+    upcoming: next.map(stage => Upcoming { stage, at: since + stage.wait(@sky.current) }),
+    overdue_since: since,
   }
 }

@@ -353,7 +353,9 @@ test "an action stays with someone who leaves the party after it was taken" {
   expect camp.actions(2, at(14)) == ([], at(16))
 }
 
-fn hurt(stage: Text, who: Who) -> Change { :report(Report { stage, who, note: "Rockfall" }) }
+fn hurt(stage: Text, who: Who) -> Change {
+  :report(Report { kind: :hurt, stage, who, note: "Rockfall" })
+}
 
 test "an injury asks for its own stage alone, until that's done on a later line" {
   var camp = summit_day()
@@ -403,4 +405,41 @@ test "a standdown ends every report of an injury, and isn't contact" {
   expect camp.levels(at(12)) == "2---" and camp.levels(at(13)) == "211-"
   expect camp.enter(at(13), :stand_down(["Ana", "Ben"])) fails :not_hurt("Ben")
   expect camp.enter(at(13), :stand_down(["Summit"])) fails :not_a_person("Summit")
+}
+
+fn missing(stage: Text, who: Who) -> Change {
+  :report(Report { kind: :missing, stage, who, note: "Lost" })
+}
+
+test "being heard between two missing reports ends just the earlier" {
+  var camp = summit_day()
+  camp.enter(at(10), :change(missing("call", ["Carla"])))
+  camp.relay(at(11), ["Ana"], at(8), missing("search", ["Carla"]))
+  expect camp.levels(at(11)) == "--2-" and camp.statuses(at(11))[2].alert?.overdue_since == at(8)
+
+  camp.relay(at(11), ["Carla"], at(9))
+  expect camp.levels(at(11)) == "--1-" and camp.actions(2, at(11)) == (["call"], at(14))
+}
+
+test "a party that was heard before someone went missing still accounts for them then" {
+  var camp = summit_day()
+  camp.enter(at(10), :change(missing("call", ["Carla"])))
+  for heard in [at(9), at(10), at(11)] { camp.relay(at(11), ["Summit"], heard) }
+  expect camp.statuses(at(11))[2].last_contact.heard == at(9) and camp.levels(at(11)) == "--1-"
+}
+
+test "a missing report doesn't take back a contact from its own minute" {
+  var camp = summit_day()
+  camp.check_in(at(9), ["Summit"])
+  camp.relay(each(at(9), at(10)), ["Ana"], at(9), missing("call", ["Carla"]))
+  expect camp.statuses(at(10))[2].last_contact.heard == at(9) and camp.levels(at(10)) == "--1-"
+}
+
+test "an action counts for someone who's missing if it's on a later line than any report" {
+  var camp = summit_day()
+  camp.enter(at(9), :done("call", ["Carla"]))
+  camp.relay(at(9), ["Ana"], at(8), missing("call", ["Carla"]))
+  camp.enter(at(9), :done("search", ["Summit"]))
+  camp.enter(at(9), :change(missing("search", ["Carla"])))
+  expect camp.actions(2, at(9)) == (["call"], none)
 }

@@ -1,6 +1,6 @@
 // Reads the log as the keeper writes it. README.md describes the format.
 import time
-import ./entries { Change, Entry, Event, Message, NewParty, Report, Who }
+import ./entries { Change, Entry, Event, Message, NewParty, Report, ReportKind, Who }
 import ./escalation { Stage, Wait, Weather }
 import ./plans { DeadZone, Interval, Plan }
 
@@ -195,7 +195,7 @@ fn Words.reported_change(edit self) -> Change? {
 fn Words.change(edit self) -> Change? {
   if @skip("plan") { return :plan(@name(), @plan()) }
   if @skip("split") { return :split(@new_party()) }
-  if @skip("hurt") { return :report(@report()) }
+  if @accept(ReportKind.from_name) is some(kind) { return :report(@report(kind)) }
   if @skip("join") {
     who = @names()
     @keyword("to")
@@ -209,8 +209,10 @@ fn Words.change(edit self) -> Change? {
   :dead_zone(party, DeadZone { from, until: @time() })
 }
 
-fn Words.report(edit self) -> Report {
-  Report { stage: @name(), who: @names(), note: @quoted() else fail @expected("a note, in quotes") }
+fn Words.report(edit self, kind: ReportKind) -> Report {
+  stage = @name()
+  who = @names()
+  Report { kind, stage, who, note: @quoted() else fail @expected("a note, in quotes") }
 }
 
 fn Words.new_party(edit self) -> NewParty {

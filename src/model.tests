@@ -2,7 +2,7 @@
 // for every tick of the clock and finds each deadline by counting forward. A tick is a minute.
 // The model decides for itself which entries to refuse, and works out all that a Status holds.
 import random
-import ./entries { Change, Entry, Event, Message, NewParty, Refusal, Report, Who }
+import ./entries { Change, Entry, Event, Message, NewParty, Refusal, Report, ReportKind, Who }
 import ./escalation { Stage, Table, Weather }
 import ./expedition { Alert, Expedition, Status, Upcoming }
 import ./party { Promise }
@@ -38,6 +38,10 @@ data Deed { stage: Text, at: Int, line: Int, who: Who }
 data Concern { report: Report, at: Int, line: Int, stands: Bool = true }
 
 fn Walker.standing(self) -> List<Concern> { @concerns.filter(each => each.stands) }
+
+fn Walker.reported(self, kind: ReportKind) -> List<Concern> {
+  @standing().filter(each => each.report.kind == kind)
+}
 
 fn Walker.is_done_after(self, stage: Stage, concern: Concern) -> Bool {
   @actions.any(deed => deed.stage == stage.name and deed.line > concern.line)
@@ -219,13 +223,25 @@ fn Model.record(edit self, event: Event, now: Int) {
     }
     :message(message) => {
       (heard, via) = (tick(message.heard), message.via)
-      accounted = @named(message.who.filter(name => not @was_mentioned(name, heard)), heard)
+      fresh = message.who.filter(name => not @was_mentioned(name, heard))
+      accounted = @named(fresh, heard)
       if @change_in(message) is some(change) { @change(change, heard) }
+      for edit walker in @walkers {
+        for edit concern in walker.concerns {
+          if not concern.stands or concern.report.kind is :hurt { continue }
+          if message.who.has(walker.name) and heard > concern.at { concern.stands = false }
+          if not fresh.has(walker.name) and heard >= concern.at {
+            accounted.retain(name => name != walker.name)
+          }
+        }
+      }
     }
     :change(change) => @change(change, now)
     :stand_down(names) => for edit walker in @walkers {
       if not names.has(walker.name) { continue }
-      for edit concern in walker.concerns { concern.stands = false }
+      for edit concern in walker.concerns {
+        if concern.report.kind is :hurt { concern.stands = false }
+      }
     }
     :weather(kind) => @weather.push((kind, now))
     :done(stage, who) => for edit walker in @walkers {
@@ -328,6 +344,7 @@ fn Model.report_faults(self, report: Report, at: Int) -> List<Refusal> {
     if not report.who.has(walker.name) { continue }
     if walker.places[at] == "" { faults.push(:not_in_field(walker.name)) }
     if walker.returns.any(((_, when)) => when > at) { faults.push(:returned_since(walker.name)) }
+    if report.kind is :missing and walker.heard > at { faults.push(:heard_since(walker.name)) }
   }
 
   faults
@@ -388,7 +405,7 @@ fn Model.faults(self, event: Event, now: Int) -> List<Refusal> {
     :change(change) => @change_faults(change, now)
     :come_back(who) => @field_faults(who, now)
     :stand_down(names) => {
-      well = @walkers.filter(walker => names.has(walker.name) and walker.standing().is_empty())
+      well = @walkers.filter(walker => names.has(walker.name) and walker.reported(:hurt).is_empty())
       @person_faults(names) + well.map(walker => Refusal.not_hurt(walker.name))
     }
     :weather(_) => []
@@ -398,12 +415,15 @@ fn Model.faults(self, event: Event, now: Int) -> List<Refusal> {
 
 fn Model.alert(self, walker: Walker, now: Int) -> Alert? {
   due = tick((try walker.promise).due)
-  hurt = walker.standing()
-  is_overdue = now > due
+  hurt = walker.reported(:hurt)
+  missing = walker.reported(:missing)
+  is_overdue = now > due or not missing.is_empty()
+  var since = due
+  for concern in missing { since = min(since, concern.at) }
   if not is_overdue and hurt.is_empty() { return none }
 
   var alert = Alert { level: 0, to_do: [], upcoming: none }
-  if is_overdue { alert.overdue_since = moment(due) }
+  if is_overdue { alert.overdue_since = moment(since) }
   for row, stage in stages {
     for concern in hurt {
       if concern.report.stage != stage.name { continue }
@@ -413,14 +433,17 @@ fn Model.alert(self, walker: Walker, now: Int) -> Alert? {
 
     if not is_overdue { continue }
     waits = [stage.fair, stage.poor, stage.storm]
-    is_reached = @weather.any(((kind, at)) => 1m * (at - due) >= waits[Int(kind)])
+    is_reached = missing.any(
+      concern => stages[row..].any(each => each.name == concern.report.stage)
+    ) or (now > since and @weather.any(((kind, at)) => 1m * (at - since) >= waits[Int(kind)]))
     if is_reached { alert.level = row + 1 }
     if walker.actions.any(deed => deed.stage == stage.name and deed.at > due) { continue }
+    if missing.any(concern => walker.is_done_after(stage, concern)) { continue }
     if is_reached {
       alert.to_do.push_unique(stage)
     } else if alert.upcoming is none {
       wait = waits[Int(@weather[@weather.size - 1].0)]
-      alert.upcoming = Upcoming { stage, at: moment(due) + wait }
+      alert.upcoming = Upcoming { stage, at: moment(since) + wait }
     }
   }
 
@@ -466,6 +489,7 @@ fn Model.statuses(self, now: Int) -> List<Status> {
     reports: walker.standing().map(concern => StandingReport {
       number: walker.concerns.count(each => each.line <= concern.line),
       at: moment(concern.at),
+      kind: concern.report.kind,
       stage: concern.report.stage,
       note: concern.report.note,
     }),
@@ -574,7 +598,8 @@ fn any_second_report(edit rng: random.Rng, model: Model, now: Int) -> Event? {
 fn any_trouble(edit rng: random.Rng, now: Int) -> Event {
   who: Who = if rng.below(2) == 0 { any_who(edit rng) } else { [any_person(edit rng)] }
   note: Text = if is_slip(edit rng) { " ".repeat(rng.below(2)) } else { "note {rng.below(100)}" }
-  change = Change.report(Report { stage: any_stage(edit rng), who, note })
+  kind = ReportKind.all[rng.below(2)]
+  change = Change.report(Report { kind, stage: any_stage(edit rng), who, note })
   heard = max(now - rng.below(2) * rng.below(10), 0)
   via: Text? = if heard == now and rng.below(2) == 0 { none } else { "Hut" }
   match rng.below(6) {

@@ -100,11 +100,25 @@ pub fn Person.is_among(self, who: Who, time: Moment) -> Bool {
   who.has(@name) or (@party_at(time) is some(party) and who.any(name => name == party))
 }
 
-// An action that was taken before a contact fell due doesn't count for it.
-pub fn Person.is_done(self, stage: Str, due: Moment) -> Bool {
-  claim result == any action in @actions { action.stage == stage and action.taken > due }
+// Returns the time that they count as overdue from, or none if they aren't overdue or missing.
+pub fn Person.overdue_since(self, now: Moment) -> Moment? {
+  due = (try @promise).due
+  if @reports.missing_since() is some(reported) { return min(reported, due) }
+  if now > due { due } else { none }
+}
 
+// An action counts if it was taken after the contact fell due, or entered after a `missing` report.
+pub fn Person.is_done(self, stage: Str, due: Moment) -> Bool {
+  claim result == any action in @actions {
+    action.stage == stage
+      and (action.taken > due or any report in @reports.standing {
+        report.kind is :missing and report.number <= action.last_report
+      })
+  }
+
+  answered = @last_answered(stage)
   @actions.any(action => action.stage == stage and action.taken > due)
+    or @reports.standing.any(report => report.kind is :missing and report.number <= answered)
 }
 
 // Returns the number of the last report that was entered before this stage's action was last taken.
@@ -115,14 +129,21 @@ fn Person.last_answered(self, stage: Str) -> Int {
 // Returns whether a report that they're hurt asks for this stage's action, and is still waiting.
 pub fn Person.needs_for_injury(self, stage: Str) -> Bool {
   answered = @last_answered(stage)
-  @reports.standing.any(report => report.stage == stage and report.number > answered)
+  @reports.standing.any(
+    report => report.kind is :hurt and report.stage == stage and report.number > answered
+  )
 }
 
-// Returns whether the entry says that they were seen or heard.
+// Returns whether the entry says that they were seen or heard. A party's name doesn't vouch for
+// someone who's missing, nor bring back anyone with a report.
 pub fn Person.is_accounted_for(self, entry: Entry) -> Bool {
   match entry.event {
     :depart(party) => @is_among(party.who, entry.at)
-    :message(message) => @is_among(message.who, message.heard)
+    :message(message) => if @reports.is_missing_by(message.heard) {
+      message.who.has(@name)
+    } else {
+      @is_among(message.who, message.heard)
+    }
     :come_back(who) => if @reports.standing.is_empty() {
       @is_among(who, entry.at)
     } else {
@@ -228,6 +249,7 @@ pub fn Person.apply(edit self, entry: Entry, parties: Map<Text, Party>, early: W
       or (has_missed(self, entry.at) and @promise == old @promise)
   }
 
+  // This comes first, so that a party's name doesn't account for those that it reports missing.
   @reports.apply(@name, entry)
   if entry.event is :done(stage, who) and @is_among(who, entry.at) {
     @actions.push(Action { stage, taken: entry.at, who, last_report: @reports.entered })

@@ -1,9 +1,9 @@
 // The reports that stand for one person, and how an entry adds to them or ends them.
-import ./entries { Entry }
+import ./entries { Entry, ReportKind }
 import ./escalation { Table }
 
 // `number` says which report of this person it is, counting from 1 in the order they were entered.
-pub data StandingReport { number: Int, at: Moment, stage: Text, note: Text }
+pub data StandingReport { number: Int, at: Moment, kind: ReportKind, stage: Text, note: Text }
 
 pub type Reports {
   pub readonly standing: List<StandingReport> = [],  // in the order they were entered
@@ -15,8 +15,12 @@ pub fn Reports.new() -> Reports { Reports {} }
 // Applies an entry to the reports of the person with this name. Their party's name does nothing.
 pub fn Reports.apply(edit self, name: Text, entry: Entry) {
   match entry.event {
-    :come_back(who) | :stand_down(who) => if who.has(name) { @standing.clear() }
-    :arrive(_) | :depart(_) | :message(_) | :change(_) | :weather(_) | :done(_, _) => {}
+    :come_back(who) => if who.has(name) { @standing.clear() }
+    :stand_down(who) => if who.has(name) { @standing.retain(report => report.kind is :missing) }
+    :message(message) => if @has(:missing) and message.who.has(name) {
+      @standing.retain(report => report.kind is :hurt or report.at >= message.heard)
+    }
+    :arrive(_) | :depart(_) | :change(_) | :weather(_) | :done(_, _) => {}
   }
 
   if entry.change() is some(:report(report)) and report.who.has(name) {
@@ -24,16 +28,29 @@ pub fn Reports.apply(edit self, name: Text, entry: Entry) {
     @standing.push(StandingReport {
       number: @entered,
       at: entry.happened(),
+      kind: report.kind,
       stage: report.stage,
       note: report.note,
     })
   }
 }
 
-// Returns the gravest stage that's reported, counting from 1, or 0 if there's none.
-pub fn Reports.level(self, escalation: Table) -> Size {
-  gravest =
-    escalation.stages.find_last_where(stage => @standing.any(report => report.stage == stage.name))
+pub fn Reports.has(self, kind: ReportKind) -> Bool { @standing.any(report => report.kind == kind) }
+
+// Returns the time of the earliest `missing` report, which needn't be the first that was entered.
+pub fn Reports.missing_since(self) -> Moment? {
+  @standing.filter_map(report => if report.kind is :missing { some(report.at) } else { none }).min()
+}
+
+pub fn Reports.is_missing_by(self, time: Moment) -> Bool {
+  @standing.any(report => report.kind is :missing and report.at <= time)
+}
+
+// Returns the gravest stage in a report of this kind, counting from 1, or 0 if there's none.
+pub fn Reports.level(self, kind: ReportKind, escalation: Table) -> Size {
+  gravest = escalation.stages.find_last_where(
+    stage => @standing.any(report => report.kind == kind and report.stage == stage.name)
+  )
 
   if gravest is some(index) { index + 1 } else { 0 }
 }

@@ -35,7 +35,7 @@ fn change_text(change: Change) -> Text {
     :dead_zone(party, zone) => "deadzone {party} {written(zone.from)} to {written(zone.until)}"
     :split(party) => "split {party_text(party)}"
     :join(who, party) => "join {who.join(" ")} to {party}"
-    :report(report) => "hurt {report.stage} {report.who.join(" ")} \"{report.note}\""
+    :report(report) => "{report.kind.name} {report.stage} {report.who.join(" ")} \"{report.note}\""
   }
 }
 
@@ -83,7 +83,8 @@ fn rows_under(board: Str, title: Str) -> List<Text> {
   []
 }
 
-fn is_hurt(status: Status) -> Bool { status.reports.size > 0 }
+fn is_hurt(status: Status) -> Bool { status.reports.any(report => report.kind is :hurt) }
+fn is_missing(status: Status) -> Bool { status.reports.any(report => report.kind is :missing) }
 fn is_overdue(status: Status) -> Bool { status.alert?.overdue_since is not none }
 
 fn person_row(status: Status, now: Moment) -> Text {
@@ -106,7 +107,10 @@ fn person_row(status: Status, now: Moment) -> Text {
     row.add(if is_overdue(status) { " HURT," } else { " HURT" })
   }
 
-  if alert.overdue_since is some(since) { row.add(" OVERDUE {(now - since) / 1m}m") }
+  if alert.overdue_since is some(since) {
+    row.add(" {if is_missing(status) { "MISSING" } else { "OVERDUE" }} {(now - since) / 1m}m")
+  }
+
   if alert.level > 0 {
     row.add(", stage {alert.level} ({stages[alert.level - 1].name})")
   }
@@ -141,7 +145,9 @@ fn route_rows(statuses: [Status], in_order: [Status], routes: Routes) -> List<Te
 }
 
 fn report_rows(status: Status) -> List<Text> {
-  status.reports.map(report => "{written(report.at)} hurt {status.name} {report.note}")
+  status.reports.map(
+    report => "{written(report.at)} {report.kind.name} {status.name} {report.note}"
+  )
 }
 
 fn longest_overdue_first(group: [Status], now: Moment) -> List<Status> {
@@ -150,13 +156,15 @@ fn longest_overdue_first(group: [Status], now: Moment) -> List<Status> {
 }
 
 fn check_board(board: Str, statuses: [Status], routes: Routes, now: Moment) {
-  hurt = statuses.filter(is_hurt)
+  missing = statuses.filter(is_missing)
+  hurt = statuses.filter(status => is_hurt(status) and not is_missing(status))
   overdue = statuses.filter(status => is_overdue(status) and status.reports.is_empty())
   fine = statuses.filter(status => status.alert is none)
-  counts = ": {hurt.size} hurt, {overdue.size} overdue, {fine.size} accounted for"
-  expect board.lines()[0].ends_with(counts.replace(" 0 hurt,", ""))
+  reported =
+    ": {missing.size} missing, {hurt.size} hurt,".replace(" 0 missing,", "").replace(" 0 hurt,", "")
+  expect board.lines()[0].ends_with("{reported} {overdue.size} overdue, {fine.size} accounted for")
 
-  in_order = [hurt, overdue, fine].flat_map(group => longest_overdue_first(group, now))
+  in_order = [missing, hurt, overdue, fine].flat_map(group => longest_overdue_first(group, now))
   expect rows_under(board, "Reports") == in_order.flat_map(report_rows)
   expect rows_under(board, "Person") == in_order.map(status => person_row(status, now))
   expect rows_under(board, "Routes") == route_rows(statuses, in_order, routes)
