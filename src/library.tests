@@ -1,5 +1,5 @@
 // Uses the library as another project would, through just what the package exports.
-import overdue { Entry, Expedition, NewParty, Plan, Stage, Table }
+import overdue { Entry, Expedition, NewParty, Plan, Report, Stage, Table }
 import ./helpers { at }
 
 test "another program can record entries and read who is overdue" {
@@ -32,4 +32,23 @@ test "another program can read the route that someone was on when last heard" {
   camp = overdue.replay(log, at(12)).expedition
   expect camp.route("Summit") == "Valley home" and camp.route_when_heard("Ana") == "East ridge"
   expect camp.route_when_heard(each("Ben", "Summit", "Eve")) is none
+}
+
+test "another program can report someone, and read the report" {
+  log = """
+    stage call after 30m "Call"
+    1970-01-01
+    05:00 arrive Ana
+    06:00 depart Ana as Summit every 4h
+    """
+
+  var camp = overdue.replay(log, at(6)).expedition
+  kind = each(overdue.ReportKind.all)
+  report = Report { kind, stage: "call", who: ["Ana", "Ana"], note: "Fell" }
+  camp.record(Entry { at: at(7), event: :change(:report(report)) })
+
+  status = camp.statuses(at(7))[0]
+  expect status.alert?.level == 1
+  expect status.reports
+    == [overdue.StandingReport { number: 1, at: at(7), kind, stage: "call", note: "Fell" }]
 }

@@ -59,6 +59,13 @@ test "a message can report a change" {
     == :message(Message { who: ["Ana"], heard: at(10, 30), via: "Refugio", change })
 }
 
+test "the words for reports can still be names" {
+  who: Who = ["missing", "hurt", "standdown"]
+  expect event("checkin missing hurt standdown") == :message(Message { who, heard: at(12) })
+  expect event(`hurt missing missing hurt standdown "Fell"`)
+    == :change(:report(Report { kind: :hurt, stage: "missing", who, note: "Fell" }))
+}
+
 test "a mistake is named" {
   expect complaint("12:00 relay Ana via Ben") == `expected "heard", but found "via"`
   expect complaint("12:00 checkin") == "expected a name, but found the end of the line"
