@@ -121,7 +121,7 @@ pub proof fn bystander_owes_the_same(
 ) {
   require after.follows_place_rules(before, entry) and after.follows_contact_rules(before, entry)
   require follows_plan_rules(parties, old_parties, entry) and is_clear_of(before, entry)
-  require not before.has_word_in(entry) and entry.change() is none
+  require not before.has_word_in(entry) and not entry.changes_plans()
   claim every since: Moment {
     every time: Moment {
       is_due_by(after, parties, early, since, time)

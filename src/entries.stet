@@ -49,6 +49,16 @@ pub fn Entry.change(self) -> read Change? {
   }
 }
 
+// Returns whether the entry has a plan, dead zone, split or join.
+pub spec fn Entry.changes_plans(self) -> Bool {
+  @change() is some(change) and change is not :report(_)
+}
+
+// Returns the report that the entry makes of the person with this name, if it makes one.
+pub spec fn Entry.report_of(self, name: Text) -> Report? {
+  if @change() is some(:report(report)) and report.who.has(name) { report } else { none }
+}
+
 // Returns when the thing happened, which for a relayed message is before it was written down.
 pub fn Entry.happened(self) -> Moment {
   claim if @event is :message(message) { result == message.heard } else { result == @at }

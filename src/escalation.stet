@@ -74,6 +74,9 @@ pub fn Stage.is_reached(self, due: Moment, sky: Sky, now: Moment) -> Bool {
 
 pub type Table { pub readonly stages: List<Stage> }
   claim is_mildest_first(@stages)
+  claim every j in 0..@stages.size {
+    every i in 0..j { @stages[i].name != @stages[j].name }
+  }
 
 spec fn is_mildest_first(stages: [Stage]) -> Bool {
   every j in 0..stages.size {

@@ -67,7 +67,10 @@ pub fn Expedition.record(edit self, entry: Entry) fails Refusal {
   // change. A relay that only repeats the plan from its time reports none.
   claim if (old self).is_sound_message(entry) { succeeds }
 
-  // If it gives another plan for that time, it's refused.
+  // Nor is a report by itself of people who are in the field, with a stage and a note.
+  claim if (old self).is_sound_report(entry) { succeeds }
+
+  // A relay that gives another plan for its time is refused.
   claim if (old self).compare_relayed_plan(entry) is :different(_) { fails }
 
   // Nobody drops off the list.
@@ -89,11 +92,13 @@ pub fn Expedition.record(edit self, entry: Entry) fails Refusal {
     every i, before in old @people { @people[i].follows_place_rules(before, entry) }
   }
 
-  // A newcomer has only been at camp, was last seen on arriving, and has had no action taken.
+  // A newcomer has only been at camp, was last seen on arriving, and has no report or action.
   claim every person in @people[old @people.size..] {
-    person.last_contact == Contact { heard: entry.at } and every time: Moment {
-      person.place_at(time) is :camp and every stage: Text { not person.is_done(stage, time) }
-    }
+    person.last_contact == Contact { heard: entry.at }
+      and person.reports.standing.is_empty()
+      and every time: Moment {
+        person.place_at(time) is :camp and every stage: Text { not person.is_done(stage, time) }
+      }
   }
 
   // Every party has the plans and dead zones that the entries gave it, and no others.
@@ -128,6 +133,21 @@ pub fn Expedition.record(edit self, entry: Entry) fails Refusal {
     every i, before in old @people { @people[i].follows_action_rules(before, news) }
   }
 
+  // Everyone has just the reports that the entries have made of them and haven't ended.
+  claim if succeeds {
+    every i, before in old @people {
+      @people[i].reports.follows_rules(before.reports, before.name, news)
+    }
+  }
+
+  // Only an entry that gives someone's own name ends a report of them, or brings them back to camp
+  // while one stands.
+  claim every i, before in old @people {
+    gives_name(entry, before.name) or every report in before.reports.standing {
+      @people[i].reports.standing.has(report) and @people[i].place_at(@latest) is :party(_)
+    }
+  }
+
   // Word of someone releases them from every earlier deadline, and no entry makes up a missed one.
   claim if succeeds {
     every i, before in old @people {
@@ -155,11 +175,19 @@ pub fn Expedition.record(edit self, entry: Entry) fails Refusal {
     }
   }
 
-  // Without word of someone, their alert isn't lowered.
+  // Without word of someone, their alert for being overdue or missing isn't lowered.
   claim if succeeds {
     every i, before in old @people {
       before.has_word_in(news)
         or @gravity(@people[i], entry.at) >= (old self).gravity(before, entry.at)
+    }
+  }
+
+  // Nor is the one for being hurt, except by their own return or a standdown.
+  claim if succeeds {
+    every i, before in old @people {
+      (entry.event is :come_back(_) | :stand_down(_) and gives_name(entry, before.name))
+        or @injury_gravity(@people[i]) >= (old self).injury_gravity(before)
     }
   }
 
@@ -179,6 +207,14 @@ pub fn Expedition.record(edit self, entry: Entry) fails Refusal {
   proof relay_keeps_plans(old self, @parties, entry)
   for edit person in @people {
     update(edit person, fresh, @parties, @early, proof_only(old_parties))
+  }
+}
+
+spec fn gives_name(entry: Entry, name: Text) -> Bool {
+  match entry.event {
+    :message(message) => message.who.has(name)
+    :come_back(who) | :stand_down(who) => who.has(name)
+    else => false
   }
 }
 
@@ -276,6 +312,19 @@ spec fn Expedition.is_sound_message(self, entry: Entry) -> Bool {
     and @were_in_field(message.who, message.heard)
 }
 
+spec fn Expedition.is_sound_report(self, entry: Entry) -> Bool {
+  entry.at >= @latest
+    and entry.event is :change(:report(report))
+    and @escalation.stages.any(stage => stage.name == report.stage)
+    and not report.note.is_blank()
+    and report.who.size > 0
+    and every name in report.who {
+      any person in @people {
+        person.name == name and person.place_at(entry.at) is :party(_)
+      }
+    }
+}
+
 // Returns whether there are names, and each is of a person in the field or of a party with members.
 spec fn Expedition.were_in_field(self, who: Who, time: Moment) -> Bool {
   who.size > 0 and every name in who {
@@ -310,6 +359,7 @@ fn update(
   }
 
   claim person.follows_action_rules(old person, entry)
+  claim person.reports.follows_rules(old person.reports, person.name, entry)
   claim always_has_plan(person, parties)
   claim is_never_late(person, parties, early)
   claim is_never_early(person, parties, early, entry.at)
@@ -319,7 +369,7 @@ fn update(
 
   spec before = person
   person.apply(entry, parties, early)
-  proof if not before.has_word_in(entry) and entry.change() is none {
+  proof if not before.has_word_in(entry) and not entry.changes_plans() {
     bystander_owes_the_same(before, person, old_parties, parties, early, entry)
   }
 
@@ -357,7 +407,7 @@ fn Expedition.check(self, entry: Entry) {
   claim if succeeds { entry.at >= @latest and entry.happened() <= entry.at }
   claim if succeeds and entry.event is :arrive(names) { @are_new(names) }
   claim if succeeds { joins_real_party(entry, @parties) }
-  claim if @is_sound_message(entry) { succeeds }
+  claim if @is_sound_message(entry) or @is_sound_report(entry) { succeeds }
   claim if @compare_relayed_plan(entry) is :different(_) { fails }
   claim if succeeds and entry.change() is some(:split(party)) {
     every person in @people { person.place_at(entry.happened()) != :party(party.name) }
@@ -429,6 +479,15 @@ fn Expedition.check_stage(self, name: Str) {
 }
 
 fn Expedition.check_report(self, report: Report, time: Moment) {
+  claim if @is_sound_report(Entry { at: time, event: :change(:report(report)) }) { succeeds }
+  claim if succeeds {
+    every person in @people {
+      if report.who.has(person.name) {
+        person.promise is not none and (report.kind is :hurt or person.last_contact.heard <= time)
+      }
+    }
+  }
+
   @check_stage(report.stage)
   if report.note.is_blank() { fail Refusal.no_note }
   @check_people(report.who)
@@ -520,6 +579,11 @@ fn Expedition.check_party(self, name: Str, time: Moment) {
 
 fn Expedition.check_in_field(self, who: Who, time: Moment) {
   claim if @were_in_field(who, time) { succeeds }
+  claim if succeeds {
+    every person in @people {
+      if who.has(person.name) { person.place_at(time) is :party(_) }
+    }
+  }
 
   @check_names(who, time)
   for person in @people {
@@ -562,13 +626,16 @@ pub data Status {
   reports: List<StandingReport> = [],  // in the order they were entered
 }
 
-// Ranks alerts: 0 for someone who's accounted for, 1 if they're overdue, and 1 more for each stage.
+// Ranks alerts: 0 for someone who isn't overdue or missing, 1 if they are, and 1 more for each
+// stage.
 spec fn Expedition.gravity(self, person: Person, now: Moment) -> Int {
-  if person.promise is some(promise) and now > promise.due {
-    1 + @escalation.level(promise.due, @sky, now)
-  } else {
-    0
-  }
+  since = person.overdue_since(now) else return 0
+  1 + max(@escalation.level(since, @sky, now), person.reports.level(:missing, @escalation))
+}
+
+// Ranks injuries on the same scale.
+spec fn Expedition.injury_gravity(self, person: Person) -> Int {
+  if person.reports.has(:hurt) { 1 + person.reports.level(:hurt, @escalation) } else { 0 }
 }
 
 // Between entries, time never lowers an alert.
@@ -589,18 +656,30 @@ spec fn Expedition.is_shown_by(self, person: Person, status: Status, now: Moment
     and status.last_contact == person.last_contact
     and status.promise == person.promise
     and (status.place is :camp) == (status.promise is none)
-    and @gravity(person, now) == if status.alert is some(alert) { 1 + alert.level } else { 0 }
+    and status.reports == person.reports.standing
+    and status.alert?.overdue_since == person.overdue_since(now)
+    and max(@gravity(person, now), @injury_gravity(person))
+      == if status.alert is some(alert) { 1 + alert.level } else { 0 }
     and if status.alert is some(alert) and person.promise is some(promise) {
-      @lists_actions(alert, person, promise.due)
+      @lists_actions(alert, person, promise.due, now)
     }
 }
 
-// Every stage that has been reached is on the list until its action is taken, and no other is.
-spec fn Expedition.lists_actions(self, alert: Alert, person: Person, due: Moment) -> Bool {
+// Every stage that has been reached, or that an injury asks for, is on the list until its action is
+// taken, and no other is.
+spec fn Expedition.lists_actions(
+  self,
+  alert: Alert,
+  person: Person,
+  due: Moment,
+  now: Moment,
+) -> Bool {
   alert.level <= @escalation.stages.size
     and (every stage in alert.to_do { @escalation.stages.has(stage) })
     and every i, stage in @escalation.stages {
-      alert.to_do.has(stage) == (i < alert.level and not person.is_done(stage.name, due))
+      alert.to_do.has(stage)
+        == ((i + 1 < @gravity(person, now) and not person.is_done(stage.name, due))
+          or person.needs_for_injury(stage.name))
     }
 }
 
@@ -610,6 +689,9 @@ pub fn Expedition.statuses(self, now: Moment) -> List<Status> {
 
   claim result.size == @people.size
   claim every i, status in result { @is_shown_by(@people[i], status, now) }
+
+  // Nobody with a report standing is shown as accounted for.
+  claim every status in result { status.reports.is_empty() or status.alert is not none }
 
   @people.map(person => @status(person, now))
 }

@@ -31,6 +31,15 @@ pub type Person {
   claim is_in_order(@stays)
   claim are_real_moves(@stays, @last_contact.heard)
 
+  // No action counts as later than a report that's still to be entered.
+  claim every action in @actions { action.last_report <= @reports.entered }
+
+  // Nobody at camp has a report standing, and nobody who's missing has been heard since.
+  claim @reports.standing.is_empty() or @promise is not none
+  claim every report in @reports.standing {
+    if report.kind is :missing { @last_contact.heard <= report.at }
+  }
+
 spec fn is_in_order(stays: [Stay]) -> Bool {
   every j in 0..stays.size {
     every i in 0..j { stays[i].since <= stays[j].since }
@@ -102,6 +111,17 @@ pub fn Person.is_among(self, who: Who, time: Moment) -> Bool {
 
 // Returns the time that they count as overdue from, or none if they aren't overdue or missing.
 pub fn Person.overdue_since(self, now: Moment) -> Moment? {
+  claim (result is not none)
+    == (has_missed(self, now) or any report in @reports.standing { report.kind is :missing })
+
+  // It's the earliest of their deadline and the times of those reports.
+  claim if result is some(since) and @promise is some(promise) {
+    since <= promise.due
+      and not @reports.has_missing_before(since)
+      and (since == promise.due
+        or any report in @reports.standing { report.kind is :missing and report.at == since })
+  }
+
   due = (try @promise).due
   if @reports.missing_since() is some(reported) { return min(reported, due) }
   if now > due { due } else { none }
@@ -128,6 +148,12 @@ fn Person.last_answered(self, stage: Str) -> Int {
 
 // Returns whether a report that they're hurt asks for this stage's action, and is still waiting.
 pub fn Person.needs_for_injury(self, stage: Str) -> Bool {
+  claim result == any report in @reports.standing {
+    report.kind is :hurt and report.stage == stage and not any action in @actions {
+      action.stage == stage and action.last_report >= report.number
+    }
+  }
+
   answered = @last_answered(stage)
   @reports.standing.any(
     report => report.kind is :hurt and report.stage == stage and report.number > answered
@@ -158,6 +184,20 @@ pub spec fn Person.is_named(self, who: Who, time: Moment) -> Bool {
   any name in who { name == @name or @place_at(time) == :party(name) }
 }
 
+// A party's name doesn't account for someone who's missing by then, or whom the message says is.
+spec fn Person.is_heard_in(self, message: Message) -> Bool {
+  is_missing = (any report in @reports.standing {
+    report.kind is :missing and report.at <= message.heard
+  }) or (message.change is some(:report(new)) and new.kind is :missing and new.who.has(@name))
+
+  message.who.has(@name) or (@is_named(message.who, message.heard) and not is_missing)
+}
+
+// Nor does it bring back anyone who has a report standing.
+spec fn Person.is_back_with(self, who: Who, time: Moment) -> Bool {
+  who.has(@name) or (@is_named(who, time) and @reports.standing.is_empty())
+}
+
 // Returns where the entry says that they went, or none if it doesn't move them.
 pub spec fn Person.destination(self, entry: Entry) -> Place? {
   time = entry.happened()
@@ -165,7 +205,7 @@ pub spec fn Person.destination(self, entry: Entry) -> Place? {
     (:depart(party), _) if @is_named(party.who, time) => Place.party(party.name)
     (_, some(:split(party))) if @is_named(party.who, time) => Place.party(party.name)
     (_, some(:join(who, party))) if @is_named(who, time) => Place.party(party)
-    (:come_back(who), _) if @is_named(who, time) => Place.camp
+    (:come_back(who), _) if @is_back_with(who, time) => Place.camp
     else => none
   }
 }
@@ -185,10 +225,9 @@ pub spec fn Person.follows_place_rules(self, before: Person, entry: Entry) -> Bo
 // Returns whether the entry says that camp saw them, or they were heard after their last contact.
 pub spec fn Person.has_word_in(self, entry: Entry) -> Bool {
   match entry.event {
-    :message(message) =>
-      @is_named(message.who, message.heard) and message.heard > @last_contact.heard
+    :message(message) => @is_heard_in(message) and message.heard > @last_contact.heard
     :depart(party) => @is_named(party.who, entry.at)
-    :come_back(who) => @is_named(who, entry.at)
+    :come_back(who) => @is_back_with(who, entry.at)
     else => false
   }
 }
@@ -203,7 +242,7 @@ pub spec fn Person.follows_contact_rules(self, before: Person, entry: Entry) -> 
   } else {
     @last_contact == before.last_contact
       and (@promise is none) == (before.promise is none)
-      and (if entry.change() is none { @promise == before.promise })
+      and (if not entry.changes_plans() { @promise == before.promise })
       and (if before.promise is some(missed) and entry.at > missed.due {
         @promise is some(promise) and promise.due <= missed.due
       })
@@ -228,6 +267,10 @@ pub spec fn Person.can_take(self, entry: Entry) -> Bool {
   entry.happened() <= entry.at
     and @is_known_by(entry.at)
     and (@destination(entry) is none or @is_known_by(entry.happened()))
+    and (if entry.event is :depart(party) and @is_named(party.who, entry.at) { @promise is none })
+    and if entry.report_of(@name) is some(report) {
+      @promise is not none and (report.kind is :hurt or @last_contact.heard <= entry.happened())
+    }
 }
 
 // The entry has been checked, and `parties` already has any plan that's in it.
@@ -238,13 +281,14 @@ pub fn Person.apply(edit self, entry: Entry, parties: Map<Text, Party>, early: W
   claim @follows_place_rules(old self, entry)
   claim @follows_contact_rules(old self, entry)
   claim @follows_action_rules(old self, entry)
-  claim if (old self).has_word_in(entry) or entry.change() is not none {
+  claim @reports.follows_rules(old @reports, @name, entry)
+  claim if (old self).has_word_in(entry) or entry.changes_plans() {
     is_never_late(self, parties, early)
   }
 
   claim if (old self).has_word_in(entry) {
     is_never_early(self, parties, early, entry.at)
-  } else if entry.change() is not none {
+  } else if entry.changes_plans() {
     is_never_early(self, parties, early, entry.at)
       or (has_missed(self, entry.at) and @promise == old @promise)
   }
@@ -320,6 +364,7 @@ fn Person.pass_through_camp(
   parties: Map<Text, Party>,
   early: Wait,
 ) {
+  proved require @reports.standing.is_empty()
   proved require @is_known_by(at) and every _, party in parties { party.is_known_by(at) }
   claim is_never_late(self, parties, early) and is_never_early(self, parties, early, at)
 
@@ -330,6 +375,8 @@ fn Person.pass_through_camp(
 }
 
 fn Person.hear(edit self, message: Message, parties: Map<Text, Party>, early: Wait) {
+  proved require not @reports.has_missing_before(message.heard)
+
   if message.heard <= @last_contact.heard { return }
   @last_contact = Contact { heard: message.heard, via: message.via }
   @promise = first_promise(@stays, message.heard, parties, early)

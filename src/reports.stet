@@ -9,11 +9,42 @@ pub type Reports {
   pub readonly standing: List<StandingReport> = [],  // in the order they were entered
   pub readonly entered: Int = 0,                     // This counts those that have ended too.
 }
+  claim @entered >= 0 and every report in @standing { 1 <= report.number <= @entered }
 
 pub fn Reports.new() -> Reports { Reports {} }
 
+pub spec fn StandingReport.is_ended_by(self, entry: Entry, name: Text) -> Bool {
+  match entry.event {
+    :come_back(who) => who.has(name)
+    :stand_down(who) => who.has(name) and @kind is :hurt
+    :message(message) => message.who.has(name) and @kind is :missing and message.heard > @at
+    else => false
+  }
+}
+
+// The reports that stand are those that the entry doesn't end, and then any that it makes.
+pub spec fn Reports.follows_rules(self, before: Reports, name: Text, entry: Entry) -> Bool {
+  kept = before.standing.filter(report => not report.is_ended_by(entry, name))
+  match entry.report_of(name) {
+    some(new) => @entered == before.entered + 1
+      and @standing
+        == kept + [
+          StandingReport {
+            number: @entered,
+            at: entry.happened(),
+            kind: new.kind,
+            stage: new.stage,
+            note: new.note,
+          },
+        ]
+    none => @entered == before.entered and @standing == kept
+  }
+}
+
 // Applies an entry to the reports of the person with this name. Their party's name does nothing.
 pub fn Reports.apply(edit self, name: Text, entry: Entry) {
+  claim @follows_rules(old self, name, entry)
+
   match entry.event {
     :come_back(who) => if who.has(name) { @standing.clear() }
     :stand_down(who) => if who.has(name) { @standing.retain(report => report.kind is :missing) }
@@ -46,8 +77,22 @@ pub fn Reports.is_missing_by(self, time: Moment) -> Bool {
   @standing.any(report => report.kind is :missing and report.at <= time)
 }
 
+pub spec fn Reports.has_missing_before(self, time: Moment) -> Bool {
+  any report in @standing { report.kind is :missing and report.at < time }
+}
+
+spec fn Reports.names_stage(self, kind: ReportKind, stage: Text) -> Bool {
+  any report in @standing { report.kind == kind and report.stage == stage }
+}
+
 // Returns the gravest stage in a report of this kind, counting from 1, or 0 if there's none.
 pub fn Reports.level(self, kind: ReportKind, escalation: Table) -> Size {
+  claim result <= escalation.stages.size
+  claim result == 0 or @names_stage(kind, escalation.stages[result - 1].name)
+  claim every i, stage in escalation.stages {
+    if @names_stage(kind, stage.name) { i < result }
+  }
+
   gravest = escalation.stages.find_last_where(
     stage => @standing.any(report => report.kind == kind and report.stage == stage.name)
   )
