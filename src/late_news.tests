@@ -9,7 +9,7 @@ import ./person { Place }
 import ./plans { Plan }
 
 test "hearing any message again changes nobody's status" (seed: u64) {
-  day = play(seed, 24)
+  day = play(seed, 24, has_reports: each(false, true))
   var camp = Expedition(Table(stages), 1m * day.early), messages = List<Message>()
   for entry in day.entries {
     camp.record(entry)

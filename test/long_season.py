@@ -23,13 +23,36 @@ for day in range(1, days + 1):
     lines.append("23:00 deadzone Party0 23:00 to 23:59")
     lines.append(f"23:30 join Party0-0 to {parties[day % 2]}")
 
-now = f"{start + datetime.timedelta(days=days)}T23:59"
-result = subprocess.run(
-    [os.environ["PROGRAM"], "--at", now], input="\n".join(lines), text=True, capture_output=True
-)
 
-assert result.returncode == 1, result.stderr
+
+def board(log):
+    now = f"{start + datetime.timedelta(days=days)}T23:59"
+    result = subprocess.run(
+        [os.environ["PROGRAM"], "--at", now], input="\n".join(log), text=True, capture_output=True
+    )
+
+    assert result.returncode == 1, result.stderr
+    return result.stdout
+
+
+shown = board(lines)
 # Party0-0 was in Party1 until 23:30 on the last day, and so was heard at 23:00.
-assert "4 overdue, 96 accounted for" in result.stdout.splitlines()[0], result.stdout
-assert result.stdout.count("OVERDUE 5061h59m, stage 2 (search)") == 4, result.stdout
-assert result.stdout.count("Ridge (when last heard)") == 4, result.stdout
+assert "4 overdue, 96 accounted for" in shown.splitlines()[0], shown
+assert shown.count("OVERDUE 5061h59m, stage 2 (search)") == 4, shown
+assert shown.count("Ridge (when last heard)") == 4, shown
+
+# The same season, with two of Party2 reported every hour. Its check-ins end none of the reports.
+troubled = []
+for line in lines:
+    if "checkin Party2;" in line:
+        at = line.split()[0]
+        troubled.append(f'{at} missing call Party2-0 "Lost"')
+        troubled.append(f"{at} done call Party2")
+        troubled.append(f'{at} hurt call Party2-1 "Worse"')
+    troubled.append(line)
+
+shown = board(troubled)
+assert "1 missing, 1 hurt, 4 overdue, 94 accounted for" in shown.splitlines()[0], shown[:200]
+assert shown.count("MISSING 5061h59m, stage 2 (search)") == 1
+assert shown.count("Party2-0  Lost") == shown.count("Party2-1  Worse") == 24 * days
+assert "Party0-4, Party2-1  " in shown.split("Do now")[1].splitlines()[1]
