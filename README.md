@@ -1,8 +1,8 @@
 # Overdue Field Parties
 
-Replays a base camp's log of trip plans, check-ins, relayed messages, weather and changes of party.
-It shows who is accounted for, what stage each missed contact has reached and which action comes
-next. It's a library in Stet, with a small command.
+Replays a base camp's log of trip plans, check-ins, relayed messages, weather, changes of party and
+reports of people who are missing or hurt. It shows who is accounted for, what stage each alert has
+reached and which action comes next. It's a library in Stet, with a small command.
 
     stet release -o out/overdue
     out/overdue examples/storm-day.txt --at 2027-01-08T16:00
@@ -40,7 +40,8 @@ never that of another party that has had the same name.
 
 Without `--at`, the board is for the machine's local time, so set its clock to camp's. Without a
 file, the log is read from standard input. The exit code is 0 if everyone is accounted for, 1 if
-anyone is overdue, 2 for a bad log or option, and 3 if the board couldn't be written.
+anyone is overdue or any report stands, 2 for a bad log or option, and 3 if the board couldn't be
+written.
 
 ## The log
 The log is a text file that the keeper adds to, and [examples/storm-day.txt](examples/storm-day.txt)
@@ -74,9 +75,12 @@ time it was written down. A time on another day is written in full, as `2027-01-
 | `join WHO to PARTY` | They join a party, and take up its plan. |
 | `weather fair`, `poor` or `storm` | The weather changes. |
 | `done STAGE WHO` | Camp has taken that stage's action for them. |
+| `missing STAGE NAME... "NOTE"` | They're reported missing. |
+| `hurt STAGE NAME... "NOTE"` | They're reported hurt. |
+| `standdown NAME...` | All their `hurt` reports end. |
 
 WHO is one or more people or parties. A party means everyone who was in it at the time, so name the
-people if any of them isn't accounted for.
+people if any of them isn't accounted for. The last three entries take only people's names.
 
 A PLAN is `every 8h calls 09:00 12:00 back 22:00 "East ridge"`, of which only `every` is required.
 The next promised contact is the soonest of the next call, the return, and `every` after the last
@@ -97,6 +101,35 @@ can tell which is right. A route left out differs from a route given.
 A message doesn't account for those that it reports as joining, unless it names them too:
 
     18:00 checkin Summit Lake; join Lake to Summit
+
+## People who are missing or hurt
+A report is a line by itself, or a message's one change, and then counts from when that was heard.
+Several may stand for one person. No report or `standdown` is contact, or changes Promised.
+
+    09:00 checkin Lake; missing search Carla "Lost below the moraine"
+    09:20 hurt rescue Ben "Broken leg"
+
+Someone who's **missing** is overdue at once, counted from their earliest standing `missing` report,
+or their deadline if that's sooner. The report's stage and all milder ones are reached at once, and
+graver ones follow as for a contact due at that time. A `done` counts if it's on a later line than a
+standing `missing` report of them, or counts for their missed contact. From the report's minute on,
+a party's name in a message doesn't account for them, so the check-in above is for all but Carla. A
+message that gives their own name, heard after that minute, ends the report.
+
+A report that someone is **hurt** asks for its stage's action alone, until a `done` on a later line.
+Contacts, escalation on silence and Next go on as without it. A `standdown` ends it, and no message
+does.
+
+A `return` with their own name ends all their reports. With only their party's name, it leaves them
+out in that party. A party's name in `split`, `join` or `done` still includes them.
+
+A report is refused if they weren't in the field at its time, or have returned since. So is a
+relayed `missing` for someone who's been heard since, as only the keeper can tell if they were
+really counted, and a `standdown` for someone with no `hurt` report standing.
+
+The board counts and lists each person in the first group that applies: missing, hurt, overdue or
+accounted for. A status such as `HURT, MISSING 2h15m, stage 3 (rescue)` gives the gravest stage
+that's reached or reported, and a Reports section lists each report that stands.
 
 ## The library
 [overdue.stet](overdue.stet) lists what the library exports. Start with
@@ -127,9 +160,15 @@ fn main() {
 `camp.route(party)` gives a party's latest route, and `camp.route_when_heard(person)` the one that
 someone was on when last heard.
 
+A report is the change `:report(Report { kind, stage, who, note })`, and a standdown is the event
+`:stand_down(names)`. A status lists its standing `reports`, and has an `alert` while there are any.
+The alert's `overdue_since` is none for someone who's only hurt.
+
 ## What's proved, and what's tested
 Proved, for every entry that the library is given. *Word* of someone is camp seeing them leave or
-return, or a message that accounts for them and was heard after their last contact.
+return, or a message that accounts for them and was heard after their last contact. A party's name
+doesn't account for someone who was missing by then, and its return isn't that of anyone with a
+report.
 - Everyone who has arrived is listed once, in one party or at camp. An entry moves just those that
   it names, from when it happened, and where anyone was before then doesn't change.
 - Each party has, at each time, just the plan and dead zones that the entries gave it. A new plan or
@@ -149,14 +188,24 @@ return, or a message that accounts for them and was heard after their last conta
   of them. One that shares its minute with an entry, or is relayed from before one, still holds them
   to what they owed under every plan from before its own time. The exception is a move that's undone
   in the same minute, which lets them share that party's dead zones again.
-- Time never lowers anyone's alert, and nor does an entry that brings no word of them.
-- Someone is shown as overdue just when their deadline has passed, at the gravest stage that has
-  been reached. A stage is reached once the contact is late by the wait for the present weather, and
-  never before its shortest wait. Each stage that's reached is on their list of actions until a
-  `done` names them or their party. It's back on the list if a relay then shows that they weren't in
-  any party that it named.
+- Everyone has just the reports that the entries have made of them and haven't ended. Only an entry
+  that gives their own name ends one: a return ends all, a standdown those that they're hurt, and a
+  message those that they went missing before it was heard. Until then they're in the field, and are
+  never shown as accounted for.
+- Time never lowers anyone's alert, and nor does a report or any other entry that brings no word of
+  them. The exception is their own standdown, which lowers just the alert for being hurt. Nothing
+  else but their own return lowers that one.
+- Someone is shown as overdue just when their deadline has passed or they're missing, counted from
+  the earliest of their deadline and their standing `missing` reports. They're at the gravest stage
+  that's reached or reported. A `missing` report reaches its stage and all milder ones. Any other is
+  reached once they're late by the wait for the present weather, and never before its shortest wait.
+- Each stage that's reached is on their list of actions until a `done` names them or their party,
+  after their deadline or a standing `missing` report. So is each `hurt` report's stage, until such
+  a `done` after that report, and no other stage is. It's back on the list if a relay then shows
+  that they weren't in any party that the `done` named.
 - A refused entry changes nothing. A check-in or relay that's in order, names only people or parties
-  that were in the field, and reports no change is never refused.
+  that were in the field, and reports no change is never refused. Nor is a report by itself that's
+  in order, has a known stage and a note, and names only people who are in the field.
 
 The proofs stop at `Expedition.record` and `Expedition.statuses`, and are about calls that return.
 That no entry makes the library panic or hang is only tested. `statuses` checks at run time that it
@@ -167,8 +216,8 @@ Only tested, against a slow model that counts minute by minute:
 - The promised time that's shown beside a deadline, and the "earlier plan" mark.
 - Each party's route, and the one that each person was on when last heard.
 - Just which stages past weather has brought on, and which action is upcoming, and when.
-- Reading a log and replaying it up to a time, and the board's people, "Do now", "Next" and
-  "Routes".
+- Reading a log and replaying it up to a time, and the board's counts, people, "Reports", "Do now",
+  "Next" and "Routes".
 
 It's also only tested that late relays leave everyone where they'd be if the news had come at once.
 The exception is someone who turns out to have joined a party that has returned, who stays out.
