@@ -177,9 +177,9 @@ report.
   takes away that plan's dead zones. If it reports the same plan, that counts as no change in all of
   these rules, and if it reports another, it's refused.
 - Word of someone sets their last contact to when they were heard, and says who relayed it. A
-  party's name accounts for just those who were in it then, or for nobody if an earlier message gave
-  that name for the same time. Nobody else's last contact changes, nor does their deadline unless
-  the entry has a plan, dead zone, split or join.
+  party's name accounts for just those who were in it then and weren't missing, or for nobody if an
+  earlier message gave that name for the same time. Nobody else's last contact changes, nor does
+  their deadline unless the entry has a plan, dead zone, split or join.
 - Everyone in the field has a deadline. It's the first time by which any plan that they've been on
   since their last contact asks for another, and which none of that plan's dead zones excuses. It's
   never later than that. It's earlier only if they had already missed it, and there has been no word
@@ -189,9 +189,9 @@ report.
   to what they owed under every plan from before its own time. The exception is a move that's undone
   in the same minute, which lets them share that party's dead zones again.
 - Everyone has just the reports that the entries have made of them and haven't ended. Only an entry
-  that gives their own name ends one: a return ends all, a standdown those that they're hurt, and a
-  message those that they went missing before it was heard. Until then they're in the field, and are
-  never shown as accounted for.
+  that gives their own name ends one: a return ends all, a standdown ends the `hurt` ones, and a
+  message that isn't a repeat ends the `missing` ones from before it was heard. Until then they're
+  in the field, and are never shown as accounted for.
 - Time never lowers anyone's alert, and nor does a report or any other entry that brings no word of
   them. The exception is their own standdown, which lowers just the alert for being hurt. Nothing
   else but their own return lowers that one.
