@@ -21,7 +21,12 @@ None.
     until then they're never shown as accounted for.
 13. A report never lowers an alert.
 14. A log without `missing`, `hurt` or `standdown` gives the same answer as it did before those were
-    added. So those three words can still be names.
+    added, except as rules 15 and 16 allow for what follows a `;`. So those three words can still be
+    names.
+15. All of a message's changes count from when it was heard, in the order written.
+16. A log that was accepted when a message took only one change gives the same board as it did then.
+    Of those that were refused, only one with a second `;` in a message, or no change after a `;`,
+    gets another answer.
 
 ## Other rules
 - A contact is missed once its time has passed, and not at that time itself.
@@ -35,17 +40,24 @@ None.
 - Being overheard releases people from a plan that camp changed, as a direct check-in does.
 - A relayed plan releases those who were heard after its time, even if it doesn't name them. If Ben
   checked in at 08:00 on `every 4h`, a relay of `every 12h` from 07:00 puts him off to 20:00.
-- A message reports one change at most, and a second line for the same call isn't word of anyone. To
-  have both a plan and a dead zone from one call clear an alert, date the first a minute earlier.
+- A second line for the same call isn't word of anyone.
+- A message's own names mean who they did before any of its changes, so it can't be from a party
+  that it forms. A `missing` report anywhere in it keeps a party's name from accounting for them.
+- In a check-in, a second plan for a party corrects the first. In a relay it has to be the same as
+  the first, even if that came with a `split`.
+- A `plan` after its party's `deadzone` in one message is refused even if it's only a repeat. It's
+  accepted if a `split` between them has given the name to a new party.
+- A message that moves someone twice loses them a later `done`, as two lines would, unless that
+  named them or both of the parties that they were moved to.
 - A message that's no newer than someone's last contact is accepted, and doesn't count as word of
-  them, even if it's from that very minute. Any change that it reports still goes into the party's
+  them, even if it's from that very minute. Any changes that it reports still go into the party's
   history, as far as rule 11 allows, but can't clear their alert.
 - A relayed plan is compared with the one for its minute as that was written, without any route that
   it only kept from another. A call that's listed twice counts once, and `""` is no route.
 - A party's name accounts for everyone who was in it when it was heard, except anyone who had been
   reported missing by then. If camp isn't sure of them all, it has to name the people.
 - A party's name counts once for each minute that it was heard in. Anyone who's put in the party
-  after that message was entered, or by the change that it reports, has to be named or heard later.
+  after that message was entered, or by a change that it reports, has to be named or heard later.
 - A dead zone is a time, declared for one party, and not a place. It counts only from when it's
   declared, so it can't explain away a contact that was already missed.
 - A dead zone includes its start but not its end, and zones that touch run together. It doesn't
