@@ -189,7 +189,7 @@ fn Words.event(edit self, at: Moment) -> Event {
 
 fn Words.reported_change(edit self) -> Change? {
   if not @skip(";") { return none }
-  @change() else fail @expected("plan, deadzone, split or join")
+  @change() else fail @expected("plan, deadzone, split, join, missing or hurt")
 }
 
 fn Words.change(edit self) -> Change? {

@@ -72,7 +72,7 @@ test "a mistake is named" {
   expect complaint("12:00 checkin Ana every 2h")
     == `expected the end of the line, but found "every"`
   expect complaint("12:00 checkin Ana; sing")
-    == `expected plan, deadzone, split or join, but found "sing"`
+    == `expected plan, deadzone, split, join, missing or hurt, but found "sing"`
   expect complaint("12:00 plan Summit every 0m") == "the time between contacts can't be zero"
   expect complaint(`12:00 plan Summit every 1h "the col`) == "a quote isn't closed"
   expect complaint("early {each("-1m", "30s", "15")}").starts_with("expected a length of time")
