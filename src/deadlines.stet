@@ -12,14 +12,6 @@ pub spec fn always_has_plan(person: Person, parties: Map<Text, Party>) -> Bool {
   }
 }
 
-pub spec fn joins_real_party(entry: Entry, parties: Map<Text, Party>) -> Bool {
-  every time: Moment {
-    if entry.change() is some(:join(_, name)) and time >= entry.happened() {
-      terms_of(parties, name, time) is not none
-    }
-  }
-}
-
 pub spec fn stays_put(person: Person, from: Moment, until: Moment) -> Bool {
   every time: Moment {
     if from <= time <= until { person.place_at(time) == person.place_at(from) }
@@ -140,9 +132,7 @@ spec fn is_move_undone(person: Person, entry: Entry) -> Bool {
 // Returns whether nothing in the entry could rightly excuse them: it has no word of them, declares
 // no dead zone, and doesn't undo a move that kept them out of one.
 pub spec fn has_no_excuse(person: Person, entry: Entry) -> Bool {
-  not person.has_word_in(entry)
-    and entry.change() is not some(:dead_zone(_, _))
-    and not is_move_undone(person, entry)
+  not person.has_word_in(entry) and not entry.has_dead_zone() and not is_move_undone(person, entry)
 }
 
 // They still owe every contact that they owed under a plan from before the entry happened.

@@ -21,9 +21,9 @@ pub type Event =
 pub data NewParty { who: Who, name: Text, plan: Plan }
 
 // A check-in, or with `via` a relayed message. `who` lists just those that it accounts for.
-// A change that it reports also counts from when they were heard. A relay can repeat a plan from
-// that time, but can't correct it.
-pub data Message { who: Who, heard: Moment, via: Text? = none, change: Change? = none }
+// The changes that it reports also count from when they were heard, in the order given. A relay can
+// repeat a plan from that time, but can't correct it.
+pub data Message { who: Who, heard: Moment, via: Text? = none, changes: List<Change> = [] }
 
 pub type Change =
   | plan(party: Text, Plan)
@@ -37,26 +37,34 @@ pub type ReportKind = missing | hurt
 // Says that people are missing or hurt. `who` can't name a party.
 pub data Report { kind: ReportKind, stage: Text, who: List<Text>, note: Text }
 
-pub fn Entry.change(self) -> read Change? {
-  claim if @event is :change(change) { result == change }
-  claim if @event is :message(message) { result == message.change }
-  claim if @event is not :change(_) | :message(_) { result is none }
+pub fn Entry.changes(self) -> List<Change> {
+  claim if @event is :change(change) { result == [change] }
+  claim if @event is :message(message) { result == message.changes }
+  claim if @event is not :change(_) | :message(_) { result.is_empty() }
 
   match @event {
-    :change(change) => change
-    :message(message) => message.change
-    else => none
+    :change(change) => [change]
+    :message(message) => message.changes
+    else => []
   }
 }
 
+pub fn Entry.is_relay(self) -> Bool { @event is :message(message) and message.via is not none }
+
 // Returns whether the entry has a plan, dead zone, split or join.
 pub spec fn Entry.changes_plans(self) -> Bool {
-  @change() is some(change) and change is not :report(_)
+  any change in @changes() { change is not :report(_) }
 }
 
-// Returns the report that the entry makes of the person with this name, if it makes one.
-pub spec fn Entry.report_of(self, name: Text) -> Report? {
-  if @change() is some(:report(report)) and report.who.has(name) { report } else { none }
+pub spec fn Entry.has_dead_zone(self) -> Bool {
+  any change in @changes() { change is :dead_zone(_, _) }
+}
+
+// Returns whether the entry makes this kind of report of the person with this name.
+pub spec fn Entry.has_report(self, kind: ReportKind, name: Text) -> Bool {
+  any change in @changes() {
+    change is :report(report) and report.kind == kind and report.who.has(name)
+  }
 }
 
 // Returns when the thing happened, which for a relayed message is before it was written down.

@@ -2,12 +2,12 @@
 // down, and ask for the `statuses` at any time from the last entry on.
 import ./deadlines {
   always_has_plan, bystander_owes_the_same, change_excuses_nothing, follows_plan_rules, has_missed,
-  has_no_excuse, is_clear_of, is_never_early, is_never_late, joins_real_party, keeps_plan_from,
-  still_owes,
+  has_no_excuse, is_clear_of, is_never_early, is_never_late, keeps_plan_from, still_owes,
 }
+import ./draft { Draft }
 import ./entries { Change, Entry, Message, NewParty, Refusal, Report, Who }
 import ./escalation { Sky, Stage, Table, Wait }
-import ./party { Party, Promise, terms_of }
+import ./party { Party, Promise, terms_after_changes, terms_of }
 import ./person { Contact, Person, Place }
 import ./reports { StandingReport }
 
@@ -71,7 +71,7 @@ pub fn Expedition.record(edit self, entry: Entry) fails Refusal {
   claim if (old self).is_sound_report(entry) { succeeds }
 
   // A relay that gives another plan for its time is refused.
-  claim if (old self).compare_relayed_plan(entry) is :different(_) { fails }
+  claim if (old self).has_different_plan(entry) { fails }
 
   // Nobody drops off the list.
   claim @people.size >= old @people.size
@@ -165,9 +165,7 @@ pub fn Expedition.record(edit self, entry: Entry) fails Refusal {
   }
 
   // So if it's the newest thing in the log, it doesn't put their deadline off at all.
-  claim if succeeds
-      and entry.happened() > old @latest
-      and entry.change() is not some(:dead_zone(_, _)) {
+  claim if succeeds and entry.happened() > old @latest and not entry.has_dead_zone() {
     every i, before in old @people {
       if not before.has_word_in(news) and before.promise is some(owed) {
         @people[i].promise is some(promise) and promise.due <= owed.due
@@ -192,7 +190,8 @@ pub fn Expedition.record(edit self, entry: Entry) fails Refusal {
   }
 
   @check(entry)
-  fresh = @without_repeats(entry)
+  changes = @check_changes(entry)
+  fresh = @without_repeated_names(entry, changes)
   @latest = entry.at
   match entry.event {
     :arrive(names) => for name in names { @people.push(Person(name, entry.at)) }
@@ -201,12 +200,11 @@ pub fn Expedition.record(edit self, entry: Entry) fails Refusal {
   }
 
   note_mentions(edit @mentions, entry)
-  note_moves(edit @last_moves, entry)
+  note_moves(edit @last_moves, changes, entry.happened())
   spec old_parties = @parties
-  note_plans(edit @parties, fresh)
-  proof relay_keeps_plans(old self, @parties, entry)
+  note_plans(edit @parties, fresh, changes)
   for edit person in @people {
-    update(edit person, fresh, @parties, @early, proof_only(old_parties))
+    update(edit person, fresh, changes, @parties, @early, proof_only(old_parties))
   }
 }
 
@@ -218,15 +216,20 @@ spec fn gives_name(entry: Entry, name: Text) -> Bool {
   }
 }
 
+// Returns what's news in an entry.
+spec fn Expedition.without_repeats(self, entry: Entry) -> Entry {
+  @without_repeated_names(entry, @new_changes(entry, entry.changes()))
+}
+
 // Leaves out of a message each name that has already been given for that time. Otherwise a
 // party's name would account, the second time, for anyone who has been put in it since the first.
-// It leaves out a relay's repeat of a plan too, which would drop that plan's dead zones.
-fn Expedition.without_repeats(self, entry: Entry) -> Entry {
+// The message is left with just these changes.
+fn Expedition.without_repeated_names(self, entry: Entry, changes: [Change]) -> Entry {
   claim result.at == entry.at and result.happened() == entry.happened()
   claim if entry.event is :message(message) {
     result.event is :message(news)
-      and news == Message { ..message, who: news.who, change: news.change }
-      and news.change == (if @compare_relayed_plan(entry) is :same { none } else { message.change })
+      and (news.heard, news.via) == (message.heard, message.via)
+      and news.changes == changes
       and every name: Text {
         news.who.has(name) == (message.who.has(name) and not @mentions.has((name, message.heard)))
       }
@@ -236,44 +239,48 @@ fn Expedition.without_repeats(self, entry: Entry) -> Entry {
 
   :message(message) = entry.event else return entry
   who = message.who.filter(name => not @mentions.has((name, message.heard)))
-  change = if @compare_relayed_plan(entry) is :same { none } else { message.change }
-  Entry { at: entry.at, event: :message(Message { ..message, who, change }) }
+  news = Message { who, heard: message.heard, via: message.via, changes }
+  Entry { at: entry.at, event: :message(news) }
 }
 
-type PlanMatch = nothing_to_compare | same | different(party: Text)
+// Leaves out of some of an entry's changes each plan that a relay only repeats.
+spec fn Expedition.new_changes(self, entry: Entry, changes: [Change]) -> [Change] {
+  claim result.size <= changes.size
 
-// Compares a plan that a relay reports with the one that the party already got at that time.
-fn Expedition.compare_relayed_plan(self, entry: Entry) -> PlanMatch {
-  claim if entry.event is :message(message)
-      and message.via is not none
-      and message.change is some(:plan(name, plan))
-      and terms_of(@parties, name, message.heard) is some(terms)
-      and terms.agreed == message.heard {
-    result == if plan.is_same_as(terms.plan) { PlanMatch.same } else { :different(name) }
-  } else {
-    result is :nothing_to_compare
-  }
+  last = changes.last() else return []
+  made = @new_changes(entry, changes[..changes.size - 1])
+  if @compare_relayed_plan(entry, made, last) is :same { made } else { made + [last] }
+}
 
+type PlanMatch = nothing_to_compare | same | different
+
+// Compares a plan that a relay reports with the one that the party already got at that time, from
+// the log or from the changes that the relay has `made`.
+spec fn Expedition.compare_relayed_plan(
+  self,
+  entry: Entry,
+  made: [Change],
+  change: Change,
+) -> PlanMatch {
   if entry.event is :message(message)
       and message.via is not none
-      and message.change is some(:plan(name, plan))
-      and @parties.get(name) is some(party)
-      and party.plan_from(message.heard) is some(standing) {
-    if plan.is_same_as(standing) { :same } else { :different(name) }
+      and change is :plan(name, plan)
+      and terms_after_changes(@parties, made, message.heard, name, message.heard) is some(terms)
+      and terms.agreed == message.heard {
+    if plan.is_same_as(terms.plan) { :same } else { :different }
   } else {
     :nothing_to_compare
   }
 }
 
-proof fn relay_keeps_plans(before: Expedition, parties: Map<Text, Party>, entry: Entry) {
-  require follows_plan_rules(parties, before.parties, before.without_repeats(entry))
-  require before.compare_relayed_plan(entry) is not :different(_)
-  claim if entry.event is :message(message) and message.via is not none {
-    every name: Text {
-      keeps_plan_from(parties, before.parties, name, message.heard)
-        or (message.change is some(:split(party)) and party.name == name)
-    }
+spec fn Expedition.has_different_plan(self, entry: Entry) -> Bool {
+  any i, change in entry.changes() {
+    @compare_relayed_plan(entry, @new_changes(entry, entry.changes()[..i]), change) is :different
   }
+}
+
+spec fn Expedition.has_only_repeats(self, entry: Entry) -> Bool {
+  every change in entry.changes() { @compare_relayed_plan(entry, [], change) is :same }
 }
 
 spec fn follows_mention_rules(mentions: Mentions, before: Mentions, entry: Entry) -> Bool {
@@ -293,22 +300,24 @@ fn note_mentions(edit mentions: Mentions, entry: Entry) {
   mentions.extend(message.who.map(name => (name, message.heard)))
 }
 
-fn note_moves(edit last_moves: Map<Text, Moment>, entry: Entry) {
-  who = match entry.change() {
-    some(:split(party)) => party.who
-    some(:join(who, _)) => who
-    else => return
-  }
+fn note_moves(edit last_moves: Map<Text, Moment>, changes: [Change], time: Moment) {
+  for change in changes {
+    who = match change {
+      :split(party) => party.who
+      :join(who, _) => who
+      :plan(_, _) | :dead_zone(_, _) | :report(_) => continue
+    }
 
-  // A move is refused if one of its names has a later one, so none of these times goes back.
-  for name in who { last_moves[name] = entry.happened() }
+    // A move is refused if one of its names has a later one, so none of these times goes back.
+    for name in who { last_moves[name] = time }
+  }
 }
 
 spec fn Expedition.is_sound_message(self, entry: Entry) -> Bool {
   entry.at >= @latest
     and entry.event is :message(message)
     and message.heard <= entry.at
-    and (message.change is none or @compare_relayed_plan(entry) is :same)
+    and @has_only_repeats(entry)
     and @were_in_field(message.who, message.heard)
 }
 
@@ -340,14 +349,16 @@ spec fn Expedition.were_in_field(self, who: Who, time: Moment) -> Bool {
 fn update(
   edit person: Person,
   entry: Entry,
+  changes: [Change],
   parties: Map<Text, Party>,
   early: Wait,
   old_parties: ProofOnly<Map<Text, Party>>,
 ) {
+  proved require changes == entry.changes()
   proved require person.can_take(entry) and is_clear_of(person, entry)
   proved require follows_plan_rules(parties, old_parties, entry)
   proved require every _, party in parties { party.is_known_by(entry.at) }
-  proved require always_has_plan(person, old_parties) and joins_real_party(entry, old_parties)
+  proved require always_has_plan(person, old_parties)
   proved require is_never_late(person, old_parties, early)
   proved require is_never_early(person, old_parties, early, entry.at)
     or has_missed(person, entry.at)
@@ -368,7 +379,7 @@ fn update(
       and has_missed(person, entry.at))
 
   spec before = person
-  person.apply(entry, parties, early)
+  person.apply(entry, changes, parties, early)
   proof if not before.has_word_in(entry) and not entry.changes_plans() {
     bystander_owes_the_same(before, person, old_parties, parties, early, entry)
   }
@@ -378,20 +389,21 @@ fn update(
   }
 }
 
-fn note_plans(edit parties: Map<Text, Party>, entry: Entry) {
-  proved require entry.happened() <= entry.at
+fn note_plans(edit parties: Map<Text, Party>, entry: Entry, changes: [Change]) {
+  proved require entry.happened() <= entry.at and changes == entry.changes()
   proved require every _, party in parties { party.is_known_by(entry.at) }
   claim every _, party in parties { party.is_known_by(entry.at) }
   claim follows_plan_rules(parties, old parties, entry)
 
   at = entry.happened()
   if entry.event is :depart(party) { form(edit parties, party, at) }
-  change = entry.change() else return
-  match change {
-    :plan(name, plan) => parties[name].change_plan(plan, at)
-    :dead_zone(name, zone) => parties[name].declare(zone, at)
-    :split(party) => form(edit parties, party, at)
-    :join(_, _) | :report(_) => {}
+  for change in changes {
+    match change {
+      :plan(name, plan) => parties[name].change_plan(plan, at)
+      :dead_zone(name, zone) => parties[name].declare(zone, at)
+      :split(party) => form(edit parties, party, at)
+      :join(_, _) | :report(_) => {}
+    }
   }
 }
 
@@ -403,71 +415,89 @@ fn form(edit parties: Map<Text, Party>, new: NewParty, at: Moment) {
   }
 }
 
+// Checks all of an entry but its changes.
 fn Expedition.check(self, entry: Entry) {
   claim if succeeds { entry.at >= @latest and entry.happened() <= entry.at }
   claim if succeeds and entry.event is :arrive(names) { @are_new(names) }
-  claim if succeeds { joins_real_party(entry, @parties) }
   claim if @is_sound_message(entry) or @is_sound_report(entry) { succeeds }
-  claim if @compare_relayed_plan(entry) is :different(_) { fails }
-  claim if succeeds and entry.change() is some(:split(party)) {
-    every person in @people { person.place_at(entry.happened()) != :party(party.name) }
-  }
-
   claim if succeeds {
-    every person in @people { person.can_take(entry) and is_clear_of(person, entry) }
+    every person in @people { is_clear_of(person, entry) }
   }
 
   if entry.at < @latest { fail Refusal.out_of_order }
   time = entry.happened()
   if time > entry.at { fail Refusal.heard_in_future }
 
+  unchanged = Draft(time)
   match entry.event {
     :arrive(names) => @check_newcomers(names)
     :depart(party) => {
-      @check_names(party.who, time)
-      @check_new_party(party, time)
+      @check_names(party.who, unchanged)
+      @check_new_party(party, unchanged)
       for person in @people {
         if person.is_among(party.who, time) and person.place() is not :camp {
           fail Refusal.not_at_camp(person.name)
         }
       }
     }
-    :message(message) => @check_in_field(message.who, time)
-    :come_back(who) => @check_in_field(who, time)
+    :message(message) => @check_in_field(message.who, unchanged)
+    :come_back(who) => @check_in_field(who, unchanged)
     :done(stage, who) => {
       @check_stage(stage)
-      @check_names(who, time)
+      @check_names(who, unchanged)
     }
     :stand_down(names) => @check_hurt(names)
     :change(_) | :weather(_) => {}
   }
-
-  match @compare_relayed_plan(entry) {
-    :nothing_to_compare => if entry.change() is some(change) { @check_change(change, time) }
-    :same => {}
-    :different(party) => fail Refusal.different_plan(party)
-  }
 }
 
-fn Expedition.check_change(self, change: Change, time: Moment) {
+// Checks each change as if those before it had been made, and returns those that are to be. That
+// leaves out a relay's repeat of a plan, which would drop that plan's dead zones.
+fn Expedition.check_changes(self, entry: Entry) -> List<Change> {
+  claim if succeeds { result == @new_changes(entry, entry.changes()) }
+  claim if @is_sound_message(entry) or @is_sound_report(entry) { succeeds }
+  claim if @has_different_plan(entry) { fails }
+
+  var draft = Draft(entry.happened()), made = List<Change>()
+  for change in entry.changes() {
+    if change is :plan(party, plan)
+        and entry.is_relay()
+        and draft.plan_of(party, @parties) is some(standing) {
+      if plan.is_same_as(standing) { continue }
+      fail Refusal.different_plan(party)
+    }
+
+    @check_change(change, draft)
+    draft.add(change, @people)
+    made.push(change)
+  }
+
+  made
+}
+
+fn Expedition.check_change(self, change: Change, draft: Draft) {
+  time = draft.time
   match change {
     :plan(party, plan) => {
-      @check_party(party, time)
+      @check_party(party, draft)
       if not plan.is_ahead_of(time) { fail Refusal.plan_in_past }
     }
     :dead_zone(party, zone) => {
-      @check_party(party, time)
+      @check_party(party, draft)
       if zone.until <= max(zone.from, time) { fail Refusal.bad_dead_zone }
     }
     :split(party) => {
-      @check_movers(party.who, time)
-      @check_new_party(party, time)
+      @check_movers(party.who, draft)
+      @check_new_party(party, draft)
       @check_not_moved_after(party.name, time)
     }
     :join(who, party) => {
-      @check_movers(who, time)
-      @check_party(party, time)
-      if @parties[party].formed() > time { fail Refusal.newer_news(party) }
+      @check_movers(who, draft)
+      @check_party(party, draft)
+      if not draft.has_formed(party) and @parties[party].formed() > time {
+        fail Refusal.newer_news(party)
+      }
+
       @check_not_moved_after(party, time)
     }
     :report(report) => @check_report(report, time)
@@ -491,7 +521,7 @@ fn Expedition.check_report(self, report: Report, time: Moment) {
   @check_stage(report.stage)
   if report.note.is_blank() { fail Refusal.no_note }
   @check_people(report.who)
-  @check_in_field(report.who, time)
+  @check_in_field(report.who, Draft(time))
   for person in @people {
     if not report.who.has(person.name) { continue }
     if person.has_returned_after(time) { fail Refusal.returned_since(person.name) }
@@ -521,21 +551,22 @@ fn Expedition.check_people(self, names: [Text]) {
 
 // A relayed move can't go in under later news of the same person. A check-in from their old party
 // may have counted them when they had already gone, and only the keeper can tell.
-fn Expedition.check_movers(self, who: Who, time: Moment) {
+fn Expedition.check_movers(self, who: Who, draft: Draft) {
   claim if succeeds {
     every person in @people {
-      if person.is_named(who, time) { person.is_known_by(time) }
+      if draft.is_among(person, who) { person.is_known_by(draft.time) }
     }
   }
 
-  @check_in_field(who, time)
+  time = draft.time
+  @check_in_field(who, draft)
   for person in @people {
-    if not person.is_among(who, time) { continue }
+    if not draft.is_among(person, who) { continue }
     if person.has_news_after(time) { fail Refusal.newer_news(person.name) }
 
     // A later join says where they are, even if camp had them in that party already.
     @check_not_moved_after(person.name, time)
-    if person.party_at(time) is some(party) { @check_not_moved_after(party, time) }
+    if draft.party_of(person) is some(party) { @check_not_moved_after(party, time) }
   }
 }
 
@@ -563,46 +594,46 @@ fn Expedition.check_newcomers(self, names: [Text]) {
   }
 }
 
-fn Expedition.check_names(self, who: Who, time: Moment) {
+fn Expedition.check_names(self, who: Who, draft: Draft) {
   if who.is_empty() { fail Refusal.nobody_named }
   for name in who {
-    if not @has_person(name) { @check_party(name, time) }
+    if not @has_person(name) { @check_party(name, draft) }
   }
 }
 
-fn Expedition.check_party(self, name: Str, time: Moment) {
-  claim succeeds == any person in @people { person.place_at(time) == :party(name) }
+fn Expedition.check_party(self, name: Str, draft: Draft) {
+  claim succeeds == any person in @people { draft.party_of(person) == name }
 
-  if not @parties.has(name) { fail Refusal.unknown(name) }
-  if not @people.any(person => person.party_at(time) == name) { fail Refusal.empty_party(name) }
+  if not @parties.has(name) and not draft.has_formed(name) { fail Refusal.unknown(name) }
+  if not @people.any(person => draft.party_of(person) == name) { fail Refusal.empty_party(name) }
 }
 
-fn Expedition.check_in_field(self, who: Who, time: Moment) {
-  claim if @were_in_field(who, time) { succeeds }
+fn Expedition.check_in_field(self, who: Who, draft: Draft) {
+  claim if draft == Draft(draft.time) and @were_in_field(who, draft.time) { succeeds }
   claim if succeeds {
     every person in @people {
-      if who.has(person.name) { person.place_at(time) is :party(_) }
+      if who.has(person.name) { draft.party_of(person) is not none }
     }
   }
 
-  @check_names(who, time)
+  @check_names(who, draft)
   for person in @people {
-    if who.has(person.name) and person.party_at(time) is none {
+    if who.has(person.name) and draft.party_of(person) is none {
       fail Refusal.not_in_field(person.name)
     }
   }
 }
 
-fn Expedition.check_new_party(self, party: NewParty, time: Moment) {
+fn Expedition.check_new_party(self, party: NewParty, draft: Draft) {
   claim if succeeds {
-    every person in @people { not person.has_been_in(party.name, time) }
+    every person in @people { not draft.has_been_in(person, party.name) }
   }
 
-  if @has_person(party.name) or @people.any(person => person.has_been_in(party.name, time)) {
+  if @has_person(party.name) or @people.any(person => draft.has_been_in(person, party.name)) {
     fail Refusal.name_taken(party.name)
   }
 
-  if not party.plan.is_ahead_of(time) { fail Refusal.plan_in_past }
+  if not party.plan.is_ahead_of(draft.time) { fail Refusal.plan_in_past }
 }
 
 pub data Alert {

@@ -25,8 +25,8 @@ fn Expedition.check_in(edit self, time: Moment, who: Who) {
   @enter(time, :message(Message { who, heard: time }))
 }
 
-fn Expedition.relay(edit self, time: Moment, who: Who, heard: Moment, change: Change? = none) {
-  @enter(time, :message(Message { who, heard, via: "Refugio", change }))
+fn Expedition.relay(edit self, time: Moment, who: Who, heard: Moment, changes: List<Change> = []) {
+  @enter(time, :message(Message { who, heard, via: "Refugio", changes }))
 }
 
 // Each person's level, with - for someone who's accounted for.
@@ -189,18 +189,18 @@ test "someone who's split off and put back at once shares the party's later dead
 
 test "a dead zone that's relayed late clears only those who were heard declaring it" {
   var camp = summit_day()
-  camp.relay(at(13), ["Ana"], at(10), dead_zone(at(11), at(14)))
+  camp.relay(at(13), ["Ana"], at(10), [dead_zone(at(11), at(14))])
   expect camp.levels(at(13)) == "-11-"
 }
 
 test "a repeat of someone's last contact isn't word of them" {
   var camp = summit_day()
   camp.check_in(at(8), ["Summit"])
-  camp.relay(at(17), ["Ana", "Ben"], at(9), dead_zone(at(10), at(20)))
+  camp.relay(at(17), ["Ana", "Ben"], at(9), [dead_zone(at(10), at(20))])
   expect camp.levels(at(17)) == "--2-"
 
-  change = each<Change?>(none, dead_zone(at(10), at(20)), :plan("Summit", calling_at([])))
-  camp.relay(at(17, 10), ["Summit"], at(8), change)
+  changes = each<List<Change>>([], [dead_zone(at(10), at(20))], [:plan("Summit", calling_at([]))])
+  camp.relay(at(17, 10), ["Summit"], at(8), changes)
   expect camp.levels(at(17, 10)) == "--2-"
   expect camp.statuses(at(17, 10))[2].last_contact == Contact { heard: at(8) }
 }
@@ -209,10 +209,10 @@ test "a repeat of a party's contact doesn't clear someone who was put in it afte
   var camp = summit_day()
   camp.enter(at(8), :change(carla_splits_off(at(10))))
   rejoin = Change.join(["Carla"], "Summit")
-  camp.relay(at(15), ["Summit"], at(14), rejoin)
+  camp.relay(at(15), ["Summit"], at(14), [rejoin])
   expect camp.levels(at(15)) == "--2-"
 
-  camp.relay(at(15, 30), ["Summit"], at(14), each<Change?>(none, rejoin))
+  camp.relay(at(15, 30), ["Summit"], at(14), each<List<Change>>([], [rejoin]))
   expect camp.levels(at(15, 30)) == "--2-"
 
   camp.relay(at(16), ["Summit", "Carla"], at(14))
@@ -222,13 +222,13 @@ test "a repeat of a party's contact doesn't clear someone who was put in it afte
 test "a second check-in in the same minute can still report a new plan" {
   var camp = summit_day()
   camp.check_in(at(8), ["Summit"])
-  camp.relay(at(8), ["Summit"], at(8), :plan("Summit", calling_at([at(20)])))
+  camp.relay(at(8), ["Summit"], at(8), [:plan("Summit", calling_at([at(20)]))])
   expect camp.levels(at(20)) == "----"
 }
 
 test "a relayed split counts from when it was heard" {
   var camp = summit_day()
-  camp.relay(at(15), ["Summit"], at(12), carla_splits_off(at(14)))
+  camp.relay(at(15), ["Summit"], at(12), [carla_splits_off(at(14))])
   expect camp.levels(at(15)) == "--1-"
   expect camp.statuses(at(15))[2].last_contact.heard == at(12)
 }
@@ -236,21 +236,23 @@ test "a relayed split counts from when it was heard" {
 test "a relayed split keeps what they owed then, but not a plan that came after they had left" {
   var camp = summit_day()
   camp.enter(at(10), :change(:plan("Summit", calling_at([at(11)]))))
-  camp.relay(at(10, 30), ["Ana"], at(9), carla_splits_off(at(20)))
+  camp.relay(at(10, 30), ["Ana"], at(9), [carla_splits_off(at(20))])
   expect camp.statuses(at(11)).map(each => each.promise?.due) == [at(11), at(11), at(12), none]
 }
 
 test "a relayed split is refused if its people have been counted since" {
   var camp = summit_day()
   camp.check_in(at(13), ["Summit"])
-  expect camp.relay(at(15), ["Ana"], at(12), carla_splits_off(at(14))) fails :newer_news("Carla")
+  expect camp.relay(at(15), ["Ana"], at(12), [carla_splits_off(at(14))]) fails :newer_news("Carla")
 }
 
 test "a relayed split is refused if its people have been put back in the party since" {
   var camp = summit_day()
   name = each("Carla", "Summit")
-  camp.relay(at(11), ["Ana"], at(11), :join([name], "Summit"))
-  expect camp.relay(at(11, 30), ["Carla"], at(8), carla_splits_off(at(20))) fails :newer_news(name)
+  camp.relay(at(11), ["Ana"], at(11), [:join([name], "Summit")])
+  expect camp.relay(at(11, 30), ["Carla"], at(8), [carla_splits_off(at(20))]) fails :newer_news(
+    name
+  )
 }
 
 test "a relayed join is refused if the whole party has moved on since" {
@@ -259,14 +261,14 @@ test "a relayed join is refused if the whole party has moved on since" {
   col = NewParty { who: ["Summit"], name: "Col", plan: calling_at([at(12)]) }
   camp.enter(at(11), :change(:split(col)))
   rejoin = Change.join(["Carla"], "Summit")
-  expect camp.relay(at(11, 30), ["Carla"], at(10), rejoin) fails :newer_news("Summit")
+  expect camp.relay(at(11, 30), ["Carla"], at(10), [rejoin]) fails :newer_news("Summit")
 }
 
 test "someone who joined a party, and wasn't seen to return with it, is still in the field" {
   var camp = summit_day()
   camp.enter(at(8), :change(carla_splits_off(at(20))))
   camp.enter(at(11), :come_back(["Summit"]))
-  camp.relay(at(11, 30), ["Carla"], at(10), :join(["Carla"], "Summit"))
+  camp.relay(at(11, 30), ["Carla"], at(10), [:join(["Carla"], "Summit")])
   expect camp.levels(at(13)) == "--1-"
 }
 
@@ -275,10 +277,10 @@ test "a relayed move can't mix up two parties that had the same name" {
   valley = NewParty { who: ["Dev"], name: "Valley", plan: calling_at([]) }
   camp.enter(at(9), :depart(valley))
   camp.enter(at(10), :come_back(["Dev"]))
-  expect camp.relay(at(11), ["Ana"], at(8), carla_splits_off(at(14))) fails :name_taken("Valley")
+  expect camp.relay(at(11), ["Ana"], at(8), [carla_splits_off(at(14))]) fails :name_taken("Valley")
 
   camp.enter(at(11), :depart(valley))
-  expect camp.relay(at(12), ["Ana"], at(9), :join(["Ana"], "Valley")) fails :newer_news("Valley")
+  expect camp.relay(at(12), ["Ana"], at(9), [:join(["Ana"], "Valley")]) fails :newer_news("Valley")
 }
 
 test "a relayed party takes nothing over from a later one that had its name but no members" {
@@ -287,7 +289,7 @@ test "a relayed party takes nothing over from a later one that had its name but 
   camp.enter(at(10), :change(:split(NewParty { who: ["Ben"], name: "Valley", plan })))
   camp.enter(at(10), :change(:join(["Ben"], "Summit")))
 
-  camp.relay(at(11), ["Carla"], at(9), carla_splits_off(at(14)))
+  camp.relay(at(11), ["Carla"], at(9), [carla_splits_off(at(14))])
   camp.check_in(at(12), ["Valley"])
   expect camp.statuses(at(12))[2].promise == Promise { promised: at(14), due: at(14) }
   expect camp.route("Valley") is none
@@ -341,7 +343,7 @@ test "an action for a party doesn't count for someone who turns out to have left
   camp.enter(at(13), :done("call", ["Carla"]))
   camp.enter(at(16), :done("call", ["Summit"]))
   camp.enter(at(16), :done("search", ["Summit"]))
-  camp.relay(at(17), ["Summit"], at(9), carla_splits_off(at(12)))
+  camp.relay(at(17), ["Summit"], at(9), [carla_splits_off(at(12))])
   expect camp.actions(0, at(17)) == ([], none)
   expect camp.actions(2, at(17)) == (["search"], none)
 }
@@ -386,14 +388,14 @@ test "a report has to be of people who were out, and haven't come back" {
 
   camp.enter(at(9), :come_back(["Ben"]))
   camp.enter(at(9), :depart(NewParty { who: ["Ben"], name: "Lake", plan: calling_at([]) }))
-  expect camp.relay(at(10), ["Ana"], at(8), hurt("call", ["Ben"])) fails :returned_since("Ben")
+  expect camp.relay(at(10), ["Ana"], at(8), [hurt("call", ["Ben"])]) fails :returned_since("Ben")
 }
 
 test "an action for a party doesn't answer the report of someone who turns out to have left it" {
   var camp = summit_day()
   camp.enter(at(9), :change(hurt("search", ["Carla"])))
   camp.enter(at(10), :done("search", ["Summit"]))
-  camp.relay(at(11), ["Ana"], at(8), carla_splits_off(at(20)))
+  camp.relay(at(11), ["Ana"], at(8), [carla_splits_off(at(20))])
   expect camp.actions(2, at(11)) == (["search"], none)
 }
 
@@ -414,7 +416,7 @@ fn missing(stage: Text, who: Who) -> Change {
 test "being heard between two missing reports ends just the earlier" {
   var camp = summit_day()
   camp.enter(at(10), :change(missing("call", ["Carla"])))
-  camp.relay(at(11), ["Ana"], at(8), missing("search", ["Carla"]))
+  camp.relay(at(11), ["Ana"], at(8), [missing("search", ["Carla"])])
   expect camp.levels(at(11)) == "--2-" and camp.statuses(at(11))[2].alert?.overdue_since == at(8)
 
   camp.relay(at(11), ["Carla"], at(9))
@@ -431,15 +433,67 @@ test "a party that was heard before someone went missing still accounts for them
 test "a missing report doesn't take back a contact from its own minute" {
   var camp = summit_day()
   camp.check_in(at(9), ["Summit"])
-  camp.relay(each(at(9), at(10)), ["Ana"], at(9), missing("call", ["Carla"]))
+  camp.relay(each(at(9), at(10)), ["Ana"], at(9), [missing("call", ["Carla"])])
   expect camp.statuses(at(10))[2].last_contact.heard == at(9) and camp.levels(at(10)) == "--1-"
 }
 
 test "an action counts for someone who's missing if it's on a later line than any report" {
   var camp = summit_day()
   camp.enter(at(9), :done("call", ["Carla"]))
-  camp.relay(at(9), ["Ana"], at(8), missing("call", ["Carla"]))
+  camp.relay(at(9), ["Ana"], at(8), [missing("call", ["Carla"])])
   camp.enter(at(9), :done("search", ["Summit"]))
   camp.enter(at(9), :change(missing("search", ["Carla"])))
   expect camp.actions(2, at(9)) == (["call"], none)
+}
+
+fn hourly() -> Change { :plan("Summit", Plan { longest_silence: 1h }) }
+
+test "a contact that a later change in the message excuses was never missed" {
+  var camp = summit_day()
+
+  // Those whom it doesn't account for still owe the old plan's call at 12:00, and nothing sooner.
+  camp.relay(at(11), ["Ana"], at(8), [hourly(), dead_zone(at(9), at(14))])
+  expect camp.statuses(at(11)).map(each => each.promise?.due) == [at(14), at(12), at(12), none]
+}
+
+test "a party's name in a change means who the changes before it have left there" {
+  var camp = summit_day()
+  camp.relay(at(9), ["Summit"], at(8), [carla_splits_off(at(20)), :join(["Summit"], "Valley")])
+  expect camp.statuses(at(9))[..3].all(each => each.place == :party("Valley"))
+  expect camp.levels(at(20)) == "----"
+}
+
+test "if any change is refused, none is made" {
+  var camp = summit_day()
+  changes: List<Change> = [
+    carla_splits_off(at(9)),
+    hurt("call", ["Ben"]),
+    :join(["Summit"], "Valley"),
+  ]
+  expect camp.relay(at(9), ["Summit"], at(8), changes + [hourly()]) fails :empty_party("Summit")
+  expect camp == summit_day()
+}
+
+test "a message can't be from a party that it forms" {
+  var camp = summit_day()
+  expect camp.relay(at(9), ["Valley"], at(8), [carla_splits_off(at(20))]) fails :unknown("Valley")
+}
+
+test "a second plan corrects the first in a check-in, and can only repeat it in a relay" {
+  var camp = summit_day()
+  changes: List<Change> = [:plan("Summit", calling_at([])), hourly()]
+  expect camp.relay(at(8), ["Summit"], at(8), changes) fails :different_plan("Summit")
+  if each(false, true) {
+    camp.relay(at(8), ["Summit"], at(8), [hourly(), hourly()])
+  } else {
+    camp.enter(at(8), :message(Message { who: ["Summit"], heard: at(8), changes }))
+  }
+
+  expect camp.statuses(at(8))[0].promise == Promise { promised: at(9), due: at(9) }
+}
+
+test "a party's name doesn't account for someone whom any of the changes reports missing" {
+  var camp = summit_day()
+  camp.relay(at(9), ["Summit"], at(8), [carla_splits_off(at(20)), missing("call", ["Carla"])])
+  expect camp.statuses(at(9)).map(each => each.last_contact.heard) == [at(8), at(8), at(7), at(6)]
 }

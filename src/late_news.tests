@@ -48,16 +48,19 @@ fn Hindsight.move(edit self, who: Who, to: Place) {
 fn Hindsight.new(entries: [Entry]) -> Hindsight {
   var known = Hindsight {}
   for entry in entries.sorted_by(each => each.happened()) {
-    match (entry.event, entry.change()) {
-      (:arrive(names), _) => for name in names { known.places[name] = :camp }
-      (:depart(party), _) => known.move(party.who, :party(party.name))
-      (_, some(:split(party))) => known.move(party.who, :party(party.name))
-      (_, some(:join(who, party))) => known.move(who, :party(party))
-      (:come_back(who), _) => known.move(who, :camp)
-      (:done(stage, who), _) => for person, place in known.places {
+    match entry.event {
+      :arrive(names) => for name in names { known.places[name] = :camp }
+      :depart(party) => known.move(party.who, :party(party.name))
+      :come_back(who) => known.move(who, :camp)
+      :done(stage, who) => for person, place in known.places {
         if is_named(who, person, place) { known.actions[(stage, person)] = entry.at }
       }
       else => {}
+    }
+
+    for change in entry.changes() {
+      if change is :split(party) { known.move(party.who, :party(party.name)) }
+      if change is :join(who, party) { known.move(who, :party(party)) }
     }
   }
 
@@ -87,7 +90,12 @@ fn any_event(edit rng: random.Rng, now: Int) -> Event {
     1..=3 => :depart(party)
     4..=6 => :change(change)
     7..=9 => :done(stages[rng.below(stages.size)].name, who)
-    else => :message(Message { who: [people[rng.below(people.size)]], heard, via: "Hut", change })
+    else => :message(Message {
+      who: [people[rng.below(people.size)]],
+      heard,
+      via: "Hut",
+      changes: [change],
+    })
   }
 }
 

@@ -173,7 +173,7 @@ fn Words.event(edit self, at: Moment) -> Event {
   }
 
   if @skip("checkin") {
-    return :message(Message { who: @names(), heard: at, change: @reported_change() })
+    return :message(Message { who: @names(), heard: at, changes: @reported_changes() })
   }
 
   if @skip("relay") {
@@ -181,15 +181,15 @@ fn Words.event(edit self, at: Moment) -> Event {
     @keyword("heard")
     heard = @time()
     @keyword("via")
-    return :message(Message { who, heard, via: @name(), change: @reported_change() })
+    return :message(Message { who, heard, via: @name(), changes: @reported_changes() })
   }
 
   :change(@change() else fail @expected("an entry, such as checkin, relay, depart or return"))
 }
 
-fn Words.reported_change(edit self) -> Change? {
-  if not @skip(";") { return none }
-  @change() else fail @expected("plan, deadzone, split, join, missing or hurt")
+fn Words.reported_changes(edit self) -> List<Change> {
+  if not @skip(";") { return [] }
+  [@change() else fail @expected("plan, deadzone, split, join, missing or hurt")]
 }
 
 fn Words.change(edit self) -> Change? {

@@ -56,7 +56,7 @@ test "each other kind of entry" {
 test "a message can report a change" {
   change = Change.dead_zone("Summit", DeadZone { from: at(11), until: at(14) })
   expect event("relay Ana heard 10:30 via Refugio; deadzone Summit 11:00 to 14:00")
-    == :message(Message { who: ["Ana"], heard: at(10, 30), via: "Refugio", change })
+    == :message(Message { who: ["Ana"], heard: at(10, 30), via: "Refugio", changes: [change] })
 }
 
 test "the words for reports can still be names" {

@@ -48,6 +48,7 @@ fn Walker.is_done_after(self, stage: Stage, concern: Concern) -> Bool {
 }
 
 // Things are ordered by their tick, and within one tick by the line of the log that they're on.
+// Each of a message's changes is counted as a line.
 type Order = (Int, Int)
 
 data Agreement { agreed: Order, plan: Plan }
@@ -91,8 +92,8 @@ fn Model.was_mentioned(self, name: Text, heard: Int) -> Bool {
 }
 
 // For a relay that reports a plan, returns the one that stands for that minute, if there is one.
-fn Model.standing_plan(self, message: Message) -> Plan? {
-  (some(_), some(:plan(party, _))) = (message.via, message.change) else return none
+fn Model.standing_plan(self, message: Message, change: Change) -> Plan? {
+  (some(_), :plan(party, _)) = (message.via, change) else return none
   heard = tick(message.heard)
   group = try @groups.last_where(each => each.name == party and each.formed <= heard)
   (try group.agreements.last_where(each => each.agreed.0 == heard)).plan
@@ -104,12 +105,10 @@ fn tidied(plan: Plan) -> Plan {
   Plan { ..plan, calls }
 }
 
-// Returns the change that a message counts as reporting.
-fn Model.change_in(self, message: Message) -> Change? {
-  is_repeat = message.change is some(:plan(_, plan))
-    and @standing_plan(message) is some(standing)
+fn Model.is_repeat(self, message: Message, change: Change) -> Bool {
+  change is :plan(_, plan)
+    and @standing_plan(message, change) is some(standing)
     and tidied(plan) == tidied(standing)
-  if is_repeat { none } else { message.change }
 }
 
 fn Model.move(edit self, who: Who, place: Str, from: Int) {
@@ -177,6 +176,7 @@ fn Model.first_promise(self, walker: Walker, now: Int) -> Promise? {
 }
 
 fn Model.change(edit self, change: Change, at: Int) {
+  @lines += 1
   order: Order = (at, @lines)
   match change {
     :plan(party, plan) => {
@@ -225,7 +225,10 @@ fn Model.record(edit self, event: Event, now: Int) {
       (heard, via) = (tick(message.heard), message.via)
       fresh = message.who.filter(name => not @was_mentioned(name, heard))
       accounted = @named(fresh, heard)
-      if @change_in(message) is some(change) { @change(change, heard) }
+      for change in message.changes {
+        if not @is_repeat(message, change) { @change(change, heard) }
+      }
+
       for edit walker in @walkers {
         for edit concern in walker.concerns {
           if not concern.stands or concern.report.kind is :hurt { continue }
@@ -287,11 +290,11 @@ fn Model.field_faults(self, who: Who, at: Int) -> List<Refusal> {
 
 fn Model.later_move_faults(self, name: Text, at: Int) -> List<Refusal> {
   is_moved = @accepted.any(
-    entry => tick(entry.happened()) > at and match entry.change() {
-      some(:split(party)) => party.who.has(name)
-      some(:join(who, _)) => who.has(name)
+    entry => tick(entry.happened()) > at and entry.changes().any(change => match change {
+      :split(party) => party.who.has(name)
+      :join(who, _) => who.has(name)
       else => false
-    }
+    })
   )
 
   if is_moved { [:newer_news(name)] } else { [] }
@@ -373,6 +376,25 @@ fn Model.change_faults(self, change: Change, at: Int) -> List<Refusal> {
   }
 }
 
+// Makes a message's changes to a copy, one by one, as far as the first that has a fault.
+fn Model.reported_faults(self, message: Message) -> List<Refusal> {
+  if message.changes.is_empty() { return [] }
+  heard = tick(message.heard)
+  var trial = copy self
+  for change in message.changes {
+    if trial.is_repeat(message, change) { continue }
+    var faults = trial.change_faults(change, heard)
+    if change is :plan(party, _) and trial.standing_plan(message, change) is not none {
+      faults.push(:different_plan(party))
+    }
+
+    if not faults.is_empty() { return faults }
+    trial.change(change, heard)
+  }
+
+  []
+}
+
 fn Model.faults(self, event: Event, now: Int) -> List<Refusal> {
   if now < @latest { return [:out_of_order] }
   match event {
@@ -393,14 +415,7 @@ fn Model.faults(self, event: Event, now: Int) -> List<Refusal> {
     :message(message) => {
       heard = tick(message.heard)
       if heard > now { return [:heard_in_future] }
-      var faults = @field_faults(message.who, heard)
-      change = @change_in(message) else return faults
-      faults.append(@change_faults(change, heard))
-      if change is :plan(party, _) and @standing_plan(message) is not none {
-        faults.push(:different_plan(party))
-      }
-
-      faults
+      @field_faults(message.who, heard) + @reported_faults(message)
     }
     :change(change) => @change_faults(change, now)
     :come_back(who) => @field_faults(who, now)
@@ -569,7 +584,7 @@ fn any_event(edit rng: random.Rng, now: Int) -> Event {
     3 => :weather(Weather.all[rng.below(3)])
     4 => :done(any_stage(edit rng), who)
     5 | 6 => :message(message)
-    7 | 8 => :message(Message { ..message, change: any_change(edit rng, heard) })
+    7 | 8 => :message(Message { ..message, changes: [any_change(edit rng, heard)] })
     else => :change(any_change(edit rng, now))
   }
 }
@@ -591,23 +606,54 @@ fn any_second_report(edit rng: random.Rng, model: Model, now: Int) -> Event? {
 
   via: Text? = if heard == now and rng.below(2) == 0 { none } else { "Hut" }
   change = Change.plan(group.name, plan)
-  :message(Message { who: any_who(edit rng), heard: moment(heard), via, change })
+  :message(Message { who: any_who(edit rng), heard: moment(heard), via, changes: [change] })
+}
+
+fn any_reported(edit rng: random.Rng) -> Who {
+  if rng.below(2) == 0 { any_who(edit rng) } else { [any_person(edit rng)] }
+}
+
+fn any_report(edit rng: random.Rng, who: Who) -> Change {
+  note: Text = if is_slip(edit rng) { " ".repeat(rng.below(2)) } else { "note {rng.below(100)}" }
+  kind = ReportKind.all[rng.below(2)]
+  :report(Report { kind, stage: any_stage(edit rng), who, note })
 }
 
 // A report, by itself or in a message, or what camp does about one.
 fn any_trouble(edit rng: random.Rng, now: Int) -> Event {
-  who: Who = if rng.below(2) == 0 { any_who(edit rng) } else { [any_person(edit rng)] }
-  note: Text = if is_slip(edit rng) { " ".repeat(rng.below(2)) } else { "note {rng.below(100)}" }
-  kind = ReportKind.all[rng.below(2)]
-  change = Change.report(Report { kind, stage: any_stage(edit rng), who, note })
+  who = any_reported(edit rng)
+  change = any_report(edit rng, who)
   heard = max(now - rng.below(2) * rng.below(10), 0)
   via: Text? = if heard == now and rng.below(2) == 0 { none } else { "Hut" }
   match rng.below(6) {
     0 => :change(change)
-    1 | 2 => :message(Message { who: any_who(edit rng), heard: moment(heard), via, change })
+    1 | 2 =>
+      :message(Message { who: any_who(edit rng), heard: moment(heard), via, changes: [change] })
     3 => :stand_down(who)
     else => :done(any_stage(edit rng), who)
   }
+}
+
+// A message with several changes. Few would be accepted if they were drawn blindly, so one that the
+// model finds at fault is seldom kept.
+fn any_long_message(edit rng: random.Rng, model: Model, now: Int) -> Event {
+  heard = max(now - rng.below(2) * rng.below(10), 0)
+  via: Text? = if heard == now and rng.below(2) == 0 { none } else { "Hut" }
+  var message = Message { who: any_who(edit rng), heard: moment(heard), via }
+  for _ in 0..rng.below(16) {
+    change = match rng.below(12) {
+      0 => any_report(edit rng, any_reported(edit rng))
+      1 if rng.choice(message.changes) is some(earlier) => earlier
+      else => any_change(edit rng, heard)
+    }
+
+    message.changes.push(change)
+    if not model.reported_faults(message).is_empty() and not is_slip(edit rng) {
+      _ = message.changes.pop()
+    }
+  }
+
+  :message(message)
 }
 
 // Gives an entry to both. They have to agree on whether it's refused, and on why.
@@ -632,7 +678,12 @@ pub data Day {
   routes: List<Routes>,
 }
 
-pub fn play(seed: u64, entries_per_tick: Int, has_reports: Bool = false) -> Day {
+pub fn play(
+  seed: u64,
+  entries_per_tick: Int,
+  has_reports: Bool = false,
+  has_long_messages: Bool = false,
+) -> Day {
   var rng = random.new(seed), model = Model { early: [0, 2, 2, 6][rng.below(4)] }
   var camp = Expedition(Table(stages), 1m * model.early), statuses = List<List<Status>>()
   var routes = List<Routes>()
@@ -653,6 +704,11 @@ pub fn play(seed: u64, entries_per_tick: Int, has_reports: Bool = false) -> Day 
         enter(edit camp, edit model, any_trouble(edit rng, now), now)
         model.compare(camp, now)
       }
+
+      if has_long_messages and rng.below(2) == 0 {
+        enter(edit camp, edit model, any_long_message(edit rng, model, now), now)
+        model.compare(camp, now)
+      }
     }
 
     statuses.push(model.statuses(now))
@@ -668,4 +724,8 @@ test "quiet days and busy ones match the model" (seed: u64) {
 
 test "so do days on which people are reported" (seed: u64) {
   for entries_per_tick in [1, 3, 8] { _ = play(seed, entries_per_tick, has_reports: true) }
+}
+
+test "so do days on which a message has several changes" (seed: u64) {
+  for entries_per_tick in [1, 4] { _ = play(seed, entries_per_tick, has_long_messages: true) }
 }

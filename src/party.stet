@@ -1,7 +1,7 @@
 // A party's plans and dead zones over time. Old plans are kept, because they still bind anyone who
 // hasn't been heard since, and because a relayed message is judged by the plan of its time.
 import ./escalation { Wait }
-import ./entries { Entry }
+import ./entries { Change, Entry }
 import ./plans { DeadZone, DeclaredZone, Plan, allow_for_dead_zones }
 
 // A contact that someone owes. It's `due` later than `promised` if that falls in a dead zone.
@@ -36,21 +36,28 @@ pub spec fn Party.terms_at(self, time: Moment) -> Terms? {
 }
 
 // A new plan runs from when it was agreed to the next one, with just the zones declared after it.
-pub spec fn Party.terms_with_plan(self, plan: Plan, agreed: Moment, time: Moment) -> Terms? {
-  terms = try @terms_at(time)
-  if terms.agreed != @terms_at(agreed)?.agreed { return terms }
+// These are the party's terms at `time`, and `replaced` are those at `agreed`.
+spec fn Terms.with_plan(self, replaced: Terms?, plan: Plan, agreed: Moment, time: Moment) -> Terms {
+  if @agreed != replaced?.agreed { return self }
   if time >= agreed {
-    Terms { agreed, plan, zones: terms.zones.filter(zone => zone.declared > agreed) }
+    Terms { agreed, plan, zones: @zones.filter(zone => zone.declared > agreed) }
   } else {
-    Terms { ..terms, zones: terms.zones.filter(zone => zone.declared <= agreed) }
+    Terms { ..self, zones: @zones.filter(zone => zone.declared <= agreed) }
   }
 }
 
 // A dead zone is added to the plan that it was declared under, and to no other.
-pub spec fn Party.terms_with_zone(self, zone: DeadZone, declared: Moment, time: Moment) -> Terms? {
-  terms = try @terms_at(time)
-  if terms.agreed != @terms_at(declared)?.agreed { return terms }
-  Terms { ..terms, zones: terms.zones + [DeclaredZone { declared, zone }] }
+spec fn Terms.with_zone(self, under: Terms?, zone: DeadZone, declared: Moment) -> Terms {
+  if @agreed != under?.agreed { return self }
+  Terms { ..self, zones: @zones + [DeclaredZone { declared, zone }] }
+}
+
+spec fn Party.terms_with_plan(self, plan: Plan, agreed: Moment, time: Moment) -> Terms? {
+  (try @terms_at(time)).with_plan(@terms_at(agreed), plan, agreed, time)
+}
+
+spec fn Party.terms_with_zone(self, zone: DeadZone, declared: Moment, time: Moment) -> Terms? {
+  (try @terms_at(time)).with_zone(@terms_at(declared), zone, declared)
 }
 
 pub spec fn Party.is_known_by(self, time: Moment) -> Bool {
@@ -286,16 +293,28 @@ pub spec fn terms_after(
   time: Moment,
 ) -> Terms? {
   at = entry.happened()
-  match (entry.event, entry.change()) {
-    (:depart(new), _) if new.name == name and time >= at => Terms { agreed: at, plan: new.plan }
-    (_, some(:split(new))) if new.name == name and time >= at => Terms {
-      agreed: at,
-      plan: new.plan,
-    }
-    (_, some(:plan(party, plan))) if party == name =>
-      (try parties.get(name)).terms_with_plan(plan, at, time)
-    (_, some(:dead_zone(party, zone))) if party == name =>
-      (try parties.get(name)).terms_with_zone(zone, at, time)
-    else => terms_of(parties, name, time)
+  if entry.event is :depart(new) and new.name == name and time >= at {
+    Terms { agreed: at, plan: new.plan }
+  } else {
+    terms_after_changes(parties, entry.changes(), at, name, time)
+  }
+}
+
+// Says the same for changes that are all made at `at`, each to what those before it have left.
+pub spec fn terms_after_changes(
+  parties: Map<Text, Party>,
+  changes: [Change],
+  at: Moment,
+  name: Text,
+  time: Moment,
+) -> Terms? {
+  last = changes.last() else return terms_of(parties, name, time)
+  terms = terms_after_changes(parties, changes[..changes.size - 1], at, name, time)
+  current = terms_after_changes(parties, changes[..changes.size - 1], at, name, at)
+  match last {
+    :split(new) if new.name == name and time >= at => Terms { agreed: at, plan: new.plan }
+    :plan(party, plan) if party == name => (try terms).with_plan(current, plan, at, time)
+    :dead_zone(party, zone) if party == name => (try terms).with_zone(current, zone, at)
+    else => terms
   }
 }

@@ -175,14 +175,17 @@ pub inline fn Person.is_accounted_for(self, entry: Entry) -> Bool {
 
 // The claims' own version of `is_among`, kept apart so that one slip can't change both.
 pub spec fn Person.is_named(self, who: Who, time: Moment) -> Bool {
-  any name in who { name == @name or @place_at(time) == :party(name) }
+  takes_in(who, @name, @place_at(time))
 }
 
 // A party's name doesn't account for someone who's missing by then, or whom the message says is.
 spec fn Person.is_heard_in(self, message: Message) -> Bool {
   is_missing = (any report in @reports.standing {
     report.kind is :missing and report.at <= message.heard
-  }) or (message.change is some(:report(new)) and new.kind is :missing and new.who.has(@name))
+  })
+    or any change in message.changes {
+      change is :report(new) and new.kind is :missing and new.who.has(@name)
+    }
 
   message.who.has(@name) or (@is_named(message.who, message.heard) and not is_missing)
 }
@@ -192,15 +195,34 @@ spec fn Person.is_back_with(self, who: Who, time: Moment) -> Bool {
   who.has(@name) or (@is_named(who, time) and @reports.standing.is_empty())
 }
 
+// Returns each party that these changes move them to. A party's name means those who are in it once
+// the changes before have been made.
+pub spec fn Person.moves(self, changes: [Change], time: Moment) -> [Text] {
+  last = changes.last() else return []
+  earlier = @moves(changes[..changes.size - 1], time)
+  place = if earlier.last() is some(party) { Place.party(party) } else { @place_at(time) }
+  match last {
+    :split(party) if takes_in(party.who, @name, place) => earlier + [party.name]
+    :join(who, party) if takes_in(who, @name, place) => earlier + [party]
+    else => earlier
+  }
+}
+
+pub spec fn takes_in(who: Who, person: Text, place: Place) -> Bool {
+  any name in who { name == person or place == :party(name) }
+}
+
+pub spec fn Person.place_after(self, changes: [Change], time: Moment) -> Place {
+  if @moves(changes, time).last() is some(party) { :party(party) } else { @place_at(time) }
+}
+
 // Returns where the entry says that they went, or none if it doesn't move them.
 pub spec fn Person.destination(self, entry: Entry) -> Place? {
   time = entry.happened()
-  match (entry.event, entry.change()) {
-    (:depart(party), _) if @is_named(party.who, time) => Place.party(party.name)
-    (_, some(:split(party))) if @is_named(party.who, time) => Place.party(party.name)
-    (_, some(:join(who, party))) if @is_named(who, time) => Place.party(party)
-    (:come_back(who), _) if @is_back_with(who, time) => Place.camp
-    else => none
+  match entry.event {
+    :depart(party) if @is_named(party.who, time) => Place.party(party.name)
+    :come_back(who) if @is_back_with(who, time) => Place.camp
+    else => Place.party(try @moves(entry.changes(), time).last())
   }
 }
 
@@ -244,16 +266,20 @@ pub spec fn Person.follows_contact_rules(self, before: Person, entry: Entry) -> 
 }
 
 // An action counts as taken for them once an entry says so. If they turn out to have moved before
-// it was taken, it still counts just if it named them, or the party that they had moved to.
+// it was taken, it still counts just if it named them, or each party that they had moved to.
 pub spec fn Person.follows_action_rules(self, before: Person, entry: Entry) -> Bool {
-  @actions == match (entry.event, entry.change(), before.destination(entry)) {
-    (:done(stage, who), _, _) if before.is_named(who, entry.at) =>
+  @actions
+    == if entry.event is :done(stage, who) and before.is_named(who, entry.at) {
       before.actions + [Action { stage, taken: entry.at, who, last_report: before.reports.entered }]
-    (_, some(_), some(:party(party))) => before.actions.filter(
-      action => action.taken <= entry.happened() or action.who.has(@name) or action.who.has(party)
-    )
-    else => before.actions
-  }
+    } else {
+      before.actions_after(before.moves(entry.changes(), entry.happened()), entry.happened())
+    }
+}
+
+spec fn Person.actions_after(self, moves: [Text], time: Moment) -> [Action] {
+  party = moves.last() else return @actions
+  @actions_after(moves[..moves.size - 1], time)
+    .filter(action => action.taken <= time or action.who.has(@name) or action.who.has(party))
 }
 
 // What `apply` relies on the entry's checks for.
@@ -262,14 +288,21 @@ pub spec fn Person.can_take(self, entry: Entry) -> Bool {
     and @is_known_by(entry.at)
     and (@destination(entry) is none or @is_known_by(entry.happened()))
     and (if entry.event is :depart(party) and @is_named(party.who, entry.at) { @promise is none })
-    and if entry.report_of(@name) is some(report) {
-      @promise is not none and (report.kind is :hurt or @last_contact.heard <= entry.happened())
+    and (if entry.has_report(:hurt, @name) { @promise is not none })
+    and if entry.has_report(:missing, @name) {
+      @promise is not none and @last_contact.heard <= entry.happened()
     }
 }
 
 // The entry has been checked, and `parties` already has any plan that's in it.
-pub fn Person.apply(edit self, entry: Entry, parties: Map<Text, Party>, early: Wait) {
-  proved require @can_take(entry)
+pub fn Person.apply(
+  edit self,
+  entry: Entry,
+  changes: [Change],
+  parties: Map<Text, Party>,
+  early: Wait,
+) {
+  proved require @can_take(entry) and changes == entry.changes()
   proved require every _, party in parties { party.is_known_by(entry.at) }
   claim @name == old @name and @is_known_by(entry.at)
   claim @follows_place_rules(old self, entry)
@@ -288,15 +321,17 @@ pub fn Person.apply(edit self, entry: Entry, parties: Map<Text, Party>, early: W
   }
 
   // This comes first, so that a party's name doesn't account for those that it reports missing.
-  @reports.apply(@name, entry)
+  @reports.apply(@name, entry, changes)
   if entry.event is :done(stage, who) and @is_among(who, entry.at) {
     @actions.push(Action { stage, taken: entry.at, who, last_report: @reports.entered })
   }
 
   // This comes before any move, so that a party's own report of a split accounts for both halves.
   is_accounted_for = @is_accounted_for(entry)
-  if entry.change() is some(change) and change is not :report(_) {
-    @follow(change, entry.happened())
+  if changes.any(change => change is not :report(_)) {
+    @follow(changes, entry.happened())
+
+    // This waits for the last change, which may excuse a contact that an earlier one asks for.
     @review(entry.at, parties, early)
   }
 
@@ -311,11 +346,13 @@ pub fn Person.apply(edit self, entry: Entry, parties: Map<Text, Party>, early: W
   proof stays_give_deadline(self, parties, early, entry.at)
 }
 
-inline fn Person.follow(edit self, change: Change, time: Moment) {
-  match change {
-    :split(party) => if @is_among(party.who, time) { @move(party.name, time) }
-    :join(who, party) => if @is_among(who, time) { @move(party, time) }
-    :plan(_, _) | :dead_zone(_, _) | :report(_) => {}
+inline fn Person.follow(edit self, changes: [Change], time: Moment) {
+  for change in changes {
+    match change {
+      :split(party) => if @is_among(party.who, time) { @move(party.name, time) }
+      :join(who, party) => if @is_among(who, time) { @move(party, time) }
+      :plan(_, _) | :dead_zone(_, _) | :report(_) => {}
+    }
   }
 }
 

@@ -1,5 +1,5 @@
 // The reports that stand for one person, and how an entry adds to them or ends them.
-import ./entries { Entry, ReportKind }
+import ./entries { Change, Entry, Report, ReportKind }
 import ./escalation { Table }
 
 // `number` says which report of this person it is, counting from 1 in the order they were entered.
@@ -22,27 +22,41 @@ pub spec fn StandingReport.is_ended_by(self, entry: Entry, name: Text) -> Bool {
   }
 }
 
+// Returns the reports that these changes make of the person with this name.
+spec fn reports_of(changes: [Change], name: Text) -> [Report] {
+  last = changes.last() else return []
+  earlier = reports_of(changes[..changes.size - 1], name)
+  if last is :report(report) and report.who.has(name) { earlier + [report] } else { earlier }
+}
+
+// Returns whether these are just the reports that were kept, and then the new ones in order.
+spec fn Reports.has_added(
+  self,
+  before: Reports,
+  kept: [StandingReport],
+  new: [Report],
+  at: Moment,
+) -> Bool {
+  @entered == before.entered + new.size
+    and @standing.size == kept.size + new.size
+    and @standing[..kept.size] == kept
+    and every i, report in new {
+      added = @standing[kept.size + i]
+      added.number == before.entered + 1 + i
+        and (added.at, added.kind) == (at, report.kind)
+        and (added.stage, added.note) == (report.stage, report.note)
+    }
+}
+
 // The reports that stand are those that the entry doesn't end, and then any that it makes.
 pub spec fn Reports.follows_rules(self, before: Reports, name: Text, entry: Entry) -> Bool {
   kept = before.standing.filter(report => not report.is_ended_by(entry, name))
-  match entry.report_of(name) {
-    some(new) => @entered == before.entered + 1
-      and @standing
-        == kept + [
-          StandingReport {
-            number: @entered,
-            at: entry.happened(),
-            kind: new.kind,
-            stage: new.stage,
-            note: new.note,
-          },
-        ]
-    none => @entered == before.entered and @standing == kept
-  }
+  @has_added(before, kept, reports_of(entry.changes(), name), entry.happened())
 }
 
 // Applies an entry to the reports of the person with this name. Their party's name does nothing.
-pub fn Reports.apply(edit self, name: Text, entry: Entry) {
+pub fn Reports.apply(edit self, name: Text, entry: Entry, changes: [Change]) {
+  proved require changes == entry.changes()
   claim @follows_rules(old self, name, entry)
 
   match entry.event {
@@ -54,7 +68,9 @@ pub fn Reports.apply(edit self, name: Text, entry: Entry) {
     :arrive(_) | :depart(_) | :change(_) | :weather(_) | :done(_, _) => {}
   }
 
-  if entry.change() is some(:report(report)) and report.who.has(name) {
+  for change in changes {
+    :report(report) = change else continue
+    if not report.who.has(name) { continue }
     @entered += 1
     @standing.push(StandingReport {
       number: @entered,

@@ -50,7 +50,7 @@ fn event_text(entry: Entry) -> Text {
         none => "checkin {who}"
       }
 
-      if message.change is some(change) { "{text}; {change_text(change)}" } else { text }
+      ([text] + message.changes.map(change_text)).join("; ")
     }
     :change(change) => change_text(change)
     :come_back(who) => "return {who.join(" ")}"
