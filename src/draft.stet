@@ -10,6 +10,7 @@ pub type Draft {
   moved: Map<Text, Text> = Map(),  // the party that each person was last moved to
   plans: Map<Text, Plan> = Map(),  // the plan that each party was last given
   formed: Set<Text> = Set(),
+  with_dead_zones: Set<Text> = Set(),
 }
 
 pub fn Draft.new(time: Moment) -> Draft { Draft { time } }
@@ -17,13 +18,15 @@ pub fn Draft.new(time: Moment) -> Draft { Draft { time } }
 pub fn Draft.add(edit self, change: Change, people: [Person]) {
   match change {
     :plan(party, plan) => @plans[party] = plan
+    :dead_zone(party, _) => @with_dead_zones.add(party)
     :split(party) => {
       @move(party.who, party.name, people)
       @plans[party.name] = party.plan
       @formed.add(party.name)
+      _ = @with_dead_zones.swap_remove(party.name)  // Any was for an earlier party with this name.
     }
     :join(who, party) => @move(who, party, people)
-    :dead_zone(_, _) | :report(_) => {}
+    :report(_) => {}
   }
 }
 
@@ -34,6 +37,7 @@ fn Draft.move(edit self, who: Who, party: Text, people: [Person]) {
 }
 
 pub fn Draft.has_formed(self, party: Str) -> Bool { @formed.has(party) }
+pub fn Draft.has_dead_zone(self, party: Str) -> Bool { @with_dead_zones.has(party) }
 
 // Returns none if they weren't in the field.
 pub fn Draft.party_of(self, person: Person) -> Str? {

@@ -86,6 +86,7 @@ pub type Refusal =
   | not_at_camp(Text)
   | plan_in_past
   | different_plan(party: Text)
+  | plan_after_dead_zone(party: Text)
   | bad_dead_zone
   | newer_news(Text)
   | not_a_person(Text)
@@ -109,6 +110,8 @@ Refusal is Shown {
       :plan_in_past => "a plan's calls and return have to be later than when it's agreed"
       :different_plan(party) =>
         "the log has a different plan for {party} in that minute: correct whichever is wrong"
+      :plan_after_dead_zone(party) =>
+        "the plan for {party} has to come first, or it would drop the dead zone before it"
       :bad_dead_zone => "a dead zone has to end after it starts, and after it's declared"
       :newer_news(name) =>
         "the log has newer news of {name}: correct that, or enter this change by itself"

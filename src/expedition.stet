@@ -460,11 +460,12 @@ fn Expedition.check_changes(self, entry: Entry) -> List<Change> {
 
   var draft = Draft(entry.happened()), made = List<Change>()
   for change in entry.changes() {
-    if change is :plan(party, plan)
-        and entry.is_relay()
-        and draft.plan_of(party, @parties) is some(standing) {
-      if plan.is_same_as(standing) { continue }
-      fail Refusal.different_plan(party)
+    if change is :plan(party, plan) {
+      if draft.has_dead_zone(party) { fail Refusal.plan_after_dead_zone(party) }
+      if entry.is_relay() and draft.plan_of(party, @parties) is some(standing) {
+        if plan.is_same_as(standing) { continue }
+        fail Refusal.different_plan(party)
+      }
     }
 
     @check_change(change, draft)

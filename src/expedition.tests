@@ -497,3 +497,28 @@ test "a party's name doesn't account for someone whom any of the changes reports
   camp.relay(at(9), ["Summit"], at(8), [carla_splits_off(at(20)), missing("call", ["Carla"])])
   expect camp.statuses(at(9)).map(each => each.last_contact.heard) == [at(8), at(8), at(7), at(6)]
 }
+
+test "a plan can't follow its party's dead zone, even as a repeat or after other changes" {
+  var camp = summit_day()
+  before = each<List<Change>>([], [hourly()])
+  between = each<List<Change>>([], [carla_splits_off(at(20))])
+  changes = before + [dead_zone(at(9), at(14))] + between + [hourly()]
+  expect camp.relay(at(9), ["Summit"], at(8), changes) fails :plan_after_dead_zone("Summit")
+}
+
+test "a plan can follow another party's dead zone, even one that had the same name" {
+  var camp = summit_day()
+  zone = Change.dead_zone("Valley", DeadZone { from: at(9), until: at(14) })
+  ben_splits_off = Change.split(NewParty { who: ["Ben"], name: "Valley", plan: calling_at([]) })
+  changes: List<Change> = [
+    carla_splits_off(at(20)),
+    zone,
+    hourly(),
+    :join(["Valley"], "Summit"),
+    ben_splits_off,
+    :plan("Valley", calling_at([at(10)])),
+  ]
+
+  camp.enter(at(8), :message(Message { who: ["Summit"], heard: at(8), changes }))
+  expect camp.statuses(at(8)).map(each => each.promise?.due) == [at(9), at(10), at(9), none]
+}

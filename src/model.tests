@@ -382,6 +382,13 @@ fn Model.reported_faults(self, message: Message) -> List<Refusal> {
   heard = tick(message.heard)
   var trial = copy self
   for change in message.changes {
+    if change is :plan(party, _)
+        and trial.groups.last_where(each => each.name == party and each.formed <= heard)
+          is some(group)
+        and group.zones.any(zone => zone.declared.1 > @lines) {
+      return [:plan_after_dead_zone(party)]
+    }
+
     if trial.is_repeat(message, change) { continue }
     var faults = trial.change_faults(change, heard)
     if change is :plan(party, _) and trial.standing_plan(message, change) is not none {
