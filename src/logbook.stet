@@ -188,8 +188,12 @@ fn Words.event(edit self, at: Moment) -> Event {
 }
 
 fn Words.reported_changes(edit self) -> List<Change> {
-  if not @skip(";") { return [] }
-  [@change() else fail @expected("plan, deadzone, split, join, missing or hurt")]
+  var changes = List<Change>()
+  while @skip(";") {
+    changes.push(@change() else fail @expected("plan, deadzone, split, join, missing or hurt"))
+  }
+
+  changes
 }
 
 fn Words.change(edit self) -> Change? {

@@ -59,6 +59,44 @@ test "a message can report a change" {
     == :message(Message { who: ["Ana"], heard: at(10, 30), via: "Refugio", changes: [change] })
 }
 
+test "a message can report several changes, and a ; in quotes doesn't begin one" {
+  changes: List<Change> = [
+    :plan("Summit", Plan { longest_silence: 1h, route: "up; join Ana to Lake" }),
+    :plan("Lake", Plan { longest_silence: 2h, calls: [at(15)] }),
+    :join(["Ben"], "Lake"),
+  ]
+
+  expect event(
+    `checkin Ana;plan Summit every 1h "up; join Ana to Lake";plan Lake every 2h calls 15:00;join Ben to Lake`
+  ) == :message(Message { who: ["Ana"], heard: at(12), changes })
+}
+
+test "each ; needs a change after it" {
+  (rest, found) = each(
+    ("", "the end of the line"),
+    (" # later", "the end of the line"),
+    ("; join Ben to Lake", `";"`),
+    (" standdown Ana", `"standdown"`),
+  )
+  expect complaint("12:00 checkin Ana{each("", "; join Ana to Lake")};{rest}")
+    == "expected plan, deadzone, split, join, missing or hurt, but found {found}"
+}
+
+test "only a message can have changes after it" {
+  entry = each(
+    "arrive Ana",
+    "depart Ana as Lake every 1h",
+    "return Ana",
+    "weather poor",
+    "done call Ana",
+    "standdown Ana",
+    "join Ana to Lake",
+    `hurt call Ana "Fell"`,
+  )
+  expect complaint("12:00 {entry}; plan Lake every 2h")
+    == `expected the end of the line, but found ";"`
+}
+
 test "the words for reports can still be names" {
   who: Who = ["missing", "hurt", "standdown"]
   expect event("checkin missing hurt standdown") == :message(Message { who, heard: at(12) })

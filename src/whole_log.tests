@@ -196,7 +196,8 @@ fn check_board(board: Str, statuses: [Status], routes: Routes, now: Moment) {
 }
 
 test "a written log gives the model's answers, and the board shows them" (seed: u64) {
-  day = play(seed, 3, has_reports: each(false, true))
+  (has_reports, has_long_messages) = each((false, false), (true, false), (true, true))
+  day = play(seed, 3, has_reports, has_long_messages)
   log = log_of(day)
   for tick in 0..day.statuses.size by 7 {
     now = moment(tick)
