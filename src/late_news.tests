@@ -9,7 +9,12 @@ import ./person { Place }
 import ./plans { Plan }
 
 test "hearing any message again changes nobody's status" (seed: u64) {
-  day = play(seed, 24, has_reports: each(false, true))
+  day = match each(0..3) {
+    0 => play(seed, 24)
+    1 => play(seed, 24, has_reports: true)
+    else => play(seed, 4, has_long_messages: true)
+  }
+
   var camp = Expedition(Table(stages), 1m * day.early), messages = List<Message>()
   for entry in day.entries {
     camp.record(entry)
@@ -78,24 +83,26 @@ const people: List<Text> = ["Ana", "Ben", "Carla", "Dev"]
 const parties: List<Text> = ["Summit", "Lake", "Col"]
 const plan = Plan { longest_silence: 1m }
 
-// The model's days have too few late moves. In these, little else happens.
-fn any_event(edit rng: random.Rng, now: Int) -> Event {
+fn any_move(edit rng: random.Rng) -> (NewParty, Change) {
   names = people + parties
   who: Who = [names[rng.below(names.size)]]
   party = NewParty { who, name: parties[rng.below(parties.size)], plan }
-  change: Change = if rng.below(2) == 0 { :split(party) } else { :join(who, party.name) }
+  (party, if rng.below(2) == 0 { :split(party) } else { :join(who, party.name) })
+}
+
+// The model's days have too few late moves. In these, little else happens.
+fn any_event(edit rng: random.Rng, now: Int, moves_per_message: Int) -> Event {
+  (party, change) = any_move(edit rng)
+  who = party.who
+  var changes: List<Change> = [change]
+  for _ in 1..moves_per_message { changes.push(any_move(edit rng).1) }
   heard = moment(now - rng.below(6))
   match rng.below(16) {
     0 => :come_back(who)
     1..=3 => :depart(party)
     4..=6 => :change(change)
     7..=9 => :done(stages[rng.below(stages.size)].name, who)
-    else => :message(Message {
-      who: [people[rng.below(people.size)]],
-      heard,
-      via: "Hut",
-      changes: [change],
-    })
+    else => :message(Message { who: [people[rng.below(people.size)]], heard, via: "Hut", changes })
   }
 }
 
@@ -117,9 +124,10 @@ test "a late message misplaces nobody, and hides no action" (seed: u64) {
   ]
 
   for entry in entries { camp.record(entry) }
+  moves_per_message = each(1, 2, 3)
   for step in 0..200 {
     now = step / 2
-    entry = Entry { at: moment(now), event: any_event(edit rng, now) }
+    entry = Entry { at: moment(now), event: any_event(edit rng, now, moves_per_message) }
     seen = as_seen(entry, camp)
     camp.record(entry) catch _ { continue }
     entries.push(seen)
