@@ -103,7 +103,8 @@ pub fn Person.has_returned_after(self, time: Moment) -> Bool {
   @stays.any(stay => stay.since > time and stay.place is :camp)
 }
 
-pub fn Person.is_among(self, who: Who, time: Moment) -> Bool {
+// It's `inline` for speed, as it runs for everyone at each message.
+pub inline fn Person.is_among(self, who: Who, time: Moment) -> Bool {
   claim result == @is_named(who, time)
 
   who.has(@name) or (@party_at(time) is some(party) and who.any(name => name == party))

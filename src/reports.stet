@@ -55,7 +55,8 @@ pub spec fn Reports.follows_rules(self, before: Reports, name: Text, entry: Entr
 }
 
 // Applies an entry to the reports of the person with this name. Their party's name does nothing.
-pub fn Reports.apply(edit self, name: Text, entry: Entry, changes: [Change]) {
+// It's `inline` for speed, as it runs for everyone at each entry.
+pub inline fn Reports.apply(edit self, name: Text, entry: Entry, changes: [Change]) {
   proved require changes == entry.changes()
   claim @follows_rules(old self, name, entry)
 
