@@ -56,3 +56,21 @@ assert "1 missing, 1 hurt, 4 overdue, 94 accounted for" in shown.splitlines()[0]
 assert shown.count("MISSING 5061h59m, stage 2 (search)") == 1
 assert shown.count("Party2-0  Lost") == shown.count("Party2-1  Worse") == 24 * days
 assert "Party0-4, Party2-1  " in shown.split("Do now")[1].splitlines()[1]
+
+# The same season, with each check-in's plan followed by a dead zone, a split and a rejoin.
+talkative = []
+for line in lines:
+    if " checkin " in line:
+        at, party = line.split()[0], line.split()[2].rstrip(";")
+        line += f"; deadzone {party} {at} to 23:59"
+        line += f"; split {party}-4 as Scout every 1h; join Scout to {party}"
+    talkative.append(line)
+
+shown = board(talkative)
+assert "4 overdue, 96 accounted for" in shown.splitlines()[0], shown
+assert "Scout" not in shown, shown
+
+# One message with 30,000 changes, in which Party0 is heard at last.
+changes = "; split Party0-1 as Scout every 1h; plan Scout every 2h; join Scout to Party0" * 10_000
+shown = board(lines + [f'23:45 checkin Party0{changes}; hurt call Party0-1 "Tired"'])
+assert "1 hurt, 0 overdue, 99 accounted for" in shown.splitlines()[0], shown
