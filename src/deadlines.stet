@@ -1,14 +1,22 @@
 // What a person's deadline has to be. Only claims use this. It goes by where they were, what their
 // party was held to and when they were last heard, each of which `record` ties to the entries.
-import ./entries { Entry }
+import ./entries { Change, Entry }
 import ./escalation { Wait }
-import ./party { Party, terms_after, terms_of }
+import ./party { Party, terms_after, terms_after_changes, terms_of }
 import ./person { Person }
 
 // Whenever they were in a party, it had a plan.
 pub spec fn always_has_plan(person: Person, parties: Map<Text, Party>) -> Bool {
   every time: Moment {
     if person.place_at(time) is :party(name) { terms_of(parties, name, time) is not none }
+  }
+}
+
+pub spec fn goes_to_real_party(person: Person, entry: Entry, parties: Map<Text, Party>) -> Bool {
+  every time: Moment {
+    if person.destination(entry) is some(:party(name)) and time >= entry.happened() {
+      terms_after(parties, entry, name, time) is not none
+    }
   }
 }
 
@@ -181,5 +189,29 @@ pub proof fn change_excuses_nothing(
         is_due_by(after, parties, early, since, time)
       }
     }
+  } by {
+    if before.place_at(since) is :party(name) {
+      earlier_plan_stands(old_parties, entry.changes(), entry.happened(), name, since)
+    }
+  }
+}
+
+proof fn earlier_plan_stands(
+  parties: Map<Text, Party>,
+  changes: [Change],
+  at: Moment,
+  name: Text,
+  time: Moment,
+) {
+  require time < at and every change in changes { change is not :dead_zone(_, _) }
+  claim if terms_of(parties, name, time) is some(had) {
+    terms_after_changes(parties, changes, at, name, time) is some(has)
+      and has.agreed == had.agreed
+      and has.plan == had.plan
+      and every zone in has.zones { had.zones.has(zone) }
+  }
+
+  if changes.size > 0 {
+    earlier_plan_stands(parties, changes[..changes.size - 1], at, name, time)
   }
 }

@@ -67,6 +67,17 @@ pub spec fn Entry.has_report(self, kind: ReportKind, name: Text) -> Bool {
   }
 }
 
+// Returns the dead zones that these changes declare for the last party that they give this name.
+pub spec fn zones_declared(changes: [Change], name: Text) -> [DeadZone] {
+  last = changes.last() else return []
+  earlier = zones_declared(changes[..changes.size - 1], name)
+  match last {
+    :dead_zone(party, zone) if party == name => earlier + [zone]
+    :split(party) if party.name == name => []
+    else => earlier
+  }
+}
+
 // Returns when the thing happened, which for a relayed message is before it was written down.
 pub fn Entry.happened(self) -> Moment {
   claim if @event is :message(message) { result == message.heard } else { result == @at }

@@ -1,15 +1,19 @@
 // The library's front door. Make an Expedition, `record` each entry in the order it was written
 // down, and ask for the `statuses` at any time from the last entry on.
 import ./deadlines {
-  always_has_plan, bystander_owes_the_same, change_excuses_nothing, follows_plan_rules, has_missed,
-  has_no_excuse, is_clear_of, is_never_early, is_never_late, keeps_plan_from, still_owes,
+  always_has_plan, bystander_owes_the_same, change_excuses_nothing, follows_plan_rules,
+  goes_to_real_party, has_missed, has_no_excuse, is_clear_of, is_never_early, is_never_late,
+  keeps_plan_from, still_owes,
 }
 import ./draft { Draft }
-import ./entries { Change, Entry, Message, NewParty, Refusal, Report, Who }
-import ./escalation { Sky, Stage, Table, Wait }
-import ./party { Party, Promise, terms_after_changes, terms_of }
-import ./person { Contact, Person, Place }
+import ./entries { Change, Entry, Message, NewParty, Refusal, Report, Who, zones_declared }
+import ./escalation { Sky, Stage, Table, Wait, Weather }
+import ./party { Party, Promise, Terms, terms_after_changes, terms_of }
+import ./person { Contact, Person, Place, takes_in }
+import ./plans { DeclaredZone }
 import ./reports { StandingReport }
+
+part proofs/expedition
 
 const earliest = Moment.from_seconds(-576_460_752_304)
 
@@ -73,6 +77,9 @@ pub fn Expedition.record(edit self, entry: Entry) fails Refusal {
   // A relay that gives another plan for its time is refused.
   claim if (old self).has_different_plan(entry) { fails }
 
+  // So is a plan that follows its party's dead zone.
+  claim if has_plan_after_dead_zone(entry) { fails }
+
   // Nobody drops off the list.
   claim @people.size >= old @people.size
   claim every i, before in old @people { @people[i].name == before.name }
@@ -105,11 +112,22 @@ pub fn Expedition.record(edit self, entry: Entry) fails Refusal {
   claim if succeeds { follows_plan_rules(@parties, old @parties, news) }
 
   // A relay never replaces a plan that anyone's party already has from the time it was heard, nor
-  // takes away that plan's dead zones.
+  // takes away that plan's dead zones, unless it empties that party and gives its name to another.
   claim if entry.event is :message(message) and message.via is not none {
     every person in old @people {
       if person.place_at(message.heard) is :party(name) {
         keeps_plan_from(@parties, old @parties, name, message.heard)
+          or (old self).reuses_name(news.changes(), message.heard, name)
+      }
+    }
+  }
+
+  // No dead zone is lost to a later change in its message, while its party lasts.
+  claim if succeeds {
+    every name: Text {
+      every zone in zones_declared(entry.changes(), name) {
+        terms_of(@parties, name, entry.happened()) is some(terms)
+          and terms.zones.has(DeclaredZone { declared: entry.happened(), zone })
       }
     }
   }
@@ -192,6 +210,13 @@ pub fn Expedition.record(edit self, entry: Entry) fails Refusal {
   @check(entry)
   changes = @check_changes(entry)
   fresh = @without_repeated_names(entry, changes)
+  prove fresh == news and fresh.changes() == changes
+  prove entry.has_dead_zone() or not fresh.has_dead_zone()
+  prove every person in @people { person.destination(fresh) == person.destination(entry) } by {
+    repeats_move_nobody(self, entry, entry.changes(), person)
+  }
+
+  proof changes_are_safe(self, entry, fresh)
   @latest = entry.at
   match entry.event {
     :arrive(names) => for name in names { @people.push(Person(name, entry.at)) }
@@ -199,13 +224,46 @@ pub fn Expedition.record(edit self, entry: Entry) fails Refusal {
     :depart(_) | :message(_) | :change(_) | :come_back(_) | :done(_, _) | :stand_down(_) => {}
   }
 
+  prove remembers_weather(@sky, old @sky, entry.at)
   note_mentions(edit @mentions, entry)
   note_moves(edit @last_moves, changes, entry.happened())
   spec old_parties = @parties
   note_plans(edit @parties, fresh, changes)
+  proof plans_and_zones_stand(old self, @parties, entry, fresh)
   for edit person in @people {
     update(edit person, fresh, changes, @parties, @early, proof_only(old_parties))
   }
+
+  prove every i, before in old @people {
+    before.has_word_in(fresh) or is_still_sought(@people[i], before, entry.at)
+  }
+
+  prove every i, before in old @people {
+    if is_still_sought(@people[i], before, entry.at) {
+      @gravity(@people[i], entry.at) >= (old self).gravity(before, entry.at)
+    }
+  } by {
+    alert_stands(old self, self, before, @people[i], entry.at)
+  }
+}
+
+spec fn has_plan_after_dead_zone(entry: Entry) -> Bool {
+  any i, change in entry.changes() {
+    change is :plan(name, _) and zones_declared(entry.changes()[..i], name).size > 0
+  }
+}
+
+spec fn Expedition.has_member(self, changes: [Change], time: Moment, name: Text) -> Bool {
+  any person in @people { person.place_after(changes, time) == :party(name) }
+}
+
+// Returns whether one of the changes forms a party with this name, when those before it have left
+// nobody in the last.
+spec fn Expedition.reuses_name(self, changes: [Change], time: Moment, name: Text) -> Bool {
+  last = changes.last() else return false
+  earlier = changes[..changes.size - 1]
+  @reuses_name(earlier, time, name)
+    or (last is :split(party) and party.name == name and not @has_member(earlier, time, name))
 }
 
 spec fn gives_name(entry: Entry, name: Text) -> Bool {
@@ -245,7 +303,7 @@ fn Expedition.without_repeated_names(self, entry: Entry, changes: [Change]) -> E
 
 // Leaves out of some of an entry's changes each plan that a relay only repeats.
 spec fn Expedition.new_changes(self, entry: Entry, changes: [Change]) -> [Change] {
-  claim result.size <= changes.size
+  claim result.size <= changes.size and every change in result { changes.has(change) }
 
   last = changes.last() else return []
   made = @new_changes(entry, changes[..changes.size - 1])
@@ -359,6 +417,7 @@ fn update(
   proved require follows_plan_rules(parties, old_parties, entry)
   proved require every _, party in parties { party.is_known_by(entry.at) }
   proved require always_has_plan(person, old_parties)
+    and goes_to_real_party(person, entry, old_parties)
   proved require is_never_late(person, old_parties, early)
   proved require is_never_early(person, old_parties, early, entry.at)
     or has_missed(person, entry.at)
@@ -371,6 +430,7 @@ fn update(
 
   claim person.follows_action_rules(old person, entry)
   claim person.reports.follows_rules(old person.reports, person.name, entry)
+  claim (old person).has_word_in(entry) or is_still_sought(person, old person, entry.at)
   claim always_has_plan(person, parties)
   claim is_never_late(person, parties, early)
   claim is_never_early(person, parties, early, entry.at)
@@ -397,7 +457,16 @@ fn note_plans(edit parties: Map<Text, Party>, entry: Entry, changes: [Change]) {
 
   at = entry.happened()
   if entry.event is :depart(party) { form(edit parties, party, at) }
-  for change in changes {
+  spec departed = parties
+  for index, change in changes {
+    invariant every _, party in parties { party.is_known_by(entry.at) }
+    invariant every name: Text {
+      every time: Moment {
+        terms_of(parties, name, time)
+          == terms_after_changes(departed, changes[..index], at, name, time)
+      }
+    }
+
     match change {
       :plan(name, plan) => parties[name].change_plan(plan, at)
       :dead_zone(name, zone) => parties[name].declare(zone, at)
@@ -422,6 +491,12 @@ fn Expedition.check(self, entry: Entry) {
   claim if @is_sound_message(entry) or @is_sound_report(entry) { succeeds }
   claim if succeeds {
     every person in @people { is_clear_of(person, entry) }
+  }
+
+  claim if succeeds and entry.event is :depart(party) {
+    every person in @people {
+      if person.is_named(party.who, entry.at) { person.promise is none }
+    }
   }
 
   if entry.at < @latest { fail Refusal.out_of_order }
@@ -456,10 +531,24 @@ fn Expedition.check(self, entry: Entry) {
 fn Expedition.check_changes(self, entry: Entry) -> List<Change> {
   claim if succeeds { result == @new_changes(entry, entry.changes()) }
   claim if @is_sound_message(entry) or @is_sound_report(entry) { succeeds }
-  claim if @has_different_plan(entry) { fails }
+  claim if @has_different_plan(entry) or has_plan_after_dead_zone(entry) { fails }
+  claim if succeeds { @allows_all(result, entry.happened(), entry.is_relay()) }
 
-  var draft = Draft(entry.happened()), made = List<Change>()
-  for change in entry.changes() {
+  changes = entry.changes()
+  var draft = Draft(entry.happened())
+  for index, change in changes {
+    invariant draft.time == entry.happened()
+      and draft.changes == @new_changes(entry, changes[..index])
+    invariant draft.has_moves(@people) and draft.has_plans(@parties)
+    invariant @allows_all(draft.changes, draft.time, entry.is_relay())
+    invariant if @has_only_repeats(entry) { draft.changes.is_empty() }
+    invariant every i in 0..index {
+      @compare_relayed_plan(entry, @new_changes(entry, changes[..i]), changes[i]) is not :different
+        and if changes[i] is :plan(name, _) { zones_declared(changes[..i], name).size == 0 }
+    }
+
+    proof repeats_declare_nothing(self, entry, changes[..index])
+    proof members_have_plans(self, draft.changes, draft.time, entry.is_relay())
     if change is :plan(party, plan) {
       if draft.has_dead_zone(party) { fail Refusal.plan_after_dead_zone(party) }
       if entry.is_relay() and draft.plan_of(party, @parties) is some(standing) {
@@ -469,14 +558,17 @@ fn Expedition.check_changes(self, entry: Entry) -> List<Change> {
     }
 
     @check_change(change, draft)
-    draft.add(change, @people)
-    made.push(change)
+    draft.add(change, @people, proof_only(@parties))
   }
 
-  made
+  draft.changes
 }
 
 fn Expedition.check_change(self, change: Change, draft: Draft) {
+  proved require draft.has_moves(@people)
+  claim if succeeds { @allows(draft.changes, change, draft.time) }
+  claim if @is_sound_report(Entry { at: draft.time, event: :change(change) }) { succeeds }
+
   time = draft.time
   match change {
     :plan(party, plan) => {
@@ -511,13 +603,7 @@ fn Expedition.check_stage(self, name: Str) {
 
 fn Expedition.check_report(self, report: Report, time: Moment) {
   claim if @is_sound_report(Entry { at: time, event: :change(:report(report)) }) { succeeds }
-  claim if succeeds {
-    every person in @people {
-      if report.who.has(person.name) {
-        person.promise is not none and (report.kind is :hurt or person.last_contact.heard <= time)
-      }
-    }
-  }
+  claim if succeeds { @can_report(report, time) }
 
   @check_stage(report.stage)
   if report.note.is_blank() { fail Refusal.no_note }
@@ -603,14 +689,21 @@ fn Expedition.check_names(self, who: Who, draft: Draft) {
 }
 
 fn Expedition.check_party(self, name: Str, draft: Draft) {
-  claim succeeds == any person in @people { draft.party_of(person) == name }
+  claim if succeeds {
+    any person in @people { draft.party_of(person) == name }
+  }
+
+  claim if draft.has_no_moves()
+      and any person in @people { person.place_at(draft.time) == :party(name) } {
+    succeeds
+  }
 
   if not @parties.has(name) and not draft.has_formed(name) { fail Refusal.unknown(name) }
   if not @people.any(person => draft.party_of(person) == name) { fail Refusal.empty_party(name) }
 }
 
 fn Expedition.check_in_field(self, who: Who, draft: Draft) {
-  claim if draft == Draft(draft.time) and @were_in_field(who, draft.time) { succeeds }
+  claim if draft.has_no_moves() and @were_in_field(who, draft.time) { succeeds }
   claim if succeeds {
     every person in @people {
       if who.has(person.name) { draft.party_of(person) is not none }

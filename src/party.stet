@@ -308,6 +308,12 @@ pub spec fn terms_after_changes(
   name: Text,
   time: Moment,
 ) -> Terms? {
+  claim (result is not none)
+    == (terms_of(parties, name, time) is not none
+      or (time >= at and any change in changes { change is :split(new) and new.name == name }))
+
+  claim if changes.all(change => change is :report(_)) { result == terms_of(parties, name, time) }
+
   last = changes.last() else return terms_of(parties, name, time)
   terms = terms_after_changes(parties, changes[..changes.size - 1], at, name, time)
   current = terms_after_changes(parties, changes[..changes.size - 1], at, name, at)

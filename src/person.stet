@@ -199,6 +199,8 @@ spec fn Person.is_back_with(self, who: Who, time: Moment) -> Bool {
 // Returns each party that these changes move them to. A party's name means those who are in it once
 // the changes before have been made.
 pub spec fn Person.moves(self, changes: [Change], time: Moment) -> [Text] {
+  claim if changes.all(change => change is :report(_)) { result.is_empty() }
+
   last = changes.last() else return []
   earlier = @moves(changes[..changes.size - 1], time)
   place = if earlier.last() is some(party) { Place.party(party) } else { @place_at(time) }
@@ -347,8 +349,28 @@ pub fn Person.apply(
   proof stays_give_deadline(self, parties, early, entry.at)
 }
 
-inline fn Person.follow(edit self, changes: [Change], time: Moment) {
-  for change in changes {
+spec fn Person.has_made(self, before: Person, moves: [Text], time: Moment) -> Bool {
+  @actions == before.actions_after(moves, time)
+    and if moves.last() is some(party) {
+      @last_moved() <= time and every other: Moment {
+        @place_at(other) == if other >= time { :party(party) } else { before.place_at(other) }
+      }
+    } else {
+      @stays == before.stays
+    }
+}
+
+fn Person.follow(edit self, changes: [Change], time: Moment) {
+  spec moves = (old self).moves(changes, time)
+
+  proved require @moves(changes, time).is_empty() or @last_moved() <= time
+  claim identical(self, Person { ..old self, stays: @stays, actions: @actions })
+  claim @has_made(old self, moves, time)
+
+  for index, change in changes {
+    invariant @has_made(old self, (old self).moves(changes[..index], time), time)
+
+    proof moves_only_grow(old self, changes, index + 1, time)
     match change {
       :split(party) => if @is_among(party.who, time) { @move(party.name, time) }
       :join(who, party) => if @is_among(who, time) { @move(party, time) }

@@ -60,6 +60,15 @@ pub inline fn Reports.apply(edit self, name: Text, entry: Entry, changes: [Chang
   proved require changes == entry.changes()
   claim @follows_rules(old self, name, entry)
 
+  // Put another way, a report stands just if it has been kept or the entry makes it.
+  claim every report in old @standing { report.is_ended_by(entry, name) or @standing.has(report) }
+  claim every report in @standing {
+    ((old @standing).has(report) and not report.is_ended_by(entry, name))
+      or (report.at == entry.happened() and entry.has_report(report.kind, name))
+  }
+
+  claim if entry.has_report(:missing, name) { @is_missing_by(entry.happened()) }
+
   match entry.event {
     :come_back(who) => if who.has(name) { @standing.clear() }
     :stand_down(who) => if who.has(name) { @standing.retain(report => report.kind is :missing) }
@@ -69,7 +78,20 @@ pub inline fn Reports.apply(edit self, name: Text, entry: Entry, changes: [Chang
     :arrive(_) | :depart(_) | :change(_) | :weather(_) | :done(_, _) => {}
   }
 
-  for change in changes {
+  spec kept = @standing
+  for index, change in changes {
+    invariant @has_added(old self, kept, reports_of(changes[..index], name), entry.happened())
+    invariant every report in @standing { 1 <= report.number <= @entered }
+    invariant every report in @standing {
+      kept.has(report) or (report.at == entry.happened() and entry.has_report(report.kind, name))
+    }
+
+    invariant every earlier in changes[..index] {
+      if earlier is :report(report) and report.kind is :missing and report.who.has(name) {
+        @is_missing_by(entry.happened())
+      }
+    }
+
     :report(report) = change else continue
     if not report.who.has(name) { continue }
     @entered += 1

@@ -133,3 +133,12 @@ spec fn is_owed_no_sooner(
     }
   }
 }
+
+proof fn moves_only_grow(person: Person, changes: [Change], count: Size, time: Moment) {
+  require count <= changes.size
+  claim person.moves(changes[..count], time).size <= person.moves(changes, time).size
+
+  if count < changes.size {
+    moves_only_grow(person, changes[..changes.size - 1], count, time)
+  }
+}
