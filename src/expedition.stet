@@ -459,7 +459,6 @@ fn note_plans(edit parties: Map<Text, Party>, entry: Entry, changes: [Change]) {
   if entry.event is :depart(party) { form(edit parties, party, at) }
   spec departed = parties
   for index, change in changes {
-    invariant every _, party in parties { party.is_known_by(entry.at) }
     invariant every name: Text {
       every time: Moment {
         terms_of(parties, name, time)

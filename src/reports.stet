@@ -81,15 +81,8 @@ pub inline fn Reports.apply(edit self, name: Text, entry: Entry, changes: [Chang
   spec kept = @standing
   for index, change in changes {
     invariant @has_added(old self, kept, reports_of(changes[..index], name), entry.happened())
-    invariant every report in @standing { 1 <= report.number <= @entered }
     invariant every report in @standing {
       kept.has(report) or (report.at == entry.happened() and entry.has_report(report.kind, name))
-    }
-
-    invariant every earlier in changes[..index] {
-      if earlier is :report(report) and report.kind is :missing and report.who.has(name) {
-        @is_missing_by(entry.happened())
-      }
     }
 
     :report(report) = change else continue
