@@ -66,9 +66,9 @@ test "a message can report several changes, and a ; in quotes doesn't begin one"
     :join(["Ben"], "Lake"),
   ]
 
-  expect event(
-    `checkin Ana;plan Summit every 1h "up; join Ana to Lake";plan Lake every 2h calls 15:00;join Ben to Lake`
-  ) == :message(Message { who: ["Ana"], heard: at(12), changes })
+  start = `checkin Ana;plan Summit every 1h "up; join Ana to Lake"`
+  expect event("{start};plan Lake every 2h calls 15:00;join Ben to Lake")
+    == :message(Message { who: ["Ana"], heard: at(12), changes })
 }
 
 test "each ; needs a change after it" {
