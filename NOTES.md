@@ -73,6 +73,8 @@ None.
   as it was, and doesn't gain the "earlier plan" mark.
 - Only a relayed `plan` is compared with its minute's. Of two moves from one minute, the one entered
   last stands, even if it's relayed.
+- A relay may empty a party and then give its name to a new one, as two lines may. Rule 11 doesn't
+  compare the two parties' plans.
 - A relayed split or join releases those it moves from any plan that their old party agreed after
   they had left, unless they've already missed its contact.
 - A relayed split or join is refused if the log has later news of anyone that it moves, since a

@@ -92,6 +92,17 @@ after the message, and it counts from when they were heard:
 
     15:00 relay Summit heard 13:40 via Refugio; plan Summit every 12h
 
+A `checkin` or `relay` can carry any number of changes, each after a `;`, in any mix of `plan`,
+`deadzone`, `split`, `join`, `missing` and `hurt`. No other entry can have one after it.
+
+    12:00 relay Summit heard 09:50 via Hut; plan Summit every 1h; deadzone Summit 10:00 to 14:00
+
+They all count from when it was heard, in the order written, and each is checked with those before
+it already made. So a dead zone can be for a party that an earlier change formed, but not a later
+one. A contact that one change asks for, and a later one excuses, was never missed: above, Summit is
+accounted for until 14:00. A party's `plan` has to come before its `deadzone`, which it would
+otherwise drop. A `;` in quotes is part of the note or route, and any other needs a change after it.
+
 A `plan` by itself, or after a `checkin`, corrects one from the same minute. A `relay` can't. If the
 party already got a plan in the minute that it was heard, by `depart`, `split` or `plan`, the
 relay's has to have the same `every`, calls (in any order), `back` and route as the one that stands.
@@ -103,8 +114,8 @@ A message doesn't account for those that it reports as joining, unless it names 
     18:00 checkin Summit Lake; join Lake to Summit
 
 ## People who are missing or hurt
-A report is a line by itself, or a message's one change, and then counts from when that was heard.
-Several may stand for one person. No report or `standdown` is contact, or changes Promised.
+A report is a line by itself, or one of a message's changes, and then counts from when that was
+heard. Several may stand for one person. No report or `standdown` is contact, or changes Promised.
 
     09:00 checkin Lake; missing search Carla "Lost below the moraine"
     09:20 hurt rescue Ben "Broken leg"
@@ -160,6 +171,8 @@ fn main() {
 `camp.route(party)` gives a party's latest route, and `camp.route_when_heard(person)` the one that
 someone was on when last heard.
 
+A `Message` lists its `changes` in order. If any of them is refused, none is made.
+
 A report is the change `:report(Report { kind, stage, who, note })`, and a standdown is the event
 `:stand_down(names)`. A status lists its standing `reports`, and has an `alert` while there are any.
 The alert's `overdue_since` is none for someone who's only hurt.
@@ -173,9 +186,13 @@ report.
   it names, from when it happened, and where anyone was before then doesn't change.
 - Each party has, at each time, just the plan and dead zones that the entries gave it. A new plan or
   a new party takes over no dead zone that was declared before it.
+- A message's changes all count from when it was heard, each on top of those before it. A plan that
+  follows its party's dead zone is refused, and no dead zone is lost to a later change in its
+  message, unless that gives the party's name to a new one.
 - A relay never replaces a plan that anyone's party already has from the time it was heard, nor
   takes away that plan's dead zones. If it reports the same plan, that counts as no change in all of
-  these rules, and if it reports another, it's refused.
+  these rules, and if it reports another, it's refused. The exception is a relay that empties the
+  party, and then gives its name to a new one.
 - Word of someone sets their last contact to when they were heard, and says who relayed it. A
   party's name accounts for just those who were in it then and weren't missing, or for nobody if an
   earlier message gave that name for the same time. Nobody else's last contact changes, nor does
@@ -183,11 +200,12 @@ report.
 - Everyone in the field has a deadline. It's the first time by which any plan that they've been on
   since their last contact asks for another, and which none of that plan's dead zones excuses. It's
   never later than that. It's earlier only if they had already missed it, and there has been no word
-  of them since.
+  of them since. A deadline that stood only partway through a message isn't one that they missed.
 - A plan, split or join that's later than every other entry puts off nobody's deadline without word
   of them. One that shares its minute with an entry, or is relayed from before one, still holds them
-  to what they owed under every plan from before its own time. The exception is a move that's undone
-  in the same minute, which lets them share that party's dead zones again.
+  to what they owed under every plan from before its own time. The exceptions are a message that has
+  a dead zone too, and a move that's undone in the same minute, which lets them share that party's
+  dead zones again. The rule above still holds for those.
 - Everyone has just the reports that the entries have made of them and haven't ended. Only an entry
   that gives their own name ends one: a return ends all, a standdown ends the `hurt` ones, and a
   message that isn't a repeat ends the `missing` ones from before it was heard. Until then they're
@@ -202,7 +220,7 @@ report.
 - Each stage that's reached is on their list of actions until a `done` names them or their party,
   after their deadline or a standing `missing` report. So is each `hurt` report's stage, until such
   a `done` after that report, and no other stage is. It's back on the list if a relay then shows
-  that they weren't in any party that the `done` named.
+  that they weren't in any party that the `done` named, even if its next change puts them back.
 - A refused entry changes nothing. A check-in or relay that's in order, names only people or parties
   that were in the field, and reports no change is never refused. Nor is a report by itself that's
   in order, has a known stage and a note, and names only people who are in the field.
@@ -212,7 +230,8 @@ That no entry makes the library panic or hang is only tested. `statuses` checks 
 isn't asked about a time before the last entry.
 
 Only tested, against a slow model that counts minute by minute:
-- Which other entries are accepted, which are refused, and the reason that's given.
+- Which other entries are accepted, which are refused, and the reason that's given. That includes
+  accepting a change that only an earlier one in its message makes possible.
 - The promised time that's shown beside a deadline, and the "earlier plan" mark.
 - Each party's route, and the one that each person was on when last heard.
 - Just which stages past weather has brought on, and which action is upcoming, and when.
