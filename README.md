@@ -178,10 +178,13 @@ A report is the change `:report(Report { kind, stage, who, note })`, and a stand
 The alert's `overdue_since` is none for someone who's only hurt.
 
 ## What's proved, and what's tested
-Proved, for every entry that the library is given. *Word* of someone is camp seeing them leave or
-return, or a message that accounts for them and was heard after their last contact. A party's name
-doesn't account for someone who was missing by then, and its return isn't that of anyone with a
-report.
+The rules below are proved of the library's `Expedition.record` and `Expedition.statuses`, for every
+entry. Reading the log and printing the board are only tested.
+
+*Word* of someone is camp seeing them leave or return, or a message that accounts for them and was
+heard after their last contact. A party's name doesn't account for someone who was missing by then,
+and doesn't bring back anyone who has a report standing.
+
 - Everyone who has arrived is listed once, in one party or at camp. An entry moves just those that
   it names, from when it happened, and where anyone was before then doesn't change.
 - Each party has, at each time, just the plan and dead zones that the entries gave it. A new plan or
@@ -189,10 +192,9 @@ report.
 - A message's changes all count from when it was heard, each on top of those before it. A plan that
   follows its party's dead zone is refused, and no dead zone is lost to a later change in its
   message, unless that gives the party's name to a new one.
-- A relay never replaces a plan that anyone's party already has from the time it was heard, nor
-  takes away that plan's dead zones. If it reports the same plan, that counts as no change in all of
-  these rules, and if it reports another, it's refused. The exception is a relay that empties the
-  party, and then gives its name to a new one.
+- A relay never replaces a plan that was agreed in the very minute it was heard, nor takes away that
+  plan's dead zones, unless it empties the party and gives its name to a new one. If it reports the
+  same plan, that counts as no change in all of these rules. If it reports another, it's refused.
 - Word of someone sets their last contact to when they were heard, and says who relayed it. A
   party's name accounts for just those who were in it then and weren't missing, or for nobody if an
   earlier message gave that name for the same time. Nobody else's last contact changes, nor does
@@ -201,11 +203,9 @@ report.
   since their last contact asks for another, and which none of that plan's dead zones excuses. It's
   never later than that. It's earlier only if they had already missed it, and there has been no word
   of them since. A deadline that stood only partway through a message isn't one that they missed.
-- A plan, split or join that's later than every other entry puts off nobody's deadline without word
-  of them. One that shares its minute with an entry, or is relayed from before one, still holds them
-  to what they owed under every plan from before its own time. The exceptions are a message that has
-  a dead zone too, and a move that's undone in the same minute, which lets them share that party's
-  dead zones again. The rule above still holds for those.
+- Without word of someone, a plan, split or join doesn't release them from any plan from before its
+  own time. If it's later than every other entry, it doesn't put off their deadline at all. This
+  leaves out a message that also has a dead zone, and a move that's undone in the same minute.
 - Everyone has just the reports that the entries have made of them and haven't ended. Only an entry
   that gives their own name ends one: a return ends all, a standdown ends the `hurt` ones, and a
   message that isn't a repeat ends the `missing` ones from before it was heard. Until then they're
@@ -217,17 +217,23 @@ report.
   the earliest of their deadline and their standing `missing` reports. They're at the gravest stage
   that's reached or reported. A `missing` report reaches its stage and all milder ones. Any other is
   reached once they're late by the wait for the present weather, and never before its shortest wait.
-- Each stage that's reached is on their list of actions until a `done` names them or their party,
-  after their deadline or a standing `missing` report. So is each `hurt` report's stage, until such
-  a `done` after that report, and no other stage is. It's back on the list if a relay then shows
-  that they weren't in any party that the `done` named, even if its next change puts them back.
+- Someone's list of actions has just the stages that they've reached and those that their `hurt`
+  reports ask for, until a `done` names them or their party. For a stage that's reached, the `done`
+  has to follow their deadline or a standing `missing` report. For an injury, it has to follow that
+  report. A `done` that didn't give their own name stops counting if a relay moves them, from before
+  it, to a party that it didn't name, even if the relay's next change puts them back.
 - A refused entry changes nothing. A check-in or relay that's in order, names only people or parties
   that were in the field, and reports no change is never refused. Nor is a report by itself that's
   in order, has a known stage and a note, and names only people who are in the field.
 
-The proofs stop at `Expedition.record` and `Expedition.statuses`, and are about calls that return.
-That no entry makes the library panic or hang is only tested. `statuses` checks at run time that it
-isn't asked about a time before the last entry.
+**These rules don't make it safe to enter a message's changes twice.** They count a repeated
+`split`, `join`, `deadzone` or report as a new one. A relayed `split` also drops every later plan
+and dead zone that the log has under the new party's name, and the rules then ignore those. So a
+repeat can put off a deadline without warning, as [REVIEWS.md](REVIEWS.md) shows. Enter a call's
+changes only once.
+
+The proofs are about calls that return. That no entry makes the library panic or hang is only
+tested. `statuses` checks at run time that it isn't asked about a time before the last entry.
 
 Only tested, against a slow model that counts minute by minute:
 - Which other entries are accepted, which are refused, and the reason that's given. That includes
@@ -244,4 +250,5 @@ The exception is someone who turns out to have joined a party that has returned,
 What a `#` does is tested at drawn points in drawn lines. Other mistakes in the log's syntax or its
 table, the rest of the board, and the command's options and exit codes are tested by examples.
 
-A log of 100 people and 100,000 entries replays in about two seconds.
+A log of 100 people and 100,000 entries replays in about two seconds. It takes about 15 if every
+entry adds a dead zone and the plans never change.
