@@ -682,3 +682,109 @@ test "changes that are out of order, left out or after another entry are refused
     expect ridge_day_at("10:00", "09:00 {entry}") == refusal("line 7: {reason}")
   })
 }
+
+// The next entry is on line 8.
+const two_parties = """
+  stage call after 30m "Call"
+  stage search after 6h storm 2h "Search"
+  stage rescue after 12h storm 5h "Rescue"
+  2027-01-08
+  05:00 arrive Ana Ben Carla Dev
+  06:00 depart Ana Ben as Summit every 4h "East ridge"
+  06:00 depart Carla Dev as Lake every 1h "Shore"
+
+  """
+
+fn two_parties_at(clock: Str, entries: Str) -> CommandResult {
+  run_command("--at 2027-01-08T{clock}", input: two_parties + entries)
+}
+
+test "a relayed party name doesn't clear someone who joined in that minute" with scenarios {
+  repeated = each("", "; join Dev to Summit")
+  with_tool(() => {
+    shown = two_parties_at(
+      "12:00",
+      """
+        09:00 checkin Ana Ben; join Dev to Summit
+        09:30 relay Summit heard 09:00 via Hut{repeated}
+        """,
+    )
+
+    expect shown.exit_code == 1
+    expect shown.stdout == """
+      2027-01-08 12:00, weather fair: 2 overdue, 2 accounted for
+
+      Person  Where   Last contact  Promised              Status
+      Carla   Lake    06:00         07:00                 OVERDUE 5h00m, stage 1 (call)
+      Dev     Summit  06:00         07:00 (earlier plan)  OVERDUE 5h00m, stage 1 (call)
+      Ana     Summit  09:00         13:00                 accounted for
+      Ben     Summit  09:00         13:00                 accounted for
+
+      Do now
+      call  Carla, Dev  Call
+
+      Next
+      13:00  listen  Ana, Ben    Contact is due
+      13:00  search  Carla, Dev  Search
+
+      Routes
+      Summit  East ridge
+      Lake    Shore
+      Dev     Shore (when last heard)
+
+      """
+  })
+}
+
+test "nor does the name of a party that was formed in that minute" with scenarios {
+  with_tool(() => {
+    shown = two_parties_at(
+      "12:00",
+      """
+        09:00 checkin Carla; split Carla Dev as Col every 8h "Pass"
+        09:30 relay Col heard 09:00 via Hut
+        """,
+    )
+
+    expect shown.exit_code == 1
+    expect shown.stdout == """
+      2027-01-08 12:00, weather fair: 3 overdue, 1 accounted for
+
+      Person  Where   Last contact  Promised              Status
+      Dev     Col     06:00         07:00 (earlier plan)  OVERDUE 5h00m, stage 1 (call)
+      Ana     Summit  06:00         10:00                 OVERDUE 2h00m, stage 1 (call)
+      Ben     Summit  06:00         10:00                 OVERDUE 2h00m, stage 1 (call)
+      Carla   Col     09:00         17:00                 accounted for
+
+      Do now
+      call  Ana, Ben, Dev  Call
+
+      Next
+      13:00  search  Dev       Search
+      16:00  search  Ana, Ben  Search
+      17:00  listen  Carla     Contact is due
+
+      Routes
+      Summit  East ridge
+      Col     Pass
+      Dev     Shore (when last heard)
+
+      """
+  })
+}
+
+test "a relayed party name is for those who were in it before and after the moves" with scenarios {
+  (moves, relayed, cleared) = each(
+    ("join Dev to Summit", "Summit Lake heard 09:00", "Ana Ben Carla"),
+    ("join Dev to Summit", "Summit Dev heard 09:00", "Ana Ben Dev"),
+    ("join Dev to Summit", "Summit heard 09:01", "Ana Ben Dev"),
+    ("join Dev to Summit\n09:00 join Dev to Lake", "Lake heard 09:00", "Carla Dev"),
+    ("join Lake to Summit\n09:00 split Dev as Lake every 8h", "Lake Ana heard 09:00", "Ana"),
+  )
+
+  with_tool(() => {
+    shown = two_parties_at("09:30", "09:00 {moves}\n09:30 relay {relayed} via Hut")
+    rows = shown.stdout.lines().filter(row => row.contains("via Hut"))
+    expect rows.map(row => row.cut(' ').0).sorted().join(" ") == cleared
+  })
+}
