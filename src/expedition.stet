@@ -146,6 +146,14 @@ pub fn Expedition.record(edit self, entry: Entry) fails Refusal {
     every i, before in old @people { @people[i].last_contact == before.last_contact }
   }
 
+  // A relay clears nobody who only came into their party when it was heard, unless it names them.
+  claim every i, before in old @people {
+    if entry.is_relay()
+        and before.place_at(entry.happened()) != before.place_at(entry.happened() - 1us) {
+      gives_name(entry, before.name) or @people[i].last_contact == before.last_contact
+    }
+  }
+
   // Only a `done` that names someone, or the party they were in, marks an action as taken for them.
   claim if succeeds {
     every i, before in old @people { @people[i].follows_action_rules(before, news) }

@@ -83,6 +83,12 @@ fn Model.named(self, who: Who, at: Int) -> List<Text> {
   @walkers.filter(walker => walker.is_in(who, at)).map(walker => walker.name)
 }
 
+// Returns whether they were in one and the same party before this minute's moves and after them.
+fn Model.has_stayed(self, walker: Walker, at: Int) -> Bool {
+  party = walker.places[at]
+  party != "" and @group(party, at).formed < at and walker.places[at - 1] == party
+}
+
 fn Model.was_mentioned(self, name: Text, heard: Int) -> Bool {
   @accepted.any(
     entry => entry.event is :message(message)
@@ -224,7 +230,12 @@ fn Model.record(edit self, event: Event, now: Int) {
     :message(message) => {
       (heard, via) = (tick(message.heard), message.via)
       fresh = message.who.filter(name => not @was_mentioned(name, heard))
-      accounted = @named(fresh, heard)
+      for walker in @walkers {
+        is_with_party =
+          fresh.has(walker.places[heard]) and (via is none or @has_stayed(walker, heard))
+        if fresh.has(walker.name) or is_with_party { accounted.push(walker.name) }
+      }
+
       for change in message.changes {
         if not @is_repeat(message, change) { @change(change, heard) }
       }
@@ -616,6 +627,18 @@ fn any_second_report(edit rng: random.Rng, model: Model, now: Int) -> Event? {
   :message(Message { who: any_who(edit rng), heard: moment(heard), via, changes: [change] })
 }
 
+// The hut passes on a recent entry, maybe by other names, and with any part of its changes.
+fn any_echo(edit rng: random.Rng, model: Model) -> Event? {
+  entry = try rng.choice(model.accepted.last_items(4))
+  changes = entry.changes()
+  :message(Message {
+    who: any_who(edit rng),
+    heard: entry.happened(),
+    via: "Hut",
+    changes: changes[..rng.below(changes.size + 1)],
+  })
+}
+
 fn any_reported(edit rng: random.Rng) -> Who {
   if rng.below(2) == 0 { any_who(edit rng) } else { [any_person(edit rng)] }
 }
@@ -703,6 +726,11 @@ pub fn play(
       enter(edit camp, edit model, any_event(edit rng, now), at)
       model.compare(camp, now)
       if rng.below(8) == 0 and any_second_report(edit rng, model, now) is some(event) {
+        enter(edit camp, edit model, event, now)
+        model.compare(camp, now)
+      }
+
+      if rng.below(4) == 0 and any_echo(edit rng, model) is some(event) {
         enter(edit camp, edit model, event, now)
         model.compare(camp, now)
       }
