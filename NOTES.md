@@ -1,7 +1,9 @@
 # Notes
 
 ## Open questions
-None.
+- If a party empties and its name is given to a new one in the same minute, should a relay of that
+  name from that minute account for someone who was in both? It doesn't, since they're two parties,
+  and a false alarm costs less than a missed one.
 
 ## Rules that must always hold
 1. Everyone is in exactly one party or at camp.
@@ -21,12 +23,12 @@ None.
     until then they're never shown as accounted for.
 13. A report never lowers an alert.
 14. A log without `missing`, `hurt` or `standdown` gives the same answer as it did before those were
-    added, except as rules 15 and 16 allow for what follows a `;`. So those three words can still be
-    names.
+    added, except as rules 15 and 16 allow. So those three words can still be names.
 15. All of a message's changes count from when it was heard, in the order written.
 16. A log that was accepted when a message took only one change gives the same board as it did then.
     Of those that were refused, only one with a second `;` in a message, or no change after a `;`,
-    gets another answer.
+    gets another answer. Both give way to rule 17.
+17. A relayed party name never clears someone who only came into that party in the minute heard.
 
 ## Other rules
 - A contact is missed once its time has passed, and not at that time itself.
@@ -55,7 +57,8 @@ None.
 - A relayed plan is compared with the one for its minute as that was written, without any route that
   it only kept from another. A call that's listed twice counts once, and `""` is no route.
 - A party's name accounts for everyone who was in it when it was heard, except anyone who had been
-  reported missing by then. If camp isn't sure of them all, it has to name the people.
+  reported missing by then, or whom rule 17 leaves out. If camp isn't sure of them all, it has to
+  name the people.
 - A party's name counts once for each minute that it was heard in. Anyone who's put in the party
   after that message was entered, or by a change that it reports, has to be named or heard later.
 - A dead zone is a time, declared for one party, and not a place. It counts only from when it's

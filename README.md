@@ -113,6 +113,16 @@ A message doesn't account for those that it reports as joining, unless it names 
 
     18:00 checkin Summit Lake; join Lake to Summit
 
+### A call that's heard twice
+A hut often relays a call that camp has already entered.
+
+In a relay, a party's name accounts only for those who were in it both before and after all the
+splits and joins that earlier lines have for the minute heard. Anyone else has to be named, or heard
+later. So this doesn't account for Dev:
+
+    09:00 checkin Ana Ben; join Dev to Summit
+    09:30 relay Summit heard 09:00 via Hut
+
 ## People who are missing or hurt
 A report is a line by itself, or one of a message's changes, and then counts from when that was
 heard. Several may stand for one person. No report or `standdown` is contact, or changes Promised.
@@ -197,8 +207,10 @@ and doesn't bring back anyone who has a report standing.
   same plan, that counts as no change in all of these rules. If it reports another, it's refused.
 - Word of someone sets their last contact to when they were heard, and says who relayed it. A
   party's name accounts for just those who were in it then and weren't missing, or for nobody if an
-  earlier message gave that name for the same time. Nobody else's last contact changes, nor does
-  their deadline unless the entry has a plan, dead zone, split or join.
+  earlier message gave that name for the same time. In a relay it accounts only for those who were
+  also in it just before, and for nobody if the party was formed at that very time. Nobody else's
+  last contact changes, nor does their deadline unless the entry has a plan, dead zone, split or
+  join.
 - Everyone in the field has a deadline. It's the first time by which any plan that they've been on
   since their last contact asks for another, and which none of that plan's dead zones excuses. It's
   never later than that. It's earlier only if they had already missed it, and there has been no word
@@ -238,6 +250,7 @@ tested. `statuses` checks at run time that it isn't asked about a time before th
 Only tested, against a slow model that counts minute by minute:
 - Which other entries are accepted, which are refused, and the reason that's given. That includes
   accepting a change that only an earlier one in its message makes possible.
+- When each party was formed, which tells it from another that had its name.
 - The promised time that's shown beside a deadline, and the "earlier plan" mark.
 - Each party's route, and the one that each person was on when last heard.
 - Just which stages past weather has brought on, and which action is upcoming, and when.

@@ -289,7 +289,7 @@ spec fn Expedition.without_repeats(self, entry: Entry) -> Entry {
 
 // Leaves out of a message each name that has already been given for that time. Otherwise a
 // party's name would account, the second time, for anyone who has been put in it since the first.
-// The message is left with just these changes.
+// A relay also loses any party that's too new. The message is left with just these changes.
 fn Expedition.without_repeated_names(self, entry: Entry, changes: [Change]) -> Entry {
   claim result.at == entry.at and result.happened() == entry.happened()
   claim if entry.event is :message(message) {
@@ -297,16 +297,29 @@ fn Expedition.without_repeated_names(self, entry: Entry, changes: [Change]) -> E
       and (news.heard, news.via) == (message.heard, message.via)
       and news.changes == changes
       and every name: Text {
-        news.who.has(name) == (message.who.has(name) and not @mentions.has((name, message.heard)))
+        news.who.has(name)
+          == (message.who.has(name)
+            and not @mentions.has((name, message.heard))
+            and not @is_too_new(name, message))
       }
   } else {
     result == entry
   }
 
   :message(message) = entry.event else return entry
-  who = message.who.filter(name => not @mentions.has((name, message.heard)))
+  who = message.who.filter(
+    name => not @mentions.has((name, message.heard)) and not @is_too_new(name, message)
+  )
   news = Message { who, heard: message.heard, via: message.via, changes }
   Entry { at: entry.at, event: :message(news) }
+}
+
+// Returns whether this is a relay from the very time that the party was formed. All of its members
+// are then newcomers, even any who were in another party that had its name.
+fn Expedition.is_too_new(self, name: Str, message: Message) -> Bool {
+  message.via is not none
+    and @parties.get(name) is some(party)
+    and party.formed_by(message.heard) == message.heard
 }
 
 // Leaves out of some of an entry's changes each plan that a relay only repeats.

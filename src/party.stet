@@ -96,6 +96,11 @@ pub fn Party.form_again(edit self, take plan: Plan, formed: Moment) {
 // Returns when the latest party with this name was formed.
 pub fn Party.formed(self) -> Moment { @starts[@starts.size - 1] }
 
+// Returns when the party that had this name at that time was formed.
+pub fn Party.formed_by(self, time: Moment) -> Moment? {
+  try @starts.last_where(start => start <= time)
+}
+
 // Returns the position of the plan that the party had at this time.
 fn Party.index_at(self, time: Moment) -> Size {
   claim result < @plans.size and @terms_at(time) == @plans[result].terms()
@@ -158,7 +163,7 @@ pub fn Party.declare(edit self, zone: DeadZone, declared: Moment) {
 // Returns the last route that the party had given by this time, so that a change of times doesn't
 // hide where to look. It's never that of an earlier party with the same name.
 pub fn Party.route_at(self, time: Moment) -> Str? {
-  formed = try @starts.last_where(start => start <= time)
+  formed = try @formed_by(time)
   latest = try @plans.last_where(each => formed <= each.agreed <= time and each.route != "")
   latest.route
 }

@@ -162,16 +162,23 @@ pub fn Person.needs_for_injury(self, stage: Str) -> Bool {
 }
 
 // Returns whether the entry says that they were seen or heard. A party's name doesn't vouch for
-// someone who's missing, nor bring back anyone with a report. A long log is 5% slower without
-// `inline`.
+// someone who's missing, nor in a relay for a newcomer, and doesn't bring back anyone with a
+// report. A long log is 5% slower without `inline`.
 pub inline fn Person.is_accounted_for(self, entry: Entry) -> Bool {
   match entry.event {
     :depart(party) => @is_among(party.who, entry.at)
     :message(message) => @is_among(message.who, message.heard)
-      and (not @reports.is_missing_by(message.heard) or message.who.has(@name))
+      and (message.who.has(@name)
+        or not (@reports.is_missing_by(message.heard) or @is_newcomer_in(message)))
     :come_back(who) => @is_among(who, entry.at) and (@reports.standing.is_empty() or who.has(@name))
     :arrive(_) | :change(_) | :weather(_) | :done(_, _) | :stand_down(_) => false
   }
+}
+
+// Returns whether this is a relay from the very time that they came into their party. The party may
+// have been heard before that move.
+fn Person.is_newcomer_in(self, message: Message) -> Bool {
+  message.via is not none and @party_at(message.heard) != @party_at(message.heard - 1us)
 }
 
 // The claims' own version of `is_among`, kept apart so that one slip can't change both.
@@ -180,6 +187,7 @@ pub spec fn Person.is_named(self, who: Who, time: Moment) -> Bool {
 }
 
 // A party's name doesn't account for someone who's missing by then, or whom the message says is.
+// In a relay, they also have to have been in the party just before it was heard.
 spec fn Person.is_heard_in(self, message: Message) -> Bool {
   is_missing = (any report in @reports.standing {
     report.kind is :missing and report.at <= message.heard
@@ -188,7 +196,8 @@ spec fn Person.is_heard_in(self, message: Message) -> Bool {
       change is :report(new) and new.kind is :missing and new.who.has(@name)
     }
 
-  message.who.has(@name) or (@is_named(message.who, message.heard) and not is_missing)
+  was_there = message.via is none or @place_at(message.heard - 1us) == @place_at(message.heard)
+  message.who.has(@name) or (@is_named(message.who, message.heard) and was_there and not is_missing)
 }
 
 // Nor does it bring back anyone who has a report standing.
