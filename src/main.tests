@@ -788,3 +788,56 @@ test "a relayed party name is for those who were in it before and after the move
     expect rows.map(row => row.cut(' ').0).sorted().join(" ") == cleared
   })
 }
+
+test "a relayed split can't erase a plan or dead zone under its party's name" with scenarios {
+  later = each(
+    `10:30 plan Lake every 1h "Glacier"`,
+    "10:30 deadzone Lake 16:00 to 23:00",
+    "09:00 plan Lake every 1h",
+  )
+
+  with_tool(() => {
+    refused = two_parties_at(
+      "12:00",
+      """
+        09:00 checkin Summit Lake; join Lake to Summit; split Ben as Lake every 8h
+        {later}
+        11:00 relay Summit Lake heard 09:00 via Hut; join Lake to Summit; split Ben as Lake every 8h
+        """,
+    )
+
+    expect refused.exit_code == 2 and refused.stdout == ""
+    expect refused.stderr.starts_with("overdue: line 10: the log has ")
+  })
+}
+
+test "nor can it bring back a plan that was corrected" with scenarios {
+  changes = "join Lake to Summit; split Ben as Lake every 12h"
+  with_tool(() => {
+    refused = two_parties_at(
+      "11:00",
+      """
+        07:00 checkin Summit Lake; {changes}
+        07:00 plan Lake every 2h
+        07:30 relay Summit Lake heard 07:00 via Hut; {changes}
+        """,
+    )
+
+    expect refused.exit_code == 2 and refused.stdout == ""
+    expect refused.stderr.starts_with("overdue: line 10: the log has ")
+  })
+}
+
+test "such a split is refused just if that dates from the minute heard or later" with scenarios {
+  given = each("plan Lake every 2h", "deadzone Lake 16:00 to 23:00")
+  split = "11:00 relay Ana heard 09:00 via Hut; join Lake to Summit; split Ben as Lake every 8h"
+  with_tool(() => {
+    expect two_parties_at("12:00", "08:59 {given}\n{split}").stderr == ""
+    for clock in ["09:00", "09:01"] {
+      expect two_parties_at("12:00", "{clock} {given}\n{split}") == refusal(
+        "line 9: the log has a plan or dead zone for Lake from that minute or later, "
+          + "which this split would erase: correct whichever is wrong"
+      )
+    }
+  })
+}
