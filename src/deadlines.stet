@@ -87,18 +87,28 @@ pub spec fn follows_plan_rules(
   }
 }
 
-// If the party had a plan that was agreed at this very time, it still has it, and its dead zones.
+// If the party had a plan that was agreed at this very time, it still has it. It also has that
+// plan's dead zones, unless a plan that was `heard` since could have taken them over.
 pub spec fn keeps_plan_from(
   parties: Map<Text, Party>,
   before: Map<Text, Party>,
   name: Text,
   time: Moment,
+  heard: Moment,
 ) -> Bool {
   if terms_of(before, name, time) is some(had) and had.agreed == time {
     terms_of(parties, name, time) is some(has)
       and has.agreed == time
       and has.plan == had.plan
-      and every zone in had.zones { has.zones.has(zone) }
+      and every zone in had.zones { has.zones.has(zone) or time < heard < zone.declared }
+  }
+}
+
+// Returns whether this name has a plan or a dead zone that dates from `since` or later.
+pub spec fn has_terms_since(parties: Map<Text, Party>, name: Text, since: Moment) -> Bool {
+  any time: Moment {
+    terms_of(parties, name, time) is some(terms)
+      and (terms.agreed >= since or any zone in terms.zones { zone.declared >= since })
   }
 }
 

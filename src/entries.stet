@@ -98,6 +98,7 @@ pub type Refusal =
   | plan_in_past
   | different_plan(party: Text)
   | plan_after_dead_zone(party: Text)
+  | erases_plan(party: Text)
   | bad_dead_zone
   | newer_news(Text)
   | not_a_person(Text)
@@ -123,6 +124,9 @@ Refusal is Shown {
         "the log has a different plan for {party} in that minute: correct whichever is wrong"
       :plan_after_dead_zone(party) =>
         "the plan for {party} has to come first, or it would drop the dead zone before it"
+      :erases_plan(party) =>
+        "the log has a plan or dead zone for {party} from that minute or later, "
+          + "which this split would erase: correct whichever is wrong"
       :bad_dead_zone => "a dead zone has to end after it starts, and after it's declared"
       :newer_news(name) =>
         "the log has newer news of {name}: correct that, or enter this change by itself"

@@ -2,8 +2,8 @@
 // down, and ask for the `statuses` at any time from the last entry on.
 import ./deadlines {
   always_has_plan, bystander_owes_the_same, change_excuses_nothing, follows_plan_rules,
-  goes_to_real_party, has_missed, has_no_excuse, is_clear_of, is_never_early, is_never_late,
-  keeps_plan_from, still_owes,
+  goes_to_real_party, has_missed, has_no_excuse, has_terms_since, is_clear_of, is_never_early,
+  is_never_late, keeps_plan_from, still_owes,
 }
 import ./draft { Draft }
 import ./entries { Change, Entry, Message, NewParty, Refusal, Report, Who, zones_declared }
@@ -111,14 +111,21 @@ pub fn Expedition.record(edit self, entry: Entry) fails Refusal {
   // Every party has the plans and dead zones that the entries gave it, and no others.
   claim if succeeds { follows_plan_rules(@parties, old @parties, news) }
 
-  // A relay never replaces a plan that anyone's party already has from the time it was heard, nor
-  // takes away that plan's dead zones, unless it empties that party and gives its name to another.
-  claim if entry.event is :message(message) and message.via is not none {
-    every person in old @people {
-      if person.place_at(message.heard) is :party(name) {
-        keeps_plan_from(@parties, old @parties, name, message.heard)
-          or (old self).reuses_name(news.changes(), message.heard, name)
+  // A relay never erases or replaces a plan that the log has, for any party and from any time.
+  claim every name: Text {
+    every time: Moment {
+      if entry.is_relay() {
+        keeps_plan_from(@parties, old @parties, name, time, entry.happened())
       }
+    }
+  }
+
+  // Its split is refused if the new name has a plan or dead zone from when it was heard, or later.
+  claim every change in entry.changes() {
+    if entry.is_relay()
+        and change is :split(party)
+        and has_terms_since(old @parties, party.name, entry.happened()) {
+      fails
     }
   }
 
@@ -263,15 +270,6 @@ spec fn has_plan_after_dead_zone(entry: Entry) -> Bool {
 
 spec fn Expedition.has_member(self, changes: [Change], time: Moment, name: Text) -> Bool {
   any person in @people { person.place_after(changes, time) == :party(name) }
-}
-
-// Returns whether one of the changes forms a party with this name, when those before it have left
-// nobody in the last.
-spec fn Expedition.reuses_name(self, changes: [Change], time: Moment, name: Text) -> Bool {
-  last = changes.last() else return false
-  earlier = changes[..changes.size - 1]
-  @reuses_name(earlier, time, name)
-    or (last is :split(party) and party.name == name and not @has_member(earlier, time, name))
 }
 
 spec fn gives_name(entry: Entry, name: Text) -> Bool {

@@ -387,6 +387,15 @@ fn Model.change_faults(self, change: Change, at: Int) -> List<Refusal> {
   }
 }
 
+// What a relayed change would clash with on earlier lines.
+fn Model.clashes(self, change: Change, heard: Int) -> List<Refusal> {
+  :split(party) = change else return []
+  namesakes = @groups.filter(group => group.name == party.name)
+  has_plan = namesakes.any(group => group.agreements.any(each => each.agreed.0 >= heard))
+  has_zone = namesakes.any(group => group.zones.any(zone => zone.declared.0 >= heard))
+  if has_plan or has_zone { [:erases_plan(party.name)] } else { [] }
+}
+
 // Makes a message's changes to a copy, one by one, as far as the first that has a fault.
 fn Model.reported_faults(self, message: Message) -> List<Refusal> {
   if message.changes.is_empty() { return [] }
@@ -406,6 +415,7 @@ fn Model.reported_faults(self, message: Message) -> List<Refusal> {
       faults.push(:different_plan(party))
     }
 
+    if message.via is not none { faults.append(@clashes(change, heard)) }
     if not faults.is_empty() { return faults }
     trial.change(change, heard)
   }
@@ -639,6 +649,18 @@ fn any_echo(edit rng: random.Rng, model: Model) -> Event? {
   })
 }
 
+// A party joins another, and its name goes to a new one, at the time of a recent entry.
+fn any_regrouping(edit rng: random.Rng, model: Model, now: Int) -> Event? {
+  heard = tick((try rng.choice(model.accepted.last_items(4))).happened())
+  name = (try rng.choice(model.walkers)).places[heard]
+  other = (try rng.choice(model.walkers)).places[heard]
+  if name == other { return none }
+  party = NewParty { who: [any_person(edit rng)], name, plan: any_plan(edit rng, heard) }
+  via: Text? = if heard == now and rng.below(2) == 0 { none } else { "Hut" }
+  changes: List<Change> = [:join([name], other), :split(party)]
+  :message(Message { who: [any_person(edit rng)], heard: moment(heard), via, changes })
+}
+
 fn any_reported(edit rng: random.Rng) -> Who {
   if rng.below(2) == 0 { any_who(edit rng) } else { [any_person(edit rng)] }
 }
@@ -742,6 +764,11 @@ pub fn play(
 
       if has_long_messages and rng.below(2) == 0 {
         enter(edit camp, edit model, any_long_message(edit rng, model, now), now)
+        model.compare(camp, now)
+      }
+
+      if has_long_messages and any_regrouping(edit rng, model, now) is some(event) {
+        enter(edit camp, edit model, event, now)
         model.compare(camp, now)
       }
     }

@@ -83,17 +83,23 @@ proof fn people_can_follow(camp: Expedition, changes: [Change], at: Moment, is_r
   }
 }
 
-proof fn relay_keeps_plan(camp: Expedition, changes: [Change], at: Moment, name: Text) {
-  require camp.allows_all(changes, at, true) and not camp.reuses_name(changes, at, name)
-  claim if terms_of(camp.parties, name, at) is some(had) and had.agreed == at {
-    terms_after_changes(camp.parties, changes, at, name, at) is some(has)
-      and has.agreed == at
+proof fn relay_keeps_plan(
+  camp: Expedition,
+  changes: [Change],
+  at: Moment,
+  name: Text,
+  time: Moment,
+) {
+  require camp.allows_all(changes, at, true)
+  claim if terms_of(camp.parties, name, time) is some(had) and had.agreed == time {
+    terms_after_changes(camp.parties, changes, at, name, time) is some(has)
+      and has.agreed == time
       and has.plan == had.plan
-      and every zone in had.zones { has.zones.has(zone) }
+      and every zone in had.zones { has.zones.has(zone) or time < at < zone.declared }
   }
 
   if changes.size > 0 {
-    relay_keeps_plan(camp, changes[..changes.size - 1], at, name)
+    relay_keeps_plan(camp, changes[..changes.size - 1], at, name, time)
   }
 }
 
@@ -141,11 +147,11 @@ proof fn plans_and_zones_stand(
   require follows_plan_rules(parties, camp.parties, news)
 
   claim every name: Text {
-    if entry.is_relay() and not camp.reuses_name(news.changes(), at, name) {
-      keeps_plan_from(parties, camp.parties, name, at)
+    every time: Moment {
+      if entry.is_relay() { keeps_plan_from(parties, camp.parties, name, time, at) }
     }
   } by {
-    relay_keeps_plan(camp, news.changes(), at, name)
+    relay_keeps_plan(camp, news.changes(), at, name, time)
   }
 
   claim every name: Text {
