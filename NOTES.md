@@ -18,7 +18,8 @@
 9. An action counts only for those that it named, and those who were then in a party that it named.
 10. The board always gives the route, if there was one, that an overdue person was on when last
     heard.
-11. A relay never replaces a plan that the log already has for that minute.
+11. A relay never replaces a plan that the log already has for that minute, nor erases any other
+    plan from an earlier line.
 12. Only an entry that gives a person's own name ends a `missing` or `hurt` report of them, and
     until then they're never shown as accounted for.
 13. A report never lowers an alert.
@@ -27,7 +28,7 @@
 15. All of a message's changes count from when it was heard, in the order written.
 16. A log that was accepted when a message took only one change gives the same board as it did then.
     Of those that were refused, only one with a second `;` in a message, or no change after a `;`,
-    gets another answer. Both give way to rule 17.
+    gets another answer. Both give way to rules 11 and 17.
 17. A relayed party name never clears someone who only came into that party in the minute heard.
 
 ## Other rules
@@ -76,8 +77,8 @@
   as it was, and doesn't gain the "earlier plan" mark.
 - Only a relayed `plan` is compared with its minute's. Of two moves from one minute, the one entered
   last stands, even if it's relayed.
-- A relay may empty a party and then give its name to a new one, as two lines may. Rule 11 doesn't
-  compare the two parties' plans.
+- A relay may empty a party and then give its name to a new one, if all of that name's plans and dead
+  zones on earlier lines are from before the minute heard. A dead zone dates from when it's declared.
 - A relayed split or join releases those it moves from any plan that their old party agreed after
   they had left, unless they've already missed its contact.
 - A relayed split or join is refused if the log has later news of anyone that it moves, since a

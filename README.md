@@ -123,6 +123,9 @@ later. So this doesn't account for Dev:
     09:00 checkin Ana Ben; join Dev to Summit
     09:30 relay Summit heard 09:00 via Hut
 
+A relayed `split` is refused if an earlier line gave its new party's name a plan or dead zone that
+dates from the minute heard or later.
+
 ## People who are missing or hurt
 A report is a line by itself, or one of a message's changes, and then counts from when that was
 heard. Several may stand for one person. No report or `standdown` is contact, or changes Promised.
@@ -202,9 +205,10 @@ and doesn't bring back anyone who has a report standing.
 - A message's changes all count from when it was heard, each on top of those before it. A plan that
   follows its party's dead zone is refused, and no dead zone is lost to a later change in its
   message, unless that gives the party's name to a new one.
-- A relay never replaces a plan that was agreed in the very minute it was heard, nor takes away that
-  plan's dead zones, unless it empties the party and gives its name to a new one. If it reports the
-  same plan, that counts as no change in all of these rules. If it reports another, it's refused.
+- A relay never replaces or erases a plan that the log has, from any time. Nor does it take away the
+  dead zones of one from the minute heard or later. If it reports the same plan as that minute's,
+  that counts as no change in all of these rules. If it reports another, it's refused. So is its
+  `split`, if the new party's name has a plan or dead zone from that minute or later.
 - Word of someone sets their last contact to when they were heard, and says who relayed it. A
   party's name accounts for just those who were in it then and weren't missing, or for nobody if an
   earlier message gave that name for the same time. In a relay it accounts only for those who were

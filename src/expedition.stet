@@ -576,6 +576,10 @@ fn Expedition.check_changes(self, entry: Entry) -> List<Change> {
     }
 
     @check_change(change, draft)
+    if entry.is_relay() and change is :split(party) {
+      @check_erases_nothing(party.name, draft.time)
+    }
+
     draft.add(change, @people, proof_only(@parties))
   }
 
@@ -612,6 +616,16 @@ fn Expedition.check_change(self, change: Change, draft: Draft) {
       @check_not_moved_after(party, time)
     }
     :report(report) => @check_report(report, time)
+  }
+}
+
+// A new party drops all that its name has from then on. This goes by earlier lines, and not by the
+// draft, since a message can use a name twice.
+fn Expedition.check_erases_nothing(self, name: Text, time: Moment) {
+  claim if has_terms_since(@parties, name, time) { fails }
+
+  if @parties.get(name) is some(party) and party.has_terms_since(time) {
+    fail Refusal.erases_plan(name)
   }
 }
 

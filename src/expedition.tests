@@ -283,13 +283,16 @@ test "a relayed move can't mix up two parties that had the same name" {
   expect camp.relay(at(12), ["Ana"], at(9), [:join(["Ana"], "Valley")]) fails :newer_news("Valley")
 }
 
-test "a relayed party takes nothing over from a later one that had its name but no members" {
+test "a backdated party takes nothing over from a later one that had its name but no members" {
   var camp = summit_day()
   plan = Plan { longest_silence: 24h, route: "the lake" }
   camp.enter(at(10), :change(:split(NewParty { who: ["Ben"], name: "Valley", plan })))
   camp.enter(at(10), :change(:join(["Ben"], "Summit")))
 
-  camp.relay(at(11), ["Carla"], at(9), [carla_splits_off(at(14))])
+  // A relay can't form it. The library's check-in can, as that may be heard before it's entered.
+  changes: List<Change> = [carla_splits_off(at(14))]
+  expect camp.relay(at(11), ["Carla"], at(9), changes) fails :erases_plan("Valley")
+  camp.enter(at(11), :message(Message { who: ["Carla"], heard: at(9), changes }))
   camp.check_in(at(12), ["Valley"])
   expect camp.statuses(at(12))[2].promise == Promise { promised: at(14), due: at(14) }
   expect camp.route("Valley") is none

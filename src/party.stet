@@ -123,6 +123,11 @@ pub fn Party.plan_from(self, time: Moment) -> read Plan? {
   if @plans[index].agreed == time { @plans[index].plan } else { none }
 }
 
+// Returns whether any party with this name has a plan or dead zone from this time or later.
+pub fn Party.has_terms_since(self, since: Moment) -> Bool {
+  @plans.any(each => each.agreed >= since or each.zones.any(zone => zone.declared >= since))
+}
+
 pub fn Party.change_plan(edit self, take plan: Plan, agreed: Moment) {
   claim every time: Moment {
     @terms_at(time) == (old self).terms_with_plan(plan, agreed, time)

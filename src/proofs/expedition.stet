@@ -30,6 +30,7 @@ spec fn Expedition.allows_all(self, changes: [Change], time: Moment, is_relay: B
   made = changes[..changes.size - 1]
   @allows_all(made, time, is_relay)
     and @allows(made, last, time)
+    and (if is_relay and last is :split(party) { not has_terms_since(@parties, party.name, time) })
     and if last is :plan(name, _) {
       zones_declared(made, name).size == 0
         and not (is_relay and terms_after_changes(@parties, made, time, name, time)?.agreed == time)
