@@ -99,6 +99,7 @@ pub type Refusal =
   | different_plan(party: Text)
   | plan_after_dead_zone(party: Text)
   | erases_plan(party: Text)
+  | undoes_move(person: Text, party: Text)
   | bad_dead_zone
   | newer_news(Text)
   | not_a_person(Text)
@@ -127,6 +128,9 @@ Refusal is Shown {
       :erases_plan(party) =>
         "the log has a plan or dead zone for {party} from that minute or later, "
           + "which this split would erase: correct whichever is wrong"
+      :undoes_move(person, party) =>
+        "the log moves {person} in that minute and leaves them in {party}: "
+          + "correct whichever is wrong"
       :bad_dead_zone => "a dead zone has to end after it starts, and after it's declared"
       :newer_news(name) =>
         "the log has newer news of {name}: correct that, or enter this change by itself"

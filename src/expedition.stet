@@ -99,6 +99,26 @@ pub fn Expedition.record(edit self, entry: Entry) fails Refusal {
     every i, before in old @people { @people[i].follows_place_rules(before, entry) }
   }
 
+  // Everyone's latest split or join is remembered, even if it was undone.
+  claim if succeeds {
+    every i, before in old @people { @people[i].follows_assignment_rules(before, entry) }
+  }
+
+  // If that's from when a relay was heard, or later, the relay leaves them where they were.
+  claim every i, before in old @people {
+    every time: Moment {
+      if entry.is_relay() and before.is_assigned_since(entry.happened()) {
+        @people[i].place_at(time) == before.place_at(time)
+      }
+    }
+  }
+
+  // It's refused if any of its changes would put them elsewhere, even for the next to put them
+  // back.
+  claim if entry.is_relay() and not (old self).keeps_moves(entry.changes(), entry.happened()) {
+    fails
+  }
+
   // A newcomer has only been at camp, was last seen on arriving, and has no report or action.
   claim every person in @people[old @people.size..] {
     person.last_contact == Contact { heard: entry.at }
@@ -270,6 +290,14 @@ spec fn has_plan_after_dead_zone(entry: Entry) -> Bool {
 
 spec fn Expedition.has_member(self, changes: [Change], time: Moment, name: Text) -> Bool {
   any person in @people { person.place_after(changes, time) == :party(name) }
+}
+
+spec fn Expedition.keeps_moves(self, changes: [Change], time: Moment) -> Bool {
+  every person in @people {
+    if person.is_assigned_since(time) {
+      every party in person.moves(changes, time) { person.place_at(time) == :party(party) }
+    }
+  }
 }
 
 spec fn gives_name(entry: Entry, name: Text) -> Bool {
@@ -447,6 +475,7 @@ fn update(
     still_owes(person, old person, old_parties, early, entry)
   }
 
+  claim person.follows_assignment_rules(old person, entry)
   claim person.follows_action_rules(old person, entry)
   claim person.reports.follows_rules(old person.reports, person.name, entry)
   claim (old person).has_word_in(entry) or is_still_sought(person, old person, entry.at)

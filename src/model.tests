@@ -29,6 +29,7 @@ data Walker {
   via: Text? = none,
   places: List<Text> = List.filled(ticks, Text("")),  // for each tick, their party or else ""
   returns: List<(Text, Int)> = [],  // each party that they came back from, and when
+  moves: List<Int> = [],  // when each split or join that covered them was
   promise: Promise? = none,
   actions: List<Deed> = [],
   concerns: List<Concern> = [],  // every report that there has been of them
@@ -121,6 +122,7 @@ fn Model.move(edit self, who: Who, place: Str, from: Int) {
   for edit walker in @walkers {
     if not walker.is_in(who, from) { continue }
     if place == "" { walker.returns.push((walker.places[from], from)) }
+    if place != "" and walker.places[from] != "" { walker.moves.push(from) }
     for at in from..ticks { walker.places[at] = place }
     walker.actions =
       walker.actions.filter(deed => deed.at <= from or walker.is_in(deed.who, deed.at))
@@ -387,13 +389,27 @@ fn Model.change_faults(self, change: Change, at: Int) -> List<Refusal> {
   }
 }
 
-// What a relayed change would clash with on earlier lines.
-fn Model.clashes(self, change: Change, heard: Int) -> List<Refusal> {
-  :split(party) = change else return []
-  namesakes = @groups.filter(group => group.name == party.name)
+fn Model.erased_plan_faults(self, name: Text, heard: Int) -> List<Refusal> {
+  namesakes = @groups.filter(group => group.name == name)
   has_plan = namesakes.any(group => group.agreements.any(each => each.agreed.0 >= heard))
   has_zone = namesakes.any(group => group.zones.any(zone => zone.declared.0 >= heard))
-  if has_plan or has_zone { [:erases_plan(party.name)] } else { [] }
+  if has_plan or has_zone { [:erases_plan(name)] } else { [] }
+}
+
+fn Model.undone_move_faults(self, movers: [Text], party: Text, heard: Int) -> List<Refusal> {
+  @walkers
+    .filter(each => movers.has(each.name) and each.moves.has(heard) and each.places[heard] != party)
+    .map(each => Refusal.undoes_move(each.name, each.places[heard]))
+}
+
+// What a relay's next change clashes with on earlier lines. `trial` has those before it made.
+fn Model.clashes(self, trial: Model, change: Change, heard: Int) -> List<Refusal> {
+  match change {
+    :split(party) => @erased_plan_faults(party.name, heard)
+      + @undone_move_faults(trial.named(party.who, heard), party.name, heard)
+    :join(who, party) => @undone_move_faults(trial.named(who, heard), party, heard)
+    else => []
+  }
 }
 
 // Makes a message's changes to a copy, one by one, as far as the first that has a fault.
@@ -415,7 +431,7 @@ fn Model.reported_faults(self, message: Message) -> List<Refusal> {
       faults.push(:different_plan(party))
     }
 
-    if message.via is not none { faults.append(@clashes(change, heard)) }
+    if message.via is not none { faults.append(@clashes(trial, change, heard)) }
     if not faults.is_empty() { return faults }
     trial.change(change, heard)
   }

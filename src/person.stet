@@ -25,6 +25,8 @@ pub type Person {
   pub readonly reports: Reports = Reports(),
   stays: List<Stay>,  // Oldest first. Each lasts until the next, so no two overlap.
   actions: List<Action> = [],
+  // the latest split or join that covered them, which `stays` doesn't show if it was undone
+  last_assigned: Moment? = none,
 }
   // Everyone is somewhere, and owes a contact unless that's camp.
   claim @stays.size > 0 and (@stays[@stays.size - 1].place is :camp) == (@promise is none)
@@ -97,6 +99,10 @@ pub fn Person.has_been_in(self, party: Str, time: Moment) -> Bool {
 
 pub fn Person.has_news_after(self, time: Moment) -> Bool {
   @last_contact.heard > time or @stays[@stays.size - 1].since > time
+}
+
+pub fn Person.is_assigned_since(self, time: Moment) -> Bool {
+  @last_assigned is some(assigned) and assigned >= time
 }
 
 pub fn Person.has_returned_after(self, time: Moment) -> Bool {
@@ -250,6 +256,16 @@ pub spec fn Person.follows_place_rules(self, before: Person, entry: Entry) -> Bo
   }
 }
 
+// Any split or join that covers them is remembered, wherever it leaves them.
+pub spec fn Person.follows_assignment_rules(self, before: Person, entry: Entry) -> Bool {
+  @last_assigned
+    == before.assigned_after(before.moves(entry.changes(), entry.happened()), entry.happened())
+}
+
+spec fn Person.assigned_after(self, moves: [Text], time: Moment) -> Moment? {
+  if moves.is_empty() or @is_assigned_since(time) { @last_assigned } else { time }
+}
+
 // Returns whether the entry says that camp saw them, or they were heard after their last contact.
 pub spec fn Person.has_word_in(self, entry: Entry) -> Bool {
   match entry.event {
@@ -318,6 +334,7 @@ pub fn Person.apply(
   proved require every _, party in parties { party.is_known_by(entry.at) }
   claim @name == old @name and @is_known_by(entry.at)
   claim @follows_place_rules(old self, entry)
+  claim @follows_assignment_rules(old self, entry)
   claim @follows_contact_rules(old self, entry)
   claim @follows_action_rules(old self, entry)
   claim @reports.follows_rules(old @reports, @name, entry)
@@ -360,6 +377,7 @@ pub fn Person.apply(
 
 spec fn Person.has_made(self, before: Person, moves: [Text], time: Moment) -> Bool {
   @actions == before.actions_after(moves, time)
+    and @last_assigned == before.assigned_after(moves, time)
     and if moves.last() is some(party) {
       @last_moved() <= time and every other: Moment {
         @place_at(other) == if other >= time { :party(party) } else { before.place_at(other) }
@@ -373,7 +391,13 @@ fn Person.follow(edit self, changes: [Change], time: Moment) {
   spec moves = (old self).moves(changes, time)
 
   proved require @moves(changes, time).is_empty() or @last_moved() <= time
-  claim identical(self, Person { ..old self, stays: @stays, actions: @actions })
+  claim identical(self, Person {
+    ..old self,
+    stays: @stays,
+    actions: @actions,
+    last_assigned: @last_assigned,
+  })
+
   claim @has_made(old self, moves, time)
 
   for index, change in changes {
@@ -396,6 +420,8 @@ fn Person.move(edit self, party: Str, time: Moment) {
   }
 
   if @promise is none { panic("only people in the field change party") }
+
+  if not @is_assigned_since(time) { @last_assigned = time }
 
   // If this was relayed, what camp has since done for their old party wasn't done for them.
   @actions.retain(action => action.taken <= time or action.who.has(@name) or action.who.has(party))
