@@ -4,6 +4,8 @@
 - If a party empties and its name is given to a new one in the same minute, should a relay of that
   name from that minute account for someone who was in both? It doesn't, since they're two parties,
   and a false alarm costs less than a missed one.
+- Should a relay be able to move someone away and back, if an earlier line moved them in that minute?
+  It's refused at the first of the two moves, so a repeat of a call that moved them twice is too.
 
 ## Rules that must always hold
 1. Everyone is in exactly one party or at camp.
@@ -28,8 +30,9 @@
 15. All of a message's changes count from when it was heard, in the order written.
 16. A log that was accepted when a message took only one change gives the same board as it did then.
     Of those that were refused, only one with a second `;` in a message, or no change after a `;`,
-    gets another answer. Both give way to rules 11 and 17.
+    gets another answer. Both give way to rules 11, 17 and 18.
 17. A relayed party name never clears someone who only came into that party in the minute heard.
+18. A relay never undoes an earlier line's move from the minute heard.
 
 ## Other rules
 - A contact is missed once its time has passed, and not at that time itself.
@@ -75,8 +78,8 @@
 - Someone who's heard in the same minute as a change of plan or party is held to just the new plan.
 - A missed contact that a late dead zone or a relayed change would have excused stays on the board
   as it was, and doesn't gain the "earlier plan" mark.
-- Only a relayed `plan` is compared with its minute's. Of two moves from one minute, the one entered
-  last stands, even if it's relayed.
+- Of two moves from one minute, the one entered last stands, as far as rule 18 allows. A `depart`
+  isn't a move for that rule, but a `join` to the party that they're already in is.
 - A relay may empty a party and then give its name to a new one, if all of that name's plans and dead
   zones on earlier lines are from before the minute heard. A dead zone dates from when it's declared.
 - A relayed split or join releases those it moves from any plan that their old party agreed after

@@ -124,7 +124,13 @@ later. So this doesn't account for Dev:
     09:30 relay Summit heard 09:00 via Hut
 
 A relayed `split` is refused if an earlier line gave its new party's name a plan or dead zone that
-dates from the minute heard or later.
+dates from the minute heard or later. And if an earlier line's `split` or `join` from that minute
+covered someone, by their name or their party's, even if it was undone, then a relayed `split` or
+`join` is refused if it would put them in any party but the one where earlier lines left them. Only
+the keeper can tell which is right. One message may still move anyone else twice.
+
+**A repeated dead zone or report still counts as a new one,** so leave those out of the relay. A zone
+can come back after a plan has dropped it, and an injury after its `standdown`.
 
 ## People who are missing or hurt
 A report is a line by itself, or one of a message's changes, and then counts from when that was
@@ -209,6 +215,8 @@ and doesn't bring back anyone who has a report standing.
   dead zones of one from the minute heard or later. If it reports the same plan as that minute's,
   that counts as no change in all of these rules. If it reports another, it's refused. So is its
   `split`, if the new party's name has a plan or dead zone from that minute or later.
+- A relay doesn't move anyone whom an earlier `split` or `join` from the minute heard covered, even
+  one that was undone. It's refused if any of its changes would put them in another party.
 - Word of someone sets their last contact to when they were heard, and says who relayed it. A
   party's name accounts for just those who were in it then and weren't missing, or for nobody if an
   earlier message gave that name for the same time. In a relay it accounts only for those who were
@@ -242,11 +250,8 @@ and doesn't bring back anyone who has a report standing.
   that were in the field, and reports no change is never refused. Nor is a report by itself that's
   in order, has a known stage and a note, and names only people who are in the field.
 
-**These rules don't make it safe to enter a message's changes twice.** They count a repeated
-`split`, `join`, `deadzone` or report as a new one. A relayed `split` also drops every later plan
-and dead zone that the log has under the new party's name, and the rules then ignore those. So a
-repeat can put off a deadline without warning, as [REVIEWS.md](REVIEWS.md) shows. Enter a call's
-changes only once.
+These rules count a repeated `deadzone` or report as a new one, so they don't stop a repeated dead
+zone from putting off a deadline.
 
 The proofs are about calls that return. That no entry makes the library panic or hang is only
 tested. `statuses` checks at run time that it isn't asked about a time before the last entry.

@@ -605,9 +605,7 @@ fn Expedition.check_changes(self, entry: Entry) -> List<Change> {
     }
 
     @check_change(change, draft)
-    if entry.is_relay() and change is :split(party) {
-      @check_erases_nothing(party.name, draft.time)
-    }
+    if entry.is_relay() { @check_clashes(change, draft) }
 
     draft.add(change, @people, proof_only(@parties))
   }
@@ -648,13 +646,33 @@ fn Expedition.check_change(self, change: Change, draft: Draft) {
   }
 }
 
-// A new party drops all that its name has from then on. This goes by earlier lines, and not by the
-// draft, since a message can use a name twice.
+// A relay may be a second report of a call, so it can't overrule earlier lines. It isn't held to
+// its own changes in that way, and can move someone twice or use a name twice.
+fn Expedition.check_clashes(self, change: Change, draft: Draft) {
+  match change {
+    :split(party) => {
+      @check_erases_nothing(party.name, draft.time)
+      @check_undoes_no_move(party.who, party.name, draft)
+    }
+    :join(who, party) => @check_undoes_no_move(who, party, draft)
+    :plan(_, _) | :dead_zone(_, _) | :report(_) => {}
+  }
+}
+
+// A new party drops all that its name has from then on.
 fn Expedition.check_erases_nothing(self, name: Text, time: Moment) {
   claim if has_terms_since(@parties, name, time) { fails }
 
   if @parties.get(name) is some(party) and party.has_terms_since(time) {
     fail Refusal.erases_plan(name)
+  }
+}
+
+fn Expedition.check_undoes_no_move(self, who: Who, party: Text, draft: Draft) {
+  for person in @people {
+    if not (person.is_assigned_since(draft.time) and draft.is_among(person, who)) { continue }
+    left_in = person.party_at(draft.time) else panic("those who are moved were in the field")
+    if left_in != party { fail Refusal.undoes_move(person.name, left_in) }
   }
 }
 

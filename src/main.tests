@@ -806,8 +806,8 @@ test "a relayed split can't erase a plan or dead zone under its party's name" wi
         """,
     )
 
-    expect refused.exit_code == 2 and refused.stdout == ""
-    expect refused.stderr.starts_with("overdue: line 10: the log has ")
+    // The join before the split is the first change that clashes.
+    expect refused == other_party_on(10, "Ben", "Lake")
   })
 }
 
@@ -823,8 +823,7 @@ test "nor can it bring back a plan that was corrected" with scenarios {
         """,
     )
 
-    expect refused.exit_code == 2 and refused.stdout == ""
-    expect refused.stderr.starts_with("overdue: line 10: the log has ")
+    expect refused == other_party_on(10, "Ben", "Lake")
   })
 }
 
