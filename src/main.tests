@@ -922,3 +922,60 @@ test "a check-in can correct a move, and a relay can follow a departure" with sc
 
   with_tool(() => { expect two_parties_at("09:00", entries).stderr == "" })
 }
+
+test "a relay can be from the minute that a party emptied or someone returned" with scenarios {
+  with_tool(() => {
+    shown = two_parties_at(
+      "12:00",
+      """
+        09:00 checkin Summit Lake; join Lake to Summit
+        09:30 relay Summit Lake heard 09:00 via Hut
+        10:00 return Dev
+        10:30 relay Ana Dev heard 10:00 via Hut
+        """,
+    )
+
+    expect shown.exit_code == 0
+    expect shown.stdout == """
+      2027-01-08 12:00, weather fair: 0 overdue, 4 accounted for
+
+      Person  Where   Last contact   Promised  Status
+      Ana     Summit  10:00 via Hut  14:00     accounted for
+      Ben     Summit  09:00          13:00     accounted for
+      Carla   Summit  09:00          13:00     accounted for
+      Dev     camp    10:00          -         accounted for
+
+      Next
+      13:00  listen  Ben, Carla  Contact is due
+      14:00  listen  Ana         Contact is due
+
+      Routes
+      Summit  East ridge
+
+      """
+  })
+}
+
+test "a party that emptied in that minute accounts for nobody" with scenarios {
+  emptied = each("09:00 join Lake to Summit", "09:00 return Lake")
+  with_tool(() => {
+    expect two_parties_at("12:00", "{emptied}\n09:30 relay Lake heard 09:00 via Hut")
+      == two_parties_at("12:00", emptied)
+  })
+}
+
+test "such a name is refused in a change, a check-in or a later minute" with scenarios {
+  (entry, reason) = each(
+    ("relay Lake heard 09:00 via Hut; join Lake to Summit", "nobody was in Lake at that time"),
+    (`relay Dev heard 09:00 via Hut; hurt call Dev "Cut"`, "Dev wasn't in the field at that time"),
+    ("checkin Lake", "nobody was in Lake at that time"),
+    ("checkin Dev", "Dev wasn't in the field at that time"),
+  )
+
+  with_tool(() => {
+    expect two_parties_at("12:00", "09:00 return Lake\n09:00 {entry}")
+      == refusal("line 9: {reason}")
+    expect two_parties_at("12:00", "08:59 return Lake\n09:00 {entry}")
+      == refusal("line 9: {reason}")
+  })
+}
