@@ -68,7 +68,8 @@ pub fn Expedition.record(edit self, entry: Entry) fails Refusal {
   }
 
   // A check-in or relay from people who were in the field is never refused, unless it reports a
-  // change. A relay that only repeats the plan from its time reports none.
+  // change. A relay that only repeats the plan from its time reports none, and a relay's names may
+  // have been in the field only until it was heard.
   claim if (old self).is_sound_message(entry) { succeeds }
 
   // Nor is a report by itself of people who are in the field, with a stage and a note.
@@ -423,7 +424,14 @@ spec fn Expedition.is_sound_message(self, entry: Entry) -> Bool {
     and entry.event is :message(message)
     and message.heard <= entry.at
     and @has_only_repeats(entry)
-    and @were_in_field(message.who, message.heard)
+    and @has_sound_names(message)
+}
+
+spec fn Expedition.has_sound_names(self, message: Message) -> Bool {
+  message.who.size > 0 and every name in message.who {
+    @was_in_field(name, message.heard)
+      or (message.via is not none and @was_in_field(name, message.heard - 1us))
+  }
 }
 
 spec fn Expedition.is_sound_report(self, entry: Entry) -> Bool {
@@ -439,14 +447,12 @@ spec fn Expedition.is_sound_report(self, entry: Entry) -> Bool {
     }
 }
 
-// Returns whether there are names, and each is of a person in the field or of a party with members.
-spec fn Expedition.were_in_field(self, who: Who, time: Moment) -> Bool {
-  who.size > 0 and every name in who {
-    if any person in @people { person.name == name } {
-      any person in @people { person.name == name and person.place_at(time) is :party(_) }
-    } else {
-      any person in @people { person.place_at(time) == :party(name) }
-    }
+// Returns whether the name is of a person in the field or of a party with members.
+spec fn Expedition.was_in_field(self, name: Text, time: Moment) -> Bool {
+  if any person in @people { person.name == name } {
+    any person in @people { person.name == name and person.place_at(time) is :party(_) }
+  } else {
+    any person in @people { person.place_at(time) == :party(name) }
   }
 }
 
@@ -782,7 +788,12 @@ fn Expedition.check_party(self, name: Str, draft: Draft) {
 }
 
 fn Expedition.check_in_field(self, who: Who, draft: Draft) {
-  claim if draft.has_no_moves() and @were_in_field(who, draft.time) { succeeds }
+  claim if draft.has_no_moves()
+      and who.size > 0
+      and every name in who { @was_in_field(name, draft.time) } {
+    succeeds
+  }
+
   claim if succeeds {
     every person in @people {
       if who.has(person.name) { draft.party_of(person) is not none }

@@ -16,7 +16,9 @@ test "hearing any message again changes nobody's status" (seed: u64) {
   }
 
   var camp = Expedition(Table(stages), 1m * day.early), messages = List<Message>()
+  var seen = List<Entry>()
   for entry in day.entries {
+    seen.push(as_seen(entry, camp))
     camp.record(entry)
     if entry.event is :message(message) { messages.push(message) }
 
@@ -24,9 +26,10 @@ test "hearing any message again changes nobody's status" (seed: u64) {
       var again = copy camp
       repeat = Message { who: message.who, heard: message.heard, via: "Refugio" }
 
-      // It's refused if they came back, or the party emptied, in the minute that they were heard.
+      // It's only refused for a name that wasn't out just before the minute that it was heard.
       again.record(Entry { at: entry.at, event: :message(repeat) }) catch e {
-        expect e is :empty_party(_) | :not_in_field(_)
+        before = Hindsight(seen.filter(each => each.happened() < message.heard))
+        expect e is :empty_party(name) | :not_in_field(name) and not before.is_out(name)
       }
 
       expect again.statuses(entry.at) == camp.statuses(entry.at)
@@ -48,6 +51,10 @@ fn Hindsight.move(edit self, who: Who, to: Place) {
   for person in @places.keys() {
     if is_named(who, person, @places[person]) { @places[person] = to }
   }
+}
+
+fn Hindsight.is_out(self, name: Text) -> Bool {
+  @places.any((person, place) => place is not :camp and is_named([name], person, place))
 }
 
 fn Hindsight.new(entries: [Entry]) -> Hindsight {
@@ -75,7 +82,9 @@ fn Hindsight.new(entries: [Entry]) -> Hindsight {
 // A return is of the people that camp saw, whoever else turns out to have been in their party.
 fn as_seen(entry: Entry, camp: Expedition) -> Entry {
   :come_back(who) = entry.event else return entry
-  seen = camp.statuses(entry.at).filter(status => is_named(who, status.name, status.place))
+  seen = camp.statuses(entry.at)
+    .filter(status => is_named(who, status.name, status.place))
+    .filter(status => status.reports.is_empty() or who.has(status.name))
   Entry { at: entry.at, event: :come_back(seen.map(status => status.name)) }
 }
 

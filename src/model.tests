@@ -301,6 +301,18 @@ fn Model.field_faults(self, who: Who, at: Int) -> List<Refusal> {
   @name_faults(who, at) + at_camp.map(walker => Refusal.not_in_field(walker.name))
 }
 
+// A relay's name is only at fault if it would also have been in the minute before.
+fn Model.sender_faults(self, message: Message) -> List<Refusal> {
+  heard = tick(message.heard)
+  if message.via is none or message.who.is_empty() or heard == 0 {
+    return @field_faults(message.who, heard)
+  }
+
+  message.who
+    .filter(name => not @field_faults([name], heard - 1).is_empty())
+    .flat_map(name => @field_faults([name], heard))
+}
+
 fn Model.later_move_faults(self, name: Text, at: Int) -> List<Refusal> {
   is_moved = @accepted.any(
     entry => tick(entry.happened()) > at and entry.changes().any(change => match change {
@@ -457,9 +469,8 @@ fn Model.faults(self, event: Event, now: Int) -> List<Refusal> {
         + away.map(walker => Refusal.not_at_camp(walker.name))
     }
     :message(message) => {
-      heard = tick(message.heard)
-      if heard > now { return [:heard_in_future] }
-      @field_faults(message.who, heard) + @reported_faults(message)
+      if tick(message.heard) > now { return [:heard_in_future] }
+      @sender_faults(message) + @reported_faults(message)
     }
     :change(change) => @change_faults(change, now)
     :come_back(who) => @field_faults(who, now)
