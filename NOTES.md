@@ -30,7 +30,7 @@
 15. All of a message's changes count from when it was heard, in the order written.
 16. A log that was accepted when a message took only one change gives the same board as it did then.
     Of those that were refused, only one with a second `;` in a message, or no change after a `;`,
-    gets another answer. Both give way to rules 11, 17 and 18.
+    gets another answer. Both give way to README.md's rules for a call that's heard twice.
 17. A relayed party name never clears someone who only came into that party in the minute heard.
 18. A relay never undoes an earlier line's move from the minute heard.
 
@@ -57,7 +57,9 @@
   named them or both of the parties that they were moved to.
 - A message that's no newer than someone's last contact is accepted, and doesn't count as word of
   them, even if it's from that very minute. Any changes that it reports still go into the party's
-  history, as far as rule 11 allows, but can't clear their alert.
+  history, as far as rules 11 and 18 allow, but can't clear their alert.
+- A relay can't be from a party that was both formed and emptied in the minute heard, or from someone
+  who both left camp and returned in it, since neither was out just before it or after it.
 - A relayed plan is compared with the one for its minute as that was written, without any route that
   it only kept from another. A call that's listed twice counts once, and `""` is no route.
 - A party's name accounts for everyone who was in it when it was heard, except anyone who had been

@@ -123,6 +123,10 @@ later. So this doesn't account for Dev:
     09:00 checkin Ana Ben; join Dev to Summit
     09:30 relay Summit heard 09:00 via Hut
 
+A relay's own names may have been in the field only until the minute heard. A party that emptied in
+that minute accounts for nobody, and someone who returned stays at camp. The names in its changes
+have no such allowance.
+
 A relayed `split` is refused if an earlier line gave its new party's name a plan or dead zone that
 dates from the minute heard or later. And if an earlier line's `split` or `join` from that minute
 covered someone, by their name or their party's, even if it was undone, then a relayed `split` or
@@ -247,8 +251,9 @@ and doesn't bring back anyone who has a report standing.
   report. A `done` that didn't give their own name stops counting if a relay moves them, from before
   it, to a party that it didn't name, even if the relay's next change puts them back.
 - A refused entry changes nothing. A check-in or relay that's in order, names only people or parties
-  that were in the field, and reports no change is never refused. Nor is a report by itself that's
-  in order, has a known stage and a note, and names only people who are in the field.
+  that were in the field, and reports no change is never refused. For a relay, it's enough that each
+  was in the field just before it was heard. Nor is a report by itself refused if it's in order, has
+  a known stage and a note, and names only people who are in the field.
 
 These rules count a repeated `deadzone` or report as a new one, so they don't stop a repeated dead
 zone from putting off a deadline.

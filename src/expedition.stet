@@ -568,7 +568,7 @@ fn Expedition.check(self, entry: Entry) {
         }
       }
     }
-    :message(message) => @check_in_field(message.who, unchanged)
+    :message(message) => @check_senders(message)
     :come_back(who) => @check_in_field(who, unchanged)
     :done(stage, who) => {
       @check_stage(stage)
@@ -806,6 +806,21 @@ fn Expedition.check_in_field(self, who: Who, draft: Draft) {
       fail Refusal.not_in_field(person.name)
     }
   }
+}
+
+// A relay may have been heard just before a party emptied, or someone returned, at that very time.
+fn Expedition.check_senders(self, message: Message) {
+  claim if @has_sound_names(message) { succeeds }
+
+  if message.who.is_empty() { fail Refusal.nobody_named }
+  who = message.who.filter(name => message.via is none or not @is_out(name, message.heard - 1us))
+  if not who.is_empty() { @check_in_field(who, Draft(message.heard)) }
+}
+
+fn Expedition.is_out(self, name: Text, time: Moment) -> Bool {
+  @people.any(
+    person => person.party_at(time) is some(party) and (person.name == name or party == name)
+  )
 }
 
 fn Expedition.check_new_party(self, party: NewParty, draft: Draft) {
