@@ -52,3 +52,19 @@ test "another program can report someone, and read the report" {
   expect status.reports
     == [overdue.StandingReport { number: 1, at: at(7), kind, stage: "call", note: "Fell" }]
 }
+
+test "a blank route from another program is no route" {
+  call = Stage { name: "call", action: "Call", fair: 30m, poor: 30m, storm: 0s }
+  var camp = Expedition(Table([call]))
+  blank = Plan { longest_silence: 6h, route: " \n" }
+  camp.record(Entry { at: at(6), event: :arrive(["Ana"]) })
+  party = NewParty { who: ["Ana"], name: "Summit", plan: blank }
+  camp.record(Entry { at: at(6), event: :depart(party) })
+  expect camp.route("Summit") is none and camp.route_when_heard("Ana") is none
+
+  for plan in [Plan { ..blank, route: "the col" }, blank] {
+    camp.record(Entry { at: at(6), event: :change(:plan("Summit", plan)) })
+  }
+
+  expect camp.route("Summit") == "the col" and camp.route_when_heard("Ana") == "the col"
+}
