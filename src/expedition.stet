@@ -927,11 +927,17 @@ pub fn Expedition.statuses(self, now: Moment) -> List<Status> {
 }
 
 // Returns the last route that a party gave, or none if there's no such party or it gave none.
-pub fn Expedition.route(self, party: Str) -> Str? { (try @parties.get(party)).route() }
+pub fn Expedition.route(self, party: Str) -> Str? {
+  claim if result is some(route) { not route.is_blank() }
+
+  (try @parties.get(party)).route()
+}
 
 // Returns the route that someone's party had at their last contact, counting any change from that
 // very time. It's none if there's no such person, they're at camp or that party had given none.
 pub fn Expedition.route_when_heard(self, name: Str) -> Str? {
+  claim if result is some(route) { not route.is_blank() }
+
   person = try @people.first_where(each => each.name == name)
   heard = person.last_contact.heard
   @parties[try person.party_at(heard)].route_at(heard)

@@ -12,6 +12,7 @@ import ./reports { StandingReport }
 
 const people: List<Text> = ["Ana", "Ben", "Carla"]      // These arrive at the start.
 const parties: List<Text> = ["Summit", "Lake", "Camp"]  // One sounds like base camp.
+const blank_routes: List<Text> = ["", " ", " \t", "\u{A0}"]
 const ticks = 60
 
 pub const stages: List<Stage> = [
@@ -106,10 +107,12 @@ fn Model.standing_plan(self, message: Message, change: Change) -> Plan? {
   (try group.agreements.last_where(each => each.agreed.0 == heard)).plan
 }
 
+fn has_route(plan: Plan) -> Bool { not blank_routes.has(plan.route) }
+
 fn tidied(plan: Plan) -> Plan {
   var calls = plan.calls.sorted()
   calls.dedup()
-  Plan { ..plan, calls }
+  Plan { ..plan, calls, route: if has_route(plan) { plan.route } else { "" } }
 }
 
 fn Model.is_repeat(self, message: Message, change: Change) -> Bool {
@@ -522,14 +525,14 @@ fn Model.alert(self, walker: Walker, now: Int) -> Alert? {
 
 fn Model.route(self, party: Str) -> Str? {
   group = try @groups.last_where(each => each.name == party)
-  (try group.agreements.last_where(each => each.plan.route != "")).plan.route
+  (try group.agreements.last_where(each => has_route(each.plan))).plan.route
 }
 
 fn Model.route_when_heard(self, walker: Walker) -> Text? {
   party = walker.places[walker.heard]
   if party == "" { return none }
   agreements = @group(party, walker.heard).agreements
-  given = agreements.last_where(each => each.agreed.0 <= walker.heard and each.plan.route != "")
+  given = agreements.last_where(each => each.agreed.0 <= walker.heard and has_route(each.plan))
   (try given).plan.route
 }
 
@@ -603,7 +606,12 @@ fn any_plan(edit rng: random.Rng, at: Int) -> Plan {
   var plan = Plan { longest_silence: 1m * (1 + rng.below(15)) }
   for _ in 0..rng.below(4) { plan.calls.push(any_time_after(edit rng, at, 12)) }
   if rng.below(2) == 0 { plan.back = any_time_after(edit rng, at, 15) }
-  if rng.below(2) == 0 { plan.route = "route {rng.below(100)}" }
+  plan.route = if rng.below(2) == 0 {
+    "route {rng.below(100)}"
+  } else {
+    blank_routes[rng.below(blank_routes.size)]
+  }
+
   plan
 }
 

@@ -16,12 +16,13 @@ pub fn Plan.is_ahead_of(self, time: Moment) -> Bool {
   @calls.all(call => call > time) and not (@back is some(back) and back <= time)
 }
 
-// Returns whether two plans say the same, with their calls in any order.
+// Returns whether two plans say the same, with their calls in any order. Blank routes are all
+// alike.
 pub fn Plan.is_same_as(self, other: Plan) -> Bool {
   claim result
     == (@longest_silence == other.longest_silence
       and @back == other.back
-      and @route == other.route
+      and (@route == other.route or (@route.is_blank() and other.route.is_blank()))
       and every call: Moment { @calls.has(call) == other.calls.has(call) })
 
   Plan { ..self, calls: [] } == Plan { ..other, calls: [] }
