@@ -30,7 +30,8 @@
 15. All of a message's changes count from when it was heard, in the order written.
 16. A log that was accepted when a message took only one change gives the same board as it did then.
     Of those that were refused, only one with a second `;` in a message, or no change after a `;`,
-    gets another answer. Both give way to README.md's rules for a call that's heard twice.
+    gets another answer. Both give way to README.md's rules for a call that's heard twice, and for a
+    blank route.
 17. A relayed party name never clears someone who only came into that party in the minute heard.
 18. A relay never undoes an earlier line's move from the minute heard.
 
@@ -61,7 +62,7 @@
 - A relay can't be from a party that was both formed and emptied in the minute heard, or from someone
   who both left camp and returned in it, since neither was out just before it or after it.
 - A relayed plan is compared with the one for its minute as that was written, without any route that
-  it only kept from another. A call that's listed twice counts once, and `""` is no route.
+  it only kept from another. A call that's listed twice counts once.
 - A party's name accounts for everyone who was in it when it was heard, except anyone who had been
   reported missing by then, or whom rule 17 leaves out. If camp isn't sure of them all, it has to
   name the people.

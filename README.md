@@ -84,7 +84,7 @@ people if any of them isn't accounted for. The last three entries take only peop
 
 A PLAN is `every 8h calls 09:00 12:00 back 22:00 "East ridge"`, of which only `every` is required.
 The next promised contact is the soonest of the next call, the return, and `every` after the last
-contact.
+contact. A route that's empty or blank is no route.
 
 A `plan`, `split` or `join` by itself isn't contact. People are held to their earlier plan too until
 they're heard, and the board says so. When a party reports a change itself, or a dead zone, put it
@@ -201,8 +201,8 @@ A report is the change `:report(Report { kind, stage, who, note })`, and a stand
 The alert's `overdue_since` is none for someone who's only hurt.
 
 ## What's proved, and what's tested
-The rules below are proved of the library's `Expedition.record` and `Expedition.statuses`, for every
-entry. Reading the log and printing the board are only tested.
+The rules below are proved of the library's `Expedition`, for every entry. Reading the log and
+printing the board are only tested.
 
 *Word* of someone is camp seeing them leave or return, or a message that accounts for them and was
 heard after their last contact. A party's name doesn't account for someone who was missing by then,
@@ -250,6 +250,7 @@ and doesn't bring back anyone who has a report standing.
   has to follow their deadline or a standing `missing` report. For an injury, it has to follow that
   report. A `done` that didn't give their own name stops counting if a relay moves them, from before
   it, to a party that it didn't name, even if the relay's next change puts them back.
+- The library never gives a blank route for a party or a person.
 - A refused entry changes nothing. A check-in or relay that's in order, names only people or parties
   that were in the field, and reports no change is never refused. For a relay, it's enough that each
   was in the field just before it was heard. Nor is a report by itself refused if it's in order, has

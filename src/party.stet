@@ -145,7 +145,7 @@ pub fn Party.change_plan(edit self, take plan: Plan, agreed: Moment) {
 
   // A plan that's replaced at the time it's agreed never bound anyone.
   if @plans[index].agreed == agreed {
-    route = if plan.route == "" { @plans[index].route } else { plan.route }
+    route = if plan.route.is_blank() { @plans[index].route } else { plan.route }
     @plans[index] = AgreedPlan { agreed, plan, route, zones }
   } else {
     @plans.insert(index + 1, AgreedPlan { agreed, route: plan.route, plan, zones })
@@ -169,7 +169,8 @@ pub fn Party.declare(edit self, zone: DeadZone, declared: Moment) {
 // hide where to look. It's never that of an earlier party with the same name.
 pub fn Party.route_at(self, time: Moment) -> Str? {
   formed = try @formed_by(time)
-  latest = try @plans.last_where(each => formed <= each.agreed <= time and each.route != "")
+  latest =
+    try @plans.last_where(each => formed <= each.agreed <= time and not each.route.is_blank())
   latest.route
 }
 

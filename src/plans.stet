@@ -8,7 +8,7 @@ pub data Plan {
   longest_silence: Interval,
   calls: List<Moment> = [],
   back: Moment? = none,
-  route: Text = "",
+  route: Text = "",  // One that's blank is no route.
 }
 
 // Returns whether everything that the plan promises is later than `time`.
@@ -25,8 +25,12 @@ pub fn Plan.is_same_as(self, other: Plan) -> Bool {
       and (@route == other.route or (@route.is_blank() and other.route.is_blank()))
       and every call: Moment { @calls.has(call) == other.calls.has(call) })
 
-  Plan { ..self, calls: [] } == Plan { ..other, calls: [] }
-    and Set.of(@calls) == Set.of(other.calls)
+  @outline() == other.outline() and Set.of(@calls) == Set.of(other.calls)
+}
+
+// Returns the plan without its calls, and without a route that's blank.
+fn Plan.outline(self) -> Plan {
+  Plan { ..self, calls: [], route: if @route.is_blank() { "" } else { @route } }
 }
 
 // Returns whether a contact at `heard` stands in for a call that's still to come. It has to be

@@ -219,7 +219,7 @@ const tails: List<Text> = ["", "", "0", "9", "x", "é", " 2", "#2", "\""]
 test "a # anywhere in a line drops nothing, unless it's plainly a comment" (seed: u64) {
   var rng = random.new(seed)
   for line in log_of(play(seed, 3)).lines() {
-    cut = rng.below(line.size + 1)
+    cut = line.first_bytes(rng.below(line.size + 1)).size
     before = "{line[..cut]}{blanks[rng.below(blanks.size)]}"
     after = "{tails[rng.below(tails.size)]}{line[cut..]}"
     reading = reading_of("{before}#{after}")
