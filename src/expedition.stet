@@ -142,13 +142,7 @@ pub fn Expedition.record(edit self, entry: Entry) fails Refusal {
   }
 
   // Its split is refused if the new name has a plan or dead zone from when it was heard, or later.
-  claim every change in entry.changes() {
-    if entry.is_relay()
-        and change is :split(party)
-        and has_terms_since(old @parties, party.name, entry.happened()) {
-      fails
-    }
-  }
+  claim if (old self).has_erasing_split(entry) { fails }
 
   // No dead zone is lost to a later change in its message, while its party lasts.
   claim if succeeds {
@@ -253,6 +247,7 @@ pub fn Expedition.record(edit self, entry: Entry) fails Refusal {
   }
 
   proof changes_are_safe(self, entry, fresh)
+  proof if entry.is_relay() { relay_keeps_places(self, entry, changes) }
   @latest = entry.at
   match entry.event {
     :arrive(names) => for name in names { @people.push(Person(name, entry.at)) }
@@ -291,6 +286,12 @@ spec fn has_plan_after_dead_zone(entry: Entry) -> Bool {
 
 spec fn Expedition.has_member(self, changes: [Change], time: Moment, name: Text) -> Bool {
   any person in @people { person.place_after(changes, time) == :party(name) }
+}
+
+spec fn Expedition.has_erasing_split(self, entry: Entry) -> Bool {
+  entry.is_relay() and any change in entry.changes() {
+    change is :split(party) and has_terms_since(@parties, party.name, entry.happened())
+  }
 }
 
 spec fn Expedition.keeps_moves(self, changes: [Change], time: Moment) -> Bool {
@@ -586,6 +587,8 @@ fn Expedition.check_changes(self, entry: Entry) -> List<Change> {
   claim if @is_sound_message(entry) or @is_sound_report(entry) { succeeds }
   claim if @has_different_plan(entry) or has_plan_after_dead_zone(entry) { fails }
   claim if succeeds { @allows_all(result, entry.happened(), entry.is_relay()) }
+  claim if succeeds and entry.is_relay() { @keeps_moves(result, entry.happened()) }
+  claim if @has_erasing_split(entry) { fails }
 
   changes = entry.changes()
   var draft = Draft(entry.happened())
@@ -594,6 +597,13 @@ fn Expedition.check_changes(self, entry: Entry) -> List<Change> {
       and draft.changes == @new_changes(entry, changes[..index])
     invariant draft.has_moves(@people) and draft.has_plans(@parties)
     invariant @allows_all(draft.changes, draft.time, entry.is_relay())
+    invariant if entry.is_relay() { @keeps_moves(draft.changes, draft.time) }
+    invariant every i in 0..index {
+      if entry.is_relay() and changes[i] is :split(party) {
+        not has_terms_since(@parties, party.name, draft.time)
+      }
+    }
+
     invariant if @has_only_repeats(entry) { draft.changes.is_empty() }
     invariant every i in 0..index {
       @compare_relayed_plan(entry, @new_changes(entry, changes[..i]), changes[i]) is not :different
@@ -655,6 +665,11 @@ fn Expedition.check_change(self, change: Change, draft: Draft) {
 // A relay may be a second report of a call, so it can't overrule earlier lines. It isn't held to
 // its own changes in that way, and can move someone twice or use a name twice.
 fn Expedition.check_clashes(self, change: Change, draft: Draft) {
+  proved require draft.has_moves(@people) and @keeps_moves(draft.changes, draft.time)
+  claim if succeeds { @keeps_moves(draft.changes + [change], draft.time) }
+  claim if change is :split(party) and has_terms_since(@parties, party.name, draft.time) { fails }
+  claim if change is :report(_) { succeeds }
+
   match change {
     :split(party) => {
       @check_erases_nothing(party.name, draft.time)
@@ -675,6 +690,14 @@ fn Expedition.check_erases_nothing(self, name: Text, time: Moment) {
 }
 
 fn Expedition.check_undoes_no_move(self, who: Who, party: Text, draft: Draft) {
+  claim if succeeds {
+    every person in @people {
+      if person.is_assigned_since(draft.time) and draft.is_among(person, who) {
+        person.place_at(draft.time) == :party(party)
+      }
+    }
+  }
+
   for person in @people {
     if not (person.is_assigned_since(draft.time) and draft.is_among(person, who)) { continue }
     left_in = person.party_at(draft.time) else panic("those who are moved were in the field")

@@ -258,12 +258,13 @@ pub spec fn Person.follows_place_rules(self, before: Person, entry: Entry) -> Bo
 
 // Any split or join that covers them is remembered, wherever it leaves them.
 pub spec fn Person.follows_assignment_rules(self, before: Person, entry: Entry) -> Bool {
-  @last_assigned
-    == before.assigned_after(before.moves(entry.changes(), entry.happened()), entry.happened())
+  @remembers(before, before.moves(entry.changes(), entry.happened()), entry.happened())
 }
 
-spec fn Person.assigned_after(self, moves: [Text], time: Moment) -> Moment? {
-  if moves.is_empty() or @is_assigned_since(time) { @last_assigned } else { time }
+spec fn Person.remembers(self, before: Person, moves: [Text], at: Moment) -> Bool {
+  every time: Moment {
+    @is_assigned_since(time) == (before.is_assigned_since(time) or (moves.size > 0 and time <= at))
+  }
 }
 
 // Returns whether the entry says that camp saw them, or they were heard after their last contact.
@@ -377,7 +378,7 @@ pub fn Person.apply(
 
 spec fn Person.has_made(self, before: Person, moves: [Text], time: Moment) -> Bool {
   @actions == before.actions_after(moves, time)
-    and @last_assigned == before.assigned_after(moves, time)
+    and @remembers(before, moves, time)
     and if moves.last() is some(party) {
       @last_moved() <= time and every other: Moment {
         @place_at(other) == if other >= time { :party(party) } else { before.place_at(other) }

@@ -92,6 +92,10 @@ proof fn relay_keeps_plan(
   time: Moment,
 ) {
   require camp.allows_all(changes, at, true)
+  claim if terms_after_changes(camp.parties, changes, at, name, at) is some(terms) {
+    terms.agreed <= at
+  }
+
   claim if terms_of(camp.parties, name, time) is some(had) and had.agreed == time {
     terms_after_changes(camp.parties, changes, at, name, time) is some(has)
       and has.agreed == time
@@ -163,6 +167,29 @@ proof fn plans_and_zones_stand(
   } by {
     repeats_declare_nothing(camp, entry, entry.changes())
     zones_stand(camp, news.changes(), at, entry.is_relay(), name)
+  }
+}
+
+proof fn relay_keeps_places(camp: Expedition, entry: Entry, changes: [Change]) {
+  spec at = entry.happened()
+
+  require entry.is_relay() and changes == camp.new_changes(entry, entry.changes())
+  require camp.allows_all(changes, at, true) and camp.keeps_moves(changes, at)
+
+  claim camp.keeps_moves(entry.changes(), at)
+  claim every person in camp.people {
+    every time: Moment {
+      if person.is_assigned_since(at) and time >= at and person.destination(entry) is some(place) {
+        person.place_at(time) == place
+      }
+    }
+  }
+
+  people_can_follow(camp, changes, at, true)
+  prove every person in camp.people {
+    person.moves(changes, at) == person.moves(entry.changes(), at)
+  } by {
+    repeats_move_nobody(camp, entry, entry.changes(), person)
   }
 }
 
