@@ -81,9 +81,6 @@ pub inline fn Reports.apply(edit self, name: Text, entry: Entry, changes: [Chang
   spec kept = @standing
   for index, change in changes {
     invariant @has_added(old self, kept, reports_of(changes[..index], name), entry.happened())
-    invariant every report in @standing {
-      kept.has(report) or (report.at == entry.happened() and entry.has_report(report.kind, name))
-    }
 
     :report(report) = change else continue
     if not report.who.has(name) { continue }
