@@ -74,3 +74,21 @@ assert "Scout" not in shown, shown
 changes = "; split Party0-1 as Scout every 1h; plan Scout every 2h; join Scout to Party0" * 10_000
 shown = board(lines + [f'23:45 checkin Party0{changes}; hurt call Party0-1 "Tired"'])
 assert "1 hurt, 0 overdue, 99 accounted for" in shown.splitlines()[0], shown
+
+# The same season, with each check-in relayed as well. Every hour Party0-1 is put in whichever of
+# Party3 and Party4 is then heard, so none of those relays clears them.
+echoed = []
+for line in lines:
+    if " checkin " in line:
+        at, party = line.split()[0], line.split()[2].rstrip(";")
+        if party in ["Party3", "Party4"]:
+            if party != parties[3 + int(at[:2]) % 2]:
+                continue
+            line = f"{at} checkin {party}-0; join Party0-1 to {party}"
+        echoed.append(line)
+        line = f"{at} relay {party} heard {at} via Hut;{line.split(';')[1]}"
+    echoed.append(line)
+
+shown = board(echoed)
+assert "4 overdue, 96 accounted for" in shown.splitlines()[0], shown
+assert shown.count("OVERDUE 5061h59m, stage 2 (search)") == 4, shown
