@@ -4,8 +4,9 @@
 - If a party empties and its name is given to a new one in the same minute, should a relay of that
   name from that minute account for someone who was in both? It doesn't, since they're two parties,
   and a false alarm costs less than a missed one.
-- Should a relay be able to move someone away and back, if an earlier line moved them in that minute?
-  It's refused at the first of the two moves, so a repeat of a call that moved them twice is too.
+- Should a relay be able to move someone away and back, if an earlier line moved them in that
+  minute? It's refused at the first of the two moves, and so is a relay that repeats both moves of a
+  call. "One message may still move someone twice" is taken to be about anyone else.
 
 ## Rules that must always hold
 1. Everyone is in exactly one party or at camp.
@@ -59,8 +60,8 @@
 - A message that's no newer than someone's last contact is accepted, and doesn't count as word of
   them, even if it's from that very minute. Any changes that it reports still go into the party's
   history, as far as rules 11 and 18 allow, but can't clear their alert.
-- A relay can't be from a party that was both formed and emptied in the minute heard, or from someone
-  who both left camp and returned in it, since neither was out just before it or after it.
+- A relay can't be from a party that was both formed and emptied in the minute heard, or from
+  someone who both left camp and returned in it, since neither was out just before it or after it.
 - A relayed plan is compared with the one for its minute as that was written, without any route that
   it only kept from another. A call that's listed twice counts once.
 - A party's name accounts for everyone who was in it when it was heard, except anyone who had been
@@ -83,8 +84,9 @@
   as it was, and doesn't gain the "earlier plan" mark.
 - Of two moves from one minute, the one entered last stands, as far as rule 18 allows. A `depart`
   isn't a move for that rule, but a `join` to the party that they're already in is.
-- A relay may empty a party and then give its name to a new one, if all of that name's plans and dead
-  zones on earlier lines are from before the minute heard. A dead zone dates from when it's declared.
+- A relay may empty a party and then give its name to a new one, if all of that name's plans and
+  dead zones on earlier lines date from before the minute heard. A dead zone dates from when it's
+  declared, and not from when it starts.
 - A relayed split or join releases those it moves from any plan that their old party agreed after
   they had left, unless they've already missed its contact.
 - A relayed split or join is refused if the log has later news of anyone that it moves, since a
@@ -119,5 +121,7 @@
 - The weather is fair until the log says otherwise. The table is fixed for the whole log.
 - Names are matched exactly, including their case. `as`, `to`, `heard`, `via`, `calls`, `every` and
   `back` can't be names.
+- In the library, a `Message` with no `via` is a check-in, even if it was heard before it's entered.
+  The rules for relays don't apply to it.
 - The library doesn't round times. For it, "the same minute" in these rules means the same moment.
 - Times have no zone, so a change to or from daylight saving time isn't allowed for.

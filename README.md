@@ -133,8 +133,8 @@ covered someone, by their name or their party's, even if it was undone, then a r
 `join` is refused if it would put them in any party but the one where earlier lines left them. Only
 the keeper can tell which is right. One message may still move anyone else twice.
 
-**A repeated dead zone or report still counts as a new one,** so leave those out of the relay. A zone
-can come back after a plan has dropped it, and an injury after its `standdown`.
+**A repeated dead zone or report still counts as a new one,** so leave those out of the relay. A
+zone can come back after a plan has dropped it, and an injury after its `standdown`.
 
 ## People who are missing or hurt
 A report is a line by itself, or one of a message's changes, and then counts from when that was
@@ -265,7 +265,7 @@ tested. `statuses` checks at run time that it isn't asked about a time before th
 Only tested, against a slow model that counts minute by minute:
 - Which other entries are accepted, which are refused, and the reason that's given. That includes
   accepting a change that only an earlier one in its message makes possible.
-- When each party was formed, which tells it from another that had its name.
+- Finding whether a relay's party was formed at the very time heard, and so accounts for nobody.
 - The promised time that's shown beside a deadline, and the "earlier plan" mark.
 - Each party's route, and the one that each person was on when last heard.
 - Just which stages past weather has brought on, and which action is upcoming, and when.
