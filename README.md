@@ -104,10 +104,10 @@ accounted for until 14:00. A party's `plan` has to come before its `deadzone`, w
 otherwise drop. A `;` in quotes is part of the note or route, and any other needs a change after it.
 
 A `plan` by itself, or after a `checkin`, corrects one from the same minute. A `relay` can't. If the
-party already got a plan in the minute that it was heard, by `depart`, `split` or `plan`, the
-relay's has to have the same `every`, calls (in any order), `back` and route as the one that stands.
-The relay then counts as if it had reported no change. Otherwise it's refused, as only the keeper
-can tell which is right. A route left out differs from a route given.
+party already got a plan in the minute that it was heard, by `depart`, `split` or `plan`, even
+earlier in the same relay, the relay's has to have the same `every`, calls (in any order), `back`
+and route as the one that stands. That plan then counts as no change. Otherwise the relay is
+refused, as only the keeper can tell which is right. A route left out differs from a route given.
 
 A message doesn't account for those that it reports as joining, unless it names them too:
 
