@@ -39,15 +39,16 @@ These are the rules that neither SPEC.md nor README.md gives.
 - Someone who's heard in the same minute as a change of plan or party is held to just the new plan.
 - A plan or a move that's replaced in the same minute never took effect, and such a plan's dead
   zones go with it. The one entered last stands, as far as rules 6 and 7 allow.
-- A new plan that gives no route keeps the party's last one, even from a plan that it corrects.
+- A new plan that gives no route keeps the party's last one, even from a plan that it corrects. A
+  new party takes none over, so if it gives none, the board may have no route for its people at all.
 - A missed contact that a late dead zone or a relayed change would have excused stays on the board
   as it was, and doesn't gain the "earlier plan" mark.
 
 ### Dead zones
 - A dead zone is a time, declared for one party, and not a place. It includes its start but not its
-  end, and zones that touch run together.
+  end, and zones that touch run together. It has no longest length.
 - It dates from when it's declared, and counts only from then, so it can't explain away a contact
-  that was already missed.
+  that was already missed. One that starts before it's declared is still accepted.
 - It only excuses contacts that are owed under the plan it was declared under. If a zone and a plan
   date from the same minute, the order of their lines says which came first.
 - It doesn't excuse someone who had left the party by the minute it was declared. Those who join
@@ -90,6 +91,9 @@ These are the rules that neither SPEC.md nor README.md gives.
 - `done` counts only for a contact that was already missed when it was entered, or for a report on
   an earlier line. It may be entered before its stage is reached, and that action then isn't asked
   for, unless a later `hurt` report asks for it.
+- A `done` for a party counts for each member's own alert, whoever's alert it was meant for.
+- A message can both name someone and report them missing. It's then their last contact and ends
+  their earlier `missing` reports, so only the new one stands.
 - A report doesn't take back a contact from an earlier line. After `09:00 checkin Summit`, a
   `missing` report from 09:00 is accepted, even by relay, and the last contact stays at 09:00.
 - A name that's given twice in one report counts once. A note that's empty or blank is no note.
@@ -99,11 +103,15 @@ These are the rules that neither SPEC.md nor README.md gives.
 
 ### Weather, names and times
 - The weather is one setting for the whole area, and is fair until the log says otherwise. It never
-  excuses a missed contact. The table is fixed for the whole log.
+  excuses a missed contact. Weather that's corrected in the same minute still counts.
+- The escalation table is fixed for the whole log.
 - Names are matched exactly, including their case. `as`, `to`, `heard`, `via`, `calls`, `every` and
   `back` can't be names, but `missing`, `hurt` and `standdown` can.
 - A party that's named `camp`, in any case, is shown as `party camp`.
-- A time without a date is on the day of the last date line, even in an entry that's dated in full.
+- A time without a date is on the day of the last date line, even in an entry that's dated in full
+  or a relay that was heard on another day.
+- An entry that's later than the board's time, even a report, doesn't affect the exit code unless
+  it's refused.
 - Times have no zone, so a change to or from daylight saving time isn't allowed for.
 
 ### The library
