@@ -1,7 +1,6 @@
+import ./helpers { storm_day, summit_day }
 import ./logbook { parse_date_and_time }
 import ./replay { replay }
-
-const storm_day: [u8] = embed "../examples/storm-day.txt"
 
 fn board_of(log: Str, at: Str) -> Text {
   now = parse_date_and_time(at) else panic("it isn't a time")
@@ -68,15 +67,6 @@ test "a party called camp isn't shown as base camp" {
   expect board_of(log, "2027-01-08T07:00").contains("\nAna     party camp  06:00")
 }
 
-const summit_day = """
-  stage call after 30m "Call"
-  stage search after 6h "Search"
-  2027-01-08
-  05:00 arrive Ana Ben Carla
-  06:00 depart Ana Ben Carla as Summit every 4h "East ridge"
-
-  """
-
 test "the board shows the route that an overdue person was on when last heard" {
   log = summit_day + `09:00 checkin Ana Ben; plan Summit every 8h "Valley home"`
   expect board_of(log, "2027-01-08T17:00") == """
@@ -101,7 +91,7 @@ test "the board shows the route that an overdue person was on when last heard" {
     """
 }
 
-test "those routes are in the table's order, and outlast the party and its name" {
+test "routes when last heard are in the table's order, and outlast the party and its name" {
   log = summit_day + """
     07:00 checkin Ana Ben; split Ana Ben as Lake every 4h "Moraine"
     08:00 checkin Ana; plan Lake every 4h

@@ -5,7 +5,7 @@ import ./plans { DeadZone, Plan }
 fn calling_at(calls: List<Moment>) -> Plan { Plan { longest_silence: 24h, calls } }
 
 // Ana, Ben and Carla set out at 07:00, and promise calls at 12:00 and 18:00. Dev stays at camp.
-fn summit_day() -> Expedition {
+fn camp_with_summit_out() -> Expedition {
   var camp = Expedition(Table([
     Stage { name: "call", action: "Call them", fair: 30m, poor: 30m, storm: 30m },
     Stage { name: "search", action: "Send a team", fair: 4h, poor: 2h, storm: 1h },
@@ -35,13 +35,13 @@ fn Expedition.levels(self, now: Moment) -> Text {
 }
 
 test "silence climbs the table" {
-  camp = summit_day()
+  camp = camp_with_summit_out()
   expect [at(12), at(12, 1), at(12, 30), at(16)].map(now => camp.levels(now))
     == ["----", "000-", "111-", "222-"]
 }
 
 test "a check-in clears only the people it accounts for" {
-  var camp = summit_day()
+  var camp = camp_with_summit_out()
   camp.check_in(at(13), ["Ana", "Ben"])
   expect camp.levels(at(13)) == "--1-"
   camp.enter(at(16), :come_back(["Ana"]))
@@ -52,7 +52,7 @@ test "a check-in clears only the people it accounts for" {
 }
 
 test "a relayed message counts from when they were heard" {
-  var camp = summit_day()
+  var camp = camp_with_summit_out()
   camp.relay(at(19), ["Summit"], at(11))
   expect camp.levels(at(19)) == "222-"
   camp.relay(at(19), ["Summit"], at(12, 10))
@@ -63,14 +63,14 @@ test "a relayed message counts from when they were heard" {
 }
 
 test "a relay from before their return doesn't put anyone back in the field" {
-  var camp = summit_day()
+  var camp = camp_with_summit_out()
   camp.enter(at(11), :come_back(["Summit"]))
   camp.relay(at(12), ["Summit"], at(10))
   expect camp.statuses(at(40)).all(each => each.place is :camp and each.promise is none)
 }
 
 test "a relay is for the party that had the name at the time" {
-  var camp = summit_day()
+  var camp = camp_with_summit_out()
   camp.enter(at(9), :come_back(["Summit"]))
   camp.enter(at(10), :depart(NewParty { who: ["Dev"], name: "Summit", plan: calling_at([at(11)]) }))
   camp.relay(at(12), ["Summit"], at(8))
@@ -78,14 +78,14 @@ test "a relay is for the party that had the name at the time" {
 }
 
 test "a stage that a storm brought on outlasts the storm" {
-  var camp = summit_day()
+  var camp = camp_with_summit_out()
   camp.enter(at(13), :weather(:storm))
   camp.enter(at(13, 30), :weather(:fair))
   expect camp.levels(at(14)) == "222-"
 }
 
 test "an entry that contradicts the log is refused" {
-  var camp = summit_day()
+  var camp = camp_with_summit_out()
   expect camp.check_in(at(6, 59), ["Ana"]) fails :out_of_order
   expect camp.relay(at(9), ["Ana"], at(9, 1)) fails :heard_in_future
   expect camp.check_in(at(9), []) fails :nobody_named
@@ -99,7 +99,7 @@ test "an entry that contradicts the log is refused" {
 }
 
 test "a departure needs people at camp, a free name and a plan that lies ahead" {
-  var camp = summit_day()
+  var camp = camp_with_summit_out()
   lake = NewParty { who: ["Dev"], name: "Lake", plan: calling_at([at(10)]) }
   expect camp.enter(at(9), :depart(NewParty { ..lake, who: ["Ana"] })) fails :not_at_camp("Ana")
   expect camp.enter(at(10), :depart(lake)) fails :plan_in_past
@@ -117,7 +117,7 @@ fn dead_zone(from: Moment, until: Moment) -> Change {
 }
 
 test "after a split each party answers for itself, and after a rejoin they share a plan" {
-  var camp = summit_day()
+  var camp = camp_with_summit_out()
   camp.check_in(at(12), ["Summit"])
   camp.enter(at(12), :change(carla_splits_off(at(14))))
   camp.check_in(at(15), ["Summit"])
@@ -131,7 +131,7 @@ test "after a split each party answers for itself, and after a rejoin they share
 }
 
 test "a relay covers those who were in the party then, and not those who are now" {
-  var camp = summit_day()
+  var camp = camp_with_summit_out()
   camp.enter(at(8), :depart(NewParty { who: ["Dev"], name: "Lake", plan: calling_at([at(12)]) }))
   camp.enter(at(13), :change(carla_splits_off(at(20))))
   camp.enter(at(13), :change(:join(["Dev"], "Summit")))
@@ -140,7 +140,7 @@ test "a relay covers those who were in the party then, and not those who are now
 }
 
 test "no change of plan or party excuses someone who hasn't been heard" {
-  var camp = summit_day()
+  var camp = camp_with_summit_out()
   camp.enter(
     each(at(11), at(13)),
     :change(each(Change.plan("Summit", calling_at([at(20)])), carla_splits_off(at(20)))),
@@ -150,7 +150,7 @@ test "no change of plan or party excuses someone who hasn't been heard" {
 }
 
 test "a dead zone that's declared in time puts the contact off, and a late one doesn't" {
-  var camp = summit_day()
+  var camp = camp_with_summit_out()
   camp.enter(at(8), :change(dead_zone(at(11), at(14))))
   expect camp.levels(at(14)) == "----"
   camp.enter(at(15), :change(dead_zone(at(11), at(20))))
@@ -158,21 +158,21 @@ test "a dead zone that's declared in time puts the contact off, and a late one d
 }
 
 test "a new plan has no dead zones, even ones that were declared in the same minute" {
-  var camp = summit_day()
+  var camp = camp_with_summit_out()
   now = each(at(7), at(8))
   camp.check_in(now, ["Summit"])
   camp.enter(now, :change(dead_zone(at(10), at(15))))
   camp.enter(now, :change(:plan("Summit", calling_at([at(11)]))))
   expect camp.levels(at(12)) == "111-"
 
-  camp = summit_day()
+  camp = camp_with_summit_out()
   camp.enter(at(7), :change(:plan("Summit", calling_at([at(11)]))))
   camp.enter(at(7), :change(dead_zone(at(10), at(15))))
   expect camp.levels(at(15)) == "----"
 }
 
 test "a party doesn't inherit a dead zone with its name" {
-  var camp = summit_day()
+  var camp = camp_with_summit_out()
   camp.enter(at(9), :change(dead_zone(at(10), at(15))))
   camp.enter(at(9), :come_back(["Summit"]))
   camp.enter(at(9), :depart(NewParty { who: ["Dev"], name: "Summit", plan: calling_at([at(11)]) }))
@@ -180,7 +180,7 @@ test "a party doesn't inherit a dead zone with its name" {
 }
 
 test "someone who's split off and put back at once shares the party's later dead zone" {
-  var camp = summit_day()
+  var camp = camp_with_summit_out()
   camp.enter(at(8), :change(carla_splits_off(at(9))))
   camp.enter(at(8), :change(:join(["Carla"], "Summit")))
   camp.enter(at(9), :change(dead_zone(at(11), at(14))))
@@ -188,13 +188,13 @@ test "someone who's split off and put back at once shares the party's later dead
 }
 
 test "a dead zone that's relayed late clears only those who were heard declaring it" {
-  var camp = summit_day()
+  var camp = camp_with_summit_out()
   camp.relay(at(13), ["Ana"], at(10), [dead_zone(at(11), at(14))])
   expect camp.levels(at(13)) == "-11-"
 }
 
 test "a repeat of someone's last contact isn't word of them" {
-  var camp = summit_day()
+  var camp = camp_with_summit_out()
   camp.check_in(at(8), ["Summit"])
   camp.relay(at(17), ["Ana", "Ben"], at(9), [dead_zone(at(10), at(20))])
   expect camp.levels(at(17)) == "--2-"
@@ -206,7 +206,7 @@ test "a repeat of someone's last contact isn't word of them" {
 }
 
 test "a repeat of a party's contact doesn't clear someone who was put in it afterwards" {
-  var camp = summit_day()
+  var camp = camp_with_summit_out()
   camp.enter(at(8), :change(carla_splits_off(at(10))))
   rejoin = Change.join(["Carla"], "Summit")
   camp.relay(at(15), ["Summit"], at(14), [rejoin])
@@ -220,34 +220,34 @@ test "a repeat of a party's contact doesn't clear someone who was put in it afte
 }
 
 test "a second check-in in the same minute can still report a new plan" {
-  var camp = summit_day()
+  var camp = camp_with_summit_out()
   camp.check_in(at(8), ["Summit"])
   camp.relay(at(8), ["Summit"], at(8), [:plan("Summit", calling_at([at(20)]))])
   expect camp.levels(at(20)) == "----"
 }
 
 test "a relayed split counts from when it was heard" {
-  var camp = summit_day()
+  var camp = camp_with_summit_out()
   camp.relay(at(15), ["Summit"], at(12), [carla_splits_off(at(14))])
   expect camp.levels(at(15)) == "--1-"
   expect camp.statuses(at(15))[2].last_contact.heard == at(12)
 }
 
 test "a relayed split keeps what they owed then, but not a plan that came after they had left" {
-  var camp = summit_day()
+  var camp = camp_with_summit_out()
   camp.enter(at(10), :change(:plan("Summit", calling_at([at(11)]))))
   camp.relay(at(10, 30), ["Ana"], at(9), [carla_splits_off(at(20))])
   expect camp.statuses(at(11)).map(each => each.promise?.due) == [at(11), at(11), at(12), none]
 }
 
 test "a relayed split is refused if its people have been counted since" {
-  var camp = summit_day()
+  var camp = camp_with_summit_out()
   camp.check_in(at(13), ["Summit"])
   expect camp.relay(at(15), ["Ana"], at(12), [carla_splits_off(at(14))]) fails :newer_news("Carla")
 }
 
 test "a relayed split is refused if its people have been put back in the party since" {
-  var camp = summit_day()
+  var camp = camp_with_summit_out()
   name = each("Carla", "Summit")
   camp.relay(at(11), ["Ana"], at(11), [:join([name], "Summit")])
   expect camp.relay(at(11, 30), ["Carla"], at(8), [carla_splits_off(at(20))]) fails :newer_news(
@@ -256,7 +256,7 @@ test "a relayed split is refused if its people have been put back in the party s
 }
 
 test "a relayed join is refused if the whole party has moved on since" {
-  var camp = summit_day()
+  var camp = camp_with_summit_out()
   camp.enter(at(8), :change(carla_splits_off(at(20))))
   col = NewParty { who: ["Summit"], name: "Col", plan: calling_at([at(12)]) }
   camp.enter(at(11), :change(:split(col)))
@@ -265,7 +265,7 @@ test "a relayed join is refused if the whole party has moved on since" {
 }
 
 test "someone who joined a party, and wasn't seen to return with it, is still in the field" {
-  var camp = summit_day()
+  var camp = camp_with_summit_out()
   camp.enter(at(8), :change(carla_splits_off(at(20))))
   camp.enter(at(11), :come_back(["Summit"]))
   camp.relay(at(11, 30), ["Carla"], at(10), [:join(["Carla"], "Summit")])
@@ -273,7 +273,7 @@ test "someone who joined a party, and wasn't seen to return with it, is still in
 }
 
 test "a relayed move can't mix up two parties that had the same name" {
-  var camp = summit_day()
+  var camp = camp_with_summit_out()
   valley = NewParty { who: ["Dev"], name: "Valley", plan: calling_at([]) }
   camp.enter(at(9), :depart(valley))
   camp.enter(at(10), :come_back(["Dev"]))
@@ -284,7 +284,7 @@ test "a relayed move can't mix up two parties that had the same name" {
 }
 
 test "a backdated party takes nothing over from a later one that had its name but no members" {
-  var camp = summit_day()
+  var camp = camp_with_summit_out()
   plan = Plan { longest_silence: 24h, route: "the lake" }
   camp.enter(at(10), :change(:split(NewParty { who: ["Ben"], name: "Valley", plan })))
   camp.enter(at(10), :change(:join(["Ben"], "Summit")))
@@ -299,7 +299,7 @@ test "a backdated party takes nothing over from a later one that had its name bu
 }
 
 test "a change that makes no sense is refused" {
-  var camp = summit_day()
+  var camp = camp_with_summit_out()
   expect camp.enter(at(9), :change(dead_zone(at(11), at(11)))) fails :bad_dead_zone
   expect camp.enter(at(9), :change(dead_zone(at(8), at(9)))) fails :bad_dead_zone
   expect camp.enter(at(9), :change(:plan("Summit", calling_at([at(9)])))) fails :plan_in_past
@@ -314,7 +314,7 @@ fn Expedition.actions(self, index: Size, now: Moment) -> (List<Text>, Moment?) {
 }
 
 test "an action stays on the list until it's taken, and taking it lowers nothing" {
-  var camp = summit_day()
+  var camp = camp_with_summit_out()
   expect camp.actions(0, at(12, 10)) == ([], at(12, 30))
   expect camp.actions(0, at(13)) == (["call"], at(16))
   camp.enter(at(13), :weather(:poor))
@@ -328,21 +328,21 @@ test "an action stays on the list until it's taken, and taking it lowers nothing
 }
 
 test "an action for one missed contact doesn't count for the next" {
-  var camp = summit_day()
+  var camp = camp_with_summit_out()
   camp.enter(at(13), :done("call", ["Summit"]))
   camp.check_in(at(14), ["Summit"])
   expect camp.actions(0, at(19)) == (["call"], at(22))
 }
 
 test "an action that's taken ahead of its stage isn't asked for again" {
-  var camp = summit_day()
+  var camp = camp_with_summit_out()
   camp.enter(at(13), :done("search", ["Summit"]))
   expect camp.actions(0, at(13)) == (["call"], none)
   expect camp.actions(0, at(17)) == (["call"], none)
 }
 
 test "an action for a party doesn't count for someone who turns out to have left it" {
-  var camp = summit_day()
+  var camp = camp_with_summit_out()
   camp.enter(at(13), :done("call", ["Carla"]))
   camp.enter(at(16), :done("call", ["Summit"]))
   camp.enter(at(16), :done("search", ["Summit"]))
@@ -352,7 +352,7 @@ test "an action for a party doesn't count for someone who turns out to have left
 }
 
 test "an action stays with someone who leaves the party after it was taken" {
-  var camp = summit_day()
+  var camp = camp_with_summit_out()
   camp.enter(at(13), :done("call", ["Summit"]))
   camp.enter(each(at(13), at(14)), :change(carla_splits_off(at(20))))
   expect camp.actions(2, at(14)) == ([], at(16))
@@ -363,7 +363,7 @@ fn hurt(stage: Text, who: Who) -> Change {
 }
 
 test "an injury asks for its own stage alone, until that's done on a later line" {
-  var camp = summit_day()
+  var camp = camp_with_summit_out()
   camp.enter(at(8), :done("search", ["Ben"]))
   camp.enter(at(8), :change(hurt("search", ["Ben"])))
   camp.check_in(at(9), ["Ben"])
@@ -375,7 +375,7 @@ test "an injury asks for its own stage alone, until that's done on a later line"
 }
 
 test "a party's return leaves out someone who's hurt, until they're named" {
-  var camp = summit_day()
+  var camp = camp_with_summit_out()
   camp.enter(at(8), :change(hurt("call", ["Ben"])))
   camp.enter(at(9), :come_back(["Summit"]))
   expect camp.levels(at(9)) == "-1--" and camp.statuses(at(9))[1].place == :party("Summit")
@@ -384,7 +384,7 @@ test "a party's return leaves out someone who's hurt, until they're named" {
 }
 
 test "a report has to be of people who were out, and haven't come back" {
-  var camp = summit_day()
+  var camp = camp_with_summit_out()
   expect camp.enter(at(8), :change(hurt("pray", ["Ben"]))) fails :unknown_stage("pray")
   expect camp.enter(at(8), :change(hurt("call", ["Summit"]))) fails :not_a_person("Summit")
   expect camp.enter(at(8), :change(hurt("call", ["Dev"]))) fails :not_in_field("Dev")
@@ -395,7 +395,7 @@ test "a report has to be of people who were out, and haven't come back" {
 }
 
 test "an action for a party doesn't answer the report of someone who turns out to have left it" {
-  var camp = summit_day()
+  var camp = camp_with_summit_out()
   camp.enter(at(9), :change(hurt("search", ["Carla"])))
   camp.enter(at(10), :done("search", ["Summit"]))
   camp.relay(at(11), ["Ana"], at(8), [carla_splits_off(at(20))])
@@ -403,7 +403,7 @@ test "an action for a party doesn't answer the report of someone who turns out t
 }
 
 test "a standdown ends every report of an injury, and isn't contact" {
-  var camp = summit_day()
+  var camp = camp_with_summit_out()
   camp.enter(at(8), :change(hurt("search", ["Ana", "Ben"])))
   camp.enter(at(9), :change(hurt("call", ["Ben"])))
   camp.enter(at(10), :stand_down(["Ben"]))
@@ -417,7 +417,7 @@ fn missing(stage: Text, who: Who) -> Change {
 }
 
 test "being heard between two missing reports ends just the earlier" {
-  var camp = summit_day()
+  var camp = camp_with_summit_out()
   camp.enter(at(10), :change(missing("call", ["Carla"])))
   camp.relay(at(11), ["Ana"], at(8), [missing("search", ["Carla"])])
   expect camp.levels(at(11)) == "--2-" and camp.statuses(at(11))[2].alert?.overdue_since == at(8)
@@ -427,21 +427,21 @@ test "being heard between two missing reports ends just the earlier" {
 }
 
 test "a party that was heard before someone went missing still accounts for them then" {
-  var camp = summit_day()
+  var camp = camp_with_summit_out()
   camp.enter(at(10), :change(missing("call", ["Carla"])))
   for heard in [at(9), at(10), at(11)] { camp.relay(at(11), ["Summit"], heard) }
   expect camp.statuses(at(11))[2].last_contact.heard == at(9) and camp.levels(at(11)) == "--1-"
 }
 
 test "a missing report doesn't take back a contact from its own minute" {
-  var camp = summit_day()
+  var camp = camp_with_summit_out()
   camp.check_in(at(9), ["Summit"])
   camp.relay(each(at(9), at(10)), ["Ana"], at(9), [missing("call", ["Carla"])])
   expect camp.statuses(at(10))[2].last_contact.heard == at(9) and camp.levels(at(10)) == "--1-"
 }
 
 test "an action counts for someone who's missing if it's on a later line than any report" {
-  var camp = summit_day()
+  var camp = camp_with_summit_out()
   camp.enter(at(9), :done("call", ["Carla"]))
   camp.relay(at(9), ["Ana"], at(8), [missing("call", ["Carla"])])
   camp.enter(at(9), :done("search", ["Summit"]))
@@ -452,7 +452,7 @@ test "an action counts for someone who's missing if it's on a later line than an
 fn hourly() -> Change { :plan("Summit", Plan { longest_silence: 1h }) }
 
 test "a contact that a later change in the message excuses was never missed" {
-  var camp = summit_day()
+  var camp = camp_with_summit_out()
 
   // Those whom it doesn't account for still owe the old plan's call at 12:00, and nothing sooner.
   camp.relay(at(11), ["Ana"], at(8), [hourly(), dead_zone(at(9), at(14))])
@@ -460,30 +460,30 @@ test "a contact that a later change in the message excuses was never missed" {
 }
 
 test "a party's name in a change means who the changes before it have left there" {
-  var camp = summit_day()
+  var camp = camp_with_summit_out()
   camp.relay(at(9), ["Summit"], at(8), [carla_splits_off(at(20)), :join(["Summit"], "Valley")])
   expect camp.statuses(at(9))[..3].all(each => each.place == :party("Valley"))
   expect camp.levels(at(20)) == "----"
 }
 
 test "if any change is refused, none is made" {
-  var camp = summit_day()
+  var camp = camp_with_summit_out()
   changes: List<Change> = [
     carla_splits_off(at(9)),
     hurt("call", ["Ben"]),
     :join(["Summit"], "Valley"),
   ]
   expect camp.relay(at(9), ["Summit"], at(8), changes + [hourly()]) fails :empty_party("Summit")
-  expect camp == summit_day()
+  expect camp == camp_with_summit_out()
 }
 
 test "a message can't be from a party that it forms" {
-  var camp = summit_day()
+  var camp = camp_with_summit_out()
   expect camp.relay(at(9), ["Valley"], at(8), [carla_splits_off(at(20))]) fails :unknown("Valley")
 }
 
 test "a second plan corrects the first in a check-in, and can only repeat it in a relay" {
-  var camp = summit_day()
+  var camp = camp_with_summit_out()
   changes: List<Change> = [:plan("Summit", calling_at([])), hourly()]
   expect camp.relay(at(8), ["Summit"], at(8), changes) fails :different_plan("Summit")
   if each(false, true) {
@@ -496,13 +496,13 @@ test "a second plan corrects the first in a check-in, and can only repeat it in 
 }
 
 test "a party's name doesn't account for someone whom any of the changes reports missing" {
-  var camp = summit_day()
+  var camp = camp_with_summit_out()
   camp.relay(at(9), ["Summit"], at(8), [carla_splits_off(at(20)), missing("call", ["Carla"])])
   expect camp.statuses(at(9)).map(each => each.last_contact.heard) == [at(8), at(8), at(7), at(6)]
 }
 
 test "a plan can't follow its party's dead zone, even as a repeat or after other changes" {
-  var camp = summit_day()
+  var camp = camp_with_summit_out()
   before = each<List<Change>>([], [hourly()])
   between = each<List<Change>>([], [carla_splits_off(at(20))])
   changes = before + [dead_zone(at(9), at(14))] + between + [hourly()]
@@ -510,7 +510,7 @@ test "a plan can't follow its party's dead zone, even as a repeat or after other
 }
 
 test "a plan can follow another party's dead zone, even one that had the same name" {
-  var camp = summit_day()
+  var camp = camp_with_summit_out()
   zone = Change.dead_zone("Valley", DeadZone { from: at(9), until: at(14) })
   ben_splits_off = Change.split(NewParty { who: ["Ben"], name: "Valley", plan: calling_at([]) })
   changes: List<Change> = [
