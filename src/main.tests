@@ -5,7 +5,7 @@ import time
 import server/scenarios { CommandResult, run_command, write_file }
 import ./helpers { storm_day }
 
-fn with_tool(scene: fn()) {
+pub fn with_tool(scene: fn()) {
   scenarios.run(main, autostart: false, settings: ["TZ=ART3"], files: [("log", storm_day)], scene)
 }
 
@@ -61,6 +61,27 @@ test "bad input prints no board" with scenarios {
 
     write_file("latin1", [u8(0xF1)])
     expect run_command("latin1") == refusal("the log isn't UTF-8 text")
+  })
+}
+
+const ana_sets_out = """
+  stage call after 30m "Call"
+  stage search after 6h poor 3h storm 2h "Search"
+  2027-01-08
+  05:00 arrive Ana
+  06:00 depart Ana as Summit every 4h
+
+  """
+
+test "a refused entry prints no board, even if it's after the time asked for" with scenarios {
+  expect run_at("07:00", ana_sets_out + "09:00 checkin Anna\n")
+    == refusal("line 6: no person or party is named Anna")
+}
+
+test "--at needs a date as well as a time" with scenarios {
+  with_tool(() => {
+    expect run_command("--at 07:00", input: ana_sets_out)
+      == refusal("--at needs a date and a time, such as 2027-01-08T18:00")
   })
 }
 

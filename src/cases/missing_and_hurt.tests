@@ -254,3 +254,30 @@ test "a standdown is refused for someone who's only missing" with scenarios {
 
   expect run_at("10:00", log) == refusal("line 8: Carla has no hurt report standing")
 }
+
+test "people can be named missing, hurt and standdown, and a party Camp" with scenarios {
+  log = """
+    stage call after 30m "Call"
+    stage search after 6h poor 3h storm 2h "Search"
+    2027-01-08
+    05:00 arrive missing hurt standdown
+    06:00 depart missing hurt as Camp every 4h
+    07:00 checkin hurt
+    """
+
+  shown = run_at("10:15", log)
+  expect shown.exit_code == 1
+  expect shown.stdout == """
+    2027-01-08 10:15, weather fair: 1 overdue, 2 accounted for
+
+    Person     Where       Last contact  Promised  Status
+    missing    party Camp  06:00         10:00     OVERDUE 15m
+    hurt       party Camp  07:00         11:00     accounted for
+    standdown  camp        05:00         -         accounted for
+
+    Next
+    10:30  call    missing  Call
+    11:00  listen  hurt     Contact is due
+
+    """
+}

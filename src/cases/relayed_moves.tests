@@ -104,3 +104,12 @@ test "a check-in can correct a move, and a relay can follow a departure" with sc
 
   expect run_at("09:00", two_parties + entries).stderr == ""
 }
+
+test "a relay can't move someone away and back if they were moved in that minute" with scenarios {
+  log = two_parties + """
+    09:00 join Dev to Summit
+    09:30 relay Ana heard 09:00 via Hut; join Dev to Lake; join Dev to Summit
+    """
+
+  expect run_at("12:00", log) == other_party_on(9, "Dev", "Summit")
+}

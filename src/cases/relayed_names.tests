@@ -132,3 +132,36 @@ test "a name that has returned is refused in a change, a check-in or a later min
   expect run_at("12:00", two_parties + "08:59 return Lake\n09:00 {entry}")
     == refusal("line 9: {reason}")
 }
+
+test "a relayed name doesn't clear someone who was in two parties of that name" with scenarios {
+  log = two_parties + """
+    09:00 checkin Summit; join Lake to Summit; split Dev as Lake every 8h "Pass"
+    09:30 relay Lake heard 09:00 via Hut
+    """
+
+  shown = run_at("12:00", log)
+  expect shown.exit_code == 1
+  expect shown.stdout == """
+    2027-01-08 12:00, weather fair: 2 overdue, 2 accounted for
+
+    Person  Where   Last contact  Promised              Status
+    Carla   Summit  06:00         07:00 (earlier plan)  OVERDUE 5h00m, stage 1 (call)
+    Dev     Lake    06:00         07:00 (earlier plan)  OVERDUE 5h00m, stage 1 (call)
+    Ana     Summit  09:00         13:00                 accounted for
+    Ben     Summit  09:00         13:00                 accounted for
+
+    Do now
+    call  Carla, Dev  Call
+
+    Next
+    13:00  listen  Ana, Ben    Contact is due
+    13:00  search  Carla, Dev  Search
+
+    Routes
+    Summit  East ridge
+    Lake    Pass
+    Carla   Shore (when last heard)
+    Dev     Shore (when last heard)
+
+    """
+}
