@@ -1,10 +1,11 @@
 // News reaches camp late, and often more than once. These tests say what that mustn't do to the
 // people in the field, without going by the library's rules or the model's.
 import random
+import ./days { play }
 import ./entries { Change, Entry, Event, Message, NewParty, Who }
 import ./escalation { Table }
 import ./expedition { Expedition, Status }
-import ./model { moment, play, stages }
+import ./model { moment, stages }
 import ./person { Place }
 import ./plans { Plan }
 

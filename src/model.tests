@@ -1,19 +1,17 @@
-// Compares the library with a slow model of the rules in README.md and NOTES.md, which keeps a row
-// for every tick of the clock and finds each deadline by counting forward. A tick is a minute.
-// The model decides for itself which entries to refuse, and works out all that a Status holds.
-import random
+// A slow model of the rules in README.md and NOTES.md, which keeps a row for every tick of the
+// clock and finds each deadline by counting forward. A tick is a minute. The model decides for
+// itself which entries to refuse, and works out all that a Status holds. days.tests compares the
+// library with it.
 import ./entries { Change, Entry, Event, Message, NewParty, Refusal, Report, ReportKind, Who }
-import ./escalation { Stage, Table, Weather }
-import ./expedition { Alert, Expedition, Status, Upcoming }
+import ./escalation { Stage, Weather }
+import ./expedition { Alert, Status, Upcoming }
 import ./party { Promise }
 import ./person { Contact }
-import ./plans { DeadZone, Plan }
+import ./plans { Plan }
 import ./reports { StandingReport }
 
-const people: List<Text> = ["Ana", "Ben", "Carla"]      // These arrive at the start.
-const parties: List<Text> = ["Summit", "Lake", "Camp"]  // One sounds like base camp.
-const blank_routes: List<Text> = ["", " ", " \t", "\u{A0}"]
-const ticks = 60
+pub const blank_routes: List<Text> = ["", " ", " \t", "\u{A0}"]
+pub const ticks = 60
 
 pub const stages: List<Stage> = [
   Stage { name: "call", action: "Call", fair: 0s, poor: 0s, storm: 0s },
@@ -22,9 +20,9 @@ pub const stages: List<Stage> = [
 ]
 
 pub fn moment(tick: Int) -> Moment { Moment.from_seconds(tick * 60) }
-fn tick(time: Moment) -> Int { time.seconds() / 60 }
+pub fn tick(time: Moment) -> Int { time.seconds() / 60 }
 
-data Walker {
+pub data Walker {
   name: Text,
   heard: Int,
   via: Text? = none,
@@ -36,8 +34,8 @@ data Walker {
   concerns: List<Concern> = [],  // every report that there has been of them
 }
 
-data Deed { stage: Text, at: Int, line: Int, who: Who }
-data Concern { report: Report, at: Int, line: Int, stands: Bool = true }
+pub data Deed { stage: Text, at: Int, line: Int, who: Who }
+pub data Concern { report: Report, at: Int, line: Int, stands: Bool = true }
 
 fn Walker.standing(self) -> List<Concern> { @concerns.filter(each => each.stands) }
 
@@ -51,13 +49,13 @@ fn Walker.is_done_after(self, stage: Stage, concern: Concern) -> Bool {
 
 // Things are ordered by their tick, and within one tick by the line of the log that they're on.
 // Each of a message's changes is counted as a line.
-type Order = (Int, Int)
+pub type Order = (Int, Int)
 
-data Agreement { agreed: Order, plan: Plan }
-data Zone { declared: Order, from: Int, until: Int }
+pub data Agreement { agreed: Order, plan: Plan }
+pub data Zone { declared: Order, from: Int, until: Int }
 
 // One party. Another that has the same name shares nothing with it.
-data Group { name: Text, formed: Int, agreements: List<Agreement>, zones: List<Zone> = [] }
+pub data Group { name: Text, formed: Int, agreements: List<Agreement>, zones: List<Zone> = [] }
 
 fn Group.agreement_by(self, order: Order) -> read Agreement {
   @agreements.last_where(each => each.agreed <= order) else panic("it wasn't formed yet")
@@ -65,7 +63,7 @@ fn Group.agreement_by(self, order: Order) -> read Agreement {
 
 fn Group.agreement_at(self, at: Int) -> read Agreement { @agreement_by((at, Int.max_value())) }
 
-data Model {
+pub data Model {
   early: Int,
   latest: Int = 0,
   lines: Int = 0,
@@ -211,7 +209,7 @@ fn Model.change(edit self, change: Change, at: Int) {
   }
 }
 
-fn Model.record(edit self, event: Event, now: Int) {
+pub fn Model.record(edit self, event: Event, now: Int) {
   @latest = now
   @lines += 1
   var heard = now, via: Text? = none, accounted = List<Text>()
@@ -428,7 +426,7 @@ fn Model.clashes(self, trial: Model, change: Change, heard: Int) -> List<Refusal
 }
 
 // Makes a message's changes to a copy, one by one, as far as the first that has a fault.
-fn Model.reported_faults(self, message: Message) -> List<Refusal> {
+pub fn Model.reported_faults(self, message: Message) -> List<Refusal> {
   if message.changes.is_empty() { return [] }
   heard = tick(message.heard)
   var trial = copy self
@@ -454,7 +452,7 @@ fn Model.reported_faults(self, message: Message) -> List<Refusal> {
   []
 }
 
-fn Model.faults(self, event: Event, now: Int) -> List<Refusal> {
+pub fn Model.faults(self, event: Event, now: Int) -> List<Refusal> {
   if now < @latest { return [:out_of_order] }
   match event {
     :arrive(names) => {
@@ -523,12 +521,12 @@ fn Model.alert(self, walker: Walker, now: Int) -> Alert? {
   alert
 }
 
-fn Model.route(self, party: Str) -> Str? {
+pub fn Model.route(self, party: Str) -> Str? {
   group = try @groups.last_where(each => each.name == party)
   (try group.agreements.last_where(each => has_route(each.plan))).plan.route
 }
 
-fn Model.route_when_heard(self, walker: Walker) -> Text? {
+pub fn Model.route_when_heard(self, walker: Walker) -> Text? {
   party = walker.places[walker.heard]
   if party == "" { return none }
   agreements = @group(party, walker.heard).agreements
@@ -539,7 +537,7 @@ fn Model.route_when_heard(self, walker: Walker) -> Text? {
 // By name, each party's last route, and the one that each person was on when last heard.
 pub type Routes = Map<Text, Text>
 
-fn Model.routes(self) -> Routes {
+pub fn Model.routes(self) -> Routes {
   var routes = Routes()
   for group in @groups {
     if @route(group.name) is some(route) { routes[group.name] = route }
@@ -552,7 +550,7 @@ fn Model.routes(self) -> Routes {
   routes
 }
 
-fn Model.statuses(self, now: Int) -> List<Status> {
+pub fn Model.statuses(self, now: Int) -> List<Status> {
   @walkers.map(walker => Status {
     name: walker.name,
     place: if walker.places[now] == "" { :camp } else { :party(walker.places[now]) },
@@ -567,262 +565,4 @@ fn Model.statuses(self, now: Int) -> List<Status> {
       note: concern.report.note,
     }),
   })
-}
-
-fn Model.compare(self, camp: Expedition, now: Int) {
-  expect camp.statuses(moment(now)) == @statuses(now)
-  for party in parties { expect camp.route(party) == @route(party) }
-  for walker in @walkers {
-    expect camp.route_when_heard(walker.name) == @route_when_heard(walker)
-  }
-}
-
-// Now and then, what's drawn below is a mistake of each kind that a keeper could make.
-fn is_slip(edit rng: random.Rng) -> Bool { rng.below(40) == 0 }
-
-fn any_person(edit rng: random.Rng) -> Text {
-  if rng.below(10) == 0 { "Dev" } else { people[rng.below(3)] }
-}
-
-fn any_party(edit rng: random.Rng) -> Text {
-  if is_slip(edit rng) { any_person(edit rng) } else { parties[rng.below(3)] }
-}
-
-fn any_who(edit rng: random.Rng) -> Who {
-  if is_slip(edit rng) { return [] }
-  match rng.below(7) {
-    0 | 1 => [any_party(edit rng)]
-    2 | 3 => [any_person(edit rng)]
-    4 | 5 => [any_person(edit rng), any_person(edit rng)]
-    else => [any_party(edit rng), any_person(edit rng)]
-  }
-}
-
-fn any_time_after(edit rng: random.Rng, at: Int, most: Int) -> Moment {
-  moment(if is_slip(edit rng) { at - rng.below(2) } else { at + 1 + rng.below(most) })
-}
-
-fn any_plan(edit rng: random.Rng, at: Int) -> Plan {
-  var plan = Plan { longest_silence: 1m * (1 + rng.below(15)) }
-  for _ in 0..rng.below(4) { plan.calls.push(any_time_after(edit rng, at, 12)) }
-  if rng.below(2) == 0 { plan.back = any_time_after(edit rng, at, 15) }
-  plan.route = if rng.below(2) == 0 {
-    "route {rng.below(100)}"
-  } else {
-    blank_routes[rng.below(blank_routes.size)]
-  }
-
-  plan
-}
-
-fn any_new_party(edit rng: random.Rng, at: Int) -> NewParty {
-  NewParty { who: any_who(edit rng), name: any_party(edit rng), plan: any_plan(edit rng, at) }
-}
-
-fn any_stage(edit rng: random.Rng) -> Text {
-  if is_slip(edit rng) { "pray" } else { stages[rng.below(3)].name }
-}
-
-fn any_change(edit rng: random.Rng, at: Int) -> Change {
-  from = at - 2 + rng.below(8)
-  zone = DeadZone { from: moment(from), until: moment(from + rng.below(10)) }
-  match rng.below(4) {
-    0 => :plan(any_party(edit rng), any_plan(edit rng, at))
-    1 => :dead_zone(any_party(edit rng), zone)
-    2 => :split(any_new_party(edit rng, at))
-    else => :join(any_who(edit rng), any_party(edit rng))
-  }
-}
-
-fn any_event(edit rng: random.Rng, now: Int) -> Event {
-  who = any_who(edit rng)
-  if is_slip(edit rng) { return :arrive(who) }
-
-  heard = if is_slip(edit rng) { now + 1 } else { max(now - rng.below(2) * rng.below(10), 0) }
-  var message = Message { who, heard: moment(heard) }
-  if heard != now or rng.below(4) == 0 { message.via = "Hut{rng.below(100)}" }
-  match rng.below(12) {
-    0 | 1 => :depart(any_new_party(edit rng, now))
-    2 => :come_back(who)
-    3 => :weather(Weather.all[rng.below(3)])
-    4 => :done(any_stage(edit rng), who)
-    5 | 6 => :message(message)
-    7 | 8 => :message(Message { ..message, changes: [any_change(edit rng, heard)] })
-    else => :change(any_change(edit rng, now))
-  }
-}
-
-// Another report of a plan that was given lately, as it was or with one part changed.
-fn any_second_report(edit rng: random.Rng, model: Model, now: Int) -> Event? {
-  group = try rng.choice(model.groups.last_items(3))
-  agreement = try rng.choice(group.agreements.last_items(2))
-  heard = agreement.agreed.0
-  other = any_plan(edit rng, heard)
-  var plan = agreement.plan
-  match rng.below(8) {
-    0 => plan.longest_silence = other.longest_silence
-    1 => plan.calls.extend(other.calls)
-    2 => plan.back = other.back
-    3 => plan.route = other.route
-    else => rng.shuffle(edit plan.calls)
-  }
-
-  via: Text? = if heard == now and rng.below(2) == 0 { none } else { "Hut" }
-  change = Change.plan(group.name, plan)
-  :message(Message { who: any_who(edit rng), heard: moment(heard), via, changes: [change] })
-}
-
-// The hut passes on a recent entry, maybe by other names, and with any part of its changes.
-fn any_echo(edit rng: random.Rng, model: Model) -> Event? {
-  entry = try rng.choice(model.accepted.last_items(4))
-  changes = entry.changes()
-  :message(Message {
-    who: any_who(edit rng),
-    heard: entry.happened(),
-    via: "Hut",
-    changes: changes[..rng.below(changes.size + 1)],
-  })
-}
-
-// A party joins another, and its name goes to a new one, at the time of a recent entry.
-fn any_regrouping(edit rng: random.Rng, model: Model, now: Int) -> Event? {
-  heard = tick((try rng.choice(model.accepted.last_items(4))).happened())
-  name = (try rng.choice(model.walkers)).places[heard]
-  other = (try rng.choice(model.walkers)).places[heard]
-  if name == other { return none }
-  party = NewParty { who: [any_person(edit rng)], name, plan: any_plan(edit rng, heard) }
-  via: Text? = if heard == now and rng.below(2) == 0 { none } else { "Hut" }
-  changes: List<Change> = [:join([name], other), :split(party)]
-  :message(Message { who: [any_person(edit rng)], heard: moment(heard), via, changes })
-}
-
-fn any_reported(edit rng: random.Rng) -> Who {
-  if rng.below(2) == 0 { any_who(edit rng) } else { [any_person(edit rng)] }
-}
-
-fn any_report(edit rng: random.Rng, who: Who) -> Change {
-  note: Text = if is_slip(edit rng) { " ".repeat(rng.below(2)) } else { "note {rng.below(100)}" }
-  kind = ReportKind.all[rng.below(2)]
-  :report(Report { kind, stage: any_stage(edit rng), who, note })
-}
-
-// A report, by itself or in a message, or what camp does about one.
-fn any_trouble(edit rng: random.Rng, now: Int) -> Event {
-  who = any_reported(edit rng)
-  change = any_report(edit rng, who)
-  heard = max(now - rng.below(2) * rng.below(10), 0)
-  via: Text? = if heard == now and rng.below(2) == 0 { none } else { "Hut" }
-  match rng.below(6) {
-    0 => :change(change)
-    1 | 2 =>
-      :message(Message { who: any_who(edit rng), heard: moment(heard), via, changes: [change] })
-    3 => :stand_down(who)
-    else => :done(any_stage(edit rng), who)
-  }
-}
-
-// A message with several changes. Few would be accepted if they were drawn blindly, so one that the
-// model finds at fault is seldom kept.
-fn any_long_message(edit rng: random.Rng, model: Model, now: Int) -> Event {
-  heard = max(now - rng.below(2) * rng.below(10), 0)
-  via: Text? = if heard == now and rng.below(2) == 0 { none } else { "Hut" }
-  var message = Message { who: any_who(edit rng), heard: moment(heard), via }
-  for _ in 0..rng.below(16) {
-    change = match rng.below(12) {
-      0 => any_report(edit rng, any_reported(edit rng))
-      1 if rng.choice(message.changes) is some(earlier) => earlier
-      else => any_change(edit rng, heard)
-    }
-
-    message.changes.push(change)
-    if not model.reported_faults(message).is_empty() and not is_slip(edit rng) {
-      _ = message.changes.pop()
-    }
-  }
-
-  :message(message)
-}
-
-// Gives an entry to both. They have to agree on whether it's refused, and on why.
-fn enter(edit camp: Expedition, edit model: Model, event: Event, at: Int) {
-  entry = Entry { at: moment(at), event }
-  faults = model.faults(event, at)
-  camp.record(entry) catch refusal {
-    expect faults.has(refusal)
-    return
-  }
-
-  expect faults == []
-  model.record(event, at)
-  model.accepted.push(entry)
-}
-
-// The entries that were accepted, and the model's statuses and routes at the end of each tick.
-pub data Day {
-  early: Int,
-  entries: List<Entry>,
-  statuses: List<List<Status>>,
-  routes: List<Routes>,
-}
-
-pub fn play(
-  seed: u64,
-  entries_per_tick: Int,
-  has_reports: Bool = false,
-  has_long_messages: Bool = false,
-) -> Day {
-  var rng = random.new(seed), model = Model { early: [0, 2, 2, 6][rng.below(4)] }
-  var camp = Expedition(Table(stages), 1m * model.early), statuses = List<List<Status>>()
-  var routes = List<Routes>()
-  enter(edit camp, edit model, :arrive(people), 0)
-  for now in 0..ticks {
-    model.weather.push((model.weather.last()?.0 else :fair, now))
-    model.compare(camp, now)
-    for _ in 0..rng.below(entries_per_tick + 1) {
-      at = if is_slip(edit rng) { model.latest - 1 } else { now }
-      enter(edit camp, edit model, any_event(edit rng, now), at)
-      model.compare(camp, now)
-      if rng.below(8) == 0 and any_second_report(edit rng, model, now) is some(event) {
-        enter(edit camp, edit model, event, now)
-        model.compare(camp, now)
-      }
-
-      if rng.below(4) == 0 and any_echo(edit rng, model) is some(event) {
-        enter(edit camp, edit model, event, now)
-        model.compare(camp, now)
-      }
-
-      if has_reports and rng.below(2) == 0 {
-        enter(edit camp, edit model, any_trouble(edit rng, now), now)
-        model.compare(camp, now)
-      }
-
-      if has_long_messages and rng.below(2) == 0 {
-        enter(edit camp, edit model, any_long_message(edit rng, model, now), now)
-        model.compare(camp, now)
-      }
-
-      if has_long_messages and any_regrouping(edit rng, model, now) is some(event) {
-        enter(edit camp, edit model, event, now)
-        model.compare(camp, now)
-      }
-    }
-
-    statuses.push(model.statuses(now))
-    routes.push(model.routes())
-  }
-
-  Day { early: model.early, entries: model.accepted, statuses, routes }
-}
-
-test "quiet days and busy ones match the model" (seed: u64) {
-  for entries_per_tick in [1, 3, 8, 24] { _ = play(seed, entries_per_tick) }
-}
-
-test "so do days on which people are reported" (seed: u64) {
-  for entries_per_tick in [1, 3, 8] { _ = play(seed, entries_per_tick, has_reports: true) }
-}
-
-test "so do days on which a message has several changes" (seed: u64) {
-  for entries_per_tick in [1, 4] { _ = play(seed, entries_per_tick, has_long_messages: true) }
 }

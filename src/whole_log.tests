@@ -3,10 +3,11 @@
 import random
 import time
 import ./board { render }
+import ./days { Day, play }
 import ./entries { Change, Entry, NewParty }
 import ./expedition { Status }
 import ./logbook { parse_line }
-import ./model { Day, Routes, moment, play, stages }
+import ./model { Routes, moment, stages }
 import ./plans { Plan }
 import ./replay { replay }
 
