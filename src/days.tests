@@ -1,13 +1,10 @@
 // Gives days of drawn entries to the library and to the slow model, which have to agree.
 import random
-import ./draws {
-  any_echo, any_event, any_long_message, any_regrouping, any_repeated_plan, any_trouble, is_slip,
-  parties, people,
-}
-import ./entries { Entry, Event }
+import ./draws { Kind, any_entry, parties, people }
+import ./entries { Entry }
 import ./escalation { Table }
 import ./expedition { Expedition, Status }
-import ./model { Model, Routes, moment, stages, ticks }
+import ./model { Model, Routes, moment, stages, tick, ticks }
 
 fn compare(camp: Expedition, model: Model, now: Int) {
   expect camp.statuses(moment(now)) == model.statuses(now)
@@ -18,16 +15,15 @@ fn compare(camp: Expedition, model: Model, now: Int) {
 }
 
 // Gives an entry to both. They have to agree on whether it's refused, and on why.
-fn enter(edit camp: Expedition, edit model: Model, event: Event, at: Int) {
-  entry = Entry { at: moment(at), event }
-  faults = model.faults(event, at)
+fn enter(edit camp: Expedition, edit model: Model, entry: Entry) {
+  faults = model.faults(entry.event, tick(entry.at))
   camp.record(entry) catch refusal {
     expect faults.has(refusal)
     return
   }
 
   expect faults == []
-  model.record(event, at)
+  model.record(entry.event, tick(entry.at))
   model.accepted.push(entry)
 }
 
@@ -39,45 +35,24 @@ pub data Day {
   routes: List<Routes>,
 }
 
-pub fn play(
-  seed: u64,
-  entries_per_tick: Int,
-  has_reports: Bool = false,
-  has_long_messages: Bool = false,
-) -> Day {
+// The kinds of entry that a day is drawn from.
+pub const everyday: List<Kind> = [:ordinary, :repeated_plan, :echo]
+pub const with_reports: List<Kind> = everyday + [:trouble]
+pub const with_several_changes: List<Kind> = everyday + [:long_message, :regrouping]
+
+// Each tick has up to `most_rounds` rounds, and in a round each of the kinds has its turn.
+pub fn play(seed: u64, most_rounds: Int, kinds: [Kind]) -> Day {
   var rng = random.new(seed), model = Model { early: [0, 2, 2, 6][rng.below(4)] }
   var camp = Expedition(Table(stages), 1m * model.early), statuses = List<List<Status>>()
   var routes = List<Routes>()
-  enter(edit camp, edit model, :arrive(people), 0)
+  enter(edit camp, edit model, Entry { at: moment(0), event: :arrive(people) })
   for now in 0..ticks {
     model.weather.push((model.weather.last()?.0 else :fair, now))
     compare(camp, model, now)
-    for _ in 0..rng.below(entries_per_tick + 1) {
-      at = if is_slip(edit rng) { model.latest - 1 } else { now }
-      enter(edit camp, edit model, any_event(edit rng, now), at)
-      compare(camp, model, now)
-      if rng.below(8) == 0 and any_repeated_plan(edit rng, model, now) is some(event) {
-        enter(edit camp, edit model, event, now)
-        compare(camp, model, now)
-      }
-
-      if rng.below(4) == 0 and any_echo(edit rng, model) is some(event) {
-        enter(edit camp, edit model, event, now)
-        compare(camp, model, now)
-      }
-
-      if has_reports and rng.below(2) == 0 {
-        enter(edit camp, edit model, any_trouble(edit rng, now), now)
-        compare(camp, model, now)
-      }
-
-      if has_long_messages and rng.below(2) == 0 {
-        enter(edit camp, edit model, any_long_message(edit rng, model, now), now)
-        compare(camp, model, now)
-      }
-
-      if has_long_messages and any_regrouping(edit rng, model, now) is some(event) {
-        enter(edit camp, edit model, event, now)
+    for _ in 0..rng.below(most_rounds + 1) {
+      for kind in kinds {
+        entry = any_entry(edit rng, kind, model, now) else continue
+        enter(edit camp, edit model, entry)
         compare(camp, model, now)
       }
     }
@@ -90,13 +65,13 @@ pub fn play(
 }
 
 test "quiet days and busy ones match the model" (seed: u64) {
-  for entries_per_tick in [1, 3, 8, 24] { _ = play(seed, entries_per_tick) }
+  for most_rounds in [1, 3, 8, 24] { _ = play(seed, most_rounds, everyday) }
 }
 
-test "so do days on which people are reported" (seed: u64) {
-  for entries_per_tick in [1, 3, 8] { _ = play(seed, entries_per_tick, has_reports: true) }
+test "days on which people are reported match the model" (seed: u64) {
+  for most_rounds in [1, 3, 8] { _ = play(seed, most_rounds, with_reports) }
 }
 
-test "so do days on which a message has several changes" (seed: u64) {
-  for entries_per_tick in [1, 4] { _ = play(seed, entries_per_tick, has_long_messages: true) }
+test "days on which a message has several changes match the model" (seed: u64) {
+  for most_rounds in [1, 4] { _ = play(seed, most_rounds, with_several_changes) }
 }

@@ -1,7 +1,7 @@
 // Draws entries for days.tests to give to the library and the model. Some look at what the model
 // has accepted so far, so as to meet an earlier entry in its own minute.
 import random
-import ./entries { Change, Event, Message, NewParty, Report, ReportKind, Who }
+import ./entries { Change, Entry, Event, Message, NewParty, Report, ReportKind, Who }
 import ./escalation { Weather }
 import ./model { Model, blank_routes, moment, stages, tick }
 import ./plans { DeadZone, Plan }
@@ -10,7 +10,7 @@ pub const people: List<Text> = ["Ana", "Ben", "Carla"]      // These arrive at t
 pub const parties: List<Text> = ["Summit", "Lake", "Camp"]  // One sounds like base camp.
 
 // Now and then, what's drawn below is a mistake of each kind that a keeper could make.
-pub fn is_slip(edit rng: random.Rng) -> Bool { rng.below(40) == 0 }
+fn is_slip(edit rng: random.Rng) -> Bool { rng.below(40) == 0 }
 
 fn any_person(edit rng: random.Rng) -> Text {
   if rng.below(10) == 0 { "Dev" } else { people[rng.below(3)] }
@@ -66,7 +66,7 @@ fn any_change(edit rng: random.Rng, at: Int) -> Change {
   }
 }
 
-pub fn any_event(edit rng: random.Rng, now: Int) -> Event {
+fn any_event(edit rng: random.Rng, now: Int) -> Event {
   who = any_who(edit rng)
   if is_slip(edit rng) { return :arrive(who) }
 
@@ -85,7 +85,7 @@ pub fn any_event(edit rng: random.Rng, now: Int) -> Event {
 }
 
 // Another message with a plan that was given lately, as it was or with one part changed.
-pub fn any_repeated_plan(edit rng: random.Rng, model: Model, now: Int) -> Event? {
+fn any_repeated_plan(edit rng: random.Rng, model: Model, now: Int) -> Event? {
   group = try rng.choice(model.groups.last_items(3))
   agreement = try rng.choice(group.agreements.last_items(2))
   heard = agreement.agreed.0
@@ -105,7 +105,7 @@ pub fn any_repeated_plan(edit rng: random.Rng, model: Model, now: Int) -> Event?
 }
 
 // The hut passes on a recent entry, maybe by other names, and with any part of its changes.
-pub fn any_echo(edit rng: random.Rng, model: Model) -> Event? {
+fn any_echo(edit rng: random.Rng, model: Model) -> Event? {
   entry = try rng.choice(model.accepted.last_items(4))
   changes = entry.changes()
   :message(Message {
@@ -117,7 +117,7 @@ pub fn any_echo(edit rng: random.Rng, model: Model) -> Event? {
 }
 
 // A party joins another, and its name goes to a new one, at the time of a recent entry.
-pub fn any_regrouping(edit rng: random.Rng, model: Model, now: Int) -> Event? {
+fn any_regrouping(edit rng: random.Rng, model: Model, now: Int) -> Event? {
   heard = tick((try rng.choice(model.accepted.last_items(4))).happened())
   name = (try rng.choice(model.walkers)).places[heard]
   other = (try rng.choice(model.walkers)).places[heard]
@@ -139,7 +139,7 @@ fn any_report(edit rng: random.Rng, who: Who) -> Change {
 }
 
 // A report, by itself or in a message, or what camp does about one.
-pub fn any_trouble(edit rng: random.Rng, now: Int) -> Event {
+fn any_trouble(edit rng: random.Rng, now: Int) -> Event {
   who = any_reported(edit rng)
   change = any_report(edit rng, who)
   heard = max(now - rng.below(2) * rng.below(10), 0)
@@ -155,7 +155,7 @@ pub fn any_trouble(edit rng: random.Rng, now: Int) -> Event {
 
 // A message with several changes. Few would be accepted if they were drawn blindly, so one that the
 // model finds at fault is seldom kept.
-pub fn any_long_message(edit rng: random.Rng, model: Model, now: Int) -> Event {
+fn any_long_message(edit rng: random.Rng, model: Model, now: Int) -> Event {
   heard = max(now - rng.below(2) * rng.below(10), 0)
   via: Text? = if heard == now and rng.below(2) == 0 { none } else { "Hut" }
   var message = Message { who: any_who(edit rng), heard: moment(heard), via }
@@ -173,4 +173,31 @@ pub fn any_long_message(edit rng: random.Rng, model: Model, now: Int) -> Event {
   }
 
   :message(message)
+}
+
+// Each kind of entry that can be drawn, and how seldom it's tried when its turn comes.
+pub table Kind  | one_in: Int {
+  ordinary      | 1
+  repeated_plan | 8
+  echo          | 4
+  trouble       | 2
+  long_message  | 2
+  regrouping    | 1
+}
+
+// Returns none if this kind sits out its turn, or the day so far has nothing for it to go on.
+pub fn any_entry(edit rng: random.Rng, kind: Kind, model: Model, now: Int) -> Entry? {
+  if kind.one_in > 1 and rng.below(kind.one_in) != 0 { return none }
+
+  at = if kind is :ordinary and is_slip(edit rng) { model.latest - 1 } else { now }
+  event = match kind {
+    :ordinary => any_event(edit rng, now)
+    :repeated_plan => try any_repeated_plan(edit rng, model, now)
+    :echo => try any_echo(edit rng, model)
+    :trouble => any_trouble(edit rng, now)
+    :long_message => any_long_message(edit rng, model, now)
+    :regrouping => try any_regrouping(edit rng, model, now)
+  }
+
+  Entry { at: moment(at), event }
 }

@@ -1,7 +1,7 @@
 // News reaches camp late, and often more than once. These tests say what that mustn't do to the
 // people in the field, without going by the library's rules or the model's.
 import random
-import ./days { play }
+import ./days { everyday, play, with_reports, with_several_changes }
 import ./entries { Change, Entry, Event, Message, NewParty, Who }
 import ./escalation { Table }
 import ./expedition { Expedition, Status }
@@ -11,9 +11,9 @@ import ./plans { Plan }
 
 test "hearing any message again changes nobody's status" (seed: u64) {
   day = match each(0..3) {
-    0 => play(seed, 24)
-    1 => play(seed, 24, has_reports: true)
-    else => play(seed, 4, has_long_messages: true)
+    0 => play(seed, 24, everyday)
+    1 => play(seed, 24, with_reports)
+    else => play(seed, 4, with_several_changes)
   }
 
   var camp = Expedition(Table(stages), 1m * day.early), messages = List<Message>()

@@ -3,7 +3,8 @@
 import random
 import time
 import ./board { render }
-import ./days { Day, play }
+import ./days { Day, everyday, play, with_reports }
+import ./draws { Kind }
 import ./entries { Change, Entry, NewParty }
 import ./expedition { Status }
 import ./logbook { parse_line }
@@ -197,8 +198,7 @@ fn check_board(board: Str, statuses: [Status], routes: Routes, now: Moment) {
 }
 
 test "a written log gives the model's answers, and the board shows them" (seed: u64) {
-  (has_reports, has_long_messages) = each((false, false), (true, false), (true, true))
-  day = play(seed, 3, has_reports, has_long_messages)
+  day = play(seed, 3, each<[Kind]>(everyday, with_reports, Kind.all))
   log = log_of(day)
   for tick in 0..day.statuses.size by 7 {
     now = moment(tick)
@@ -219,7 +219,7 @@ const tails: List<Text> = ["", "", "0", "9", "x", "é", " 2", "#2", "\""]
 
 test "a # anywhere in a line drops nothing, unless it's plainly a comment" (seed: u64) {
   var rng = random.new(seed)
-  for line in log_of(play(seed, 3)).lines() {
+  for line in log_of(play(seed, 3, everyday)).lines() {
     cut = line.first_bytes(rng.below(line.size + 1)).size
     before = "{line[..cut]}{blanks[rng.below(blanks.size)]}"
     after = "{tails[rng.below(tails.size)]}{line[cut..]}"
