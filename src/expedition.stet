@@ -13,7 +13,7 @@ import ./person { Contact, Person, Place, takes_in }
 import ./plans { DeclaredZone }
 import ./reports { StandingReport }
 
-part proofs/expedition
+part expedition/checks, expedition/relays, expedition/statuses, proofs/expedition
 
 const earliest = Moment.from_seconds(-576_460_752_304)
 
@@ -315,41 +315,6 @@ spec fn Expedition.without_repeats(self, entry: Entry) -> Entry {
   @without_repeated_names(entry, @new_changes(entry, entry.changes()))
 }
 
-// Leaves out of a message each name that has already been given for that time. Otherwise a
-// party's name would account, the second time, for anyone who has been put in it since the first.
-// A relay also loses any party that's too new. The message is left with just these changes.
-fn Expedition.without_repeated_names(self, entry: Entry, changes: [Change]) -> Entry {
-  claim result.at == entry.at and result.happened() == entry.happened()
-  claim if entry.event is :message(message) {
-    result.event is :message(news)
-      and (news.heard, news.via) == (message.heard, message.via)
-      and news.changes == changes
-      and every name: Text {
-        news.who.has(name)
-          == (message.who.has(name)
-            and not @mentions.has((name, message.heard))
-            and not @is_too_new(name, message))
-      }
-  } else {
-    result == entry
-  }
-
-  :message(message) = entry.event else return entry
-  who = message.who.filter(
-    name => not @mentions.has((name, message.heard)) and not @is_too_new(name, message)
-  )
-  news = Message { who, heard: message.heard, via: message.via, changes }
-  Entry { at: entry.at, event: :message(news) }
-}
-
-// Returns whether this is a relay from the very time that the party was formed. All of its members
-// are then newcomers, even any who were in another party that had its name.
-fn Expedition.is_too_new(self, name: Str, message: Message) -> Bool {
-  message.via is not none
-    and @parties.get(name) is some(party)
-    and party.formed_by(message.heard) == message.heard
-}
-
 // Leaves out of some of an entry's changes each plan that a relay only repeats.
 spec fn Expedition.new_changes(self, entry: Entry, changes: [Change]) -> [Change] {
   claim result.size <= changes.size and every change in result { changes.has(change) }
@@ -397,26 +362,6 @@ spec fn follows_mention_rules(mentions: Mentions, before: Mentions, entry: Entry
         == (before.has((name, time))
           or (entry.event is :message(message) and message.heard == time and message.who.has(name)))
     }
-  }
-}
-
-fn note_mentions(edit mentions: Mentions, entry: Entry) {
-  claim follows_mention_rules(mentions, old mentions, entry)
-
-  :message(message) = entry.event else return
-  mentions.extend(message.who.map(name => (name, message.heard)))
-}
-
-fn note_moves(edit last_moves: Map<Text, Moment>, changes: [Change], time: Moment) {
-  for change in changes {
-    who = match change {
-      :split(party) => party.who
-      :join(who, _) => who
-      :plan(_, _) | :dead_zone(_, _) | :report(_) => continue
-    }
-
-    // A move is refused if one of its names has a later one, so none of these times goes back.
-    for name in who { last_moves[name] = time }
   }
 }
 
@@ -538,345 +483,10 @@ fn form(edit parties: Map<Text, Party>, new: NewParty, at: Moment) {
   }
 }
 
-// Checks all of an entry but its changes.
-fn Expedition.check(self, entry: Entry) {
-  claim if succeeds { entry.at >= @latest and entry.happened() <= entry.at }
-  claim if succeeds and entry.event is :arrive(names) { @are_new(names) }
-  claim if @is_sound_message(entry) or @is_sound_report(entry) { succeeds }
-  claim if succeeds {
-    every person in @people { is_clear_of(person, entry) }
-  }
-
-  claim if succeeds and entry.event is :depart(party) {
-    every person in @people {
-      if person.is_named(party.who, entry.at) { person.promise is none }
-    }
-  }
-
-  if entry.at < @latest { fail Refusal.out_of_order }
-  time = entry.happened()
-  if time > entry.at { fail Refusal.heard_in_future }
-
-  unchanged = Draft(time)
-  match entry.event {
-    :arrive(names) => @check_newcomers(names)
-    :depart(party) => {
-      @check_names(party.who, unchanged)
-      @check_new_party(party, unchanged)
-      for person in @people {
-        if person.is_among(party.who, time) and person.place() is not :camp {
-          fail Refusal.not_at_camp(person.name)
-        }
-      }
-    }
-    :message(message) => @check_senders(message)
-    :come_back(who) => @check_in_field(who, unchanged)
-    :done(stage, who) => {
-      @check_stage(stage)
-      @check_names(who, unchanged)
-    }
-    :stand_down(names) => @check_hurt(names)
-    :change(_) | :weather(_) => {}
-  }
-}
-
-// Checks each change as if those before it had been made, and returns those that are to be. That
-// leaves out a relay's repeat of a plan, which would drop that plan's dead zones.
-fn Expedition.check_changes(self, entry: Entry) -> List<Change> {
-  claim if succeeds { result == @new_changes(entry, entry.changes()) }
-  claim if @is_sound_message(entry) or @is_sound_report(entry) { succeeds }
-  claim if @has_different_plan(entry) or has_plan_after_dead_zone(entry) { fails }
-  claim if succeeds { @allows_all(result, entry.happened(), entry.is_relay()) }
-  claim if succeeds and entry.is_relay() { @keeps_moves(result, entry.happened()) }
-  claim if @has_erasing_split(entry) { fails }
-
-  changes = entry.changes()
-  var draft = Draft(entry.happened())
-  for index, change in changes {
-    invariant draft.time == entry.happened()
-      and draft.changes == @new_changes(entry, changes[..index])
-    invariant draft.has_moves(@people) and draft.has_plans(@parties)
-    invariant @allows_all(draft.changes, draft.time, entry.is_relay())
-    invariant if entry.is_relay() { @keeps_moves(draft.changes, draft.time) }
-    invariant every i in 0..index {
-      if entry.is_relay() and changes[i] is :split(party) {
-        not has_terms_since(@parties, party.name, draft.time)
-      }
-    }
-
-    invariant if @has_only_repeats(entry) { draft.changes.is_empty() }
-    invariant every i in 0..index {
-      @compare_relayed_plan(entry, @new_changes(entry, changes[..i]), changes[i]) is not :different
-        and if changes[i] is :plan(name, _) { zones_declared(changes[..i], name).size == 0 }
-    }
-
-    proof repeats_declare_nothing(self, entry, changes[..index])
-    proof members_have_plans(self, draft.changes, draft.time, entry.is_relay())
-    if change is :plan(party, plan) {
-      if draft.has_dead_zone(party) { fail Refusal.plan_after_dead_zone(party) }
-      if entry.is_relay() and draft.plan_of(party, @parties) is some(standing) {
-        if plan.is_same_as(standing) { continue }
-        fail Refusal.different_plan(party)
-      }
-    }
-
-    @check_change(change, draft)
-    if entry.is_relay() { @check_clashes(change, draft) }
-
-    draft.add(change, @people, proof_only(@parties))
-  }
-
-  draft.changes
-}
-
-fn Expedition.check_change(self, change: Change, draft: Draft) {
-  proved require draft.has_moves(@people)
-  claim if succeeds { @allows(draft.changes, change, draft.time) }
-  claim if @is_sound_report(Entry { at: draft.time, event: :change(change) }) { succeeds }
-
-  time = draft.time
-  match change {
-    :plan(party, plan) => {
-      @check_party(party, draft)
-      if not plan.is_ahead_of(time) { fail Refusal.plan_in_past }
-    }
-    :dead_zone(party, zone) => {
-      @check_party(party, draft)
-      if zone.until <= max(zone.from, time) { fail Refusal.bad_dead_zone }
-    }
-    :split(party) => {
-      @check_movers(party.who, draft)
-      @check_new_party(party, draft)
-      @check_not_moved_after(party.name, time)
-    }
-    :join(who, party) => {
-      @check_movers(who, draft)
-      @check_party(party, draft)
-      if not draft.has_formed(party) and @parties[party].formed() > time {
-        fail Refusal.newer_news(party)
-      }
-
-      @check_not_moved_after(party, time)
-    }
-    :report(report) => @check_report(report, time)
-  }
-}
-
-// A relay may be a second report of a call, so it can't overrule earlier lines. It isn't held to
-// its own changes in that way, and can move someone twice or use a name twice.
-fn Expedition.check_clashes(self, change: Change, draft: Draft) {
-  proved require draft.has_moves(@people) and @keeps_moves(draft.changes, draft.time)
-  claim if succeeds { @keeps_moves(draft.changes + [change], draft.time) }
-  claim if change is :split(party) and has_terms_since(@parties, party.name, draft.time) { fails }
-  claim if change is :report(_) { succeeds }
-
-  match change {
-    :split(party) => {
-      @check_erases_nothing(party.name, draft.time)
-      @check_undoes_no_move(party.who, party.name, draft)
-    }
-    :join(who, party) => @check_undoes_no_move(who, party, draft)
-    :plan(_, _) | :dead_zone(_, _) | :report(_) => {}
-  }
-}
-
-// A new party drops all that its name has from then on.
-fn Expedition.check_erases_nothing(self, name: Text, time: Moment) {
-  claim if has_terms_since(@parties, name, time) { fails }
-
-  if @parties.get(name) is some(party) and party.has_terms_since(time) {
-    fail Refusal.erases_plan(name)
-  }
-}
-
-fn Expedition.check_undoes_no_move(self, who: Who, party: Text, draft: Draft) {
-  claim if succeeds {
-    every person in @people {
-      if person.is_assigned_since(draft.time) and draft.is_among(person, who) {
-        person.place_at(draft.time) == :party(party)
-      }
-    }
-  }
-
-  for person in @people {
-    if not (person.is_assigned_since(draft.time) and draft.is_among(person, who)) { continue }
-    left_in = person.party_at(draft.time) else panic("those who are moved were in the field")
-    if left_in != party { fail Refusal.undoes_move(person.name, left_in) }
-  }
-}
-
-fn Expedition.check_stage(self, name: Str) {
-  if not @escalation.stages.any(stage => stage.name == name) { fail Refusal.unknown_stage(name) }
-}
-
-fn Expedition.check_report(self, report: Report, time: Moment) {
-  claim if @is_sound_report(Entry { at: time, event: :change(:report(report)) }) { succeeds }
-  claim if succeeds { @can_report(report, time) }
-
-  @check_stage(report.stage)
-  if report.note.is_blank() { fail Refusal.no_note }
-  @check_people(report.who)
-  @check_in_field(report.who, Draft(time))
-  for person in @people {
-    if not report.who.has(person.name) { continue }
-    if person.has_returned_after(time) { fail Refusal.returned_since(person.name) }
-
-    // A party's check-in may have counted them wrongly, and only the keeper can tell.
-    if report.kind is :missing and person.last_contact.heard > time {
-      fail Refusal.heard_since(person.name)
-    }
-  }
-}
-
-fn Expedition.check_hurt(self, names: [Text]) {
-  @check_people(names)
-  for person in @people {
-    if names.has(person.name) and not person.reports.has(:hurt) {
-      fail Refusal.not_hurt(person.name)
-    }
-  }
-}
-
-fn Expedition.check_people(self, names: [Text]) {
-  if names.is_empty() { fail Refusal.nobody_named }
-  for name in names {
-    if not @has_person(name) { fail Refusal.not_a_person(name) }
-  }
-}
-
-// A relayed move can't go in under later news of the same person. A check-in from their old party
-// may have counted them when they had already gone, and only the keeper can tell.
-fn Expedition.check_movers(self, who: Who, draft: Draft) {
-  claim if succeeds {
-    every person in @people {
-      if draft.is_among(person, who) { person.is_known_by(draft.time) }
-    }
-  }
-
-  time = draft.time
-  @check_in_field(who, draft)
-  for person in @people {
-    if not draft.is_among(person, who) { continue }
-    if person.has_news_after(time) { fail Refusal.newer_news(person.name) }
-
-    // A later join says where they are, even if camp had them in that party already.
-    @check_not_moved_after(person.name, time)
-    if draft.party_of(person) is some(party) { @check_not_moved_after(party, time) }
-  }
-}
-
-// A later move that gave this name would have meant other people, or taken them somewhere else.
-fn Expedition.check_not_moved_after(self, name: Str, time: Moment) {
-  if @last_moves.get(name) is some(moved) and moved > time { fail Refusal.newer_news(name) }
-}
-
-fn Expedition.has_person(self, name: Str) -> Bool { @people.any(person => person.name == name) }
-
 spec fn Expedition.are_new(self, names: [Text]) -> Bool {
   every i, name in names {
     (every person in @people { person.name != name }) and every j in 0..i { names[j] != name }
   }
-}
-
-fn Expedition.check_newcomers(self, names: [Text]) {
-  claim if succeeds { @are_new(names) }
-
-  if names.is_empty() { fail Refusal.nobody_named }
-  for index, name in names {
-    if @has_person(name) or @parties.has(name) or names[..index].has(name) {
-      fail Refusal.name_taken(name)
-    }
-  }
-}
-
-fn Expedition.check_names(self, who: Who, draft: Draft) {
-  if who.is_empty() { fail Refusal.nobody_named }
-  for name in who {
-    if not @has_person(name) { @check_party(name, draft) }
-  }
-}
-
-fn Expedition.check_party(self, name: Str, draft: Draft) {
-  claim if succeeds {
-    any person in @people { draft.party_of(person) == name }
-  }
-
-  claim if draft.has_no_moves()
-      and any person in @people { person.place_at(draft.time) == :party(name) } {
-    succeeds
-  }
-
-  if not @parties.has(name) and not draft.has_formed(name) { fail Refusal.unknown(name) }
-  if not @people.any(person => draft.party_of(person) == name) { fail Refusal.empty_party(name) }
-}
-
-fn Expedition.check_in_field(self, who: Who, draft: Draft) {
-  claim if draft.has_no_moves()
-      and who.size > 0
-      and every name in who { @was_in_field(name, draft.time) } {
-    succeeds
-  }
-
-  claim if succeeds {
-    every person in @people {
-      if who.has(person.name) { draft.party_of(person) is not none }
-    }
-  }
-
-  @check_names(who, draft)
-  for person in @people {
-    if who.has(person.name) and draft.party_of(person) is none {
-      fail Refusal.not_in_field(person.name)
-    }
-  }
-}
-
-// A relay may have been heard just before a party emptied, or someone returned, at that very time.
-fn Expedition.check_senders(self, message: Message) {
-  claim if @has_sound_names(message) { succeeds }
-
-  if message.who.is_empty() { fail Refusal.nobody_named }
-  who = message.who.filter(name => message.via is none or not @is_out(name, message.heard - 1us))
-  if not who.is_empty() { @check_in_field(who, Draft(message.heard)) }
-}
-
-fn Expedition.is_out(self, name: Text, time: Moment) -> Bool {
-  @people.any(
-    person => person.party_at(time) is some(party) and (person.name == name or party == name)
-  )
-}
-
-fn Expedition.check_new_party(self, party: NewParty, draft: Draft) {
-  claim if succeeds {
-    every person in @people { not draft.has_been_in(person, party.name) }
-  }
-
-  if @has_person(party.name) or @people.any(person => draft.has_been_in(person, party.name)) {
-    fail Refusal.name_taken(party.name)
-  }
-
-  if not party.plan.is_ahead_of(draft.time) { fail Refusal.plan_in_past }
-}
-
-pub data Alert {
-  level: Size,  // the gravest stage that's reached or reported, from 1, or 0 if there's none yet
-  to_do: List<Stage>,  // the stages whose action is asked for and hasn't been taken, mildest first
-  // the next stage with an action that silence will bring, if there's one left
-  upcoming: Upcoming?,
-  overdue_since: Moment? = none,  // This is none for someone who's only hurt.
-}
-
-// `at` supposes that the weather stays as it is.
-pub data Upcoming { stage: Stage, at: Moment }
-
-// `promise` is none for someone at camp, and `alert` is none for someone who's accounted for.
-pub data Status {
-  name: Text,
-  place: Place,
-  last_contact: Contact,
-  promise: Promise?,
-  alert: Alert?,
-  reports: List<StandingReport> = [],  // in the order they were entered
 }
 
 // Ranks alerts: 0 for someone who isn't overdue or missing, 1 if they are, and 1 more for each
@@ -934,73 +544,4 @@ spec fn Expedition.lists_actions(
         == ((i + 1 < @gravity(person, now) and not person.is_done(stage.name, due))
           or person.needs_for_injury(stage.name))
     }
-}
-
-// Lists everyone, in the order they arrived.
-pub fn Expedition.statuses(self, now: Moment) -> List<Status> {
-  require now >= @latest
-
-  claim result.size == @people.size
-  claim every i, status in result { @is_shown_by(@people[i], status, now) }
-
-  // Nobody with a report standing is shown as accounted for.
-  claim every status in result { status.reports.is_empty() or status.alert is not none }
-
-  @people.map(person => @status(person, now))
-}
-
-// Returns the last route that a party gave, or none if there's no such party or it gave none.
-pub fn Expedition.route(self, party: Str) -> Str? {
-  claim if result is some(route) { not route.is_blank() }
-
-  (try @parties.get(party)).route()
-}
-
-// Returns the route that someone's party had at their last contact, counting any change from that
-// very time. It's none if there's no such person, they're at camp or that party had given none.
-pub fn Expedition.route_when_heard(self, name: Str) -> Str? {
-  claim if result is some(route) { not route.is_blank() }
-
-  person = try @people.first_where(each => each.name == name)
-  heard = person.last_contact.heard
-  @parties[try person.party_at(heard)].route_at(heard)
-}
-
-fn Expedition.status(self, person: Person, now: Moment) -> Status {
-  Status {
-    name: person.name,
-    place: person.place(),
-    last_contact: person.last_contact,
-    promise: person.promise,
-    alert: @alert(person, now),
-    reports: person.reports.standing,
-  }
-}
-
-// An injury adds its own stage's action to any that are asked for, and brings on no other.
-fn Expedition.alert(self, person: Person, now: Moment) -> Alert? {
-  overdue = @overdue_alert(person, now)
-  if not person.reports.has(:hurt) { return overdue }
-
-  alert = overdue else Alert { level: 0, to_do: [], upcoming: none }
-  Alert {
-    ..alert,
-    level: max(alert.level, person.reports.level(:hurt, @escalation)),
-    to_do: @escalation.stages.filter(
-      stage => alert.to_do.has(stage) or person.needs_for_injury(stage.name)
-    ),
-  }
-}
-
-fn Expedition.overdue_alert(self, person: Person, now: Moment) -> Alert? {
-  due = (try person.promise).due
-  since = try person.overdue_since(now)
-  level = max(@escalation.level(since, @sky, now), person.reports.level(:missing, @escalation))
-  next = @escalation.stages[level..].first_where(stage => not person.is_done(stage.name, due))
-  Alert {
-    level,
-    to_do: @escalation.stages[..level].filter(stage => not person.is_done(stage.name, due)),
-    upcoming: next.map(stage => Upcoming { stage, at: since + stage.wait(@sky.current) }),
-    overdue_since: since,
-  }
 }

@@ -1,0 +1,100 @@
+// The rules for a call that's heard late or twice.
+part of expedition
+
+// Leaves out of a message each name that has already been given for that time. Otherwise a
+// party's name would account, the second time, for anyone who has been put in it since the first.
+// A relay also loses any party that's too new. The message is left with just these changes.
+fn Expedition.without_repeated_names(self, entry: Entry, changes: [Change]) -> Entry {
+  claim result.at == entry.at and result.happened() == entry.happened()
+  claim if entry.event is :message(message) {
+    result.event is :message(news)
+      and (news.heard, news.via) == (message.heard, message.via)
+      and news.changes == changes
+      and every name: Text {
+        news.who.has(name)
+          == (message.who.has(name)
+            and not @mentions.has((name, message.heard))
+            and not @is_too_new(name, message))
+      }
+  } else {
+    result == entry
+  }
+
+  :message(message) = entry.event else return entry
+  who = message.who.filter(
+    name => not @mentions.has((name, message.heard)) and not @is_too_new(name, message)
+  )
+  news = Message { who, heard: message.heard, via: message.via, changes }
+  Entry { at: entry.at, event: :message(news) }
+}
+
+// Returns whether this is a relay from the very time that the party was formed. All of its members
+// are then newcomers, even any who were in another party that had its name.
+fn Expedition.is_too_new(self, name: Str, message: Message) -> Bool {
+  message.via is not none
+    and @parties.get(name) is some(party)
+    and party.formed_by(message.heard) == message.heard
+}
+
+fn note_mentions(edit mentions: Mentions, entry: Entry) {
+  claim follows_mention_rules(mentions, old mentions, entry)
+
+  :message(message) = entry.event else return
+  mentions.extend(message.who.map(name => (name, message.heard)))
+}
+
+fn note_moves(edit last_moves: Map<Text, Moment>, changes: [Change], time: Moment) {
+  for change in changes {
+    who = match change {
+      :split(party) => party.who
+      :join(who, _) => who
+      :plan(_, _) | :dead_zone(_, _) | :report(_) => continue
+    }
+
+    // A move is refused if one of its names has a later one, so none of these times goes back.
+    for name in who { last_moves[name] = time }
+  }
+}
+
+// A relay may be a second report of a call, so it can't overrule earlier lines. It isn't held to
+// its own changes in that way, and can move someone twice or use a name twice.
+fn Expedition.check_clashes(self, change: Change, draft: Draft) {
+  proved require draft.has_moves(@people) and @keeps_moves(draft.changes, draft.time)
+  claim if succeeds { @keeps_moves(draft.changes + [change], draft.time) }
+  claim if change is :split(party) and has_terms_since(@parties, party.name, draft.time) { fails }
+  claim if change is :report(_) { succeeds }
+
+  match change {
+    :split(party) => {
+      @check_erases_nothing(party.name, draft.time)
+      @check_undoes_no_move(party.who, party.name, draft)
+    }
+    :join(who, party) => @check_undoes_no_move(who, party, draft)
+    :plan(_, _) | :dead_zone(_, _) | :report(_) => {}
+  }
+}
+
+// A new party drops all that its name has from then on.
+fn Expedition.check_erases_nothing(self, name: Text, time: Moment) {
+  claim if has_terms_since(@parties, name, time) { fails }
+
+  if @parties.get(name) is some(party) and party.has_terms_since(time) {
+    fail Refusal.erases_plan(name)
+  }
+}
+
+fn Expedition.check_undoes_no_move(self, who: Who, party: Text, draft: Draft) {
+  claim if succeeds {
+    every person in @people {
+      if person.is_assigned_since(draft.time) and draft.is_among(person, who) {
+        person.place_at(draft.time) == :party(party)
+      }
+    }
+  }
+
+  for person in @people {
+    if not (person.is_assigned_since(draft.time) and draft.is_among(person, who)) { continue }
+    left_in = person.party_at(draft.time) else panic("those who are moved were in the field")
+    if left_in != party { fail Refusal.undoes_move(person.name, left_in) }
+  }
+}
