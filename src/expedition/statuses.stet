@@ -90,3 +90,15 @@ fn Expedition.overdue_alert(self, person: Person, now: Moment) -> Alert? {
     overdue_since: since,
   }
 }
+
+// Between entries, time never lowers an alert.
+pub proof fn time_lowers_nothing(
+  expedition: Expedition,
+  person: Person,
+  now: Moment,
+  later: Moment,
+) {
+  require now <= later
+
+  claim expedition.gravity(person, later) >= expedition.gravity(person, now)
+}

@@ -11,6 +11,10 @@ spec fn Expedition.allows(self, made: [Change], change: Change, time: Moment) ->
   }
 }
 
+spec fn Expedition.has_member(self, changes: [Change], time: Moment, name: Text) -> Bool {
+  any person in @people { person.place_after(changes, time) == :party(name) }
+}
+
 spec fn Expedition.can_move(self, made: [Change], who: Who, time: Moment) -> Bool {
   every person in @people {
     if takes_in(who, person.name, person.place_after(made, time)) { person.is_known_by(time) }
