@@ -1,14 +1,15 @@
 // The library's front door. Make an Expedition, `record` each entry in the order it was written
 // down, and ask for the `statuses` at any time from the last entry on.
 import ./deadlines {
-  always_has_plan, bystander_owes_the_same, change_excuses_nothing, follows_plan_rules,
-  goes_to_real_party, has_missed, has_no_excuse, has_terms_since, is_clear_of, is_never_early,
-  is_never_late, keeps_plan_from, still_owes,
+  bystander_owes_the_same, change_excuses_nothing, has_missed, has_no_excuse, is_clear_of,
+  is_never_early, is_never_late, still_owes,
 }
 import ./draft { Draft }
 import ./entries { Change, Entry, Message, NewParty, Refusal, Report, Who, zones_declared }
 import ./escalation { Sky, Stage, Table, Wait, Weather }
-import ./party { Party, Promise, Terms, terms_after_changes, terms_of }
+import ./party {
+  Party, Promise, Terms, follows_plan_rules, terms_after, terms_after_changes, terms_of,
+}
 import ./person { Contact, Person, Place, takes_in }
 import ./plans { DeclaredZone }
 import ./reports { StandingReport }

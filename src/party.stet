@@ -335,3 +335,16 @@ pub spec fn terms_after_changes(
     else => terms
   }
 }
+
+// Every party has the plans and dead zones that it had before, changed just as the entry says.
+pub spec fn follows_plan_rules(
+  parties: Map<Text, Party>,
+  before: Map<Text, Party>,
+  entry: Entry,
+) -> Bool {
+  every name: Text {
+    every time: Moment {
+      terms_of(parties, name, time) == terms_after(before, entry, name, time)
+    }
+  }
+}

@@ -2,6 +2,13 @@
 // from the code that it judges so that one slip can't change both.
 part of expedition
 
+// Whenever they were in a party, it had a plan.
+spec fn always_has_plan(person: Person, parties: Map<Text, Party>) -> Bool {
+  every time: Moment {
+    if person.place_at(time) is :party(name) { terms_of(parties, name, time) is not none }
+  }
+}
+
 spec fn Expedition.is_sound_message(self, entry: Entry) -> Bool {
   entry.at >= @latest
     and entry.event is :message(message)
@@ -111,6 +118,31 @@ spec fn Expedition.compare_relayed_plan(
 spec fn Expedition.has_different_plan(self, entry: Entry) -> Bool {
   any i, change in entry.changes() {
     @compare_relayed_plan(entry, @new_changes(entry, entry.changes()[..i]), change) is :different
+  }
+}
+
+// If the party had a plan that was agreed at this very time, it still has it. It also has that
+// plan's dead zones, unless a plan that was `heard` since could have taken them over.
+spec fn keeps_plan_from(
+  parties: Map<Text, Party>,
+  before: Map<Text, Party>,
+  name: Text,
+  time: Moment,
+  heard: Moment,
+) -> Bool {
+  if terms_of(before, name, time) is some(had) and had.agreed == time {
+    terms_of(parties, name, time) is some(has)
+      and has.agreed == time
+      and has.plan == had.plan
+      and every zone in had.zones { has.zones.has(zone) or time < heard < zone.declared }
+  }
+}
+
+// Returns whether this name has a plan or a dead zone that dates from `since` or later.
+spec fn has_terms_since(parties: Map<Text, Party>, name: Text, since: Moment) -> Bool {
+  any time: Moment {
+    terms_of(parties, name, time) is some(terms)
+      and (terms.agreed >= since or any zone in terms.zones { zone.declared >= since })
   }
 }
 

@@ -125,6 +125,15 @@ proof fn zones_stand(camp: Expedition, changes: [Change], at: Moment, is_relay: 
   }
 }
 
+// Any party that the entry moves them to has a plan from then on.
+spec fn goes_to_real_party(person: Person, entry: Entry, parties: Map<Text, Party>) -> Bool {
+  every time: Moment {
+    if person.destination(entry) is some(:party(name)) and time >= entry.happened() {
+      terms_after(parties, entry, name, time) is not none
+    }
+  }
+}
+
 // Anyone can take an entry that has passed its checks.
 proof fn changes_are_safe(camp: Expedition, entry: Entry, news: Entry) {
   require news.at == entry.at and camp.latest <= news.at and news.happened() <= news.at
