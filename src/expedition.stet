@@ -17,6 +17,8 @@ import ./reports { StandingReport }
 part expedition/checks, expedition/relays, expedition/statuses, expedition/vocabulary
 part proofs/expedition
 
+// The first Moment that there is, some 18,000 years before 1970, so that no first entry is out of
+// order. This is the least number that `from_seconds` takes.
 const earliest = Moment.from_seconds(-576_460_752_304)
 
 // Each name that a message has given, and when it was heard.

@@ -35,9 +35,10 @@ fn local_minute() -> Moment {
   local.date.at(local.time).round_down(1m)
 }
 
-data Report { text: Text, has_alert: Bool }
+// The board as it's printed, and what the exit code goes by.
+data Output { text: Text, has_alert: Bool }
 
-fn report(options: Options) -> Report {
+fn make_output(options: Options) -> Output {
   now = match options.at {
     some(text) => logbook.parse_date_and_time(text) else fail BadTime {}
     none => local_minute()
@@ -52,7 +53,7 @@ fn report(options: Options) -> Report {
   }
 
   statuses = replayed.expedition.statuses(now)
-  Report { text, has_alert: statuses.any(status => status.alert is not none) }
+  Output { text, has_alert: statuses.any(status => status.alert is not none) }
 }
 
 fn complain(exit_code: u8, message: Str) -> u8 {
@@ -61,7 +62,7 @@ fn complain(exit_code: u8, message: Str) -> u8 {
 
 fn main() -> u8 {
   options = cli.read<Options>("overdue") catch e { return cli.report(e) }
-  made = report(options) catch e { return complain(2, "{e}") }
-  io.write_stdout(made.text) catch e { return complain(3, "the board is incomplete: {e}") }
-  if made.has_alert { 1 } else { 0 }
+  output = make_output(options) catch e { return complain(2, "{e}") }
+  io.write_stdout(output.text) catch e { return complain(3, "the board is incomplete: {e}") }
+  if output.has_alert { 1 } else { 0 }
 }

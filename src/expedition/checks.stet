@@ -22,7 +22,7 @@ fn Expedition.check(self, entry: Entry) {
 
   unchanged = Draft(time)
   match entry.event {
-    :arrive(names) => @check_newcomers(names)
+    :arrive(names) => @check_arrivals(names)
     :depart(party) => {
       @check_names(party.who, unchanged)
       @check_new_party(party, unchanged)
@@ -33,7 +33,7 @@ fn Expedition.check(self, entry: Entry) {
       }
     }
     :message(message) => @check_senders(message)
-    :come_back(who) => @check_in_field(who, unchanged)
+    :come_back(who) => @check_were_out(who, unchanged)
     :done(stage, who) => {
       @check_stage(stage)
       @check_names(who, unchanged)
@@ -136,7 +136,7 @@ fn Expedition.check_report(self, report: Report, time: Moment) {
   @check_stage(report.stage)
   if report.note.is_blank() { fail Refusal.no_note }
   @check_people(report.who)
-  @check_in_field(report.who, Draft(time))
+  @check_were_out(report.who, Draft(time))
   for person in @people {
     if not report.who.has(person.name) { continue }
     if person.has_returned_after(time) { fail Refusal.returned_since(person.name) }
@@ -174,7 +174,7 @@ fn Expedition.check_movers(self, who: Who, draft: Draft) {
   }
 
   time = draft.time
-  @check_in_field(who, draft)
+  @check_were_out(who, draft)
   for person in @people {
     if not draft.is_among(person, who) { continue }
     if person.has_news_after(time) { fail Refusal.newer_news(person.name) }
@@ -192,7 +192,7 @@ fn Expedition.check_not_moved_after(self, name: Str, time: Moment) {
 
 fn Expedition.has_person(self, name: Str) -> Bool { @people.any(person => person.name == name) }
 
-fn Expedition.check_newcomers(self, names: [Text]) {
+fn Expedition.check_arrivals(self, names: [Text]) {
   claim if succeeds { @are_new(names) }
 
   if names.is_empty() { fail Refusal.nobody_named }
@@ -224,7 +224,8 @@ fn Expedition.check_party(self, name: Str, draft: Draft) {
   if not @people.any(person => draft.party_of(person) == name) { fail Refusal.empty_party(name) }
 }
 
-fn Expedition.check_in_field(self, who: Who, draft: Draft) {
+// Checks that each name is of a person or a party that was in the field at the draft's time.
+fn Expedition.check_were_out(self, who: Who, draft: Draft) {
   claim if draft.has_no_moves()
       and who.size > 0
       and every name in who { @was_in_field(name, draft.time) } {
@@ -251,7 +252,7 @@ fn Expedition.check_senders(self, message: Message) {
 
   if message.who.is_empty() { fail Refusal.nobody_named }
   who = message.who.filter(name => message.via is none or not @is_out(name, message.heard - 1us))
-  if not who.is_empty() { @check_in_field(who, Draft(message.heard)) }
+  if not who.is_empty() { @check_were_out(who, Draft(message.heard)) }
 }
 
 fn Expedition.is_out(self, name: Text, time: Moment) -> Bool {
