@@ -36,7 +36,6 @@ fn Plan.outline(self) -> Plan {
 // Returns whether a contact at `heard` stands in for a call that's still to come. It has to be
 // nearer to that call than to any before it, or a late call would also cancel the next one.
 fn Plan.is_made_early(self, call: Moment, agreed: Moment, heard: Moment, early: Wait) -> Bool {
-  claim if result { call - heard <= early }
   claim result == @is_covered(call, agreed, heard, early)
 
   ahead = call - heard
@@ -78,16 +77,7 @@ pub fn Plan.next_contact(
   start: Moment,
   early: Wait,
 ) -> Moment {
-  // It's the longest silence, the return or a listed call, and none of those is passed over.
-  claim result == start + @longest_silence
-    or (result > start and (result == @back or @calls.has(result)))
-
-  claim result <= start + @longest_silence
-  claim if @back is some(back) and back > start { result <= back }
-  claim every call in @calls {
-    if call > start and call - heard > early { result <= call }
-  }
-
+  // It's the first time by which the plan asks for one.
   claim every time: Moment {
     (result <= time) == @asks_by(agreed, heard, start, early, time)
   }
