@@ -32,7 +32,8 @@ pub type Expedition {
   people: List<Person> = [],
   parties: Map<Text, Party> = Map(),
   mentions: Mentions = Set(),
-  last_moves: Map<Text, Moment> = Map(),  // when a split or join last moved each name that it gave
+  // when a split or join last gave each name, a person's or a party's, for those who were to move
+  last_named_in_move: Map<Text, Moment> = Map(),
 }
   // Nobody is listed twice.
   claim every i in 0..@people.size {
@@ -106,13 +107,13 @@ pub fn Expedition.record(edit self, entry: Entry) fails Refusal {
 
   // Everyone's latest split or join is remembered, even if it was undone.
   claim if succeeds {
-    every i, before in old @people { @people[i].follows_assignment_rules(before, entry) }
+    every i, before in old @people { @people[i].follows_move_rules(before, entry) }
   }
 
   // If that's from when a relay was heard, or later, the relay leaves them where they were.
   claim every i, before in old @people {
     every time: Moment {
-      if entry.is_relay() and before.is_assigned_since(entry.happened()) {
+      if entry.is_relay() and before.has_move_since(entry.happened()) {
         @people[i].place_at(time) == before.place_at(time)
       }
     }
@@ -261,7 +262,7 @@ pub fn Expedition.record(edit self, entry: Entry) fails Refusal {
 
   prove remembers_weather(@sky, old @sky, entry.at)
   note_mentions(edit @mentions, entry)
-  note_moves(edit @last_moves, changes, entry.happened())
+  note_names_in_moves(edit @last_named_in_move, changes, entry.happened())
   spec old_parties = @parties
   note_plans(edit @parties, fresh, changes)
   proof plans_and_zones_stand(old self, @parties, entry, fresh)
@@ -307,7 +308,7 @@ fn update(
     still_owes(person, old person, old_parties, early, entry)
   }
 
-  claim person.follows_assignment_rules(old person, entry)
+  claim person.follows_move_rules(old person, entry)
   claim person.follows_action_rules(old person, entry)
   claim person.reports.follows_rules(old person.reports, person.name, entry)
   claim (old person).has_word_in(entry) or is_still_sought(person, old person, entry.at)

@@ -23,15 +23,19 @@ pub type Person {
   pub readonly last_contact: Contact,
   pub readonly promise: Promise? = none,
   pub readonly reports: Reports = Reports(),
-  stays: List<Stay>,  // Oldest first. Each lasts until the next, so no two overlap.
   actions: List<Action> = [],
-  // the latest split or join that covered them, which `stays` doesn't show if it was undone
-  last_assigned: Moment? = none,
+
+  // Where they have been, oldest first. Each stay lasts until the next, so no two overlap.
+  stays: List<Stay>,
+
+  // When they last had a move, which is any split or join that covers them, by their own name or
+  // their party's. One that's undone at once, or is to the party they're in, begins no stay.
+  last_move: Moment? = none,
 }
   // Everyone is somewhere, and owes a contact unless that's camp.
   claim @stays.size > 0 and (@stays[@stays.size - 1].place is :camp) == (@promise is none)
   claim is_in_order(@stays)
-  claim are_real_moves(@stays, @last_contact.heard)
+  claim are_real_stays(@stays, @last_contact.heard)
 
   // No action counts as later than a report that's still to be entered.
   claim every action in @actions { action.last_report <= @reports.entered }
@@ -56,10 +60,10 @@ spec fn place_in(stays: [Stay], time: Moment) -> Place {
 // Where they were at any time. Only claims use this, and `follows_place_rules` ties it to the log.
 pub spec fn Person.place_at(self, time: Moment) -> Place { place_in(@stays, time) }
 
-pub spec fn Person.last_moved(self) -> Moment { @stays[@stays.size - 1].since }
+pub spec fn Person.stay_began(self) -> Moment { @stays[@stays.size - 1].since }
 
 pub spec fn Person.is_known_by(self, time: Moment) -> Bool {
-  @last_contact.heard <= time and @last_moved() <= time
+  @last_contact.heard <= time and @stay_began() <= time
 }
 
 pub fn Person.new(name: Str, arrived: Moment) -> Person {
@@ -101,8 +105,8 @@ pub fn Person.has_news_after(self, time: Moment) -> Bool {
   @last_contact.heard > time or @stays[@stays.size - 1].since > time
 }
 
-pub fn Person.is_assigned_since(self, time: Moment) -> Bool {
-  @last_assigned is some(assigned) and assigned >= time
+pub fn Person.has_move_since(self, time: Moment) -> Bool {
+  @last_move is some(moved) and moved >= time
 }
 
 pub fn Person.has_returned_after(self, time: Moment) -> Bool {
@@ -256,14 +260,14 @@ pub spec fn Person.follows_place_rules(self, before: Person, entry: Entry) -> Bo
   }
 }
 
-// Any split or join that covers them is remembered, wherever it leaves them.
-pub spec fn Person.follows_assignment_rules(self, before: Person, entry: Entry) -> Bool {
+// Each of their moves is remembered, wherever it leaves them.
+pub spec fn Person.follows_move_rules(self, before: Person, entry: Entry) -> Bool {
   @remembers(before, before.moves(entry.changes(), entry.happened()), entry.happened())
 }
 
 spec fn Person.remembers(self, before: Person, moves: [Text], at: Moment) -> Bool {
   every time: Moment {
-    @is_assigned_since(time) == (before.is_assigned_since(time) or (moves.size > 0 and time <= at))
+    @has_move_since(time) == (before.has_move_since(time) or (moves.size > 0 and time <= at))
   }
 }
 
@@ -335,7 +339,7 @@ pub fn Person.apply(
   proved require every _, party in parties { party.is_known_by(entry.at) }
   claim @name == old @name and @is_known_by(entry.at)
   claim @follows_place_rules(old self, entry)
-  claim @follows_assignment_rules(old self, entry)
+  claim @follows_move_rules(old self, entry)
   claim @follows_contact_rules(old self, entry)
   claim @follows_action_rules(old self, entry)
   claim @reports.follows_rules(old @reports, @name, entry)
@@ -380,7 +384,7 @@ spec fn Person.has_made(self, before: Person, moves: [Text], time: Moment) -> Bo
   @actions == before.actions_after(moves, time)
     and @remembers(before, moves, time)
     and if moves.last() is some(party) {
-      @last_moved() <= time and every other: Moment {
+      @stay_began() <= time and every other: Moment {
         @place_at(other) == if other >= time { :party(party) } else { before.place_at(other) }
       }
     } else {
@@ -391,12 +395,12 @@ spec fn Person.has_made(self, before: Person, moves: [Text], time: Moment) -> Bo
 fn Person.follow(edit self, changes: [Change], time: Moment) {
   spec moves = (old self).moves(changes, time)
 
-  proved require @moves(changes, time).is_empty() or @last_moved() <= time
+  proved require @moves(changes, time).is_empty() or @stay_began() <= time
   claim identical(self, Person {
     ..old self,
     stays: @stays,
     actions: @actions,
-    last_assigned: @last_assigned,
+    last_move: @last_move,
   })
 
   claim @has_made(old self, moves, time)
@@ -414,15 +418,15 @@ fn Person.follow(edit self, changes: [Change], time: Moment) {
 }
 
 fn Person.move(edit self, party: Str, time: Moment) {
-  proved require @last_moved() <= time
-  claim @last_moved() <= time
+  proved require @stay_began() <= time
+  claim @stay_began() <= time
   claim every other: Moment {
     @place_at(other) == if other >= time { :party(party) } else { (old self).place_at(other) }
   }
 
   if @promise is none { panic("only people in the field change party") }
 
-  if not @is_assigned_since(time) { @last_assigned = time }
+  if not @has_move_since(time) { @last_move = time }
 
   // If this was relayed, what camp has since done for their old party wasn't done for them.
   @actions.retain(action => action.taken <= time or action.who.has(@name) or action.who.has(party))

@@ -110,7 +110,7 @@ fn Expedition.check_change(self, change: Change, draft: Draft) {
     :split(party) => {
       @check_movers(party.who, draft)
       @check_new_party(party, draft)
-      @check_not_moved_after(party.name, time)
+      @check_no_later_move_names(party.name, time)
     }
     :join(who, party) => {
       @check_movers(who, draft)
@@ -119,7 +119,7 @@ fn Expedition.check_change(self, change: Change, draft: Draft) {
         fail Refusal.newer_news(party)
       }
 
-      @check_not_moved_after(party, time)
+      @check_no_later_move_names(party, time)
     }
     :report(report) => @check_report(report, time)
   }
@@ -180,14 +180,9 @@ fn Expedition.check_movers(self, who: Who, draft: Draft) {
     if person.has_news_after(time) { fail Refusal.newer_news(person.name) }
 
     // A later join says where they are, even if camp had them in that party already.
-    @check_not_moved_after(person.name, time)
-    if draft.party_of(person) is some(party) { @check_not_moved_after(party, time) }
+    @check_no_later_move_names(person.name, time)
+    if draft.party_of(person) is some(party) { @check_no_later_move_names(party, time) }
   }
-}
-
-// A later move that gave this name would have meant other people, or taken them somewhere else.
-fn Expedition.check_not_moved_after(self, name: Str, time: Moment) {
-  if @last_moves.get(name) is some(moved) and moved > time { fail Refusal.newer_news(name) }
 }
 
 fn Expedition.has_person(self, name: Str) -> Bool { @people.any(person => person.name == name) }
@@ -244,21 +239,6 @@ fn Expedition.check_were_out(self, who: Who, draft: Draft) {
       fail Refusal.not_in_field(person.name)
     }
   }
-}
-
-// A relay may have been heard just before a party emptied, or someone returned, at that very time.
-fn Expedition.check_senders(self, message: Message) {
-  claim if @has_sound_names(message) { succeeds }
-
-  if message.who.is_empty() { fail Refusal.nobody_named }
-  who = message.who.filter(name => message.via is none or not @is_out(name, message.heard - 1us))
-  if not who.is_empty() { @check_were_out(who, Draft(message.heard)) }
-}
-
-fn Expedition.is_out(self, name: Text, time: Moment) -> Bool {
-  @people.any(
-    person => person.party_at(time) is some(party) and (person.name == name or party == name)
-  )
 }
 
 fn Expedition.check_new_party(self, party: NewParty, draft: Draft) {

@@ -1,4 +1,10 @@
-// The rules for a call that's heard late or twice.
+// The rules for a call that's heard late or twice, which has to fit in with what the log has
+// already. Three records of earlier splits and joins each answer a question of their own:
+// - `Person.stays`: where was this person at the time heard, and have they gone elsewhere since?
+// - `Person.last_move`: did a split or join from that time cover them, even one that was undone? A
+//   relay can't then put them anywhere else.
+// - `last_named_in_move`: did a later one give this very name? A relayed move can't go in under it,
+//   since that could change whom the name meant, or where they ended up.
 part of expedition
 
 // Leaves out of a message each name that has already been given for that time. Otherwise a
@@ -43,7 +49,11 @@ fn note_mentions(edit mentions: Mentions, entry: Entry) {
   mentions.extend(message.who.map(name => (name, message.heard)))
 }
 
-fn note_moves(edit last_moves: Map<Text, Moment>, changes: [Change], time: Moment) {
+fn note_names_in_moves(
+  edit last_named_in_move: Map<Text, Moment>,
+  changes: [Change],
+  time: Moment,
+) {
   for change in changes {
     who = match change {
       :split(party) => party.who
@@ -52,8 +62,28 @@ fn note_moves(edit last_moves: Map<Text, Moment>, changes: [Change], time: Momen
     }
 
     // A move is refused if one of its names has a later one, so none of these times goes back.
-    for name in who { last_moves[name] = time }
+    for name in who { last_named_in_move[name] = time }
   }
+}
+
+// A later move that gave this name would have meant other people, or taken them somewhere else.
+fn Expedition.check_no_later_move_names(self, name: Str, time: Moment) {
+  if @last_named_in_move.get(name) is some(moved) and moved > time { fail Refusal.newer_news(name) }
+}
+
+// A relay may have been heard just before a party emptied, or someone returned, at that very time.
+fn Expedition.check_senders(self, message: Message) {
+  claim if @has_sound_names(message) { succeeds }
+
+  if message.who.is_empty() { fail Refusal.nobody_named }
+  who = message.who.filter(name => message.via is none or not @is_out(name, message.heard - 1us))
+  if not who.is_empty() { @check_were_out(who, Draft(message.heard)) }
+}
+
+fn Expedition.is_out(self, name: Text, time: Moment) -> Bool {
+  @people.any(
+    person => person.party_at(time) is some(party) and (person.name == name or party == name)
+  )
 }
 
 // A relay may be a second report of a call, so it can't overrule earlier lines. It isn't held to
@@ -86,14 +116,14 @@ fn Expedition.check_erases_nothing(self, name: Text, time: Moment) {
 fn Expedition.check_undoes_no_move(self, who: Who, party: Text, draft: Draft) {
   claim if succeeds {
     every person in @people {
-      if person.is_assigned_since(draft.time) and draft.is_among(person, who) {
+      if person.has_move_since(draft.time) and draft.is_among(person, who) {
         person.place_at(draft.time) == :party(party)
       }
     }
   }
 
   for person in @people {
-    if not (person.is_assigned_since(draft.time) and draft.is_among(person, who)) { continue }
+    if not (person.has_move_since(draft.time) and draft.is_among(person, who)) { continue }
     left_in = person.party_at(draft.time) else panic("those who are moved were in the field")
     if left_in != party { fail Refusal.undoes_move(person.name, left_in) }
   }

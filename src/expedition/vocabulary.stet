@@ -154,7 +154,7 @@ spec fn Expedition.has_erasing_split(self, entry: Entry) -> Bool {
 
 spec fn Expedition.keeps_moves(self, changes: [Change], time: Moment) -> Bool {
   every person in @people {
-    if person.is_assigned_since(time) {
+    if person.has_move_since(time) {
       every party in person.moves(changes, time) { person.place_at(time) == :party(party) }
     }
   }

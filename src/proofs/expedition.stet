@@ -192,7 +192,7 @@ proof fn relay_keeps_places(camp: Expedition, entry: Entry, changes: [Change]) {
   claim camp.keeps_moves(entry.changes(), at)
   claim every person in camp.people {
     every time: Moment {
-      if person.is_assigned_since(at) and time >= at and person.destination(entry) is some(place) {
+      if person.has_move_since(at) and time >= at and person.destination(entry) is some(place) {
         person.place_at(time) == place
       }
     }

@@ -1,8 +1,8 @@
 // What the proofs about a person's deadline need, in terms of their list of stays.
 part of person
 
-// Returns the time of the first move after `time`, or none if there hasn't been one.
-spec fn next_move(stays: [Stay], time: Moment) -> Moment? {
+// Returns when their first stay after `time` began, or none if there hasn't been one.
+spec fn next_stay_began(stays: [Stay], time: Moment) -> Moment? {
   stays.first_where(stay => stay.since > time)?.since
 }
 
@@ -18,7 +18,7 @@ spec fn owes(
   since >= heard
     and place_in(stays, since) is :party(name)
     and terms_of(parties, name, since) is some(terms)
-    and terms.is_due_by(since, next_move(stays, since), heard, early, time)
+    and terms.is_due_by(since, next_stay_began(stays, since), heard, early, time)
 }
 
 // They owe a contact by `due` under a plan that they were on at a time that the log has reached.
@@ -55,13 +55,13 @@ proof fn stay_gives_cause(
   prove every since: Moment {
     if stays[index].since <= since and is_before(since, stays.get(index + 1)?.since) {
       place_in(stays, since) == stays[index].place
-        and next_move(stays, since) == stays.get(index + 1)?.since
+        and next_stay_began(stays, since) == stays.get(index + 1)?.since
     }
   }
 }
 
 // Since their last contact, each stay has lasted some time, and the next has been somewhere else.
-spec fn are_real_moves(stays: [Stay], heard: Moment) -> Bool {
+spec fn are_real_stays(stays: [Stay], heard: Moment) -> Bool {
   every i in 1..stays.size {
     if stays[i].since > heard {
       stays[i - 1].since < stays[i].since and stays[i - 1].place != stays[i].place
@@ -69,12 +69,12 @@ spec fn are_real_moves(stays: [Stay], heard: Moment) -> Bool {
   }
 }
 
-proof fn stays_put_until_next_move(person: Person, since: Moment, until: Moment) {
+proof fn stays_put_until_next_stay(person: Person, since: Moment, until: Moment) {
   require since >= person.last_contact.heard and person.place_at(since) is :party(_)
-  claim stays_put(person, since, until) == is_before(until, next_move(person.stays, since))
+  claim stays_put(person, since, until) == is_before(until, next_stay_began(person.stays, since))
 
-  if next_move(person.stays, since) is some(moved) {
-    prove person.place_at(moved) != person.place_at(since)
+  if next_stay_began(person.stays, since) is some(began) {
+    prove person.place_at(began) != person.place_at(since)
   }
 }
 
@@ -90,9 +90,9 @@ proof fn owes_when_due(
 
   if since >= person.last_contact.heard and person.place_at(since) is :party(_) {
     prove every until: Moment {
-      stays_put(person, since, until) == is_before(until, next_move(person.stays, since))
+      stays_put(person, since, until) == is_before(until, next_stay_began(person.stays, since))
     } by {
-      stays_put_until_next_move(person, since, until)
+      stays_put_until_next_stay(person, since, until)
     }
   }
 }
