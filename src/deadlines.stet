@@ -1,6 +1,6 @@
 // What a person's deadline has to be. Only claims use this. It goes by where they were, what their
 // party was held to and when they were last heard, each of which `record` ties to the entries.
-import ./entries { Change, Entry }
+import ./entries { Change, Entry, just_before }
 import ./escalation { Wait }
 import ./party { Party, follows_plan_rules, terms_after_changes, terms_of }
 import ./person { Person }
@@ -64,8 +64,8 @@ pub spec fn has_missed(person: Person, now: Moment) -> Bool {
 // Returns whether the entry puts them back in the party that they left at that very time.
 spec fn is_move_undone(person: Person, entry: Entry) -> Bool {
   at = entry.happened()
-  person.destination(entry) == person.place_at(at - 1us)
-    and person.place_at(at) != person.place_at(at - 1us)
+  person.destination(entry) == person.place_at(just_before(at))
+    and person.place_at(at) != person.place_at(just_before(at))
 }
 
 // Returns whether nothing in the entry could rightly excuse them: it has no word of them, declares

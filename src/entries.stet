@@ -85,6 +85,15 @@ pub fn Entry.happened(self) -> Moment {
   if @event is :message(message) { message.heard } else { @at }
 }
 
+// Returns the last moment before this one, when nothing that's dated `time` had happened yet.
+pub fn just_before(time: Moment) -> Moment {
+  claim result <= time and every other: Moment {
+    if other < time { other <= result < time }
+  }
+
+  time - 1us
+}
+
 pub type Refusal =
   | out_of_order
   | heard_in_future

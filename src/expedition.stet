@@ -5,7 +5,9 @@ import ./deadlines {
   is_never_early, is_never_late, still_owes,
 }
 import ./draft { Draft }
-import ./entries { Change, Entry, Message, NewParty, Refusal, Report, Who, zones_declared }
+import ./entries {
+  Change, Entry, Message, NewParty, Refusal, Report, Who, just_before, zones_declared,
+}
 import ./escalation { Sky, Stage, Table, Wait, Weather }
 import ./party {
   Party, Promise, Terms, follows_plan_rules, terms_after, terms_after_changes, terms_of,
@@ -176,7 +178,7 @@ pub fn Expedition.record(edit self, entry: Entry) fails Refusal {
   // A relay clears nobody who only came into their party when it was heard, unless it names them.
   claim every i, before in old @people {
     if entry.is_relay()
-        and before.place_at(entry.happened()) != before.place_at(entry.happened() - 1us) {
+        and before.place_at(entry.happened()) != before.place_at(just_before(entry.happened())) {
       gives_name(entry, before.name) or @people[i].last_contact == before.last_contact
     }
   }

@@ -1,6 +1,6 @@
 // Where one person is, when they were last heard and what they owe, and how an entry changes that.
 import ./deadlines { has_missed, is_due_by, is_never_early, is_never_late, stays_put }
-import ./entries { Change, Entry, Message, Who }
+import ./entries { Change, Entry, Message, Who, just_before }
 import ./escalation { Wait }
 import ./party { Party, Promise, is_before, sooner, terms_of }
 import ./reports { Reports }
@@ -188,7 +188,7 @@ pub inline fn Person.is_accounted_for(self, entry: Entry) -> Bool {
 // Returns whether this is a relay from the very time that they came into their party. The party may
 // have been heard before that move.
 fn Person.is_newcomer_in(self, message: Message) -> Bool {
-  message.via is not none and @party_at(message.heard) != @party_at(message.heard - 1us)
+  message.via is not none and @party_at(message.heard) != @party_at(just_before(message.heard))
 }
 
 // The claims' own version of `is_among`, kept apart so that one slip can't change both.
@@ -206,7 +206,8 @@ spec fn Person.is_heard_in(self, message: Message) -> Bool {
       change is :report(new) and new.kind is :missing and new.who.has(@name)
     }
 
-  was_there = message.via is none or @place_at(message.heard - 1us) == @place_at(message.heard)
+  was_there =
+    message.via is none or @place_at(just_before(message.heard)) == @place_at(message.heard)
   message.who.has(@name) or (@is_named(message.who, message.heard) and was_there and not is_missing)
 }
 

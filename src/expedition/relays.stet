@@ -76,7 +76,9 @@ fn Expedition.check_senders(self, message: Message) {
   claim if @has_sound_names(message) { succeeds }
 
   if message.who.is_empty() { fail Refusal.nobody_named }
-  who = message.who.filter(name => message.via is none or not @is_out(name, message.heard - 1us))
+  who = message.who.filter(
+    name => message.via is none or not @is_out(name, just_before(message.heard))
+  )
   if not who.is_empty() { @check_were_out(who, Draft(message.heard)) }
 }
 

@@ -20,7 +20,7 @@ spec fn Expedition.is_sound_message(self, entry: Entry) -> Bool {
 spec fn Expedition.has_sound_names(self, message: Message) -> Bool {
   message.who.size > 0 and every name in message.who {
     @was_in_field(name, message.heard)
-      or (message.via is not none and @was_in_field(name, message.heard - 1us))
+      or (message.via is not none and @was_in_field(name, just_before(message.heard)))
   }
 }
 
