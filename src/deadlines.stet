@@ -2,6 +2,7 @@
 // party was held to and when they were last heard, each of which `record` ties to the entries.
 import ./entries { Change, Entry, just_before }
 import ./escalation { Wait }
+import ./news { News }
 import ./party { Party, follows_plan_rules, terms_after_changes, terms_of }
 import ./person { Person }
 
@@ -70,8 +71,10 @@ spec fn is_move_undone(person: Person, entry: Entry) -> Bool {
 
 // Returns whether nothing in the entry could rightly excuse them: it has no word of them, declares
 // no dead zone, and doesn't undo a move that kept them out of one.
-pub spec fn has_no_excuse(person: Person, entry: Entry) -> Bool {
-  not person.has_word_in(entry) and not entry.has_dead_zone() and not is_move_undone(person, entry)
+pub spec fn has_no_excuse(person: Person, news: News) -> Bool {
+  not person.has_word_in(news)
+    and not news.entry.has_dead_zone()
+    and not is_move_undone(person, news.entry)
 }
 
 // They still owe every contact that they owed under a plan from before the entry happened.

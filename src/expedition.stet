@@ -9,6 +9,7 @@ import ./entries {
   Change, Entry, Message, NewParty, Refusal, Report, Who, just_before, zones_declared,
 }
 import ./escalation { Sky, Stage, Table, Wait, Weather }
+import ./news { News }
 import ./party {
   Party, Promise, Terms, follows_plan_rules, terms_after, terms_after_changes, terms_of,
 }
@@ -63,7 +64,7 @@ pub fn Expedition.new(take escalation: Table, early: Wait = 0s) -> Expedition {
 }
 
 pub fn Expedition.record(edit self, entry: Entry) fails Refusal {
-  spec news = (old self).without_repeats(entry)
+  spec news = (old self).news_in(entry, (old self).new_changes(entry, entry.changes()))
 
   claim if fails { identical(self, old self) }
   claim if succeeds { @latest == entry.at and entry.at >= old @latest }
@@ -137,7 +138,7 @@ pub fn Expedition.record(edit self, entry: Entry) fails Refusal {
   }
 
   // Every party has the plans and dead zones that the entries gave it, and no others.
-  claim if succeeds { follows_plan_rules(@parties, old @parties, news) }
+  claim if succeeds { follows_plan_rules(@parties, old @parties, news.entry) }
 
   // A relay never erases or replaces a plan that the log has, for any party and from any time.
   claim every name: Text {
@@ -185,13 +186,13 @@ pub fn Expedition.record(edit self, entry: Entry) fails Refusal {
 
   // Only a `done` that names someone, or the party they were in, marks an action as taken for them.
   claim if succeeds {
-    every i, before in old @people { @people[i].follows_action_rules(before, news) }
+    every i, before in old @people { @people[i].follows_action_rules(before, news.entry) }
   }
 
   // Everyone has just the reports that the entries have made of them and haven't ended.
   claim if succeeds {
     every i, before in old @people {
-      @people[i].reports.follows_rules(before.reports, before.name, news)
+      @people[i].reports.follows_rules(before.reports, before.name, news.entry)
     }
   }
 
@@ -245,16 +246,17 @@ pub fn Expedition.record(edit self, entry: Entry) fails Refusal {
   }
 
   @check(entry)
-  changes = @check_changes(entry)
-  fresh = @without_repeated_names(entry, changes)
-  prove fresh == news and fresh.changes() == changes
-  prove entry.has_dead_zone() or not fresh.has_dead_zone()
-  prove every person in @people { person.destination(fresh) == person.destination(entry) } by {
+  fresh = @news_in(entry, @check_changes(entry))
+  prove fresh == news and fresh.changes == @new_changes(entry, entry.changes())
+  prove entry.has_dead_zone() or not fresh.entry.has_dead_zone()
+  prove every person in @people {
+    person.destination(fresh.entry) == person.destination(entry)
+  } by {
     repeats_move_nobody(self, entry, entry.changes(), person)
   }
 
-  proof changes_are_safe(self, entry, fresh)
-  proof if entry.is_relay() { relay_keeps_places(self, entry, changes) }
+  proof changes_are_safe(self, entry, fresh.entry)
+  proof if entry.is_relay() { relay_keeps_places(self, entry, fresh.changes) }
   @latest = entry.at
   match entry.event {
     :arrive(names) => for name in names { @people.push(Person(name, entry.at)) }
@@ -264,37 +266,27 @@ pub fn Expedition.record(edit self, entry: Entry) fails Refusal {
 
   prove remembers_weather(@sky, old @sky, entry.at)
   note_mentions(edit @mentions, entry)
-  note_names_in_moves(edit @last_named_in_move, changes, entry.happened())
+  note_names_in_moves(edit @last_named_in_move, fresh.changes, entry.happened())
   spec old_parties = @parties
-  note_plans(edit @parties, fresh, changes)
-  proof plans_and_zones_stand(old self, @parties, entry, fresh)
+  note_plans(edit @parties, fresh)
+  proof plans_and_zones_stand(old self, @parties, entry, fresh.entry)
   for edit person in @people {
-    update(edit person, fresh, changes, @parties, @early, proof_only(old_parties))
+    update(edit person, fresh, @parties, @early, proof_only(old_parties))
   }
 
-  prove every i, before in old @people {
-    before.has_word_in(fresh) or is_still_sought(@people[i], before, entry.at)
-  }
-
-  prove every i, before in old @people {
-    if is_still_sought(@people[i], before, entry.at) {
-      @gravity(@people[i], entry.at) >= (old self).gravity(before, entry.at)
-    }
-  } by {
-    alert_stands(old self, self, before, @people[i], entry.at)
-  }
+  proof alerts_stand(old self, self, fresh, entry.at)
 }
 
 // Applies an entry to one person. `old_parties` is how the parties stood before it.
 fn update(
   edit person: Person,
-  entry: Entry,
-  changes: [Change],
+  news: News,
   parties: Map<Text, Party>,
   early: Wait,
   old_parties: ProofOnly<Map<Text, Party>>,
 ) {
-  proved require changes == entry.changes()
+  spec entry = news.entry
+
   proved require person.can_take(entry) and is_clear_of(person, entry)
   proved require follows_plan_rules(parties, old_parties, entry)
   proved require every _, party in parties { party.is_known_by(entry.at) }
@@ -305,47 +297,47 @@ fn update(
     or has_missed(person, entry.at)
   claim person.name == old person.name and person.is_known_by(entry.at)
   claim person.follows_place_rules(old person, entry)
-    and person.follows_contact_rules(old person, entry)
-  claim if has_no_excuse(old person, entry) {
+    and person.follows_contact_rules(old person, news)
+  claim if has_no_excuse(old person, news) {
     still_owes(person, old person, old_parties, early, entry)
   }
 
   claim person.follows_move_rules(old person, entry)
   claim person.follows_action_rules(old person, entry)
   claim person.reports.follows_rules(old person.reports, person.name, entry)
-  claim (old person).has_word_in(entry) or is_still_sought(person, old person, entry.at)
+  claim (old person).has_word_in(news) or is_still_sought(person, old person, entry.at)
   claim always_has_plan(person, parties)
   claim is_never_late(person, parties, early)
   claim is_never_early(person, parties, early, entry.at)
-    or (not (old person).has_word_in(entry)
+    or (not (old person).has_word_in(news)
       and person.promise == old person.promise
       and has_missed(person, entry.at))
 
   spec before = person
-  person.apply(entry, changes, parties, early)
-  proof if not before.has_word_in(entry) and not entry.changes_plans() {
-    bystander_owes_the_same(before, person, old_parties, parties, early, entry)
+  person.apply(news, parties, early)
+  proof if not before.has_word_in(news) and not entry.changes_plans() {
+    bystander_owes_the_same(before, person, old_parties, parties, early, news)
   }
 
-  proof if has_no_excuse(before, entry) {
-    change_excuses_nothing(before, person, old_parties, parties, early, entry)
+  proof if has_no_excuse(before, news) {
+    change_excuses_nothing(before, person, old_parties, parties, early, news)
   }
 }
 
-fn note_plans(edit parties: Map<Text, Party>, entry: Entry, changes: [Change]) {
-  proved require entry.happened() <= entry.at and changes == entry.changes()
-  proved require every _, party in parties { party.is_known_by(entry.at) }
-  claim every _, party in parties { party.is_known_by(entry.at) }
-  claim follows_plan_rules(parties, old parties, entry)
+fn note_plans(edit parties: Map<Text, Party>, news: News) {
+  proved require news.entry.happened() <= news.entry.at
+  proved require every _, party in parties { party.is_known_by(news.entry.at) }
+  claim every _, party in parties { party.is_known_by(news.entry.at) }
+  claim follows_plan_rules(parties, old parties, news.entry)
 
-  at = entry.happened()
-  if entry.event is :depart(party) { form(edit parties, party, at) }
+  at = news.entry.happened()
+  if news.entry.event is :depart(party) { form(edit parties, party, at) }
   spec departed = parties
-  for index, change in changes {
+  for index, change in news.changes {
     invariant every name: Text {
       every time: Moment {
         terms_of(parties, name, time)
-          == terms_after_changes(departed, changes[..index], at, name, time)
+          == terms_after_changes(departed, news.changes[..index], at, name, time)
       }
     }
 

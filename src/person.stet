@@ -2,6 +2,7 @@
 import ./deadlines { has_missed, is_due_by, is_never_early, is_never_late, stays_put }
 import ./entries { Change, Entry, Message, Who, just_before }
 import ./escalation { Wait }
+import ./news { News }
 import ./party { Party, Promise, is_before, sooner, terms_of }
 import ./reports { Reports }
 
@@ -174,21 +175,26 @@ pub fn Person.needs_for_injury(self, stage: Str) -> Bool {
 // Returns whether the entry says that they were seen or heard. A party's name doesn't vouch for
 // someone who's missing, nor in a relay for a newcomer, and doesn't bring back anyone with a
 // report. A long log is 5% slower without `inline`.
-pub inline fn Person.is_accounted_for(self, entry: Entry) -> Bool {
+pub inline fn Person.is_accounted_for(self, news: News) -> Bool {
+  entry = news.entry
   match entry.event {
     :depart(party) => @is_among(party.who, entry.at)
     :message(message) => @is_among(message.who, message.heard)
       and (message.who.has(@name)
-        or not (@reports.is_missing_by(message.heard) or @is_newcomer_in(message)))
+        or not (@reports.is_missing_by(message.heard)
+          or @is_newcomer_in(message, news.new_parties)))
     :come_back(who) => @is_among(who, entry.at) and (@reports.standing.is_empty() or who.has(@name))
     :arrive(_) | :change(_) | :weather(_) | :done(_, _) | :stand_down(_) => false
   }
 }
 
-// Returns whether this is a relay from the very time that they came into their party. The party may
-// have been heard before that move.
-fn Person.is_newcomer_in(self, message: Message) -> Bool {
-  message.via is not none and @party_at(message.heard) != @party_at(just_before(message.heard))
+// Returns whether this is a relay from the very time that they came into their party, which may
+// have been heard before they did. Everyone in a new party has just come into it, even someone who
+// was in an old one of the same name.
+fn Person.is_newcomer_in(self, message: Message, new_parties: [Text]) -> Bool {
+  message.via is not none
+    and @party_at(message.heard) is some(party)
+    and (@party_at(just_before(message.heard)) != party or new_parties.any(name => name == party))
 }
 
 // The claims' own version of `is_among`, kept apart so that one slip can't change both.
@@ -197,8 +203,8 @@ pub spec fn Person.is_named(self, who: Who, time: Moment) -> Bool {
 }
 
 // A party's name doesn't account for someone who's missing by then, or whom the message says is.
-// In a relay, they also have to have been in the party just before it was heard.
-spec fn Person.is_heard_in(self, message: Message) -> Bool {
+// In a relay, they also have to have been in that same party just before it was heard.
+spec fn Person.is_heard_in(self, message: Message, new_parties: [Text]) -> Bool {
   is_missing = (any report in @reports.standing {
     report.kind is :missing and report.at <= message.heard
   })
@@ -206,8 +212,10 @@ spec fn Person.is_heard_in(self, message: Message) -> Bool {
       change is :report(new) and new.kind is :missing and new.who.has(@name)
     }
 
+  place = @place_at(message.heard)
+  is_new_party = place is :party(name) and new_parties.has(name)
   was_there =
-    message.via is none or @place_at(just_before(message.heard)) == @place_at(message.heard)
+    message.via is none or (@place_at(just_before(message.heard)) == place and not is_new_party)
   message.who.has(@name) or (@is_named(message.who, message.heard) and was_there and not is_missing)
 }
 
@@ -273,9 +281,11 @@ spec fn Person.remembers(self, before: Person, moves: [Text], at: Moment) -> Boo
 }
 
 // Returns whether the entry says that camp saw them, or they were heard after their last contact.
-pub spec fn Person.has_word_in(self, entry: Entry) -> Bool {
+pub spec fn Person.has_word_in(self, news: News) -> Bool {
+  entry = news.entry
   match entry.event {
-    :message(message) => @is_heard_in(message) and message.heard > @last_contact.heard
+    :message(message) =>
+      @is_heard_in(message, news.new_parties) and message.heard > @last_contact.heard
     :depart(party) => @is_named(party.who, entry.at)
     :come_back(who) => @is_back_with(who, entry.at)
     else => false
@@ -283,8 +293,9 @@ pub spec fn Person.has_word_in(self, entry: Entry) -> Bool {
 }
 
 // Says how `self` may differ from `before`, once the entry has been applied.
-pub spec fn Person.follows_contact_rules(self, before: Person, entry: Entry) -> Bool {
-  if before.has_word_in(entry) {
+pub spec fn Person.follows_contact_rules(self, before: Person, news: News) -> Bool {
+  entry = news.entry
+  if before.has_word_in(news) {
     @last_contact == match entry.event {
       :message(message) => Contact { heard: message.heard, via: message.via }
       else => Contact { heard: entry.at }
@@ -328,43 +339,39 @@ pub spec fn Person.can_take(self, entry: Entry) -> Bool {
     }
 }
 
-// The entry has been checked, and `parties` already has any plan that's in it.
-pub fn Person.apply(
-  edit self,
-  entry: Entry,
-  changes: [Change],
-  parties: Map<Text, Party>,
-  early: Wait,
-) {
-  proved require @can_take(entry) and changes == entry.changes()
-  proved require every _, party in parties { party.is_known_by(entry.at) }
-  claim @name == old @name and @is_known_by(entry.at)
-  claim @follows_place_rules(old self, entry)
-  claim @follows_move_rules(old self, entry)
-  claim @follows_contact_rules(old self, entry)
-  claim @follows_action_rules(old self, entry)
-  claim @reports.follows_rules(old @reports, @name, entry)
-  claim if (old self).has_word_in(entry) or entry.changes_plans() {
+// Applies an entry to this person. `parties` already has any plan that's in it.
+pub fn Person.apply(edit self, news: News, parties: Map<Text, Party>, early: Wait) {
+  proved require @can_take(news.entry)
+  proved require every _, party in parties { party.is_known_by(news.entry.at) }
+  claim @name == old @name and @is_known_by(news.entry.at)
+  claim @follows_place_rules(old self, news.entry)
+  claim @follows_move_rules(old self, news.entry)
+  claim @follows_contact_rules(old self, news)
+  claim @follows_action_rules(old self, news.entry)
+  claim @reports.follows_rules(old @reports, @name, news.entry)
+  claim if (old self).has_word_in(news) or news.entry.changes_plans() {
     is_never_late(self, parties, early)
   }
 
-  claim if (old self).has_word_in(entry) {
-    is_never_early(self, parties, early, entry.at)
-  } else if entry.changes_plans() {
-    is_never_early(self, parties, early, entry.at)
-      or (has_missed(self, entry.at) and @promise == old @promise)
+  claim if (old self).has_word_in(news) {
+    is_never_early(self, parties, early, news.entry.at)
+  } else if news.entry.changes_plans() {
+    is_never_early(self, parties, early, news.entry.at)
+      or (has_missed(self, news.entry.at) and @promise == old @promise)
   }
 
+  entry = news.entry
+
   // This comes first, so that a party's name doesn't account for those that it reports missing.
-  @reports.apply(@name, entry, changes)
+  @reports.apply(@name, news)
   if entry.event is :done(stage, who) and @is_among(who, entry.at) {
     @actions.push(Action { stage, taken: entry.at, who, last_report: @reports.entered })
   }
 
   // This comes before any move, so that a party's own report of a split accounts for both halves.
-  is_accounted_for = @is_accounted_for(entry)
-  if changes.any(change => change is not :report(_)) {
-    @follow(changes, entry.happened())
+  is_accounted_for = @is_accounted_for(news)
+  if news.changes.any(change => change is not :report(_)) {
+    @follow(news.changes, entry.happened())
 
     // This waits for the last change, which may excuse a contact that an earlier one asks for.
     @review(entry.at, parties, early)

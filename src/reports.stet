@@ -1,6 +1,7 @@
 // The reports that stand for one person, and how an entry adds to them or ends them.
 import ./entries { Change, Entry, Report, ReportKind }
 import ./escalation { Table }
+import ./news { News }
 
 // `number` says which report of this person it is, counting from 1 in the order they were entered.
 pub data StandingReport { number: Int, at: Moment, kind: ReportKind, stage: Text, note: Text }
@@ -56,19 +57,22 @@ pub spec fn Reports.follows_rules(self, before: Reports, name: Text, entry: Entr
 
 // Applies an entry to the reports of the person with this name. Their party's name does nothing.
 // It's `inline` for speed, as it runs for everyone at each entry.
-pub inline fn Reports.apply(edit self, name: Text, entry: Entry, changes: [Change]) {
-  proved require changes == entry.changes()
-  claim @follows_rules(old self, name, entry)
+pub inline fn Reports.apply(edit self, name: Text, news: News) {
+  claim @follows_rules(old self, name, news.entry)
 
   // Put another way, a report stands just if it has been kept or the entry makes it.
-  claim every report in old @standing { report.is_ended_by(entry, name) or @standing.has(report) }
-  claim every report in @standing {
-    ((old @standing).has(report) and not report.is_ended_by(entry, name))
-      or (report.at == entry.happened() and entry.has_report(report.kind, name))
+  claim every report in old @standing {
+    report.is_ended_by(news.entry, name) or @standing.has(report)
   }
 
-  claim if entry.has_report(:missing, name) { @is_missing_by(entry.happened()) }
+  claim every report in @standing {
+    ((old @standing).has(report) and not report.is_ended_by(news.entry, name))
+      or (report.at == news.entry.happened() and news.entry.has_report(report.kind, name))
+  }
 
+  claim if news.entry.has_report(:missing, name) { @is_missing_by(news.entry.happened()) }
+
+  entry = news.entry
   match entry.event {
     :come_back(who) => if who.has(name) { @standing.clear() }
     :stand_down(who) => if who.has(name) { @standing.retain(report => report.kind is :missing) }
@@ -79,8 +83,8 @@ pub inline fn Reports.apply(edit self, name: Text, entry: Entry, changes: [Chang
   }
 
   spec kept = @standing
-  for index, change in changes {
-    invariant @has_added(old self, kept, reports_of(changes[..index], name), entry.happened())
+  for index, change in news.changes {
+    invariant @has_added(old self, kept, reports_of(news.changes[..index], name), entry.happened())
 
     :report(report) = change else continue
     if not report.who.has(name) { continue }

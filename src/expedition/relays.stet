@@ -7,39 +7,42 @@
 //   since that could change whom the name meant, or where they ended up.
 part of expedition
 
-// Leaves out of a message each name that has already been given for that time. Otherwise a
-// party's name would account, the second time, for anyone who has been put in it since the first.
-// A relay also loses any party that's too new. The message is left with just these changes.
-fn Expedition.without_repeated_names(self, entry: Entry, changes: [Change]) -> Entry {
-  claim result.at == entry.at and result.happened() == entry.happened()
+// Returns what's news in an entry. `changes` are those of its changes that aren't repeats.
+fn Expedition.news_in(self, entry: Entry, take changes: List<Change>) -> News {
+  claim result.entry.at == entry.at and result.entry.happened() == entry.happened()
   claim if entry.event is :message(message) {
-    result.event is :message(news)
-      and (news.heard, news.via) == (message.heard, message.via)
-      and news.changes == changes
+    result.entry.event is :message(fresh)
+      and (fresh.heard, fresh.via) == (message.heard, message.via)
+      and fresh.changes == old changes
       and every name: Text {
-        news.who.has(name)
-          == (message.who.has(name)
-            and not @mentions.has((name, message.heard))
-            and not @is_too_new(name, message))
+        fresh.who.has(name) == (message.who.has(name) and not @mentions.has((name, message.heard)))
+          and result.new_parties.has(name)
+            == (entry.is_relay() and message.who.has(name) and @was_formed_at(name, message.heard))
       }
   } else {
-    result == entry
+    result.entry == entry
   }
 
-  :message(message) = entry.event else return entry
-  who = message.who.filter(
-    name => not @mentions.has((name, message.heard)) and not @is_too_new(name, message)
-  )
-  news = Message { who, heard: message.heard, via: message.via, changes }
-  Entry { at: entry.at, event: :message(news) }
+  :message(message) = entry.event else return News(entry)
+  fresh = Message {
+    who: @unrepeated_names(message),
+    heard: message.heard,
+    via: message.via,
+    changes,
+  }
+
+  new_parties = message.who.filter(name => entry.is_relay() and @was_formed_at(name, message.heard))
+  News(Entry { at: entry.at, event: :message(fresh) }, new_parties)
 }
 
-// Returns whether this is a relay from the very time that the party was formed. All of its members
-// are then newcomers, even any who were in another party that had its name.
-fn Expedition.is_too_new(self, name: Str, message: Message) -> Bool {
-  message.via is not none
-    and @parties.get(name) is some(party)
-    and party.formed_by(message.heard) == message.heard
+// Leaves out each name that has already been given for that time. Otherwise a party's name would
+// account, the second time, for anyone who has been put in it since the first.
+fn Expedition.unrepeated_names(self, message: Message) -> Who {
+  message.who.filter(name => not @mentions.has((name, message.heard)))
+}
+
+fn Expedition.was_formed_at(self, name: Str, time: Moment) -> Bool {
+  @parties.get(name) is some(party) and party.formed_by(time) == time
 }
 
 fn note_mentions(edit mentions: Mentions, entry: Entry) {

@@ -80,11 +80,6 @@ spec fn follows_mention_rules(mentions: Mentions, before: Mentions, entry: Entry
   }
 }
 
-// Returns what's news in an entry.
-spec fn Expedition.without_repeats(self, entry: Entry) -> Entry {
-  @without_repeated_names(entry, @new_changes(entry, entry.changes()))
-}
-
 // Leaves out of some of an entry's changes each plan that a relay only repeats.
 spec fn Expedition.new_changes(self, entry: Entry, changes: [Change]) -> [Change] {
   claim result.size <= changes.size and every change in result { changes.has(change) }

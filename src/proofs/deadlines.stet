@@ -16,11 +16,14 @@ pub proof fn bystander_owes_the_same(
   old_parties: Map<Text, Party>,
   parties: Map<Text, Party>,
   early: Wait,
-  entry: Entry,
+  news: News,
 ) {
-  require after.follows_place_rules(before, entry) and after.follows_contact_rules(before, entry)
+  spec entry = news.entry
+
+  require after.follows_place_rules(before, entry) and after.follows_contact_rules(before, news)
   require follows_plan_rules(parties, old_parties, entry) and is_clear_of(before, entry)
-  require not before.has_word_in(entry) and not entry.changes_plans()
+  require not before.has_word_in(news) and not entry.changes_plans()
+
   claim every since: Moment {
     every time: Moment {
       is_due_by(after, parties, early, since, time)
@@ -35,11 +38,14 @@ pub proof fn change_excuses_nothing(
   old_parties: Map<Text, Party>,
   parties: Map<Text, Party>,
   early: Wait,
-  entry: Entry,
+  news: News,
 ) {
-  require after.follows_place_rules(before, entry) and after.follows_contact_rules(before, entry)
+  spec entry = news.entry
+
+  require after.follows_place_rules(before, entry) and after.follows_contact_rules(before, news)
   require follows_plan_rules(parties, old_parties, entry) and before.can_take(entry)
-  require has_no_excuse(before, entry) and is_never_late(after, parties, early)
+  require has_no_excuse(before, news) and is_never_late(after, parties, early)
+
   claim still_owes(after, before, old_parties, early, entry)
 
   prove every since: Moment {

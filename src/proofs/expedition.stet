@@ -135,41 +135,41 @@ spec fn goes_to_real_party(person: Person, entry: Entry, parties: Map<Text, Part
 }
 
 // Anyone can take an entry that has passed its checks.
-proof fn changes_are_safe(camp: Expedition, entry: Entry, news: Entry) {
-  require news.at == entry.at and camp.latest <= news.at and news.happened() <= news.at
-  require camp.allows_all(news.changes(), news.happened(), entry.is_relay())
-  require if news.event is :depart(party) {
+proof fn changes_are_safe(camp: Expedition, entry: Entry, fresh: Entry) {
+  require fresh.at == entry.at and camp.latest <= fresh.at and fresh.happened() <= fresh.at
+  require camp.allows_all(fresh.changes(), fresh.happened(), entry.is_relay())
+  require if fresh.event is :depart(party) {
     every person in camp.people {
-      if person.is_named(party.who, news.at) { person.promise is none }
+      if person.is_named(party.who, fresh.at) { person.promise is none }
     }
   }
 
-  claim every person in camp.people { person.can_take(news) }
-  claim every person in camp.people { goes_to_real_party(person, news, camp.parties) }
+  claim every person in camp.people { person.can_take(fresh) }
+  claim every person in camp.people { goes_to_real_party(person, fresh, camp.parties) }
 
-  people_can_follow(camp, news.changes(), news.happened(), entry.is_relay())
-  members_have_plans(camp, news.changes(), news.happened(), entry.is_relay())
+  people_can_follow(camp, fresh.changes(), fresh.happened(), entry.is_relay())
+  members_have_plans(camp, fresh.changes(), fresh.happened(), entry.is_relay())
 }
 
 proof fn plans_and_zones_stand(
   camp: Expedition,
   parties: Map<Text, Party>,
   entry: Entry,
-  news: Entry,
+  fresh: Entry,
 ) {
   spec at = entry.happened()
 
-  require news.happened() == at and news.changes() == camp.new_changes(entry, entry.changes())
-  require (news.event is :depart(_)) == (entry.event is :depart(_))
-  require camp.allows_all(news.changes(), at, entry.is_relay())
-  require follows_plan_rules(parties, camp.parties, news)
+  require fresh.happened() == at and fresh.changes() == camp.new_changes(entry, entry.changes())
+  require (fresh.event is :depart(_)) == (entry.event is :depart(_))
+  require camp.allows_all(fresh.changes(), at, entry.is_relay())
+  require follows_plan_rules(parties, camp.parties, fresh)
 
   claim every name: Text {
     every time: Moment {
       if entry.is_relay() { keeps_plan_from(parties, camp.parties, name, time, at) }
     }
   } by {
-    relay_keeps_plan(camp, news.changes(), at, name, time)
+    relay_keeps_plan(camp, fresh.changes(), at, name, time)
   }
 
   claim every name: Text {
@@ -179,7 +179,7 @@ proof fn plans_and_zones_stand(
     }
   } by {
     repeats_declare_nothing(camp, entry, entry.changes())
-    zones_stand(camp, news.changes(), at, entry.is_relay(), name)
+    zones_stand(camp, fresh.changes(), at, entry.is_relay(), name)
   }
 }
 
@@ -223,6 +223,22 @@ spec fn remembers_weather(sky: Sky, before: Sky, now: Moment) -> Bool {
     if before.last_had(weather, now) is some(had) {
       sky.last_had(weather, now) is some(has) and has >= had
     }
+  }
+}
+
+proof fn alerts_stand(earlier: Expedition, camp: Expedition, news: News, now: Moment) {
+  require camp.escalation == earlier.escalation and remembers_weather(camp.sky, earlier.sky, now)
+  require camp.people.size >= earlier.people.size
+  require every i, before in earlier.people {
+    before.has_word_in(news) or is_still_sought(camp.people[i], before, now)
+  }
+
+  claim every i, before in earlier.people {
+    if not before.has_word_in(news) {
+      camp.gravity(camp.people[i], now) >= earlier.gravity(before, now)
+    }
+  } by {
+    alert_stands(earlier, camp, before, camp.people[i], now)
   }
 }
 
