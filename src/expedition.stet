@@ -1,5 +1,8 @@
 // The library's front door. Make an Expedition, `record` each entry in the order it was written
 // down, and ask for the `statuses` at any time from the last entry on.
+//
+// This file applies an entry. Its parts in expedition/ check one, hold the rules for relays and
+// work out the statuses, and rules.stet and vocabulary.stet there say what the claims mean.
 import ./deadlines {
   bystander_owes_the_same, change_excuses_nothing, has_missed, has_no_excuse, is_clear_of,
   is_never_early, is_never_late, still_owes,
@@ -17,8 +20,8 @@ import ./person { Contact, Person, Place, takes_in }
 import ./plans { DeclaredZone }
 import ./reports { StandingReport }
 
-part expedition/checks, expedition/relays, expedition/statuses, expedition/vocabulary
-part proofs/expedition
+part expedition/checks, expedition/relays, expedition/statuses
+part expedition/rules, expedition/vocabulary, proofs/expedition
 
 // The first Moment that there is, some 18,000 years before 1970, so that no first entry is out of
 // order. This is the least number that `from_seconds` takes.
@@ -63,186 +66,63 @@ pub fn Expedition.new(take escalation: Table, early: Wait = 0s) -> Expedition {
   Expedition { escalation, early, sky: Sky() }
 }
 
+// Checks an entry and applies it. The claims stand under the rules in NOTES.md that they carry,
+// and expedition/rules.stet spells them out.
 pub fn Expedition.record(edit self, entry: Entry) fails Refusal {
-  spec news = (old self).news_in(entry, (old self).new_changes(entry, entry.changes()))
+  spec earlier = old self
+  spec news = earlier.news_in(entry, earlier.new_changes(entry, entry.changes()))
 
-  claim if fails { identical(self, old self) }
-  claim if succeeds { @latest == entry.at and entry.at >= old @latest }
+  // Rule 1: everyone is in exactly one party or at camp.
+  claim @keeps_everyone(earlier)
+  claim if succeeds { @adds_just_arrivals(earlier, entry) }
+  claim @starts_arrivals_at_camp(earlier, entry)
+  claim if succeeds { @follows_place_rules(earlier, entry) }
 
-  // The settings are fixed, and only a weather entry changes the weather.
-  claim @early == old @early and @escalation == old @escalation
-  claim if succeeds {
-    if entry.event is :weather(weather) { @sky.current == weather } else { @sky == old @sky }
-  }
-
-  // A check-in or relay from people who were in the field is never refused, unless it reports a
-  // change. A relay that only repeats the plan from its time reports none, and a relay's names may
-  // have been in the field only until it was heard.
-  claim if (old self).is_sound_message(entry) { succeeds }
-
-  // Nor is a report by itself of people who are in the field, with a stage and a note.
-  claim if (old self).is_sound_report(entry) { succeeds }
-
-  // A relay that gives another plan for its time is refused.
-  claim if (old self).has_different_plan(entry) { fails }
-
-  // So is a plan that follows its party's dead zone.
+  // Rules 2 and 3, with the type's claims: deadlines are what the plans and dead zones make them.
+  claim if succeeds { follows_plan_rules(@parties, earlier.parties, news.entry) }
+  claim if succeeds { @has_zones_declared(entry) }
   claim if has_plan_after_dead_zone(entry) { fails }
+  claim if succeeds { @makes_up_no_deadline(earlier, news) }
+  claim if succeeds { @keeps_what_is_owed(earlier, news) }
+  claim if succeeds and entry.happened() > earlier.latest and not entry.has_dead_zone() {
+    @puts_off_no_deadline(earlier, news)
+  }
 
-  // Nobody drops off the list.
-  claim @people.size >= old @people.size
-  claim every i, before in old @people { @people[i].name == before.name }
+  // Rules 4 and 5: a message counts from when it was heard, and only for those it accounts for.
+  claim if succeeds { @follows_contact_rules(earlier, news) }
+  claim if succeeds { follows_mention_rules(@mentions, earlier.mentions, entry) }
+  claim @clears_nobody_by_repeats(earlier, entry)
 
-  // Just those who arrive are added to it.
+  // Rules 5 to 7: a relay clears no newcomer, and overrules no earlier line.
+  claim if entry.is_relay() { @clears_no_newcomer(earlier, entry) }
+  claim if entry.is_relay() { @keeps_every_plan(earlier, entry) }
+  claim if earlier.has_different_plan(entry) { fails }
+  claim if earlier.has_erasing_split(entry) { fails }
+  claim if succeeds { @follows_move_rules(earlier, entry) }
+  claim if entry.is_relay() { @undoes_no_move(earlier, entry) }
+  claim if entry.is_relay() and not earlier.keeps_moves(entry.changes(), entry.happened()) { fails }
+
+  // Rule 8, with `time_lowers_nothing`: silence never lowers an alert.
+  claim if succeeds { @keeps_overdue_alerts(earlier, news) }
+  claim if succeeds { @keeps_injury_alerts(earlier, entry) }
+
+  // Rule 9: only a person's own name ends a report of them.
+  claim if succeeds { @follows_report_rules(earlier, news) }
+  claim @ends_reports_only_by_name(earlier, entry)
+
+  // Rule 10: an action counts only for those that it named.
+  claim if succeeds { @follows_action_rules(earlier, news) }
+
+  // Rule 12: a refused entry changes nothing. A sound message or report isn't refused.
+  claim if fails { identical(self, earlier) }
+  claim if earlier.is_sound_message(entry) { succeeds }
+  claim if earlier.is_sound_report(entry) { succeeds }
+
+  // Entries are in order, the settings are fixed, and only a weather entry changes the weather.
+  claim if succeeds { @latest == entry.at and entry.at >= earlier.latest }
+  claim @early == earlier.early and @escalation == earlier.escalation
   claim if succeeds {
-    if entry.event is :arrive(names) {
-      @people.size == old @people.size + names.size
-        and every i, name in names { @people[old @people.size + i].name == name }
-    } else {
-      @people.size == old @people.size
-    }
-  }
-
-  // Everyone is where the entries put them, now and at every time in the past.
-  claim if succeeds {
-    every i, before in old @people { @people[i].follows_place_rules(before, entry) }
-  }
-
-  // Everyone's latest split or join is remembered, even if it was undone.
-  claim if succeeds {
-    every i, before in old @people { @people[i].follows_move_rules(before, entry) }
-  }
-
-  // If that's from when a relay was heard, or later, the relay leaves them where they were.
-  claim every i, before in old @people {
-    every time: Moment {
-      if entry.is_relay() and before.has_move_since(entry.happened()) {
-        @people[i].place_at(time) == before.place_at(time)
-      }
-    }
-  }
-
-  // It's refused if any of its changes would put them elsewhere, even for the next to put them
-  // back.
-  claim if entry.is_relay() and not (old self).keeps_moves(entry.changes(), entry.happened()) {
-    fails
-  }
-
-  // A newcomer has only been at camp, was last seen on arriving, and has no report or action.
-  claim every person in @people[old @people.size..] {
-    person.last_contact == Contact { heard: entry.at }
-      and person.reports.standing.is_empty()
-      and every time: Moment {
-        person.place_at(time) is :camp and every stage: Text { not person.is_done(stage, time) }
-      }
-  }
-
-  // Every party has the plans and dead zones that the entries gave it, and no others.
-  claim if succeeds { follows_plan_rules(@parties, old @parties, news.entry) }
-
-  // A relay never erases or replaces a plan that the log has, for any party and from any time.
-  claim every name: Text {
-    every time: Moment {
-      if entry.is_relay() {
-        keeps_plan_from(@parties, old @parties, name, time, entry.happened())
-      }
-    }
-  }
-
-  // Its split is refused if the new name has a plan or dead zone from when it was heard, or later.
-  claim if (old self).has_erasing_split(entry) { fails }
-
-  // No dead zone is lost to a later change in its message, while its party lasts.
-  claim if succeeds {
-    every name: Text {
-      every zone in zones_declared(entry.changes(), name) {
-        terms_of(@parties, name, entry.happened()) is some(terms)
-          and terms.zones.has(DeclaredZone { declared: entry.happened(), zone })
-      }
-    }
-  }
-
-  // A message counts from when it was heard, and only for those that it accounts for.
-  claim if succeeds {
-    every i, before in old @people { @people[i].follows_contact_rules(before, news) }
-  }
-
-  // A name is a repeat just if an earlier message gave it for the same time.
-  claim if succeeds { follows_mention_rules(@mentions, old @mentions, entry) }
-
-  // So a message that gives only repeats changes nobody's last contact.
-  claim if entry.event is :message(message)
-      and message.who.all(name => (old @mentions).has((name, message.heard))) {
-    every i, before in old @people { @people[i].last_contact == before.last_contact }
-  }
-
-  // A relay clears nobody who only came into their party when it was heard, unless it names them.
-  claim every i, before in old @people {
-    if entry.is_relay()
-        and before.place_at(entry.happened()) != before.place_at(just_before(entry.happened())) {
-      gives_name(entry, before.name) or @people[i].last_contact == before.last_contact
-    }
-  }
-
-  // Only a `done` that names someone, or the party they were in, marks an action as taken for them.
-  claim if succeeds {
-    every i, before in old @people { @people[i].follows_action_rules(before, news.entry) }
-  }
-
-  // Everyone has just the reports that the entries have made of them and haven't ended.
-  claim if succeeds {
-    every i, before in old @people {
-      @people[i].reports.follows_rules(before.reports, before.name, news.entry)
-    }
-  }
-
-  // Only an entry that gives someone's own name ends a report of them, or brings them back to camp
-  // while one stands.
-  claim every i, before in old @people {
-    gives_name(entry, before.name) or every report in before.reports.standing {
-      @people[i].reports.standing.has(report) and @people[i].place_at(@latest) is :party(_)
-    }
-  }
-
-  // Word of someone releases them from every earlier deadline, and no entry makes up a missed one.
-  claim if succeeds {
-    every i, before in old @people {
-      is_never_early(@people[i], @parties, @early, entry.at)
-        or (not before.has_word_in(news) and @people[i].promise == before.promise)
-    }
-  }
-
-  // A plan, split or join doesn't put off what someone owes under an earlier plan, if they weren't
-  // heard.
-  claim if succeeds {
-    every i, before in old @people {
-      if has_no_excuse(before, news) { still_owes(@people[i], before, old @parties, @early, entry) }
-    }
-  }
-
-  // So if it's the newest thing in the log, it doesn't put their deadline off at all.
-  claim if succeeds and entry.happened() > old @latest and not entry.has_dead_zone() {
-    every i, before in old @people {
-      if not before.has_word_in(news) and before.promise is some(owed) {
-        @people[i].promise is some(promise) and promise.due <= owed.due
-      }
-    }
-  }
-
-  // Without word of someone, their alert for being overdue or missing isn't lowered.
-  claim if succeeds {
-    every i, before in old @people {
-      before.has_word_in(news)
-        or @gravity(@people[i], entry.at) >= (old self).gravity(before, entry.at)
-    }
-  }
-
-  // Nor is the one for being hurt, except by their own return or a standdown.
-  claim if succeeds {
-    every i, before in old @people {
-      (entry.event is :come_back(_) | :stand_down(_) and gives_name(entry, before.name))
-        or @injury_gravity(@people[i]) >= (old self).injury_gravity(before)
-    }
+    if entry.event is :weather(weather) { @sky.current == weather } else { @sky == earlier.sky }
   }
 
   @check(entry)

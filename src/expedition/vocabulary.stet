@@ -9,6 +9,9 @@ spec fn always_has_plan(person: Person, parties: Map<Text, Party>) -> Bool {
   }
 }
 
+// Returns whether this is a check-in or relay, in order, from people who were in the field, that
+// reports no change. A relay that only repeats the plan from its time reports none, and a relay's
+// names may have been in the field only until it was heard.
 spec fn Expedition.is_sound_message(self, entry: Entry) -> Bool {
   entry.at >= @latest
     and entry.event is :message(message)
@@ -37,6 +40,8 @@ spec fn Expedition.has_only_repeats(self, entry: Entry) -> Bool {
   every change in entry.changes() { @compare_relayed_plan(entry, [], change) is :same }
 }
 
+// Returns whether this is a report by itself, in order, of people who are in the field, with a
+// stage and a note.
 spec fn Expedition.is_sound_report(self, entry: Entry) -> Bool {
   entry.at >= @latest
     and entry.event is :change(:report(report))
@@ -56,27 +61,11 @@ spec fn Expedition.are_new(self, names: [Text]) -> Bool {
   }
 }
 
-spec fn has_plan_after_dead_zone(entry: Entry) -> Bool {
-  any i, change in entry.changes() {
-    change is :plan(name, _) and zones_declared(entry.changes()[..i], name).size > 0
-  }
-}
-
 spec fn gives_name(entry: Entry, name: Text) -> Bool {
   match entry.event {
     :message(message) => message.who.has(name)
     :come_back(who) | :stand_down(who) => who.has(name)
     else => false
-  }
-}
-
-spec fn follows_mention_rules(mentions: Mentions, before: Mentions, entry: Entry) -> Bool {
-  every name: Text {
-    every time: Moment {
-      mentions.has((name, time))
-        == (before.has((name, time))
-          or (entry.event is :message(message) and message.heard == time and message.who.has(name)))
-    }
   }
 }
 
@@ -110,12 +99,6 @@ spec fn Expedition.compare_relayed_plan(
   }
 }
 
-spec fn Expedition.has_different_plan(self, entry: Entry) -> Bool {
-  any i, change in entry.changes() {
-    @compare_relayed_plan(entry, @new_changes(entry, entry.changes()[..i]), change) is :different
-  }
-}
-
 // If the party had a plan that was agreed at this very time, it still has it. It also has that
 // plan's dead zones, unless a plan that was `heard` since could have taken them over.
 spec fn keeps_plan_from(
@@ -138,20 +121,6 @@ spec fn has_terms_since(parties: Map<Text, Party>, name: Text, since: Moment) ->
   any time: Moment {
     terms_of(parties, name, time) is some(terms)
       and (terms.agreed >= since or any zone in terms.zones { zone.declared >= since })
-  }
-}
-
-spec fn Expedition.has_erasing_split(self, entry: Entry) -> Bool {
-  entry.is_relay() and any change in entry.changes() {
-    change is :split(party) and has_terms_since(@parties, party.name, entry.happened())
-  }
-}
-
-spec fn Expedition.keeps_moves(self, changes: [Change], time: Moment) -> Bool {
-  every person in @people {
-    if person.has_move_since(time) {
-      every party in person.moves(changes, time) { person.place_at(time) == :party(party) }
-    }
   }
 }
 
