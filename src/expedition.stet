@@ -17,7 +17,7 @@ import ./party {
   Party, Promise, Terms, follows_plan_rules, terms_after, terms_after_changes, terms_of,
 }
 import ./person { Contact, Person, Place, takes_in }
-import ./plans { DeclaredZone }
+import ./plans { DeclaredZone, Plan }
 import ./reports { StandingReport }
 
 part expedition/checks, expedition/relays, expedition/statuses
@@ -146,7 +146,7 @@ pub fn Expedition.record(edit self, entry: Entry) fails Refusal {
 
   prove remembers_weather(@sky, old @sky, entry.at)
   note_mentions(edit @mentions, entry)
-  note_names_in_moves(edit @last_named_in_move, fresh.changes, entry.happened())
+  note_names_in_moves(edit @last_named_in_move, fresh)
   spec old_parties = @parties
   note_plans(edit @parties, fresh)
   proof plans_and_zones_stand(old self, @parties, entry, fresh.entry)

@@ -77,10 +77,7 @@ fn Expedition.check_changes(self, entry: Entry) -> List<Change> {
     proof members_have_plans(self, draft.changes, draft.time, entry.is_relay())
     if change is :plan(party, plan) {
       if draft.has_dead_zone(party) { fail Refusal.plan_after_dead_zone(party) }
-      if entry.is_relay() and draft.plan_of(party, @parties) is some(standing) {
-        if plan.is_same_as(standing) { continue }
-        fail Refusal.different_plan(party)
-      }
+      if entry.is_relay() and @is_repeated_plan(party, plan, draft) { continue }
     }
 
     @check_change(change, draft)

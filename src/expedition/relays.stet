@@ -1,5 +1,7 @@
 // The rules for a call that's heard late or twice, which has to fit in with what the log has
-// already. Three records of earlier splits and joins each answer a question of their own:
+// already. Whom a relay then accounts for is up to `Person.is_accounted_for`.
+//
+// Three records of earlier splits and joins each answer a question of their own:
 // - `Person.stays`: where was this person at the time heard, and have they gone elsewhere since?
 // - `Person.last_move`: did a split or join from that time cover them, even one that was undone? A
 //   relay can't then put them anywhere else.
@@ -52,12 +54,8 @@ fn note_mentions(edit mentions: Mentions, entry: Entry) {
   mentions.extend(message.who.map(name => (name, message.heard)))
 }
 
-fn note_names_in_moves(
-  edit last_named_in_move: Map<Text, Moment>,
-  changes: [Change],
-  time: Moment,
-) {
-  for change in changes {
+fn note_names_in_moves(edit last_named_in_move: Map<Text, Moment>, news: News) {
+  for change in news.changes {
     who = match change {
       :split(party) => party.who
       :join(who, _) => who
@@ -65,7 +63,7 @@ fn note_names_in_moves(
     }
 
     // A move is refused if one of its names has a later one, so none of these times goes back.
-    for name in who { last_named_in_move[name] = time }
+    for name in who { last_named_in_move[name] = news.entry.happened() }
   }
 }
 
@@ -89,6 +87,14 @@ fn Expedition.is_out(self, name: Text, time: Moment) -> Bool {
   @people.any(
     person => person.party_at(time) is some(party) and (person.name == name or party == name)
   )
+}
+
+// Returns whether a relay only repeats the plan that the party got at the time heard. It can't
+// correct that plan, so this fails if it gives another.
+fn Expedition.is_repeated_plan(self, party: Text, plan: Plan, draft: Draft) -> Bool {
+  standing = draft.plan_of(party, @parties) else return false
+  if not plan.is_same_as(standing) { fail Refusal.different_plan(party) }
+  true
 }
 
 // A relay may be a second report of a call, so it can't overrule earlier lines. It isn't held to
