@@ -84,8 +84,9 @@ These are the rules that neither SPEC.md nor README.md gives.
   where camp had them already, but a report isn't. It's also refused if it could mix up two parties
   that had the same name.
 - A party's later check-in, return or `done` doesn't count for someone who is then found, by a
-  relay, to have joined it before that. A message that moves someone twice loses them a later
-  `done`, unless that named them or both of the parties that they were moved to.
+  relay, to have joined it before that.
+- A `done` stops counting for someone whom a relay moves from before it, unless it named them or
+  each party that the relay moves them to, even if its next change puts them back.
 
 ### Reports and actions
 - `done` counts only for a contact that was already missed when it was entered, or for a report on

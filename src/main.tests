@@ -20,6 +20,17 @@ pub fn refusal(message: Str) -> CommandResult {
   CommandResult { exit_code: 2, stderr: "overdue: {message}\n" }
 }
 
+const first_day: [u8] = embed "../examples/first-day.txt"
+const readme: [u8] = embed "../README.md"
+
+test "README.md shows its first log, and the board that it gives" with scenarios {
+  log = first_day.utf8_lossy()
+  for text in [log, run_at("12:00", log).stdout] { expect readme.contains("```text\n{text}```") }
+
+  called = run_at("12:00", log + "12:00 done call Carla")
+  expect called.exit_code == 1 and not called.stdout.contains("Do now")
+}
+
 test "the exit code says whether anyone is overdue" with scenarios {
   with_tool(() => {
     during = run_command("log --at 2027-01-08T16:00")
