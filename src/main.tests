@@ -9,7 +9,8 @@ pub fn with_tool(scene: fn()) {
   scenarios.run(main, autostart: false, settings: ["TZ=ART3"], files: [("log", storm_day)], scene)
 }
 
-// Runs the command on a log of 2027-01-08, for a time on that day.
+// Runs the command on a log of 2027-01-08, for a time on that day. Call it once in a test, with
+// `each` for several logs, since `--thorough` may not damage the input of a second scene.
 pub fn run_at(clock: Str, log: Str) -> CommandResult {
   var result: CommandResult? = none
   with_tool(() => { result = run_command("--at 2027-01-08T{clock}", input: log) })
@@ -26,8 +27,10 @@ const readme: [u8] = embed "../README.md"
 test "README.md shows its first log, and the board that it gives" with scenarios {
   log = first_day.utf8_lossy()
   for text in [log, run_at("12:00", log).stdout] { expect readme.contains("```text\n{text}```") }
+}
 
-  called = run_at("12:00", log + "12:00 done call Carla")
+test "the call leaves the first log's board once it's done, as README.md says" with scenarios {
+  called = run_at("12:00", first_day.utf8_lossy() + "12:00 done call Carla")
   expect called.exit_code == 1 and not called.stdout.contains("Do now")
 }
 

@@ -1,7 +1,7 @@
 // Whom a relay's names account for, if people moved or returned in the minute heard.
-import server/scenarios
+import server/scenarios { run_command }
 import ../helpers { two_parties }
-import ../main { refusal, run_at }
+import ../main { refusal, run_at, with_tool }
 
 test "a relayed party name doesn't clear someone who joined in that minute" with scenarios {
   repeated = each("", "; join Dev to Summit")
@@ -114,8 +114,11 @@ test "a relay can be from the minute that a party emptied or someone returned" w
 
 test "a party that emptied in that minute accounts for nobody" with scenarios {
   emptied = each("09:00 join Lake to Summit", "09:00 return Lake")
-  expect run_at("12:00", two_parties + "{emptied}\n09:30 relay Lake heard 09:00 via Hut")
-    == run_at("12:00", two_parties + emptied)
+  relay = "\n09:30 relay Lake heard 09:00 via Hut"
+  with_tool(() => {
+    expect run_command("--at 2027-01-08T12:00", input: two_parties + emptied + relay)
+      == run_command("--at 2027-01-08T12:00", input: two_parties + emptied)
+  })
 }
 
 test "a name that has returned is refused in a change, a check-in or a later minute"
@@ -127,9 +130,8 @@ test "a name that has returned is refused in a change, a check-in or a later min
     ("checkin Dev", "Dev wasn't in the field at that time"),
   )
 
-  expect run_at("12:00", two_parties + "09:00 return Lake\n09:00 {entry}")
-    == refusal("line 9: {reason}")
-  expect run_at("12:00", two_parties + "08:59 return Lake\n09:00 {entry}")
+  returned = each("09:00", "08:59")
+  expect run_at("12:00", two_parties + "{returned} return Lake\n09:00 {entry}")
     == refusal("line 9: {reason}")
 }
 

@@ -85,18 +85,22 @@ test "a relayed plan is refused if any part differs, however the first was given
 
   plan = `every 2h calls 15:00 back 20:00 "Moraine"`
   relay = "09:00 {given} {plan}\n09:00 relay Ana heard 09:00 via Hut; plan Lake"
-  expect run_at("12:00", summit_day + "{relay} {plan.replace("15:00", "15:00 15:00")}").stderr == ""
-  for (from, to) in [
-    ("2h", "3h"),
-    ("15:00", "15:00 16:00"),
-    ("calls 15:00", ""),
-    ("20:00", "21:00"),
-    ("back 20:00", ""),
-    ("Moraine", "Col"),
-    (`"Moraine"`, ""),
-  ] {
-    expect run_at("12:00", summit_day + "{relay} {plan.replace(from, to)}")
-      == other_plan_on(5 + relay.lines().size, "Lake")
+  (from, to, is_same) = each(
+    ("15:00", "15:00 15:00", true),
+    ("2h", "3h", false),
+    ("15:00", "15:00 16:00", false),
+    ("calls 15:00", "", false),
+    ("20:00", "21:00", false),
+    ("back 20:00", "", false),
+    ("Moraine", "Col", false),
+    (`"Moraine"`, "", false),
+  )
+
+  shown = run_at("12:00", summit_day + "{relay} {plan.replace(from, to)}")
+  if is_same {
+    expect shown.stderr == ""
+  } else {
+    expect shown == other_plan_on(5 + relay.lines().size, "Lake")
   }
 }
 
@@ -104,8 +108,9 @@ test "a relayed plan is compared without a route that the first only kept" with 
   corrected = each("", "09:00 plan Summit every 1h \"East ridge\"")
   relay =
     "{corrected}\n09:00 plan Summit every 2h\n10:00 relay Ana heard 09:00 via Hut; plan Summit"
-  expect run_at("12:00", summit_day + "{relay} every 2h").stderr == ""
-  expect run_at("12:00", summit_day + "{relay} every 2h \"East ridge\"") == other_plan_on(8)
+  route = each("", ` "East ridge"`)
+  shown = run_at("12:00", summit_day + "{relay} every 2h{route}")
+  if route == "" { expect shown.stderr == "" } else { expect shown == other_plan_on(8) }
 }
 
 test "a plan by itself or after a check-in corrects one from that minute" with scenarios {
@@ -123,9 +128,12 @@ test "a relayed split can't erase a plan or dead zone from the minute heard or l
     with scenarios {
   given = each("plan Lake every 2h", "deadzone Lake 16:00 to 23:00")
   split = "11:00 relay Ana heard 09:00 via Hut; join Lake to Summit; split Ben as Lake every 8h"
-  expect run_at("12:00", two_parties + "08:59 {given}\n{split}").stderr == ""
-  for clock in ["09:00", "09:01"] {
-    expect run_at("12:00", two_parties + "{clock} {given}\n{split}") == refusal(
+  clock = each("08:59", "09:00", "09:01")
+  shown = run_at("12:00", two_parties + "{clock} {given}\n{split}")
+  if clock == "08:59" {
+    expect shown.stderr == ""
+  } else {
+    expect shown == refusal(
       "line 9: the log has a plan or dead zone for Lake from that minute or later, "
         + "which this split would erase: correct whichever is wrong"
     )
